@@ -1,0 +1,28 @@
+# Notes
+
+## Open questions about the spec
+- **What is a class?** The spec doesn't say how classes relate. Here they are an order of priority:
+  a class gets nothing until those ahead of it are covered in full, reserves included. For one
+  percentage for everybody, use one class.
+- **May an advance put a household ahead of its class?** Here it may, since it's an emergency. It
+  may also use money that the last round reserved, and only the cap limits it. The rule that nobody
+  moves ahead binds the rounds, and each round warns of advances that are above a share.
+- **Is a share per claim or per household?** Here it's per household, across all its claims and
+  classes. So what it got too much on one claim counts toward its others, though it never repays.
+- **Does a new claim use up the allowance?** Not by itself, since only the administrator knows
+  whether it was one of the losses allowed for. Until the allowance is lowered it's reserved twice.
+
+## Rules that must always hold
+1. Advances and payments together never exceed the fund, to the cent.
+2. My advances count toward my share: a round pays me only what I still lack.
+3. Money that I've been paid is never demanded back.
+4. No round moves anybody to a higher percentage while my assessed claim of the same class is
+   behind, however late I claimed.
+5. A round leaves enough to pay its percentage on every open estimate and on the allowance, and it
+   pays the highest percentage that does.
+6. When earlier rounds have paid somebody more than the fund can now match, the administrator is
+   told.
+
+## Other rules
+- A percentage has six decimal places and is rounded down. A household's share is rounded down to
+  the cent once, over all its claims. What rounding leaves stays in the fund.
