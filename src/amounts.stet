@@ -1,0 +1,27 @@
+// The values that everything else is counted in.
+
+import unicode
+
+pub type Amount = Decimal(2)
+pub type Money = Amount where it >= 0
+
+pub type Millionths = Decimal(6)
+pub type Percent = Millionths where 0 <= it <= 100
+
+// The number of steps from 0% to 100%. An amount in cents times a percentage in steps is a whole
+// number of "parts", with this many to the cent, so shares add up with no rounding.
+pub const whole = 100_000_000
+
+// The name of a household, a claim, an advance or a class. A stray space would make a second
+// household, whose share would miss the first one's advances.
+pub type Name = Text
+  where is_name(it), "must not be empty, have a space at either end, or have a control character"
+
+fn is_name(text: Str) -> Bool {
+  not text.is_empty()
+    and unicode.trim(text) == text
+    and not text.chars.any(c => c.is_unsafe_to_print())
+}
+
+expect Name.of("12 Rue d'Aubé") is not none
+expect Name.of(each("", " ann", "ann\u{a0}", "a\nb")) is none
