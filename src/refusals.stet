@@ -1,0 +1,30 @@
+// The reasons why a fund refuses something. A refusal leaves the fund as it was.
+
+import ./amounts { Money, Name }
+
+pub type Refusal =
+  | no_classes
+  | repeated_class(class: Name)
+  | unknown_class(class: Name)
+  | cap_below_paid(paid: Money)
+  | other_claimant(reference: Name, household: Name)
+  | already_assessed(reference: Name)
+  | different_advance(reference: Name)
+  | not_enough_left(left: Money)
+
+pub Refusal is Shown {
+  fn text(self) -> Text {
+    match self {
+      :no_classes => "a fund needs at least one class"
+      :repeated_class(class) => "the class {class} is listed twice"
+      :unknown_class(class) => "the fund has no class {class}"
+      :cap_below_paid(paid) => "the cap can't be less than the {paid} that has been paid"
+      :other_claimant(reference, household) => "claim {reference} belongs to household {household}"
+      :already_assessed(reference) =>
+        "claim {reference} is assessed, and can't go back to an estimate"
+      :different_advance(reference) =>
+        "advance {reference} was recorded with another household or amount"
+      :not_enough_left(left) => "the fund has only {left} left"
+    }
+  }
+}
