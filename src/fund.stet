@@ -1,9 +1,10 @@
 // A capped fund: what its administrator has told it, and what it has paid.
 
-import ./amounts { Money, Name }
-import ./households { Household, Loss, Status }
+import ./amounts { Money, Name, whole }
+import ./households { Household, Level, Loss, Status, rate }
 import ./refusals { Refusal }
-import ./reserving { Class }
+import ./reserving { Class, final_cost, safe_level, total_cost }
+import ./rounds { Payment, Round, payment_to, total_of }
 
 pub data Advance { household: Name, amount: Money }
 
@@ -12,15 +13,21 @@ pub type Fund {
   pub readonly classes: List<Class>,
   pub readonly households: Map<Name, Household> = Map(),
   pub readonly advances: Map<Name, Advance> = Map(),
+  pub readonly rounds: List<Round> = [],
   pub readonly paid: Money = 0,
   claimants: Map<Name, Name> = Map(),  // The household that each claim belongs to.
 }
   // What has been paid out never exceeds the cap.
   claim @paid <= @cap
-  claim @paid.units == @advances.values().sum(advance => advance.amount.units)
+  claim @paid.units
+    == @advances.values().sum(advance => advance.amount.units)
+      + @rounds.sum(round => total_of(round.payments))
   claim @paid.units == @households.values().sum(household => household.paid.units)
   // A household is charged with exactly what was paid to it.
-  claim every name: Name { paid_to(@households, name) == advanced_to(@advances, name) }
+  claim every name: Name {
+    paid_to(@households, name)
+      == advanced_to(@advances, name) + @rounds.sum(round => payment_to(round.payments, name))
+  }
   // Nothing takes money back from a household.
   claim every pub method {
     every name: Name { paid_to(@households, name) >= paid_to(old @households, name) }
@@ -95,6 +102,94 @@ pub fn Fund.advance(edit self, reference: Name, household: Name, amount: Money) 
   @advances[reference] = advance
   @households.get_or_insert(household, Household {}).paid += amount
   @paid += amount
+}
+
+// The level that the next round would pay.
+pub fn Fund.level(self) -> Level { safe_level(@cap, @households, @classes) }
+
+// What the next round would pay, as things stand.
+pub fn Fund.plan_round(self) -> Round {
+  spec level = @level()
+
+  // It announces the level that it pays.
+  claim result.percentages.size == @classes.size
+  claim every rank, shown in result.percentages {
+    shown.class == @classes[rank].name and shown.percent.units == rate(level, rank)
+  }
+
+  // Each household is brought up to its share and no further, counting all that it has had.
+  claim every name, household in @households {
+    household.paid.units + payment_to(result.payments, name)
+      == max(household.paid.units, household.share(level))
+  }
+
+  claim every name, _ in result.payments { @households.has(name) }
+  claim total_of(result.payments) == result.balance.paid_now.units
+  claim @paid.units + total_of(result.payments) <= @cap.units
+
+  safe = @level()
+  proof payments_fit(@households, @classes, safe)
+  Round {
+    number: @rounds.size + 1,
+    percentages: rounds.percentages_at(@classes, safe),
+    payments: rounds.payments_at(@households, safe),
+    balance: rounds.balance_at(@cap, @households, @classes, safe),
+  }
+}
+
+// Records the planned round as paid, and returns it. The caller names the round, so that a retry
+// can't start another one.
+pub fn Fund.pay_round(edit self, number: Int) -> Round fails Refusal {
+  claim fails == (number != old @rounds.size + 1)
+  claim if fails { identical(self, old self) }
+  claim if succeeds {
+    identical(result, (old self).plan_round()) and identical(@rounds, old @rounds + [result])
+  }
+
+  if number != @rounds.size + 1 { fail :wrong_round(@rounds.size + 1) }
+  round = @plan_round()
+  @record_round(round)
+  round
+}
+
+fn Fund.record_round(edit self, round: Round) {
+  proved require @paid.units + total_of(round.payments) <= @cap.units
+  claim identical(@rounds, old @rounds + [round])
+  claim every name: Name {
+    paid_to(@households, name) == paid_to(old @households, name) + payment_to(round.payments, name)
+  }
+
+  @paid += credit(edit @households, round.payments)
+  @rounds.push(round)
+}
+
+// Adds each payment to its household, and returns their total.
+fn credit(edit households: Map<Name, Household>, payments: Map<Name, Payment>) -> Money {
+  claim result.units == total_of(payments)
+  claim households.values().sum(household => household.paid.units)
+    == (old households).values().sum(household => household.paid.units) + result.units
+  claim every name: Name {
+    paid_to(households, name) == paid_to(old households, name) + payment_to(payments, name)
+  }
+
+  var total: Money = 0
+  for name, payment in payments {
+    households.get_or_insert(name, Household {}).paid += payment.amount
+    total += payment.amount
+  }
+
+  total
+}
+
+proof fn payments_fit(households: Map<Name, Household>, classes: [Class], level: Int) {
+  claim (
+    households.values().sum(household => household.paid.units)
+      + households.values().sum(household => max(household.share(level) - household.paid.units, 0))
+  ) * whole <= total_cost(households, classes, level)
+
+  prove every household in households.values() {
+    max(household.paid.units, household.share(level)) * whole <= final_cost(household, level)
+  }
 }
 
 fn Fund.rank_of(self, class: Name) -> Size fails Refusal {

@@ -1,3 +1,5 @@
+import ./amounts { Percent }
+
 fn homes_fund(cap: Money, allowance: Money = 0) -> Fund {
   Fund.new(cap, [Class { name: "homes", allowance }])
 }
@@ -48,4 +50,71 @@ test "the cap can't drop below what has been paid" {
   expect fund.set_cap(59.99) fails :cap_below_paid(60)
   fund.set_cap(60)
   expect fund.left() == 0
+}
+
+fn Fund.pay(edit self) -> Round {
+  @pay_round(@rounds.size + 1) catch e { panic("{e}") }
+}
+
+fn Round.percents(self) -> List<Percent> { @percentages.map(each => each.percent) }
+
+fn Round.amounts(self) -> List<(Name, Money)> {
+  @payments.map((name, payment) => (name, payment.amount))
+}
+
+test "early and late claimants end at the same percentage" {
+  var fund = homes_fund(1000, allowance: 1000)
+  fund.assess("c1", "ann", "homes", 1000)
+  fund.estimate("c2", "bob", "homes", 500)
+  fund.advance("a1", "ann", 100)
+  first = fund.pay()
+  expect first.percents() == [40]
+  expect first.payments["ann"] == Payment { amount: 300, to_date: 400 }
+  expect first.balance == rounds.Balance {
+    paid_before: 100,
+    paid_now: 300,
+    reserved_for_open: 200,
+    reserved_for_unreported: 400,
+    unallocated: 0,
+  }
+
+  fund.assess("c2", "bob", "homes", 400)
+  fund.assess("c3", "cy", "homes", 600)
+  fund.set_allowance("homes", 0)
+  second = fund.pay()
+  expect second.percents() == [50]
+  expect second.amounts() == [("ann", 100), ("bob", 200), ("cy", 300)]
+  expect fund.left() == 0
+}
+
+test "when the fund can't match an earlier round, only those behind are paid" {
+  var fund = homes_fund(1000, allowance: 1000)
+  fund.assess("c1", "ann", "homes", 1000)
+  expect fund.pay().amounts() == [("ann", 500)]
+
+  fund.assess("c2", "bob", "homes", 1500)
+  fund.assess("c3", "cy", "homes", 500)
+  fund.set_allowance("homes", 0)
+  expect fund.pay().amounts() == [("bob", 375), ("cy", 125)]
+
+  // New money goes to them first.
+  fund.set_cap(1400)
+  expect fund.pay().amounts() == [("bob", 300), ("cy", 100)]
+  fund.set_cap(1800)
+  expect fund.pay().amounts() == [("ann", 100), ("bob", 225), ("cy", 75)]
+}
+
+test "a cent that can't be split evenly stays in the fund" {
+  var fund = homes_fund(100)
+  for name in ["ann", "bob", "cy"] { fund.assess(name, name, "homes", 100) }
+  round = fund.pay()
+  expect round.amounts() == [("ann", 33.33), ("bob", 33.33), ("cy", 33.33)]
+  expect round.balance.unallocated == 0.01
+  expect fund.pay().amounts() == []
+}
+
+test "a round can't be paid twice or out of turn" {
+  var fund = homes_fund(100)
+  _ = fund.pay_round(1)
+  expect fund.pay_round(each(0, 1, 3)) fails :wrong_round(2)
 }

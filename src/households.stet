@@ -64,3 +64,10 @@ pub fn Household.due(self, level: Level) -> Money {
   share = Amount.units(Int(@parts(level, :assessed) / whole))
   max(share - @paid, 0)
 }
+
+// What the household's share will be if its open claims are assessed as they were estimated.
+pub fn Household.expected_share(self, level: Level) -> Money {
+  claim result.units == (@worth(level, :assessed) + @worth(level, :open)) / whole
+
+  Amount.units(Int((@parts(level, :assessed) + @parts(level, :open)) / whole))
+}

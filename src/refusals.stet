@@ -11,6 +11,7 @@ pub type Refusal =
   | already_assessed(reference: Name)
   | different_advance(reference: Name)
   | not_enough_left(left: Money)
+  | wrong_round(next: Size)
 
 pub Refusal is Shown {
   fn text(self) -> Text {
@@ -25,6 +26,7 @@ pub Refusal is Shown {
       :different_advance(reference) =>
         "advance {reference} was recorded with another household or amount"
       :not_enough_left(left) => "the fund has only {left} left"
+      :wrong_round(next) => "the next round to pay is {next}"
     }
   }
 }

@@ -37,12 +37,18 @@ pub fn cost_in_parts(households: Map<Name, Household>, classes: [Class], level: 
     )
   }
 
-  var unreported: i128 = 0
+  known + unreported_in_parts(classes, level)
+}
+
+pub fn unreported_in_parts(classes: [Class], level: Level) -> i128 {
+  claim result == unreported_cost(classes, level)
+
+  var total: i128 = 0
   for rank, class in classes {
-    unreported += i128(class.allowance.units) * percent_at(level, rank).units
+    total += i128(class.allowance.units) * percent_at(level, rank).units
   }
 
-  known + unreported
+  total
 }
 
 pub fn safe_level(cap: Money, households: Map<Name, Household>, classes: [Class]) -> Level {

@@ -1,0 +1,91 @@
+// Works out a round of payments. Nothing here changes a fund.
+
+import ./amounts { Amount, Money, Name, Percent, whole }
+import ./households { Household, Level, percent_at }
+import ./reserving { Class, unreported_in_parts }
+
+pub data Round {
+  number: Size,                   // The first round is 1.
+  percentages: List<Percentage>,  // There's one for each class, in order of priority.
+  payments: Map<Name, Payment>,   // A household that's due nothing has no entry.
+  balance: Balance,
+}
+
+pub data Percentage { class: Name, percent: Percent }
+
+// `to_date` is all that the household has had, including this payment and its advances.
+pub data Payment { amount: Money, to_date: Money }
+
+// Where the whole cap stands after a round.
+pub data Balance {
+  paid_before: Money,
+  paid_now: Money,
+  reserved_for_open: Money,
+  reserved_for_unreported: Money,
+  unallocated: Money,
+}
+
+// What the round pays this household, in cents.
+pub spec fn payment_to(payments: Map<Name, Payment>, name: Name) -> Int {
+  if payments.get(name) is some(payment) { payment.amount.units } else { 0 }
+}
+
+pub spec fn total_of(payments: Map<Name, Payment>) -> Int {
+  payments.values().sum(payment => payment.amount.units)
+}
+
+pub fn percentages_at(classes: [Class], level: Level) -> List<Percentage> {
+  List.filled_by(classes.size, rank => Percentage {
+    class: classes[rank].name,
+    percent: percent_at(level, rank),
+  })
+}
+
+pub fn payments_at(households: Map<Name, Household>, level: Level) -> Map<Name, Payment> {
+  claim every name, household in households {
+    household.paid.units + payment_to(result, name)
+      == max(household.paid.units, household.share(level))
+  }
+
+  claim every name, _ in result { households.has(name) }
+  claim total_of(result)
+    == households.values().sum(household => max(household.share(level) - household.paid.units, 0))
+
+  var payments = Map<Name, Payment>()
+  for name, household in households {
+    invariant every other, _ in payments { households.has(other) and not _rest.has(other) }
+    invariant every other, done in households {
+      _rest.has(other) or payment_to(payments, other) == max(done.share(level) - done.paid.units, 0)
+    }
+
+    amount = household.due(level)
+    if amount > 0 {
+      payments[name] = Payment { amount, to_date: household.paid + amount }
+    }
+  }
+
+  payments
+}
+
+// The fund has to be able to afford this level.
+pub fn balance_at(
+  cap: Money,
+  households: Map<Name, Household>,
+  classes: [Class],
+  level: Level,
+) -> Balance {
+  claim result.paid_now.units
+    == households.values().sum(household => max(household.share(level) - household.paid.units, 0))
+
+  var paid_before: Money = 0, paid_now: Money = 0, reserved_for_open: Money = 0
+  for _, household in households {
+    due = household.due(level)
+    paid_before += household.paid
+    paid_now += due
+    reserved_for_open += max(household.expected_share(level) - household.paid - due, 0)
+  }
+
+  reserved_for_unreported = Amount.units(Int(unreported_in_parts(classes, level) / whole))
+  unallocated = cap - paid_before - paid_now - reserved_for_open - reserved_for_unreported
+  Balance { paid_before, paid_now, reserved_for_open, reserved_for_unreported, unallocated }
+}
