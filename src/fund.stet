@@ -3,7 +3,7 @@
 import ./amounts { Money, Name, whole }
 import ./households { Household, Level, Loss, Status, rate }
 import ./refusals { Refusal }
-import ./reserving { Class, final_cost, safe_level, total_cost }
+import ./reserving { Class, final_cost, known_cost, safe_level, total_cost }
 import ./rounds { Payment, Round, payment_to, total_of }
 
 pub data Advance { household: Name, amount: Money }
@@ -105,7 +105,15 @@ pub fn Fund.advance(edit self, reference: Name, household: Name, amount: Money) 
 }
 
 // The level that the next round would pay.
-pub fn Fund.level(self) -> Level { safe_level(@cap, @households, @classes) }
+pub fn Fund.level(self) -> Level {
+  // The fund can bring everybody up to this level, and to no higher one.
+  claim total_cost(@households, @classes, result) <= @cap.units * whole
+  claim every higher in result + 1..=@classes.size * whole {
+    total_cost(@households, @classes, higher) > @cap.units * whole
+  }
+
+  safe_level(@cap, @households, @classes)
+}
 
 // What the next round would pay, as things stand.
 pub fn Fund.plan_round(self) -> Round {
@@ -146,6 +154,11 @@ pub fn Fund.pay_round(edit self, number: Int) -> Round fails Refusal {
     identical(result, (old self).plan_round()) and identical(@rounds, old @rounds + [result])
   }
 
+  // What's left still covers the same percentages of every estimate and allowance.
+  claim if succeeds {
+    total_cost(@households, @classes, (old self).level()) <= @cap.units * whole
+  }
+
   if number != @rounds.size + 1 { fail :wrong_round(@rounds.size + 1) }
   round = @plan_round()
   @record_round(round)
@@ -155,6 +168,13 @@ pub fn Fund.pay_round(edit self, number: Int) -> Round fails Refusal {
 fn Fund.record_round(edit self, round: Round) {
   proved require @paid.units + total_of(round.payments) <= @cap.units
   claim identical(@rounds, old @rounds + [round])
+  claim @cap == old @cap and identical(@classes, old @classes)
+  claim every level: Level {
+    if is_within_shares(round.payments, old @households, level) {
+      known_cost(@households, level) == known_cost(old @households, level)
+    }
+  }
+
   claim every name: Name {
     paid_to(@households, name) == paid_to(old @households, name) + payment_to(round.payments, name)
   }
@@ -172,13 +192,49 @@ fn credit(edit households: Map<Name, Household>, payments: Map<Name, Payment>) -
     paid_to(households, name) == paid_to(old households, name) + payment_to(payments, name)
   }
 
+  claim every level: Level {
+    if is_within_shares(payments, old households, level) {
+      known_cost(households, level) == known_cost(old households, level)
+    }
+  }
+
   var total: Money = 0
   for name, payment in payments {
+    invariant every other: Name {
+      if _rest.has(other) {
+        identical(households.get(other), (old households).get(other))
+      }
+    }
+
+    invariant every other: Name {
+      _rest.has(other)
+        or paid_to(households, other)
+          == paid_to(old households, other) + payment_to(payments, other)
+    }
+
+    invariant every level: Level {
+      if is_within_shares(payments, old households, level) {
+        known_cost(households, level) == known_cost(old households, level)
+      }
+    }
+
     households.get_or_insert(name, Household {}).paid += payment.amount
     total += payment.amount
   }
 
   total
+}
+
+spec fn is_within_shares(
+  payments: Map<Name, Payment>,
+  households: Map<Name, Household>,
+  level: Int,
+) -> Bool {
+  every name, payment in payments {
+    households.get(name) is some(household)
+      and (payment.amount == 0
+        or household.paid.units + payment.amount.units <= household.share(level))
+  }
 }
 
 proof fn payments_fit(households: Map<Name, Household>, classes: [Class], level: Int) {

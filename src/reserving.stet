@@ -15,6 +15,10 @@ pub spec fn final_cost(household: Household, level: Int) -> Int {
   )
 }
 
+pub spec fn known_cost(households: Map<Name, Household>, level: Int) -> Int {
+  households.values().sum(household => final_cost(household, level))
+}
+
 pub spec fn unreported_cost(classes: [Class], level: Int) -> Int {
   range_list(0, classes.size).sum(rank => classes[rank].allowance.units * rate(level, rank))
 }
@@ -22,8 +26,7 @@ pub spec fn unreported_cost(classes: [Class], level: Int) -> Int {
 // What the fund has to hold, in parts, to bring everybody up to this level. Nothing is rounded, so
 // that it doesn't matter how the allowance is later split into claims.
 pub spec fn total_cost(households: Map<Name, Household>, classes: [Class], level: Int) -> Int {
-  households.values().sum(household => final_cost(household, level))
-    + unreported_cost(classes, level)
+  known_cost(households, level) + unreported_cost(classes, level)
 }
 
 pub fn cost_in_parts(households: Map<Name, Household>, classes: [Class], level: Level) -> i128 {

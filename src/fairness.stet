@@ -1,0 +1,116 @@
+// What a round can never do to a household, stated without the percentage that it sets.
+
+import ./amounts { Name, whole }
+import ./fund { Fund, paid_to }
+import ./households { Household, Loss, rate }
+import ./rounds { Round, payment_to }
+
+// The household's assessed damage, in cents.
+spec fn damage(household: Household) -> Int {
+  claim result >= 0
+
+  household.losses.values()
+    .sum(loss => if loss.status is :assessed { loss.amount.units } else { 0 })
+}
+
+spec fn is_only_in_class(household: Household, rank: Int) -> Bool {
+  every loss in household.losses.values() { loss.status is :open or loss.rank == rank }
+}
+
+// What the household has had once the round is paid, in cents.
+spec fn paid_after(fund: Fund, round: Round, name: Name) -> Int {
+  paid_to(fund.households, name) + payment_to(round.payments, name)
+}
+
+// If a round pays one household anything, no other in its class ends with a smaller fraction of its
+// damage covered, beyond the fraction of a cent that's rounded away.
+pub proof fn nobody_is_overtaken(fund: Fund, payee: Name, other: Name, rank: Int) {
+  require fund.households.has(payee) and is_only_in_class(fund.households[payee], rank)
+  require fund.households.has(other) and is_only_in_class(fund.households[other], rank)
+  claim if fund.plan_round() returns round {
+    if payment_to(round.payments, payee) > 0 {
+      paid_after(fund, round, payee) * damage(fund.households[other])
+        < (paid_after(fund, round, other) + 1) * damage(fund.households[payee])
+    }
+  }
+
+  if fund.plan_round() returns round and fund.level() returns level {
+    shares_keep_order(
+      fund.households[payee],
+      fund.households[other],
+      level,
+      rank,
+      paid_after(fund, round, payee),
+      paid_after(fund, round, other),
+    )
+  }
+}
+
+// No round takes a household past its assessed damage.
+pub proof fn nobody_profits(fund: Fund, name: Name) {
+  require fund.households.has(name)
+  claim if fund.plan_round() returns round {
+    if payment_to(round.payments, name) > 0 {
+      paid_after(fund, round, name) <= damage(fund.households[name])
+    }
+  }
+
+  if fund.level() returns level { worth_is_at_most_damage(fund.households[name], level) }
+}
+
+proof fn shares_keep_order(
+  a: Household,
+  b: Household,
+  level: Int,
+  rank: Int,
+  a_has: Int,
+  b_has: Int,
+) {
+  require is_only_in_class(a, rank), is_only_in_class(b, rank)
+  claim if 0 < a_has <= a.share(level) and b_has >= b.share(level) {
+    a_has * damage(b) < (b_has + 1) * damage(a)
+  }
+
+  worth_in_one_class(a, level, rank)
+  worth_in_one_class(b, level, rank)
+  same_rate(damage(a), damage(b), rate(level, rank), a_has, b_has)
+}
+
+proof fn worth_in_one_class(household: Household, level: Int, rank: Int) {
+  require is_only_in_class(household, rank)
+  claim household.worth(level, :assessed) == damage(household) * rate(level, rank)
+
+  sum_in_one_class(household.losses.values(), level, rank)
+}
+
+proof fn sum_in_one_class(losses: [Loss], level: Int, rank: Int) {
+  require every loss in losses { loss.status is :open or loss.rank == rank }
+  claim losses.sum(loss => if loss.status == :assessed {
+    loss.amount.units * rate(level, loss.rank)
+  } else {
+    0
+  })
+    == losses.sum(loss => if loss.status is :assessed { loss.amount.units } else { 0 })
+      * rate(level, rank)
+
+  if losses.size > 0 { sum_in_one_class(losses[..losses.size - 1], level, rank) }
+}
+
+proof fn worth_is_at_most_damage(household: Household, level: Int) {
+  claim household.worth(level, :assessed) <= damage(household) * whole
+}
+
+proof fn same_rate(damage_a: Int, damage_b: Int, steps: Int, a_has: Int, b_has: Int) {
+  require damage_a >= 0, damage_b >= 0, steps >= 0
+  claim if 0 < a_has <= damage_a * steps / whole and b_has >= damage_b * steps / whole {
+    a_has * damage_b < (b_has + 1) * damage_a
+  }
+
+  if 0 < a_has <= damage_a * steps / whole and b_has >= damage_b * steps / whole {
+    prove a_has * whole <= damage_a * steps
+    prove damage_b * steps < (b_has + 1) * whole
+    prove damage_a > 0
+    prove a_has * whole * damage_b <= damage_a * steps * damage_b
+    prove damage_a * steps * damage_b < damage_a * (b_has + 1) * whole
+  }
+}
