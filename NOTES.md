@@ -26,3 +26,8 @@
 ## Other rules
 - A percentage has six decimal places and is rounded down. A household's share is rounded down to
   the cent once, over all its claims. What rounding leaves stays in the fund.
+- A household is reported as overpaid only when it's above the share that it would have if its open
+  claims were assessed as estimated. The part up to what it had after the last round that paid it
+  is blamed on the rounds, and the rest on advances.
+- A fallen percentage is compared with the highest that an earlier round set while the class had
+  assessed damage. Warnings repeat in each round for as long as they're true.

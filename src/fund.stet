@@ -5,6 +5,7 @@ import ./households { Household, Level, Loss, Status, rate }
 import ./refusals { Refusal }
 import ./reserving { Class, final_cost, known_cost, safe_level, total_cost }
 import ./rounds { Payment, Round, payment_to, total_of }
+import ./warnings { is_warned_of, warnings_at }
 
 pub data Advance { household: Name, amount: Money }
 
@@ -134,14 +135,18 @@ pub fn Fund.plan_round(self) -> Round {
   claim every name, _ in result.payments { @households.has(name) }
   claim total_of(result.payments) == result.balance.paid_now.units
   claim @paid.units + total_of(result.payments) <= @cap.units
+  claim every name, household in @households {
+    is_warned_of(result.warnings, name, household, level)
+  }
 
   safe = @level()
   proof payments_fit(@households, @classes, safe)
   Round {
     number: @rounds.size + 1,
-    percentages: rounds.percentages_at(@classes, safe),
+    percentages: rounds.percentages_at(@households, @classes, safe),
     payments: rounds.payments_at(@households, safe),
     balance: rounds.balance_at(@cap, @households, @classes, safe),
+    warnings: warnings_at(@cap, @households, @classes, @rounds, safe),
   }
 }
 
@@ -218,7 +223,9 @@ fn credit(edit households: Map<Name, Household>, payments: Map<Name, Payment>) -
       }
     }
 
-    households.get_or_insert(name, Household {}).paid += payment.amount
+    edit household = households.get_or_insert(name, Household {})
+    household.paid += payment.amount
+    household.raised_to = household.paid
     total += payment.amount
   }
 

@@ -1,4 +1,5 @@
 import ./amounts { Percent }
+import ./warnings { Fall, Warnings }
 
 fn homes_fund(cap: Money, allowance: Money = 0) -> Fund {
   Fund.new(cap, [Class { name: "homes", allowance }])
@@ -117,4 +118,71 @@ test "a round can't be paid twice or out of turn" {
   var fund = homes_fund(100)
   _ = fund.pay_round(1)
   expect fund.pay_round(each(0, 1, 3)) fails :wrong_round(2)
+}
+
+test "a round warns when an earlier one was too generous, until the fund catches up" {
+  var fund = homes_fund(1000, allowance: 1000)
+  fund.assess("c1", "ann", "homes", 1000)
+  expect fund.pay().warnings == Warnings {}
+
+  fund.assess("c2", "bob", "homes", 2000)
+  fund.set_allowance("homes", 0)
+  expected = Warnings {
+    fallen: [Fall { class: "homes", round: 1, percent: 50, shortfall: 500 }],
+    overpaid: Map.of_pairs([("ann", 250)]),
+  }
+
+  expect fund.pay().warnings == expected
+  expect fund.pay().warnings == expected
+
+  fund.set_cap(1499.99)
+  expect fund.plan_round().warnings.fallen[0].shortfall == 0.01
+  fund.set_cap(1500)
+  expect fund.pay().warnings == Warnings {}
+}
+
+test "a lower assessment is a warning even if the percentage holds" {
+  var fund = homes_fund(1000)
+  fund.assess("c1", "ann", "homes", 300)
+  _ = fund.pay()
+  fund.assess("c1", "ann", "homes", 200)
+  round = fund.pay()
+  expect round.amounts() == []
+  expect round.warnings == Warnings { overpaid: Map.of_pairs([("ann", 100)]) }
+}
+
+test "a round isn't blamed for an advance, and an estimate can justify one" {
+  var fund = homes_fund(1000)
+  fund.assess("c1", "ann", "homes", 300)
+  _ = fund.pay()
+  fund.advance("a1", "ann", 50)
+  fund.advance("a2", "bob", 70)
+  expect fund.plan_round().warnings
+    == Warnings { over_advanced: Map.of_pairs([("ann", 50), ("bob", 70)]) }
+
+  fund.estimate("c2", "bob", "homes", 70)
+  fund.assess("c1", "ann", "homes", 280)
+  expect fund.plan_round().warnings == Warnings {
+    overpaid: Map.of_pairs([("ann", 20)]),
+    over_advanced: Map.of_pairs([("ann", 50)]),
+  }
+}
+
+test "a percentage that was set before any assessment wasn't too generous" {
+  var fund = homes_fund(100)
+  expect fund.pay().percents() == [100]
+  fund.assess("c1", "ann", "homes", 400)
+  expect fund.pay().warnings == Warnings {}
+}
+
+test "a shortfall that's too large for an amount doesn't stop the round" {
+  var fund = homes_fund(100)
+  fund.assess("c1", "ann", "homes", 10)
+  _ = fund.pay()
+  for name in ["bob", "cy"] {
+    fund.assess(name, name, "homes", Money.units(Int.max_value()))
+  }
+
+  expect fund.pay().warnings.fallen
+    == [Fall { class: "homes", round: 1, percent: 100, shortfall: none }]
 }

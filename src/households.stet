@@ -29,8 +29,9 @@ pub data Loss { rank: Size, status: Status, amount: Money }
 
 pub data Household {
   losses: Map<Name, Loss> = Map(),
-  paid: Money = 0,  // This includes its advances.
-}
+  paid: Money = 0,       // This includes its advances.
+  raised_to: Money = 0,  // What `paid` was just after the last round that paid it.
+} where raised_to <= paid
 
 // What the claims with this status are worth, in parts.
 pub spec fn Household.worth(self, level: Int, status: Status) -> Int {

@@ -3,15 +3,18 @@
 import ./amounts { Amount, Money, Name, Percent, whole }
 import ./households { Household, Level, percent_at }
 import ./reserving { Class, unreported_in_parts }
+import ./warnings { Warnings }
 
 pub data Round {
   number: Size,                   // The first round is 1.
   percentages: List<Percentage>,  // There's one for each class, in order of priority.
   payments: Map<Name, Payment>,   // A household that's due nothing has no entry.
   balance: Balance,
+  warnings: Warnings,
 }
 
-pub data Percentage { class: Name, percent: Percent }
+// `assessed_claims` leaves out those that were assessed at 0.
+pub data Percentage { class: Name, percent: Percent, assessed_claims: Size }
 
 // `to_date` is all that the household has had, including this payment and its advances.
 pub data Payment { amount: Money, to_date: Money }
@@ -34,10 +37,22 @@ pub spec fn total_of(payments: Map<Name, Payment>) -> Int {
   payments.values().sum(payment => payment.amount.units)
 }
 
-pub fn percentages_at(classes: [Class], level: Level) -> List<Percentage> {
+pub fn percentages_at(
+  households: Map<Name, Household>,
+  classes: [Class],
+  level: Level,
+) -> List<Percentage> {
+  var counts = List<Size>.filled(classes.size, 0)
+  for _, household in households {
+    for _, loss in household.losses {
+      if loss.status is :assessed and loss.amount > 0 { counts[loss.rank] += 1 }
+    }
+  }
+
   List.filled_by(classes.size, rank => Percentage {
     class: classes[rank].name,
     percent: percent_at(level, rank),
+    assessed_claims: counts[rank],
   })
 }
 
