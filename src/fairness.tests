@@ -142,6 +142,13 @@ test "every round of any history passes an audit" (cap: Cents, steps: List<Step>
   _ = audited(cap, steps)
 }
 
+test "a fund loads as it was saved" (cap: Cents, steps: List<Step>) {
+  saved = audited(cap, steps)
+  loaded = Fund.from_json(saved.to_json())
+  expect loaded == saved
+  expect loaded.households.keys() == saved.households.keys()
+}
+
 // A loss is first covered by the allowance, then estimated, and then assessed, each time lower or
 // the same.
 data Arrival {

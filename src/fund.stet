@@ -1,5 +1,8 @@
 // A capped fund: what its administrator has told it, and what it has paid.
 
+part saving
+
+import json { Json }
 import ./amounts { Money, Name, whole }
 import ./households { Household, Level, Loss, Status, rate }
 import ./refusals { Refusal }
@@ -225,7 +228,7 @@ fn credit(edit households: Map<Name, Household>, payments: Map<Name, Payment>) -
 
     edit household = households.get_or_insert(name, Household {})
     household.paid += payment.amount
-    household.raised_to = household.paid
+    household.raised_to = payment.to_date
     total += payment.amount
   }
 

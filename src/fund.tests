@@ -186,3 +186,31 @@ test "a shortfall that's too large for an amount doesn't stop the round" {
   expect fund.pay().warnings.fallen
     == [Fall { class: "homes", round: 1, percent: 100, shortfall: none }]
 }
+
+fn saved_example() -> Text {
+  var fund = homes_fund(100, allowance: 50)
+  fund.assess("c1", "ann", "homes", 150)
+  fund.advance("a1", "ann", 10)
+  _ = fund.pay_round(1)
+  fund.to_json()
+}
+
+test "a saved fund whose rounds don't add up is refused" {
+  (from, to) = each(
+    (`"cap":100.00`, `"cap":74.99`),
+    (`"number":1`, `"number":2`),
+    (`"amount":65.00`, `"amount":66.00`),
+    (`"a1":{"household":"ann"`, `"a1":{"household":"bob"`),
+    (`"payments":{"ann"`, `"payments":{"bob"`),
+    (`"percentages":[{"class":"homes"`, `"percentages":[{"class":"boats"`),
+  )
+  expect Fund.from_json(saved_example().replace(from, to)) fails Refusal.damaged_round(1)
+}
+
+test "a damaged file is refused, or gives a fund that can plan a round" (position: u16, byte: u8?) {
+  var text = saved_example().into_bytes()
+  at = Int(position) % text.size
+  if byte is some(new) { text[at] = new } else { text.truncate(at) }
+  fund = Fund.from_json(text) catch _ { return }
+  expect fund.plan_round().balance.paid_now <= fund.left()
+}

@@ -12,6 +12,7 @@ pub type Refusal =
   | different_advance(reference: Name)
   | not_enough_left(left: Money)
   | wrong_round(next: Size)
+  | damaged_round(number: Size)
 
 pub Refusal is Shown {
   fn text(self) -> Text {
@@ -27,6 +28,7 @@ pub Refusal is Shown {
         "advance {reference} was recorded with another household or amount"
       :not_enough_left(left) => "the fund has only {left} left"
       :wrong_round(next) => "the next round to pay is {next}"
+      :damaged_round(number) => "round {number} doesn't agree with the rest of the fund"
     }
   }
 }

@@ -1,0 +1,79 @@
+// A fund as JSON, to keep between rounds. Only the facts are saved, and the totals are added up
+// again when it's loaded. A past round is kept as it was paid, and is never worked out again.
+
+part of fund
+
+data SavedFund {
+  cap: Money,
+  classes: List<Class>,
+  claims: Map<Name, Map<Name, SavedClaim>>,  // By household, and then by reference.
+  advances: Map<Name, Advance>,
+  rounds: List<Round>,
+}
+
+data SavedClaim { class: Name, status: Status, amount: Money }
+
+SavedFund is Json { is_saved = true }
+
+pub fn Fund.to_json(self) -> Text {
+  var claims = Map<Name, Map<Name, SavedClaim>>()
+  for name, household in @households {
+    edit saved = claims.get_or_insert(name, Map())
+    for reference, loss in household.losses {
+      saved[reference] = SavedClaim {
+        class: @classes[loss.rank].name,
+        status: loss.status,
+        amount: loss.amount,
+      }
+    }
+  }
+
+  json.encode(SavedFund {
+    cap: @cap,
+    classes: @classes,
+    claims,
+    advances: @advances,
+    rounds: @rounds,
+  })
+}
+
+pub fn Fund.from_json(text: [u8]) -> Fund fails json.Error | Refusal {
+  saved = json.decode_saved<SavedFund>(text)
+  var fund = Fund.new(saved.cap, saved.classes)
+  for household, claims in saved.claims {
+    fund.add_household(household)
+    for reference, each in claims {
+      loss = Loss { rank: fund.rank_of(each.class), status: each.status, amount: each.amount }
+      fund.record_loss(reference, household, loss)
+    }
+  }
+
+  for reference, advance in saved.advances {
+    fund.advance(reference, advance.household, advance.amount)
+  }
+
+  for round in saved.rounds { fund.restore_round(round) }
+  fund
+}
+
+// This keeps a household that has only advances in its place in the order.
+fn Fund.add_household(edit self, name: Name) {
+  if not @households.has(name) { @households[name] = Household {} }
+}
+
+fn Fund.restore_round(edit self, round: Round) fails Refusal {
+  number = @rounds.size + 1
+  var total: i128 = 0
+  for name, payment in round.payments {
+    household = @households.get(name) else fail :damaged_round(number)
+    if payment.to_date - payment.amount > household.paid { fail :damaged_round(number) }
+    total += payment.amount.units
+  }
+
+  is_sound = round.number == number
+    and round.percentages.map(each => each.class) == @classes.map(class => class.name)
+    and total == round.balance.paid_now.units
+    and total <= @left().units
+  if not is_sound { fail :damaged_round(number) }
+  @record_round(round)
+}
