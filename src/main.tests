@@ -1,0 +1,110 @@
+// These tests run the real main on a simulated machine.
+
+import server/scenarios { CommandResult, read_file, run_command }
+
+const header = "kind,reference,household,class,amount\n"
+
+const january = """
+  kind,reference,household,class,amount
+  advance,A-1,Aroha,,100
+  assessment,C-1,Aroha,homes,1000
+  estimate,C-2,Ben,homes,500
+  """
+
+const march = """
+  kind,reference,household,class,amount
+  assessment,C-2,Ben,homes,1500
+  assessment,C-3,Chen,homes,1500
+  advance,A-2,Dev,,30
+  allowance,,,homes,0
+  cap,,,,1030
+  """
+
+fn with_fund(scene: fn()) {
+  scenarios.run(main, autostart: false, files: [("january", january), ("march", march)], () => {
+    expect run_command("new fund --cap 1000 --class homes=1000") == CommandResult {}
+    expect run_command("record fund january") == CommandResult {}
+    scene()
+  })
+}
+
+fn refused(message: Str) -> CommandResult {
+  CommandResult { exit_code: 1, stderr: "quakefund: {message}\n" }
+}
+
+test "each kind of row reaches the fund" with scenarios {
+  var expected = Fund.new(1030, [Class { name: "homes", allowance: 0 }])
+  expected.advance("A-1", "Aroha", 100)
+  expected.advance("A-2", "Dev", 30)
+  expected.assess("C-1", "Aroha", "homes", 1000)
+  expected.assess("C-2", "Ben", "homes", 1500)
+  expected.assess("C-3", "Chen", "homes", 1500)
+  expected.estimate("C-4", "Chen", "homes", 0.5)
+  with_fund(() => {
+    expect run_command("record fund march") == CommandResult {}
+    expect run_command("record fund -", input: "{header}estimate, C-4, Chen , homes, 0.5\r\n")
+      == CommandResult {}
+    expect Fund.from_json(read_file("fund") else "") == expected
+  })
+}
+
+test "one bad row keeps the whole file out" with scenarios {
+  (row, message) = each(
+    ("advance,A-9,Ben,,890.01", "line 3: the fund has only 890.00 left"),
+    (
+      "advance,A-9,Ben,homes,1",
+      "line 3: the kind advance takes a reference and a household, and no class",
+    ),
+    ("assessment,C-2,Benn,homes,1", "line 3: claim C-2 belongs to household Ben"),
+    ("assessment,C-9,Ben,homes,-1", "amount: must be at least 0, on line 3"),
+    (
+      "assessment,C-9,Ben,homes,1.005",
+      "amount: must be a number with at most 2 decimal places, on line 3",
+    ),
+    (
+      "assessment,C-9,Ben,homes,",
+      "amount: is empty, but must be a number with at most 2 decimal places, on line 3",
+    ),
+    (
+      "assessment,C-9,Ben,homes,1,000",
+      "a row has a different number of cells than the header, on line 3",
+    ),
+    (
+      "refund,C-9,Ben,homes,1",
+      "kind: must be one of the allowed values (estimate, assessment, advance, allowance, cap), on line 3",
+    ),
+  )
+  with_fund(() => {
+    before = read_file("fund")
+    expect run_command("record fund -", input: "{header}advance,A-8,Ben,,10\n{row}\n")
+      == refused(message)
+    expect read_file("fund") == before
+  })
+}
+
+test "a file with no header is refused" with scenarios {
+  input = each("", "advance,A-8,Ben,,10\n")
+  with_fund(() => {
+    expect run_command("record fund -", input: input)
+      == refused("line 1: the header needs the columns kind,reference,household,class,amount")
+  })
+}
+
+test "a fund is never overwritten, made by accident or read from something else" with scenarios {
+  with_fund(() => {
+    expect run_command("new fund --cap 5 --class homes=0") == refused(`"fund": it already exists`)
+    expect run_command("record other march") == refused(`"other": no such file or folder`)
+    expect run_command("record march fund")
+      == refused("march: not a sound fund: must be JSON, but has a syntax error at byte 0")
+    expect read_file("other") is none
+  })
+}
+
+test "a fund needs a cap, a class and an allowance" with scenarios {
+  with_fund(() => {
+    expect run_command("new other --cap 5") == refused("a fund needs at least one class")
+    for options in ["--class homes=0", "--cap 5 --class homes", "--cap 5 --class homes=-1"] {
+      expect run_command("new other {options}").exit_code == 2
+    }
+  })
+}
