@@ -6,12 +6,16 @@ import system
 import ./amounts { Amount, Money, Name }
 import ./entries
 import ./fund { Fund }
+import ./report { Report }
 import ./reserving { Class }
 
 // Sets safe interim payments from a capped earthquake fund.
 type Command =
-  | new(fund: cli.File, Terms)                       // start a fund, in a new file
+  | new(fund: cli.File, Terms)  // start a fund, in a new file
   | record(fund: cli.File, entries: cli.FileOrDash)  // add a CSV file's rows: all of them, or none
+  | plan(fund: cli.File, Output)  // print what the next round would pay, and change nothing
+  | pay(fund: cli.File, round: Int, Output)  // record the next round as paid, and print it
+  | show(fund: cli.File, round: Int, Output)  // print a round that was paid
 
 data Terms {
   cap: Money,  // the most that the fund may ever pay
@@ -19,7 +23,12 @@ data Terms {
   classes: List<ClassOption>,
 }
 
+data Output {
+  json: Bool,  // print JSON
+}
+
 Command is cli.Cli
+Output is cli.Cli
 Terms is cli.Cli { cap as "--cap AMOUNT", classes as "--class NAME=ALLOWANCE" }
 
 // The allowance has no default, since a forgotten one would let the first round empty the fund.
@@ -39,36 +48,82 @@ ClassOption is Shown, FromText {
   }
 }
 
-data Unreadable { file: Text, reason: Text }
+type Failure =
+  | unreadable(file: Text, reason: Text)
+  | not_paid(round: Int)
+  | lost_report(round: Int, reason: Text)
 
-Unreadable is Shown {
-  fn text(self) -> Text { "{@file}: {@reason}" }
+Failure is Shown {
+  fn text(self) -> Text {
+    match self {
+      :unreadable(file, reason) => "{file}: {reason}"
+      :not_paid(round) => "round {round} hasn't been paid"
+      :lost_report(round, reason) =>
+        "round {round} is recorded as paid, so use `show` to print it: {reason}"
+    }
+  }
 }
 
 fn load(file: cli.File, saved: [u8]) -> Fund {
   Fund.from_json(saved) catch e {
-    fail Unreadable { file: file.text(), reason: "not a sound fund: {e}" }
+    fail Failure.unreadable(file.text(), "not a sound fund: {e}")
   }
 }
 
-// Other runs wait meanwhile, and the file is left as it was if `change` fails.
-fn update<E>(file: cli.File, change: pure fn(edit Fund) fails E) {
+// Returns the fund as it was saved. Other runs wait meanwhile, and the file is left as it was if
+// `change` fails.
+fn update<E>(file: cli.File, change: pure fn(edit Fund) fails E) -> Fund {
+  var changed: Fund? = none
   io.update(file.path(), saved => {
     var fund = load(file, saved else fail io.error(file.path(), :missing))
     change(edit fund)
-    fund.to_json().into_bytes()
+    contents = fund.to_json().into_bytes()
+    changed = fund
+    contents
   })
+
+  changed else panic("an update that succeeds has run its closure")
+}
+
+fn print(report: Report, output: Output) {
+  io.write_stdout(if output.json { report.to_json() } else { report.to_text() })
+}
+
+fn record(file: cli.File, source: cli.FileOrDash) {
+  text = io.reader_or_stdin(source.path()).read_all().into_text()
+    else fail Failure.unreadable(source.text(), "not UTF-8")
+  _ = update(file, (edit fund) => entries.record_all(edit fund, text))
+}
+
+// The round is saved before it's printed, so nobody is sent money that the fund has forgotten.
+fn pay(file: cli.File, number: Int, output: Output) {
+  claim before print(_, _) { io.update returned _ }
+
+  fund = update(file, (edit fund) => { _ = fund.pay_round(number) })
+  print(paid_round(fund, number), output) catch io.Error(e) {
+    fail Failure.lost_report(number, "{e}")
+  }
+}
+
+fn paid_round(fund: Fund, number: Int) -> Report {
+  round = fund.rounds.first_where(each => each.number == number) else fail Failure.not_paid(number)
+  Report { is_paid: true, round }
 }
 
 fn run(command: Command) {
   match command {
-    :new(file, terms) =>
-      io.save_new(file.path(), Fund.new(terms.cap, terms.classes.map(each => each.class)).to_json())
-    :record(file, source) => {
-      text = io.reader_or_stdin(source.path()).read_all().into_text()
-        else fail Unreadable { file: source.text(), reason: "not UTF-8" }
-      update(file, (edit fund) => entries.record_all(edit fund, text))
+    :new(file, terms) => {
+      fund = Fund.new(terms.cap, terms.classes.map(each => each.class))
+      io.save_new(file.path(), fund.to_json())
     }
+    :record(file, source) => record(file, source)
+    :plan(file, output) => {
+      fund = load(file, io.read(file.path()))
+      print(Report { is_paid: false, round: fund.plan_round() }, output)
+    }
+    :pay(file, number, output) => pay(file, number, output)
+    :show(file, number, output) =>
+      print(paid_round(load(file, io.read(file.path())), number), output)
   }
 }
 

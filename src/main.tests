@@ -1,6 +1,9 @@
 // These tests run the real main on a simulated machine.
 
-import server/scenarios { CommandResult, read_file, run_command }
+import json
+import server/scenarios {
+  CommandResult, check_all_or_nothing, check_concurrent, read_file, run_command, start_command,
+}
 
 const header = "kind,reference,household,class,amount\n"
 
@@ -107,4 +110,92 @@ test "a fund needs a cap, a class and an allowance" with scenarios {
       expect run_command("new other {options}").exit_code == 2
     }
   })
+}
+
+const first_round = """
+  Class  Payout  Assessed claims
+  homes     40%                1
+
+  Household  Payment  Paid to date
+  Aroha       300.00        400.00
+
+  Paid before, with advances      100.00
+  Paid in this round              300.00
+  Reserved for open claims        200.00
+  Reserved for unreported losses  400.00
+  Unallocated                       0.00
+  """
+
+const second_round = """
+  Class  Payout  Assessed claims
+  homes     20%                3
+
+  Household  Payment  Paid to date
+  Ben         300.00        300.00
+  Chen        300.00        300.00
+
+  Paid before, with advances      430.00
+  Paid in this round              600.00
+  Reserved for open claims          0.00
+  Reserved for unreported losses    0.00
+  Unallocated                       0.00
+
+  Warning: round 1 set homes at 40%, which now needs 600.00 more.
+  Warning: earlier rounds put Aroha 200.00 above its share.
+  Warning: advances put Dev 30.00 above its share.
+  """
+
+fn printed(title: Str, body: Str) -> CommandResult {
+  CommandResult { stdout: "{title}\n\n{body}\n" }
+}
+
+test "a round is planned, paid once, and shown later as it was paid" with scenarios {
+  with_fund(() => {
+    expect run_command("plan fund") == printed("Plan for round 1 (not paid)", first_round)
+    expect run_command("show fund 1") == refused("round 1 hasn't been paid")
+    expect run_command("pay fund 1") == printed("Round 1", first_round)
+    expect run_command("pay fund 1") == refused("the next round to pay is 2")
+    expect run_command("plan fund").stdout.contains("No payments.")
+
+    expect run_command("record fund march") == CommandResult {}
+    expect run_command("pay fund 2") == printed("Round 2", second_round)
+    expect run_command("show fund 1") == printed("Round 1", first_round)
+    expect run_command("show fund 2") == printed("Round 2", second_round)
+  })
+}
+
+test "JSON says whether the round was paid" with scenarios {
+  with_fund(() => {
+    plan = run_command("plan fund --json").stdout
+    paid = run_command("pay fund 1 --json").stdout
+    expect paid == plan.replace(`"is_paid": false`, `"is_paid": true`) and paid != plan
+    expect json.parse(paid).at("round").at("payments").at("Aroha").at("amount").decode<Money>()
+      == 300
+  })
+}
+
+test "a round whose report was lost can be shown" with scenarios {
+  with_fund(() => {
+    process = start_command("pay fund 1")
+    process.close_output()
+    expect process.wait_for_exit(1m) == 1
+    expect run_command("show fund 1") == printed("Round 1", first_round)
+  })
+}
+
+table Concurrent | arguments: Str {
+  record         | "record fund march"
+  plan           | "plan fund"
+  pay            | "pay fund 1"
+}
+
+test "two commands at once act as if one ran after the other" with scenarios {
+  first = each(Concurrent.all)
+  second = each(Concurrent.all)
+  with_fund(() => check_concurrent(first.arguments, second.arguments))
+}
+
+test "whatever fails, the fund is the old one or the new one" with scenarios {
+  command = each("record fund march", "pay fund 1")
+  with_fund(() => check_all_or_nothing(command, reads: ["plan fund", "show fund 1"]))
 }
