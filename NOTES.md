@@ -31,3 +31,11 @@
   is blamed on the rounds, and the rest on advances.
 - A fallen percentage is compared with the highest that an earlier round set while the class had
   assessed damage. Warnings repeat in each round for as long as they're true.
+- Names and references are compared exactly, so "ann" and "Ann" are two households. They can't be
+  empty or have control characters. Spaces around a CSV cell are dropped, and the library refuses them.
+- A claim's reference is unique in the fund. Its class can be corrected, but not its household: to
+  move a claim, assess it at 0 and use a new reference.
+- An assessed claim can't go back to an estimate. Further damage is a new claim.
+- A recorded advance or a paid round can't be changed or withdrawn.
+- Rounds are paid in order, by number, and a round with no payments still counts.
+- An amount can't be negative, and one with a fraction of a cent is refused and not rounded.
