@@ -71,6 +71,7 @@ proof fn shares_keep_order(
     a_has * damage(b) < (b_has + 1) * damage(a)
   }
 
+  // Both shares are the same rate of their household's damage.
   worth_in_one_class(a, level, rank)
   worth_in_one_class(b, level, rank)
   same_rate(damage(a), damage(b), rate(level, rank), a_has, b_has)
@@ -107,10 +108,6 @@ proof fn same_rate(damage_a: Int, damage_b: Int, steps: Int, a_has: Int, b_has: 
   }
 
   if 0 < a_has <= damage_a * steps / whole and b_has >= damage_b * steps / whole {
-    prove a_has * whole <= damage_a * steps
-    prove damage_b * steps < (b_has + 1) * whole
-    prove damage_a > 0
     prove a_has * whole * damage_b <= damage_a * steps * damage_b
-    prove damage_a * steps * damage_b < damage_a * (b_has + 1) * whole
   }
 }

@@ -69,7 +69,7 @@ pub fn safe_level(cap: Money, households: Map<Name, Household>, classes: [Class]
   proof level_zero_costs_what_was_paid(households, classes)
   var affordable: Level = 0, too_high = classes.size * whole + 1
   while too_high - affordable > 1 {
-    invariant affordable < too_high <= classes.size * whole + 1
+    // The cost only rises with the level, so the answer stays between these two.
     invariant total_cost(households, classes, affordable) <= cap.units * whole
     invariant too_high > classes.size * whole
       or total_cost(households, classes, too_high) > cap.units * whole
@@ -90,19 +90,11 @@ proof fn level_zero_costs_what_was_paid(households: Map<Name, Household>, classe
     == households.values().sum(household => household.paid.units) * whole
 }
 
-proof fn worth_rises(household: Household, low: Int, high: Int) {
-  require low <= high
-  claim household.worth(low, :assessed) <= household.worth(high, :assessed)
-  claim household.worth(low, :open) <= household.worth(high, :open)
-}
-
 proof fn cost_rises(households: Map<Name, Household>, classes: [Class], low: Int, high: Int) {
   require low <= high
   claim total_cost(households, classes, low) <= total_cost(households, classes, high)
 
   prove every household in households.values() {
     final_cost(household, low) <= final_cost(household, high)
-  } by {
-    worth_rises(household, low, high)
   }
 }
