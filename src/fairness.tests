@@ -2,7 +2,7 @@
 
 import ./amounts { Money }
 import ./reserving { Class }
-import ./warnings { Warnings }
+import ./warnings { Fall, Warnings }
 
 // There are few of everything, so that steps often meet.
 type Person = ann | bob | cy
@@ -20,19 +20,33 @@ type Step =
 
 data Damage { person: Person, slot: Slot, kind: Kind, cents: Int, is_assessed: Bool }
 
+data Payout { person: Person, cents: Int, is_advance: Bool }
+
+// A percentage that a round set for a class that had assessed damage.
+data Precedent { round: Int, kind: Kind, rate: Int }
+
 data Audit {
   cap: Int,
   allowances: [Int; 2] = [0, 0],
   damages: List<Damage> = [],
-  payouts: List<(Person, Int)> = [],
+  payouts: List<Payout> = [],
+  precedents: List<Precedent> = [],
+  rounds: Int = 0,
 }
 
 const hundred_percent = 100_000_000
 
-fn Audit.total(self) -> Int { @payouts.sum(payout => payout.1) }
+fn Audit.total(self) -> Int { @payouts.sum(payout => payout.cents) }
 
 fn Audit.had(self, person: Person) -> Int {
-  @payouts.filter(payout => payout.0 == person).sum(payout => payout.1)
+  @payouts.filter(payout => payout.person == person).sum(payout => payout.cents)
+}
+
+// The advances that the person has had since a round last paid them.
+fn Audit.advanced_lately(self, person: Person) -> Int {
+  own = @payouts.filter(payout => payout.person == person)
+  last_payment = own.find_last_where(payout => not payout.is_advance) else -1
+  own[last_payment + 1..].sum(payout => payout.cents)
 }
 
 // In cents, times `hundred_percent`.
@@ -42,10 +56,35 @@ fn Audit.entitled(self, person: Person, rates: [Int], with_open: Bool) -> Int {
     .sum(each => each.cents * rates[Int(each.kind)])
 }
 
-fn Audit.can_afford(self, rates: [Int]) -> Bool {
+fn Audit.can_afford(self, rates: [Int], extra: Int = 0) -> Bool {
   known =
     Person.all.sum(person => max(@had(person) * hundred_percent, @entitled(person, rates, true)))
-  known + @allowances[0] * rates[0] + @allowances[1] * rates[1] <= @cap * hundred_percent
+  known + @allowances[0] * rates[0] + @allowances[1] * rates[1] <= (@cap + extra) * hundred_percent
+}
+
+// The latest money is the first to be blamed.
+fn Audit.check_excess(self, warnings: Warnings, person: Person, excess: Int) {
+  by_advances = min(excess, @advanced_lately(person))
+  by_rounds = excess - by_advances
+  expect warnings.overpaid.get(person.name)?.units == if by_rounds > 0 { by_rounds } else { none }
+  expect warnings.over_advanced.get(person.name)?.units
+    == if by_advances > 0 { by_advances } else { none }
+}
+
+fn Audit.check_falls(self, falls: [Fall], rates: [Int]) {
+  peaks = Kind.all.filter_map(kind => {
+    higher = @precedents.filter(each => each.kind == kind and each.rate > rates[Int(kind)])
+    higher.sorted_by(each => (-each.rate, each.round)).first()
+  })
+
+  expect falls.map(fall => (fall.class[..], Int(fall.round), fall.percent.units))
+    == peaks.map(peak => (peak.kind.name, peak.round, peak.rate))
+  for at, peak in peaks {
+    restored = if peak.kind is :homes { [peak.rate, 0] } else { [hundred_percent, peak.rate] }
+    shortfall = falls[at].shortfall else panic("these amounts are small")
+    expect @can_afford(restored, extra: shortfall.units)
+    expect not @can_afford(restored, extra: shortfall.units - 1)
+  }
 }
 
 fn Audit.check_round(edit self, round: Round) {
@@ -58,20 +97,32 @@ fn Audit.check_round(edit self, round: Round) {
     expect not @can_afford([hundred_percent, rates[1] + 1])
   }
 
+  @rounds += 1
+  expect round.number == @rounds
+  @check_falls(round.warnings.fallen, rates)
+  for rank, kind in Kind.all {
+    assessed = @damages.count(each => each.kind == kind and each.is_assessed and each.cents > 0)
+    expect round.percentages[rank].assessed_claims == assessed
+    if assessed > 0 {
+      @precedents.push(Precedent { round: @rounds, kind, rate: rates[rank] })
+    }
+  }
+
   paid_before = @total()
   var reserved = 0
   for person in Person.all {
     due = max(@entitled(person, rates, false) / hundred_percent - @had(person), 0)
-    @payouts.push((person, due))
+    if due > 0 {
+      @payouts.push(Payout { person, cents: due, is_advance: false })
+    }
+
     expect round.payments.get(person.name)
         .map(payment => (payment.amount.units, payment.to_date.units))
       == if due > 0 { (due, @had(person)) } else { none }
 
     expected = @entitled(person, rates, true) / hundred_percent
     reserved += max(expected - @had(person), 0)
-    warned = (round.warnings.overpaid.get(person.name) else 0)
-      + (round.warnings.over_advanced.get(person.name) else 0)
-    expect warned.units == max(@had(person) - expected, 0)
+    @check_excess(round.warnings, person, max(@had(person) - expected, 0))
   }
 
   unreported = (@allowances[0] * rates[0] + @allowances[1] * rates[1]) / hundred_percent
@@ -120,7 +171,7 @@ fn audited(cap: Cents, steps: [Step]) -> Fund {
         expect fund.advance("{at}", person.name, Money.units(cents)) fails :not_enough_left(_)
       } else {
         fund.advance("{at}", person.name, Money.units(cents))
-        audit.payouts.push((person, cents))
+        audit.payouts.push(Payout { person, cents, is_advance: true })
       }
       :cap(cents) => if cents < audit.total() {
         expect fund.set_cap(Money.units(cents)) fails :cap_below_paid(_)
@@ -140,6 +191,11 @@ fn audited(cap: Cents, steps: [Step]) -> Fund {
 
 test "every round of any history passes an audit" (cap: Cents, steps: List<Step>) {
   _ = audited(cap, steps)
+}
+
+// Percentages rise and fall far more often in these.
+test "a history with a round after every step passes an audit" (cap: Cents, steps: List<Step>) {
+  _ = audited(cap, steps.flat_map(step => [step, :round]))
 }
 
 test "a fund loads as it was saved" (cap: Cents, steps: List<Step>) {

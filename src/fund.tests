@@ -1,4 +1,5 @@
 import ./amounts { Percent }
+import ./rounds { Percentage }
 import ./warnings { Fall, Warnings }
 
 fn homes_fund(cap: Money, allowance: Money = 0) -> Fund {
@@ -173,6 +174,62 @@ test "a percentage that was set before any assessment wasn't too generous" {
   expect fund.pay().percents() == [100]
   fund.assess("c1", "ann", "homes", 400)
   expect fund.pay().warnings == Warnings {}
+}
+
+test "a class whose claims were all rejected sets no percentage to fall from" {
+  var fund = homes_fund(100)
+  fund.assess("c1", "ann", "homes", 0)
+  expect fund.pay().percentages == [Percentage { class: "homes", percent: 100, assessed_claims: 0 }]
+  fund.assess("c2", "bob", "homes", 400)
+  expect fund.pay().warnings == Warnings {}
+}
+
+test "a fall is measured from the highest percentage, and names the first round that set it" {
+  var fund = homes_fund(600, allowance: 1400)
+  fund.assess("c1", "ann", "homes", 100)
+  expect fund.pay().percents() == [40]
+  fund.set_allowance("homes", 900)
+  expect fund.pay().percents() == [60]
+  expect fund.pay().percents() == [60]
+
+  fund.set_allowance("homes", 1080)
+  round = fund.pay()
+  expect round.percents() == [50]
+  expect round.warnings.fallen == [Fall { class: "homes", round: 2, percent: 60, shortfall: 108 }]
+}
+
+test "a shortfall is rounded up, so that adding it to the cap restores the percentage" {
+  var fund = homes_fund(100)
+  fund.assess("c1", "ann", "homes", 400)
+  expect fund.pay().percents() == [25]
+  fund.assess("c2", "bob", "homes", 100.01)
+  expect fund.plan_round().warnings.fallen[0].shortfall == 25.01
+
+  fund.set_cap(125)
+  expect fund.plan_round().percents()[0] < 25
+  fund.set_cap(125.01)
+  expect fund.plan_round().percents()[0] >= 25
+}
+
+test "each class has its own fall, and a later one's shortfall covers those ahead of it" {
+  var fund =
+    Fund.new(150, [Class { name: "homes", allowance: 0 }, Class { name: "contents", allowance: 0 }])
+  fund.assess("c1", "ann", "homes", 100)
+  expect fund.pay().percents() == [100, 100]
+  fund.assess("c2", "ann", "contents", 100)
+  second = fund.pay()
+  expect second.percents() == [100, 50] and second.warnings == Warnings {}
+
+  fund.assess("c3", "bob", "homes", 20)
+  contents = Fall { class: "contents", round: 2, percent: 50, shortfall: 20 }
+  expect fund.plan_round().percents() == [0, 0]
+  expect fund.plan_round().warnings.fallen
+    == [Fall { class: "homes", round: 1, percent: 100, shortfall: 20 }, contents]
+
+  fund.set_cap(200)
+  fund.assess("c4", "cy", "contents", 100)
+  expect fund.plan_round().percents() == [100, 30]
+  expect fund.plan_round().warnings.fallen == [contents]
 }
 
 test "a shortfall that's too large for an amount doesn't stop the round" {
