@@ -1,9 +1,12 @@
-// What a round can never do to a household, stated without the percentage that it sets.
+// What a round can never do to a household or to the administrator, stated without the way that it
+// works out its percentages.
 
 import ./amounts { Name, whole }
 import ./fund { Fund, paid_to }
 import ./households { Household, Loss, rate }
+import ./reserving { cost_rises }
 import ./rounds { Round, payment_to }
+import ./warnings { fallen_ranks, has_fallen, precedent }
 
 // The household's assessed damage, in cents.
 spec fn damage(household: Household) -> Int {
@@ -56,6 +59,55 @@ pub proof fn nobody_profits(fund: Fund, name: Name) {
   }
 
   if fund.level() returns level { worth_is_at_most_damage(fund.households[name], level) }
+}
+
+// If an earlier round showed a class with assessed claims at a higher percentage, there's a
+// warning.
+pub proof fn no_fall_is_missed(fund: Fund, earlier: Round, rank: Size) {
+  require fund.rounds.has(earlier), rank < fund.classes.size
+  claim if fund.plan_round() returns round and earlier.percentages.get(rank) is some(then) {
+    if then.assessed_claims > 0 and then.percent > round.percentages[rank].percent {
+      any fall in round.warnings.fallen {
+        fall.class == fund.classes[rank].name and fall.percent >= then.percent
+      }
+    }
+  }
+
+  if fund.plan_round() returns round and fund.level() returns level {
+    ranks = fallen_ranks(fund.rounds, fund.classes.size, level)
+    if precedent(earlier, rank) > rate(level, rank) {
+      prove has_fallen(fund.rounds, rank, level)
+      prove range_list(0, fund.classes.size)[rank] == rank
+      prove ranks.has(rank)
+      if ranks.find(rank) is some(at) {
+        prove round.warnings.fallen[at].class == fund.classes[rank].name
+        prove round.warnings.fallen[at].percent.units >= precedent(earlier, rank)
+      }
+    }
+  }
+}
+
+// Raising the cap by a warning's shortfall brings its percentage back, and nothing less does.
+pub proof fn the_shortfall_restores(fund: Fund, topped_up: Fund, at: Size, rank: Size) {
+  require identical(topped_up.households, fund.households),
+    identical(topped_up.classes, fund.classes)
+  require rank < fund.classes.size
+  claim if fund.plan_round() returns round and topped_up.plan_round() returns next {
+    if round.warnings.fallen.get(at) is some(fall) and fall.class == fund.classes[rank].name {
+      (next.percentages[rank].percent >= fall.percent)
+        == (fall.shortfall is some(more) and topped_up.cap.units >= fund.cap.units + more.units)
+    }
+  }
+
+  if fund.plan_round() returns round
+      and fund.level() returns level
+      and topped_up.level() returns raised {
+    if round.warnings.fallen.get(at) is some(fall) and fall.class == fund.classes[rank].name {
+      prove fallen_ranks(fund.rounds, fund.classes.size, level)[at] == rank
+      restored = rank * whole + fall.percent.units
+      if restored <= raised { cost_rises(fund.households, fund.classes, restored, raised) }
+    }
+  }
 }
 
 proof fn shares_keep_order(

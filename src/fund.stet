@@ -7,8 +7,8 @@ import ./amounts { Money, Name, whole }
 import ./households { Household, Level, Loss, Status, rate }
 import ./refusals { Refusal }
 import ./reserving { Class, final_cost, known_cost, safe_level, total_cost }
-import ./rounds { Payment, Round, payment_to, total_of }
-import ./warnings { is_warned_of, warnings_at }
+import ./rounds { Payment, Round, assessed_in, is_numbered, payment_to, total_of }
+import ./warnings { is_warned_of, lists_falls, warnings_at }
 
 pub data Advance { household: Name, amount: Money }
 
@@ -32,6 +32,11 @@ pub type Fund {
     paid_to(@households, name)
       == advanced_to(@advances, name) + @rounds.sum(round => payment_to(round.payments, name))
   }
+  // A number picks out one round, and a name picks out one class.
+  claim is_numbered(@rounds)
+  claim every rank, class in @classes {
+    every ahead in 0..rank { @classes[ahead].name != class.name }
+  }
   // Nothing takes money back from a household.
   claim every pub method {
     every name: Name { paid_to(@households, name) >= paid_to(old @households, name) }
@@ -49,7 +54,12 @@ spec fn advanced_to(advances: Map<Name, Advance>, name: Name) -> Int {
 pub fn Fund.new(cap: Money, classes: [Class]) -> Fund fails Refusal {
   if classes.is_empty() { fail :no_classes }
   var names = Set<Name>()
-  for class in classes {
+  for rank, class in classes {
+    invariant every done in 0..rank { names.has(classes[done].name) }
+    invariant every done in 0..rank {
+      every ahead in 0..done { classes[ahead].name != classes[done].name }
+    }
+
     if not names.add(class.name) { fail :repeated_class(class.name) }
   }
 
@@ -123,10 +133,14 @@ pub fn Fund.level(self) -> Level {
 pub fn Fund.plan_round(self) -> Round {
   spec level = @level()
 
+  claim result.number == @rounds.size + 1
+
   // It announces the level that it pays.
   claim result.percentages.size == @classes.size
   claim every rank, shown in result.percentages {
-    shown.class == @classes[rank].name and shown.percent.units == rate(level, rank)
+    shown.class == @classes[rank].name
+      and shown.percent.units == rate(level, rank)
+      and shown.assessed_claims == assessed_in(@households, rank)
   }
 
   // Each household is brought up to its share and no further, counting all that it has had.
@@ -138,9 +152,13 @@ pub fn Fund.plan_round(self) -> Round {
   claim every name, _ in result.payments { @households.has(name) }
   claim total_of(result.payments) == result.balance.paid_now.units
   claim @paid.units + total_of(result.payments) <= @cap.units
+
+  // It warns of every excess, and of every percentage that has fallen.
   claim every name, household in @households {
     is_warned_of(result.warnings, name, household, level)
   }
+
+  claim lists_falls(result.warnings.fallen, @cap, @households, @classes, @rounds, level)
 
   safe = @level()
   proof payments_fit(@households, @classes, safe)
@@ -175,6 +193,7 @@ pub fn Fund.pay_round(edit self, number: Int) -> Round fails Refusal {
 
 fn Fund.record_round(edit self, round: Round) {
   proved require @paid.units + total_of(round.payments) <= @cap.units
+  proved require round.number == @rounds.size + 1
   claim identical(@rounds, old @rounds + [round])
   claim @cap == old @cap and identical(@classes, old @classes)
   claim every level: Level {

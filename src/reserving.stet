@@ -90,7 +90,7 @@ proof fn level_zero_costs_what_was_paid(households: Map<Name, Household>, classe
     == households.values().sum(household => household.paid.units) * whole
 }
 
-proof fn cost_rises(households: Map<Name, Household>, classes: [Class], low: Int, high: Int) {
+pub proof fn cost_rises(households: Map<Name, Household>, classes: [Class], low: Int, high: Int) {
   require low <= high
   claim total_cost(households, classes, low) <= total_cost(households, classes, high)
 

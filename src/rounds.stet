@@ -1,7 +1,7 @@
 // Works out a round of payments. Nothing here changes a fund.
 
 import ./amounts { Amount, Money, Name, Percent, whole }
-import ./households { Household, Level, percent_at }
+import ./households { Household, Level, percent_at, rate }
 import ./reserving { Class, unreported_in_parts }
 import ./warnings { Warnings }
 
@@ -28,6 +28,10 @@ pub data Balance {
   unallocated: Money,
 }
 
+pub spec fn is_numbered(rounds: [Round]) -> Bool {
+  every at, round in rounds { round.number == at + 1 }
+}
+
 // What the round pays this household, in cents.
 pub spec fn payment_to(payments: Map<Name, Payment>, name: Name) -> Int {
   if payments.get(name) is some(payment) { payment.amount.units } else { 0 }
@@ -37,11 +41,26 @@ pub spec fn total_of(payments: Map<Name, Payment>) -> Int {
   payments.values().sum(payment => payment.amount.units)
 }
 
+// How many of the class's claims are assessed at more than 0.
+pub spec fn assessed_in(households: Map<Name, Household>, rank: Int) -> Int {
+  households.values().sum(
+    household => household.losses.values()
+      .count(loss => loss.rank == rank and loss.status == :assessed and loss.amount.units > 0)
+  )
+}
+
 pub fn percentages_at(
   households: Map<Name, Household>,
   classes: [Class],
   level: Level,
 ) -> List<Percentage> {
+  claim result.size == classes.size
+  claim every rank, shown in result {
+    shown.class == classes[rank].name
+      and shown.percent.units == rate(level, rank)
+      and shown.assessed_claims == assessed_in(households, rank)
+  }
+
   var counts = List<Size>.filled(classes.size, 0)
   for _, household in households {
     for _, loss in household.losses {

@@ -2,9 +2,9 @@
 // these are only for the administrator to know.
 
 import ./amounts { Amount, Money, Name, Percent, whole }
-import ./households { Household, Level, percent_at }
-import ./reserving { Class, cost_in_parts }
-import ./rounds { Round }
+import ./households { Household, Level, percent_at, rate }
+import ./reserving { Class, cost_in_parts, total_cost }
+import ./rounds { Round, is_numbered }
 
 pub data Warnings {
   // The classes whose percentage is below one that an earlier round set.
@@ -35,7 +35,9 @@ pub fn warnings_at(
   earlier: [Round],
   level: Level,
 ) -> Warnings {
+  proved require is_numbered(earlier)
   claim every name, household in households { is_warned_of(result, name, household, level) }
+  claim lists_falls(result.fallen, cap, households, classes, earlier, level)
 
   var overpaid = Map<Name, Money>(), over_advanced = Map<Name, Money>()
   for name, household in households {
@@ -52,8 +54,26 @@ pub fn warnings_at(
     if by_advances > 0 { over_advanced[name] = by_advances }
   }
 
+  Warnings { fallen: falls_at(cap, households, classes, earlier, level), overpaid, over_advanced }
+}
+
+fn falls_at(
+  cap: Money,
+  households: Map<Name, Household>,
+  classes: [Class],
+  earlier: [Round],
+  level: Level,
+) -> List<Fall> {
+  proved require is_numbered(earlier)
+  claim lists_falls(result, cap, households, classes, earlier, level)
+
   var fallen = List<Fall>()
   for rank, class in classes {
+    invariant fallen.size == fallen_ranks(earlier, rank, level).size
+    invariant every at, done in fallen_ranks(earlier, rank, level) {
+      is_fall_of(fallen[at], done, cap, households, classes, earlier)
+    }
+
     (round, percent) = highest_percent(earlier, rank) else continue
     if percent <= percent_at(level, rank) { continue }
     cost = cost_in_parts(households, classes, rank * whole + percent.units)
@@ -66,7 +86,7 @@ pub fn warnings_at(
     })
   }
 
-  Warnings { fallen, overpaid, over_advanced }
+  fallen
 }
 
 // Every cent that the household has above its expected share is reported, and no more.
@@ -77,11 +97,90 @@ pub spec fn is_warned_of(warnings: Warnings, name: Name, household: Household, l
     and amount_for(warnings.overpaid, name) == max(household.raised_to.units - share, 0)
 }
 
-// A round in which the class had no assessed damage is left out, since it paid nobody at that
-// percentage.
+// The steps that a round set for a class. If the class had no assessed damage they count as 0,
+// since nobody was paid at that percentage.
+pub spec fn precedent(round: Round, rank: Int) -> Int {
+  if round.percentages.get(rank) is some(set) and set.assessed_claims > 0 {
+    set.percent.units
+  } else {
+    0
+  }
+}
+
+pub spec fn has_fallen(earlier: [Round], rank: Int, level: Int) -> Bool {
+  any round in earlier { precedent(round, rank) > rate(level, rank) }
+}
+
+pub spec fn fallen_ranks(earlier: [Round], class_count: Int, level: Int) -> [Int] {
+  range_list(0, class_count).filter(rank => has_fallen(earlier, rank, level))
+}
+
+// There's one entry for each class that has fallen, in order, and no others.
+pub spec fn lists_falls(
+  fallen: [Fall],
+  cap: Money,
+  households: Map<Name, Household>,
+  classes: [Class],
+  earlier: [Round],
+  level: Int,
+) -> Bool {
+  ranks = fallen_ranks(earlier, classes.size, level)
+  fallen.size == ranks.size and every at, rank in ranks {
+    is_fall_of(fallen[at], rank, cap, households, classes, earlier)
+  }
+}
+
+pub spec fn is_fall_of(
+  fall: Fall,
+  rank: Int,
+  cap: Money,
+  households: Map<Name, Household>,
+  classes: [Class],
+  earlier: [Round],
+) -> Bool {
+  classes.get(rank)?.name == fall.class
+    and is_first_peak(earlier, rank, fall.round, fall.percent.units)
+    and is_shortfall(
+      fall.shortfall,
+      cap,
+      total_cost(households, classes, rank * whole + fall.percent.units),
+    )
+}
+
+// The round with this number set these steps, none before it set as many, and none set more.
+pub spec fn is_first_peak(earlier: [Round], rank: Int, number: Int, steps: Int) -> Bool {
+  1 <= number <= earlier.size
+    and steps > 0
+    and precedent(earlier[number - 1], rank) == steps
+    and (every at in 0..number - 1 { precedent(earlier[at], rank) < steps })
+    and (every round in earlier { precedent(round, rank) <= steps })
+}
+
+// With the shortfall, the cap covers this cost in parts, and with a cent less it doesn't.
+pub spec fn is_shortfall(shortfall: Money?, cap: Money, cost: Int) -> Bool {
+  if shortfall is some(more) {
+    (cap.units + more.units - 1) * whole < cost <= (cap.units + more.units) * whole
+  } else {
+    cost > (cap.units + Int.max_value()) * whole
+  }
+}
+
 fn highest_percent(earlier: [Round], rank: Size) -> (Size, Percent)? {
+  proved require is_numbered(earlier)
+  claim if result is some((number, percent)) {
+    is_first_peak(earlier, rank, number, percent.units)
+  } else {
+    every round in earlier { precedent(round, rank) == 0 }
+  }
+
   var highest: (Size, Percent)? = none
-  for round in earlier {
+  for at, round in earlier {
+    invariant if highest is some((number, percent)) {
+      is_first_peak(earlier[..at], rank, number, percent.units)
+    } else {
+      every done in earlier[..at] { precedent(done, rank) == 0 }
+    }
+
     set = round.percentages[rank]
     if set.assessed_claims > 0 and set.percent > (highest?.1 else 0) {
       highest = (round.number, set.percent)
