@@ -264,6 +264,29 @@ test "a saved fund whose rounds don't add up is refused" {
   expect Fund.from_json(saved_example().replace(from, to)) fails Refusal.damaged_round(1)
 }
 
+// Each of these would move the blame for an excess between the rounds and the advances.
+test "a saved fund is refused if a household's totals to date don't follow its payments" {
+  var fund = homes_fund(100, allowance: 50)
+  fund.assess("c1", "ann", "homes", 150)
+  fund.advance("a1", "ann", 10)
+  fund.advance("a2", "bob", 0.01)
+  fund.set_cap(100.01)
+  _ = fund.pay()
+  fund.set_allowance("homes", 0)
+  fund.set_cap(120.01)
+  _ = fund.pay()
+
+  (from, to, number) = each(
+    (`"to_date":75.00`, `"to_date":64.99`, 1),
+    (`"to_date":75.00`, `"to_date":75.01`, 1),
+    (`"to_date":120.00`, `"to_date":119.99`, 2),
+    (`"to_date":120.00}`, `"to_date":120.00},"bob":{"amount":0.00,"to_date":0.01}`, 2),
+  )
+  expect Fund.from_json(fund.to_json()) == fund
+  expect Fund.from_json(fund.to_json().replace(from, to)) fails Refusal.damaged_round(at)
+    and at == number
+}
+
 test "a damaged file is refused, or gives a fund that can plan a round" (position: u16, byte: u8?) {
   var text = saved_example().into_bytes()
   at = Int(position) % text.size

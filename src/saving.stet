@@ -66,7 +66,12 @@ fn Fund.restore_round(edit self, round: Round) fails Refusal {
   var total: i128 = 0
   for name, payment in round.payments {
     household = @households.get(name) else fail :damaged_round(number)
-    if payment.to_date - payment.amount > household.paid { fail :damaged_round(number) }
+
+    // Before this payment, the household had what the last one left it with, and perhaps more of
+    // its advances, which are all loaded by now.
+    had = payment.to_date - payment.amount
+    is_possible = payment.amount > 0 and household.raised_to <= had <= household.paid
+    if not is_possible { fail :damaged_round(number) }
     total += payment.amount.units
   }
 
