@@ -2,11 +2,11 @@
 // works out its percentages.
 
 import ./amounts { Name, whole }
-import ./fund { Fund, paid_to }
+import ./fund { Fund, advanced_to, paid_in, paid_to }
 import ./households { Household, Loss, rate }
 import ./reserving { cost_rises }
-import ./rounds { Round, payment_to }
-import ./warnings { fallen_ranks, has_fallen, precedent }
+import ./rounds { Round, last_to_date, payment_to }
+import ./warnings { amount_for, fallen_ranks, has_fallen, precedent }
 
 // The household's assessed damage, in cents.
 spec fn damage(household: Household) -> Int {
@@ -59,6 +59,26 @@ pub proof fn nobody_profits(fund: Fund, name: Name) {
   }
 
   if fund.level() returns level { worth_is_at_most_damage(fund.households[name], level) }
+}
+
+// Advances are blamed for no more than was advanced since a round last paid the household, and the
+// rounds are blamed only after all of that, and only if they paid it something.
+pub proof fn blame_is_deserved(fund: Fund, name: Name) {
+  require fund.households.has(name)
+
+  spec advanced_since = paid_to(fund.households, name) - last_to_date(fund.rounds, name)
+  claim if fund.plan_round() returns round {
+    amount_for(round.warnings.over_advanced, name)
+      <= advanced_since
+      <= advanced_to(fund.advances, name)
+  }
+
+  claim if fund.plan_round() returns round {
+    if amount_for(round.warnings.overpaid, name) > 0 {
+      amount_for(round.warnings.over_advanced, name) == advanced_since
+        and paid_in(fund.rounds, name) > 0
+    }
+  }
 }
 
 // If an earlier round showed a class with assessed claims at a higher percentage, there's a

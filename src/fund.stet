@@ -7,7 +7,9 @@ import ./amounts { Money, Name, whole }
 import ./households { Household, Level, Loss, Status, rate }
 import ./refusals { Refusal }
 import ./reserving { Class, final_cost, known_cost, safe_level, total_cost }
-import ./rounds { Payment, Round, assessed_in, is_numbered, payment_to, total_of }
+import ./rounds {
+  Payment, Round, assessed_in, is_numbered, is_payment_to, last_to_date, payment_to, total_of,
+}
 import ./warnings { is_warned_of, lists_falls, warnings_at }
 
 pub data Advance { household: Name, amount: Money }
@@ -29,8 +31,14 @@ pub type Fund {
   claim @paid.units == @households.values().sum(household => household.paid.units)
   // A household is charged with exactly what was paid to it.
   claim every name: Name {
-    paid_to(@households, name)
-      == advanced_to(@advances, name) + @rounds.sum(round => payment_to(round.payments, name))
+    paid_to(@households, name) == advanced_to(@advances, name) + paid_in(@rounds, name)
+  }
+  // The blame for an excess is split at what the last round to pay the household left it with.
+  claim every name: Name { raised_to(@households, name) == last_to_date(@rounds, name) }
+  // That includes all that the rounds paid it, and is 0 if they paid it nothing.
+  claim every name: Name {
+    raised_to(@households, name) >= paid_in(@rounds, name)
+      and (raised_to(@households, name) == 0 or paid_in(@rounds, name) > 0)
   }
   // A number picks out one round, and a name picks out one class.
   claim is_numbered(@rounds)
@@ -46,7 +54,15 @@ pub spec fn paid_to(households: Map<Name, Household>, name: Name) -> Int {
   if households.get(name) is some(household) { household.paid.units } else { 0 }
 }
 
-spec fn advanced_to(advances: Map<Name, Advance>, name: Name) -> Int {
+spec fn raised_to(households: Map<Name, Household>, name: Name) -> Int {
+  if households.get(name) is some(household) { household.raised_to.units } else { 0 }
+}
+
+pub spec fn paid_in(rounds: [Round], name: Name) -> Int {
+  rounds.sum(round => payment_to(round.payments, name))
+}
+
+pub spec fn advanced_to(advances: Map<Name, Advance>, name: Name) -> Int {
   advances.values().sum(advance => if advance.household == name { advance.amount.units } else { 0 })
 }
 
@@ -149,7 +165,7 @@ pub fn Fund.plan_round(self) -> Round {
       == max(household.paid.units, household.share(level))
   }
 
-  claim every name, _ in result.payments { @households.has(name) }
+  claim every name, payment in result.payments { is_payment_to(payment, @households, name) }
   claim total_of(result.payments) == result.balance.paid_now.units
   claim @paid.units + total_of(result.payments) <= @cap.units
 
@@ -194,6 +210,11 @@ pub fn Fund.pay_round(edit self, number: Int) -> Round fails Refusal {
 fn Fund.record_round(edit self, round: Round) {
   proved require @paid.units + total_of(round.payments) <= @cap.units
   proved require round.number == @rounds.size + 1
+  proved require every name, payment in round.payments {
+    payment.amount > 0
+      and payment.to_date.units >= raised_to(@households, name) + payment.amount.units
+  }
+
   claim identical(@rounds, old @rounds + [round])
   claim @cap == old @cap and identical(@classes, old @classes)
   claim every level: Level {
@@ -219,6 +240,11 @@ fn credit(edit households: Map<Name, Household>, payments: Map<Name, Payment>) -
     paid_to(households, name) == paid_to(old households, name) + payment_to(payments, name)
   }
 
+  claim every name: Name {
+    raised_to(households, name)
+      == (payments.get(name)?.to_date.units else raised_to(old households, name))
+  }
+
   claim every level: Level {
     if is_within_shares(payments, old households, level) {
       known_cost(households, level) == known_cost(old households, level)
@@ -237,6 +263,12 @@ fn credit(edit households: Map<Name, Household>, payments: Map<Name, Payment>) -
       _rest.has(other)
         or paid_to(households, other)
           == paid_to(old households, other) + payment_to(payments, other)
+    }
+
+    invariant every other: Name {
+      _rest.has(other)
+        or raised_to(households, other)
+          == (payments.get(other)?.to_date.units else raised_to(old households, other))
     }
 
     invariant every level: Level {

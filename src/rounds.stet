@@ -37,6 +37,16 @@ pub spec fn payment_to(payments: Map<Name, Payment>, name: Name) -> Int {
   if payments.get(name) is some(payment) { payment.amount.units } else { 0 }
 }
 
+// What the household had, with its advances, just after the last of these rounds that paid it.
+pub spec fn last_to_date(rounds: [Round], name: Name) -> Int {
+  last = rounds.last() else return 0
+  if last.payments.get(name) is some(payment) {
+    payment.to_date.units
+  } else {
+    last_to_date(rounds[..rounds.size - 1], name)
+  }
+}
+
 pub spec fn total_of(payments: Map<Name, Payment>) -> Int {
   payments.values().sum(payment => payment.amount.units)
 }
@@ -75,19 +85,29 @@ pub fn percentages_at(
   })
 }
 
+// It's a payment to a known household, and shows all that the household will then have had.
+pub spec fn is_payment_to(payment: Payment, households: Map<Name, Household>, name: Name) -> Bool {
+  households.get(name) is some(household)
+    and payment.amount > 0
+    and payment.to_date.units == household.paid.units + payment.amount.units
+}
+
 pub fn payments_at(households: Map<Name, Household>, level: Level) -> Map<Name, Payment> {
   claim every name, household in households {
     household.paid.units + payment_to(result, name)
       == max(household.paid.units, household.share(level))
   }
 
-  claim every name, _ in result { households.has(name) }
+  claim every name, payment in result { is_payment_to(payment, households, name) }
   claim total_of(result)
     == households.values().sum(household => max(household.share(level) - household.paid.units, 0))
 
   var payments = Map<Name, Payment>()
   for name, household in households {
-    invariant every other, _ in payments { households.has(other) and not _rest.has(other) }
+    invariant every other, payment in payments {
+      is_payment_to(payment, households, other) and not _rest.has(other)
+    }
+
     invariant every other, done in households {
       _rest.has(other) or payment_to(payments, other) == max(done.share(level) - done.paid.units, 0)
     }

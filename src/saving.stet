@@ -65,6 +65,12 @@ fn Fund.restore_round(edit self, round: Round) fails Refusal {
   number = @rounds.size + 1
   var total: i128 = 0
   for name, payment in round.payments {
+    invariant every other, done in round.payments {
+      _rest.has(other)
+        or (done.amount > 0
+          and done.to_date.units >= raised_to(@households, other) + done.amount.units)
+    }
+
     household = @households.get(name) else fail :damaged_round(number)
 
     // Before this payment, the household had what the last one left it with, and perhaps more of
