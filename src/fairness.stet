@@ -2,7 +2,7 @@
 // works out its percentages.
 
 import ./amounts { Name, whole }
-import ./fund { Fund, advanced_to, paid_in, paid_to }
+import ./fund { Fund, advanced_to, loss_of, paid_in, paid_to }
 import ./households { Household, Loss, rate }
 import ./reserving { cost_rises }
 import ./rounds { Round, last_to_date, payment_to }
@@ -59,6 +59,16 @@ pub proof fn nobody_profits(fund: Fund, name: Name) {
   }
 
   if fund.level() returns level { worth_is_at_most_damage(fund.households[name], level) }
+}
+
+// No claim counts toward two households' shares.
+pub proof fn no_claim_is_shared(fund: Fund, one: Name, other: Name, reference: Name) {
+  require fund.households.has(one) and fund.households[one].losses.has(reference)
+  require fund.households.has(other) and fund.households[other].losses.has(reference)
+  claim one == other
+
+  prove loss_of(fund.households, one, reference) is not none
+  prove loss_of(fund.households, other, reference) is not none
 }
 
 // Advances are blamed for no more than was advanced since a round last paid the household, and the

@@ -1,6 +1,7 @@
 // Runs whole histories through a fund, and audits each round from a plain list of what happened.
 
 import ./amounts { Money }
+import ./households { Status }
 import ./reserving { Class }
 import ./warnings { Fall, Warnings }
 
@@ -13,12 +14,15 @@ type Cents = Int where 0 <= it <= 5000
 type Step =
   | estimate(Person, Slot, Kind, Cents)
   | assess(Person, Slot, Kind, Cents)
+  | take_over(Person, Status, claim_at: u8)
   | allow(Kind, Cents)
   | advance(Person, Cents)
   | cap(Cents)
   | round
 
 data Damage { person: Person, slot: Slot, kind: Kind, cents: Int, is_assessed: Bool }
+
+fn Damage.reference(self) -> Text { "{@person} {@slot}" }
 
 data Payout { person: Person, cents: Int, is_advance: Bool }
 
@@ -134,7 +138,7 @@ fn Audit.check_round(edit self, round: Round) {
 }
 
 fn Audit.report(edit self, edit fund: Fund, new: Damage) {
-  reference = "{new.person} {new.slot}"
+  reference = new.reference()
   amount = Money.units(new.cents)
   earlier = @damages.find_where(each => each.person == new.person and each.slot == new.slot)
   if new.is_assessed {
@@ -151,6 +155,29 @@ fn Audit.report(edit self, edit fund: Fund, new: Damage) {
   if earlier is some(at) { @damages[at] = new } else { @damages.push(new) }
 }
 
+// The person reports a claim under a reference that's somebody else's.
+fn Audit.try_taking_over(self, edit fund: Fund, person: Person, status: Status, claim_at: u8) {
+  others = @damages.filter(each => each.person != person)
+  if others.is_empty() { return }
+  target = others[Int(claim_at) % others.size]
+  reference = target.reference()
+  match status {
+    :open => expect fund.estimate(reference, person.name, "homes", 1) fails :other_claimant(_, _)
+    :assessed => expect fund.assess(reference, person.name, "homes", 1) fails :other_claimant(_, _)
+  }
+}
+
+fn Audit.check_claims(self, fund: Fund) {
+  expect fund.households.values().sum(household => household.losses.size) == @damages.size
+  for each in @damages {
+    expect fund.households[each.person.name].losses.get(each.reference()) == Loss {
+      rank: Int(each.kind),
+      status: if each.is_assessed { :assessed } else { :open },
+      amount: Money.units(each.cents),
+    }
+  }
+}
+
 fn new_fund(cap: Cents) -> Fund {
   Fund.new(Money.units(cap), Kind.all.map(kind => Class { name: kind.name, allowance: 0 }))
 }
@@ -163,6 +190,8 @@ fn audited(cap: Cents, steps: [Step]) -> Fund {
         audit.report(edit fund, Damage { person, slot, kind, cents, is_assessed: false })
       :assess(person, slot, kind, cents) =>
         audit.report(edit fund, Damage { person, slot, kind, cents, is_assessed: true })
+      :take_over(person, status, claim_at) =>
+        audit.try_taking_over(edit fund, person, status, claim_at)
       :allow(kind, cents) => {
         fund.set_allowance(kind.name, Money.units(cents))
         audit.allowances[Int(kind)] = cents
@@ -183,6 +212,7 @@ fn audited(cap: Cents, steps: [Step]) -> Fund {
     }
 
     expect fund.paid.units == audit.total() and audit.total() <= audit.cap
+    audit.check_claims(fund)
   }
 
   audit.check_round(fund.pay_round(fund.rounds.size + 1))

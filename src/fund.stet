@@ -45,6 +45,12 @@ pub type Fund {
   claim every rank, class in @classes {
     every ahead in 0..rank { @classes[ahead].name != class.name }
   }
+  // A reference belongs to one household only, which is the one that `claimants` names.
+  claim every name: Name, reference: Name {
+    (loss_of(@households, name, reference) is not none) == (@claimants.get(reference) == name)
+  }
+  // Only recording a claim changes any claim.
+  claim every pub method except [estimate, assess] { has_same_losses(@households, old @households) }
   // Nothing takes money back from a household.
   claim every pub method {
     every name: Name { paid_to(@households, name) >= paid_to(old @households, name) }
@@ -52,6 +58,16 @@ pub type Fund {
 
 pub spec fn paid_to(households: Map<Name, Household>, name: Name) -> Int {
   if households.get(name) is some(household) { household.paid.units } else { 0 }
+}
+
+pub spec fn loss_of(households: Map<Name, Household>, name: Name, reference: Name) -> Loss? {
+  (try households.get(name)).losses.get(reference)
+}
+
+spec fn has_same_losses(now: Map<Name, Household>, before: Map<Name, Household>) -> Bool {
+  every name: Name, reference: Name {
+    loss_of(now, name, reference) == loss_of(before, name, reference)
+  }
 }
 
 spec fn raised_to(households: Map<Name, Household>, name: Name) -> Int {
@@ -103,6 +119,16 @@ pub fn Fund.set_allowance(edit self, class: Name, allowance: Money) fails Refusa
 // Opens a claim that hasn't been assessed yet, or revises its estimate.
 pub fn Fund.estimate(edit self, reference: Name, household: Name, class: Name, amount: Money)
     fails Refusal {
+  claim succeeds == (old self).accepts(reference, household, class, :open)
+  claim if fails {
+    identical(self, old self)
+  } else {
+    any rank, each in @classes {
+      each.name == class
+        and @has_recorded(old self, reference, household, Loss { rank, status: :open, amount })
+    }
+  }
+
   @record_loss(reference, household, Loss { rank: @rank_of(class), status: :open, amount })
 }
 
@@ -110,7 +136,47 @@ pub fn Fund.estimate(edit self, reference: Name, household: Name, class: Name, a
 // one. To reject a claim, assess it at 0.
 pub fn Fund.assess(edit self, reference: Name, household: Name, class: Name, amount: Money)
     fails Refusal {
+  claim succeeds == (old self).accepts(reference, household, class, :assessed)
+  claim if fails {
+    identical(self, old self)
+  } else {
+    any rank, each in @classes {
+      each.name == class
+        and @has_recorded(old self, reference, household, Loss { rank, status: :assessed, amount })
+    }
+  }
+
   @record_loss(reference, household, Loss { rank: @rank_of(class), status: :assessed, amount })
+}
+
+// The class is known, no other household has the reference, and an assessment isn't being undone.
+spec fn Fund.accepts(self, reference: Name, household: Name, class: Name, status: Status) -> Bool {
+  @classes.any(each => each.name == class) and @is_free_for(reference, household, status)
+}
+
+spec fn Fund.is_free_for(self, reference: Name, household: Name, status: Status) -> Bool {
+  (every other: Name {
+    other == household or loss_of(@households, other, reference) is none
+  }) and not (status is :open and loss_of(@households, household, reference)?.status == :assessed)
+}
+
+// The household has this claim, and every other claim and all the money are as they were.
+spec fn Fund.has_recorded(
+  self,
+  before: Fund,
+  reference: Name,
+  household: Name,
+  loss: Loss,
+) -> Bool {
+  loss_of(@households, household, reference) == loss
+    and (every name: Name, other: Name {
+      (name == household and other == reference)
+        or loss_of(@households, name, other) == loss_of(before.households, name, other)
+    })
+    and @cap == before.cap
+    and identical(@classes, before.classes)
+    and identical(@advances, before.advances)
+    and identical(@rounds, before.rounds)
 }
 
 // Records an emergency advance. The household needn't have a claim yet. Recording the same advance
@@ -217,6 +283,7 @@ fn Fund.record_round(edit self, round: Round) {
 
   claim identical(@rounds, old @rounds + [round])
   claim @cap == old @cap and identical(@classes, old @classes)
+  claim has_same_losses(@households, old @households)
   claim every level: Level {
     if is_within_shares(round.payments, old @households, level) {
       known_cost(@households, level) == known_cost(old @households, level)
@@ -234,6 +301,7 @@ fn Fund.record_round(edit self, round: Round) {
 // Adds each payment to its household, and returns their total.
 fn credit(edit households: Map<Name, Household>, payments: Map<Name, Payment>) -> Money {
   claim result.units == total_of(payments)
+  claim has_same_losses(households, old households)
   claim households.values().sum(household => household.paid.units)
     == (old households).values().sum(household => household.paid.units) + result.units
   claim every name: Name {
@@ -253,6 +321,7 @@ fn credit(edit households: Map<Name, Household>, payments: Map<Name, Payment>) -
 
   var total: Money = 0
   for name, payment in payments {
+    invariant has_same_losses(households, old households)
     invariant every other: Name {
       if _rest.has(other) {
         identical(households.get(other), (old households).get(other))
@@ -314,10 +383,9 @@ fn Fund.rank_of(self, class: Name) -> Size fails Refusal {
 }
 
 fn Fund.record_loss(edit self, reference: Name, household: Name, loss: Loss) fails Refusal {
+  claim succeeds == (old self).is_free_for(reference, household, loss.status)
   claim if fails { identical(self, old self) }
-  claim if succeeds {
-    @households.get(household) is some(owner) and owner.losses.get(reference) == loss
-  }
+  claim if succeeds { @has_recorded(old self, reference, household, loss) }
 
   // A claim that could move would be paid twice, once to each household.
   if @claimants.get(reference) is some(owner) and owner != household {

@@ -264,6 +264,14 @@ test "a saved fund whose rounds don't add up is refused" {
   expect Fund.from_json(saved_example().replace(from, to)) fails Refusal.damaged_round(1)
 }
 
+test "a saved fund in which two households have the same claim is refused" {
+  copied = `"claims":{"bob":{"c1":{"class":"homes","status":"assessed","amount":150.00}},`
+  expect Fund.from_json(saved_example().replace(`"claims":{`, copied)) fails Refusal.other_claimant(
+    "c1",
+    "bob",
+  )
+}
+
 // Each of these would move the blame for an excess between the rounds and the advances.
 test "a saved fund is refused if a household's totals to date don't follow its payments" {
   var fund = homes_fund(100, allowance: 50)
