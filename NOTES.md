@@ -9,6 +9,7 @@
   moves ahead binds the rounds, and each round warns of advances that are above a share.
 - **Is a share per claim or per household?** Here it's per household, across all its claims and
   classes. So what it got too much on one claim counts toward its others, though it never repays.
+  To compare households within a class, each one's money covers its classes in order of priority.
 - **Does a new claim use up the allowance?** Not by itself, since only the administrator knows
   whether it was one of the losses allowed for. Until the allowance is lowered it's reserved twice.
 

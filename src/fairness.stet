@@ -8,12 +8,33 @@ import ./reserving { cost_rises }
 import ./rounds { Round, last_to_date, payment_to }
 import ./warnings { amount_for, fallen_ranks, has_fallen, precedent }
 
+spec fn assessed_cents(loss: Loss) -> Int {
+  if loss.status is :assessed { loss.amount.units } else { 0 }
+}
+
 // The household's assessed damage, in cents.
 spec fn damage(household: Household) -> Int {
   claim result >= 0
 
-  household.losses.values()
-    .sum(loss => if loss.status is :assessed { loss.amount.units } else { 0 })
+  household.losses.values().sum(loss => assessed_cents(loss))
+}
+
+spec fn damage_in(household: Household, rank: Int) -> Int {
+  claim result >= 0
+
+  household.losses.values().sum(loss => if loss.rank == rank { assessed_cents(loss) } else { 0 })
+}
+
+spec fn damage_ahead(household: Household, rank: Int) -> Int {
+  claim result >= 0
+
+  household.losses.values().sum(loss => if loss.rank < rank { assessed_cents(loss) } else { 0 })
+}
+
+// How much of the household's damage in a class these cents cover. Its money goes to its classes
+// in order of priority.
+spec fn covered(household: Household, cents: Int, rank: Int) -> Int {
+  min(max(cents - damage_ahead(household, rank), 0), damage_in(household, rank))
 }
 
 spec fn is_only_in_class(household: Household, rank: Int) -> Bool {
@@ -25,15 +46,17 @@ spec fn paid_after(fund: Fund, round: Round, name: Name) -> Int {
   paid_to(fund.households, name) + payment_to(round.payments, name)
 }
 
-// If a round pays one household anything, no other in its class ends with a smaller fraction of its
-// damage covered, beyond the fraction of a cent that's rounded away.
+// If a round pays one household anything, then in each class no other ends with a smaller fraction
+// of its damage covered, beyond the fraction of a cent that's rounded away.
 pub proof fn nobody_is_overtaken(fund: Fund, payee: Name, other: Name, rank: Int) {
-  require fund.households.has(payee) and is_only_in_class(fund.households[payee], rank)
-  require fund.households.has(other) and is_only_in_class(fund.households[other], rank)
+  require fund.households.has(payee) and damage_in(fund.households[payee], rank) > 0
+  require fund.households.has(other)
   claim if fund.plan_round() returns round {
     if payment_to(round.payments, payee) > 0 {
-      paid_after(fund, round, payee) * damage(fund.households[other])
-        < (paid_after(fund, round, other) + 1) * damage(fund.households[payee])
+      covered(fund.households[payee], paid_after(fund, round, payee), rank)
+          * damage_in(fund.households[other], rank)
+        < (covered(fund.households[other], paid_after(fund, round, other), rank) + 1)
+          * damage_in(fund.households[payee], rank)
     }
   }
 
@@ -46,6 +69,39 @@ pub proof fn nobody_is_overtaken(fund: Fund, payee: Name, other: Name, rank: Int
       paid_after(fund, round, payee),
       paid_after(fund, round, other),
     )
+  }
+}
+
+// The same for two households with claims in just one class, where money needn't be divided up.
+pub proof fn nobody_is_overtaken_in_one_class(fund: Fund, payee: Name, other: Name, rank: Int) {
+  require fund.households.has(payee) and is_only_in_class(fund.households[payee], rank)
+  require fund.households.has(other) and is_only_in_class(fund.households[other], rank)
+  claim if fund.plan_round() returns round {
+    if payment_to(round.payments, payee) > 0 {
+      paid_after(fund, round, payee) * damage(fund.households[other])
+        < (paid_after(fund, round, other) + 1) * damage(fund.households[payee])
+    }
+  }
+
+  all_damage_is_in_class(fund.households[payee], rank)
+  all_damage_is_in_class(fund.households[other], rank)
+  nobody_profits(fund, payee)
+  if damage(fund.households[payee]) > 0 { nobody_is_overtaken(fund, payee, other, rank) }
+}
+
+// A round pays nothing toward a class until everybody's damage in those ahead of it is covered.
+pub proof fn no_class_jumps_the_queue(fund: Fund, payee: Name, other: Name, rank: Int) {
+  require fund.households.has(payee), fund.households.has(other)
+  claim if fund.plan_round() returns round {
+    if payment_to(round.payments, payee) > 0
+        and paid_after(fund, round, payee) > damage_ahead(fund.households[payee], rank) {
+      paid_after(fund, round, other) >= damage_ahead(fund.households[other], rank)
+    }
+  }
+
+  if fund.level() returns level {
+    worth_around_class(fund.households[payee], level, rank)
+    worth_around_class(fund.households[other], level, rank)
   }
 }
 
@@ -148,35 +204,52 @@ proof fn shares_keep_order(
   a_has: Int,
   b_has: Int,
 ) {
-  require is_only_in_class(a, rank), is_only_in_class(b, rank)
-  claim if 0 < a_has <= a.share(level) and b_has >= b.share(level) {
-    a_has * damage(b) < (b_has + 1) * damage(a)
+  require damage_in(a, rank) > 0
+  claim if a_has <= a.share(level) and b_has >= b.share(level) {
+    covered(a, a_has, rank) * damage_in(b, rank)
+      < (covered(b, b_has, rank) + 1) * damage_in(a, rank)
   }
 
-  // Both shares are the same rate of their household's damage.
-  worth_in_one_class(a, level, rank)
-  worth_in_one_class(b, level, rank)
-  same_rate(damage(a), damage(b), rate(level, rank), a_has, b_has)
+  // Both shares cover the same rate of their household's damage in the class.
+  share_covers_rate(a, level, rank)
+  share_covers_rate(b, level, rank)
+  same_rate(
+    damage_in(a, rank),
+    damage_in(b, rank),
+    rate(level, rank),
+    covered(a, a_has, rank),
+    covered(b, b_has, rank),
+  )
 }
 
-proof fn worth_in_one_class(household: Household, level: Int, rank: Int) {
+proof fn share_covers_rate(household: Household, level: Int, rank: Int) {
+  claim covered(household, household.share(level), rank)
+    == damage_in(household, rank) * rate(level, rank) / whole
+
+  worth_around_class(household, level, rank)
+}
+
+// Once a class has anything, those ahead have everything. Until it has everything, those behind it
+// have nothing.
+proof fn worth_around_class(household: Household, level: Int, rank: Int) {
+  spec up_to_class =
+    damage_ahead(household, rank) * whole + damage_in(household, rank) * rate(level, rank)
+  claim if rate(level, rank) > 0 { household.worth(level, :assessed) >= up_to_class }
+  claim if rate(level, rank) < whole { household.worth(level, :assessed) <= up_to_class }
+
+  sum_in_class(household.losses.values(), rank, rate(level, rank))
+}
+
+proof fn sum_in_class(losses: [Loss], rank: Int, steps: Int) {
+  claim losses.sum(loss => if loss.rank == rank { assessed_cents(loss) * steps } else { 0 })
+    == losses.sum(loss => if loss.rank == rank { assessed_cents(loss) } else { 0 }) * steps
+
+  if losses.size > 0 { sum_in_class(losses[..losses.size - 1], rank, steps) }
+}
+
+proof fn all_damage_is_in_class(household: Household, rank: Int) {
   require is_only_in_class(household, rank)
-  claim household.worth(level, :assessed) == damage(household) * rate(level, rank)
-
-  sum_in_one_class(household.losses.values(), level, rank)
-}
-
-proof fn sum_in_one_class(losses: [Loss], level: Int, rank: Int) {
-  require every loss in losses { loss.status is :open or loss.rank == rank }
-  claim losses.sum(loss => if loss.status == :assessed {
-    loss.amount.units * rate(level, loss.rank)
-  } else {
-    0
-  })
-    == losses.sum(loss => if loss.status is :assessed { loss.amount.units } else { 0 })
-      * rate(level, rank)
-
-  if losses.size > 0 { sum_in_one_class(losses[..losses.size - 1], level, rank) }
+  claim damage_in(household, rank) == damage(household) and damage_ahead(household, rank) == 0
 }
 
 proof fn worth_is_at_most_damage(household: Household, level: Int) {

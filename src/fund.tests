@@ -6,6 +6,10 @@ fn homes_fund(cap: Money, allowance: Money = 0) -> Fund {
   Fund.new(cap, [Class { name: "homes", allowance }])
 }
 
+fn two_class_fund(cap: Money) -> Fund {
+  Fund.new(cap, [Class { name: "homes", allowance: 0 }, Class { name: "contents", allowance: 0 }])
+}
+
 test "a fund needs classes, each named once" {
   homes = Class { name: "homes", allowance: 0 }
   expect Fund.new(100, []) fails :no_classes
@@ -104,6 +108,23 @@ test "when the fund can't match an earlier round, only those behind are paid" {
   expect fund.pay().amounts() == [("bob", 300), ("cy", 100)]
   fund.set_cap(1800)
   expect fund.pay().amounts() == [("ann", 100), ("bob", 225), ("cy", 75)]
+}
+
+test "households with claims in both classes catch up in homes first, and then in contents" {
+  var fund = two_class_fund(150)
+  fund.assess("c1", "ann", "homes", 100)
+  fund.assess("c2", "ann", "contents", 100)
+  expect fund.pay().amounts() == [("ann", 150)]
+
+  fund.assess("c3", "bob", "homes", 200)
+  fund.assess("c4", "bob", "contents", 40)
+  fund.assess("c5", "cy", "contents", 60)
+  fund.set_cap(350)
+  expect fund.pay().amounts() == [("bob", 200)]
+  fund.set_cap(400)
+  expect fund.pay().amounts() == [("bob", 20), ("cy", 30)]
+  fund.set_cap(420)
+  expect fund.pay().amounts() == [("ann", 10), ("bob", 4), ("cy", 6)]
 }
 
 test "a cent that can't be split evenly stays in the fund" {
@@ -212,8 +233,7 @@ test "a shortfall is rounded up, so that adding it to the cap restores the perce
 }
 
 test "each class has its own fall, and a later one's shortfall covers those ahead of it" {
-  var fund =
-    Fund.new(150, [Class { name: "homes", allowance: 0 }, Class { name: "contents", allowance: 0 }])
+  var fund = two_class_fund(150)
   fund.assess("c1", "ann", "homes", 100)
   expect fund.pay().percents() == [100, 100]
   fund.assess("c2", "ann", "contents", 100)
