@@ -8,7 +8,8 @@ import ./households { Household, Level, Loss, Status, rate }
 import ./refusals { Refusal }
 import ./reserving { Class, final_cost, known_cost, safe_level, total_cost }
 import ./rounds {
-  Payment, Round, assessed_in, is_numbered, is_payment_to, last_to_date, payment_to, total_of,
+  Payment, Round, assessed_in, is_balance_of, is_numbered, is_payment_to, last_to_date, payment_to,
+  total_of,
 }
 import ./warnings { is_warned_of, lists_falls, warnings_at }
 
@@ -51,6 +52,15 @@ pub type Fund {
   }
   // Only recording a claim changes any claim.
   claim every pub method except [estimate, assess] { has_same_losses(@households, old @households) }
+  // No advance or paid round is ever changed or withdrawn.
+  claim every pub method {
+    (every reference, advance in old @advances { @advances.get(reference) == advance })
+      and (old @rounds).size <= @rounds.size
+      and identical(@rounds[..(old @rounds).size], old @rounds)
+  }
+  // The cap and the allowances change only when the administrator sets them.
+  claim every pub method except [set_cap] { @cap == old @cap }
+  claim every pub method except [set_allowance] { identical(@classes, old @classes) }
   // Nothing takes money back from a household.
   claim every pub method {
     every name: Name { paid_to(@households, name) >= paid_to(old @households, name) }
@@ -84,6 +94,14 @@ pub spec fn advanced_to(advances: Map<Name, Advance>, name: Name) -> Int {
 
 // The classes are in order of priority.
 pub fn Fund.new(cap: Money, classes: [Class]) -> Fund fails Refusal {
+  claim if succeeds {
+    result.cap == cap
+      and result.classes == classes
+      and result.households.is_empty()
+      and result.advances.is_empty()
+      and result.rounds.is_empty()
+  }
+
   if classes.is_empty() { fail :no_classes }
   var names = Set<Name>()
   for rank, class in classes {
@@ -112,6 +130,13 @@ pub fn Fund.set_cap(edit self, cap: Money) fails Refusal {
 // Replaces the allowance for a class's unreported losses. Like an estimate, it's the amount of the
 // damage, and not of what would be paid on it.
 pub fn Fund.set_allowance(edit self, class: Name, allowance: Money) fails Refusal {
+  claim succeeds == (old @classes).any(each => each.name == class)
+  claim identical(self, Fund { ..old self, classes: @classes })
+    and @classes.size == old @classes.size
+  claim every at, was in old @classes {
+    @classes[at] == if was.name == class { Class { ..was, allowance } } else { was }
+  }
+
   rank = @rank_of(class)
   @classes[rank].allowance = allowance
 }
@@ -187,6 +212,7 @@ pub fn Fund.advance(edit self, reference: Name, household: Name, amount: Money) 
   claim if is_new { fails == (amount > old @cap - old @paid) }
   claim if succeeds { @advances.get(reference) == Advance { household, amount } }
   claim if fails or not is_new { identical(self, old self) }
+  claim if succeeds and is_new { @paid == old @paid + amount }
 
   advance = Advance { household, amount }
   if @advances.get(reference) is some(earlier) {
@@ -234,6 +260,7 @@ pub fn Fund.plan_round(self) -> Round {
   claim every name, payment in result.payments { is_payment_to(payment, @households, name) }
   claim total_of(result.payments) == result.balance.paid_now.units
   claim @paid.units + total_of(result.payments) <= @cap.units
+  claim is_balance_of(result.balance, @cap, @households, @classes, level)
 
   // It warns of every excess, and of every percentage that has fallen.
   claim every name, household in @households {
@@ -282,7 +309,9 @@ fn Fund.record_round(edit self, round: Round) {
   }
 
   claim identical(@rounds, old @rounds + [round])
-  claim @cap == old @cap and identical(@classes, old @classes)
+  claim @cap == old @cap
+    and identical(@classes, old @classes)
+    and identical(@advances, old @advances)
   claim has_same_losses(@households, old @households)
   claim every level: Level {
     if is_within_shares(round.payments, old @households, level) {

@@ -2,7 +2,7 @@
 
 import ./amounts { Amount, Money, Name, Percent, whole }
 import ./households { Household, Level, percent_at, rate }
-import ./reserving { Class, unreported_in_parts }
+import ./reserving { Class, unreported_cost, unreported_in_parts }
 import ./warnings { Warnings }
 
 pub data Round {
@@ -121,6 +121,34 @@ pub fn payments_at(households: Map<Name, Household>, level: Level) -> Map<Name, 
   payments
 }
 
+// What the household's open claims would add to all that it has after a round, in cents.
+pub spec fn reserve_for(household: Household, level: Int) -> Int {
+  expected = (household.worth(level, :assessed) + household.worth(level, :open)) / whole
+  max(expected - max(household.paid.units, household.share(level)), 0)
+}
+
+// Each line is what it says, and together they account for the whole cap.
+pub spec fn is_balance_of(
+  balance: Balance,
+  cap: Money,
+  households: Map<Name, Household>,
+  classes: [Class],
+  level: Int,
+) -> Bool {
+  all = households.values()
+  balance.paid_before.units == all.sum(household => household.paid.units)
+    and balance.paid_now.units
+      == all.sum(household => max(household.share(level) - household.paid.units, 0))
+    and balance.reserved_for_open.units == all.sum(household => reserve_for(household, level))
+    and balance.reserved_for_unreported.units == unreported_cost(classes, level) / whole
+    and cap.units
+      == balance.paid_before.units
+        + balance.paid_now.units
+        + balance.reserved_for_open.units
+        + balance.reserved_for_unreported.units
+        + balance.unallocated.units
+}
+
 // The fund has to be able to afford this level.
 pub fn balance_at(
   cap: Money,
@@ -128,8 +156,7 @@ pub fn balance_at(
   classes: [Class],
   level: Level,
 ) -> Balance {
-  claim result.paid_now.units
-    == households.values().sum(household => max(household.share(level) - household.paid.units, 0))
+  claim is_balance_of(result, cap, households, classes, level)
 
   var paid_before: Money = 0, paid_now: Money = 0, reserved_for_open: Money = 0
   for _, household in households {
