@@ -59,6 +59,13 @@ test "one bad row keeps the whole file out" with scenarios {
       "line 3: the kind advance takes a reference and a household, and no class",
     ),
     ("assessment,C-2,Benn,homes,1", "line 3: claim C-2 belongs to household Ben"),
+    (
+      "estimate,C-1,Aroha,homes,1",
+      "line 3: claim C-1 is assessed, and can't go back to an estimate",
+    ),
+    ("assessment,C-9,Ben,boats,1", "line 3: the fund has no class boats"),
+    ("advance,A-1,Ben,,100", "line 3: advance A-1 was recorded with another household or amount"),
+    ("cap,,,,109.99", "line 3: the cap can't be less than the 110.00 that has been paid"),
     ("assessment,C-9,Ben,homes,-1", "amount: must be at least 0, on line 3"),
     (
       "assessment,C-9,Ben,homes,1.005",
@@ -161,6 +168,32 @@ test "a round is planned, paid once, and shown later as it was paid" with scenar
     expect run_command("pay fund 2") == printed("Round 2", second_round)
     expect run_command("show fund 1") == printed("Round 1", first_round)
     expect run_command("show fund 2") == printed("Round 2", second_round)
+  })
+}
+
+fn warnings_after(rows: Str) -> List<Text> {
+  expect run_command("record two -", input: "{header}{rows}") == CommandResult {}
+  run_command("plan two").stdout
+    .lines()
+    .filter(line => line.starts_with("Warning"))
+    .map(line => "{line}")
+}
+
+test "each class's fall is printed, in the order of the --class options" with scenarios {
+  most = Money.units(Int.max_value())
+  with_fund(() => {
+    expect run_command("new two --cap 150 --class homes=0 --class contents=0") == CommandResult {}
+    expect warnings_after("assessment,C-1,Aroha,homes,100\nassessment,C-2,Ben,contents,100\n") == []
+    expect run_command("pay two 1").exit_code == 0
+    expect warnings_after("estimate,C-3,Chen,homes,20\n").first_items(2) == [
+      "Warning: round 1 set homes at 100%, which now needs 20.00 more.",
+      "Warning: round 1 set contents at 50%, which now needs 20.00 more.",
+    ]
+
+    expect warnings_after("allowance,,,homes,{most}\n").first_items(2) == [
+      "Warning: round 1 set homes at 100%, which no cap can now cover.",
+      "Warning: round 1 set contents at 50%, which no cap can now cover.",
+    ]
   })
 }
 
