@@ -2,7 +2,7 @@
 // works out its percentages.
 
 import ./amounts { Name, whole }
-import ./fund { Fund, advanced_to, loss_of, paid_in, paid_to }
+import ./fund { Fund, advanced_to, paid_in, paid_to }
 import ./households { Household, Loss, rate }
 import ./reserving { cost_rises }
 import ./rounds { Round, last_to_date, payment_to }
@@ -83,7 +83,10 @@ pub proof fn nobody_is_overtaken_in_one_class(fund: Fund, payee: Name, other: Na
     }
   }
 
+  // The general rule applies, with all of each household's money in this class.
   all_damage_is_in_class(fund.households[payee], rank)
+
+  // The same goes for the other household.
   all_damage_is_in_class(fund.households[other], rank)
   nobody_profits(fund, payee)
   if damage(fund.households[payee]) > 0 { nobody_is_overtaken(fund, payee, other, rank) }
@@ -122,9 +125,6 @@ pub proof fn no_claim_is_shared(fund: Fund, one: Name, other: Name, reference: N
   require fund.households.has(one) and fund.households[one].losses.has(reference)
   require fund.households.has(other) and fund.households[other].losses.has(reference)
   claim one == other
-
-  prove loss_of(fund.households, one, reference) is not none
-  prove loss_of(fund.households, other, reference) is not none
 }
 
 // Advances are blamed for no more than was advanced since a round last paid the household, and the
@@ -164,9 +164,7 @@ pub proof fn no_fall_is_missed(fund: Fund, earlier: Round, rank: Size) {
     if precedent(earlier, rank) > rate(level, rank) {
       prove has_fallen(fund.rounds, rank, level)
       prove range_list(0, fund.classes.size)[rank] == rank
-      prove ranks.has(rank)
       if ranks.find(rank) is some(at) {
-        prove round.warnings.fallen[at].class == fund.classes[rank].name
         prove round.warnings.fallen[at].percent.units >= precedent(earlier, rank)
       }
     }
@@ -263,6 +261,7 @@ proof fn same_rate(damage_a: Int, damage_b: Int, steps: Int, a_has: Int, b_has: 
   }
 
   if 0 < a_has <= damage_a * steps / whole and b_has >= damage_b * steps / whole {
+    // Both sides are compared with the product of the two damages and the rate.
     prove a_has * whole * damage_b <= damage_a * steps * damage_b
   }
 }

@@ -70,7 +70,7 @@ pub spec fn paid_to(households: Map<Name, Household>, name: Name) -> Int {
   if households.get(name) is some(household) { household.paid.units } else { 0 }
 }
 
-pub spec fn loss_of(households: Map<Name, Household>, name: Name, reference: Name) -> Loss? {
+spec fn loss_of(households: Map<Name, Household>, name: Name, reference: Name) -> Loss? {
   (try households.get(name)).losses.get(reference)
 }
 
@@ -104,12 +104,7 @@ pub fn Fund.new(cap: Money, classes: [Class]) -> Fund fails Refusal {
 
   if classes.is_empty() { fail :no_classes }
   var names = Set<Name>()
-  for rank, class in classes {
-    invariant every done in 0..rank { names.has(classes[done].name) }
-    invariant every done in 0..rank {
-      every ahead in 0..done { classes[ahead].name != classes[done].name }
-    }
-
+  for class in classes {
     if not names.add(class.name) { fail :repeated_class(class.name) }
   }
 
@@ -270,6 +265,8 @@ pub fn Fund.plan_round(self) -> Round {
   claim lists_falls(result.warnings.fallen, @cap, @households, @classes, @rounds, level)
 
   safe = @level()
+
+  // The payments are only a part of the level's cost, which the cap covers.
   proof payments_fit(@households, @classes, safe)
   Round {
     number: @rounds.size + 1,

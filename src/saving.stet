@@ -65,6 +65,7 @@ fn Fund.restore_round(edit self, round: Round) fails Refusal {
   number = @rounds.size + 1
   var total: i128 = 0
   for name, payment in round.payments {
+    // Each payment so far is one that `record_round` accepts.
     invariant every other, done in round.payments {
       _rest.has(other)
         or (done.amount > 0

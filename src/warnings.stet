@@ -174,13 +174,7 @@ fn highest_percent(earlier: [Round], rank: Size) -> (Size, Percent)? {
   }
 
   var highest: (Size, Percent)? = none
-  for at, round in earlier {
-    invariant if highest is some((number, percent)) {
-      is_first_peak(earlier[..at], rank, number, percent.units)
-    } else {
-      every done in earlier[..at] { precedent(done, rank) == 0 }
-    }
-
+  for round in earlier {
     set = round.percentages[rank]
     if set.assessed_claims > 0 and set.percent > (highest?.1 else 0) {
       highest = (round.number, set.percent)
