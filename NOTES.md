@@ -23,6 +23,7 @@
    pays the highest percentage that does.
 6. When earlier rounds have paid somebody more than the fund can now match, the administrator is
    told.
+7. My claim counts toward my share and nobody else's, and recording another claim never changes it.
 
 ## Other rules
 - A percentage has six decimal places and is rounded down. A household's share is rounded down to
@@ -31,11 +32,14 @@
   claims were assessed as estimated. The part up to what it had after the last round that paid it
   is blamed on the rounds, and the rest on advances.
 - A fallen percentage is compared with the highest that an earlier round set while the class had
-  assessed damage. Warnings repeat in each round for as long as they're true.
+  assessed damage, and names the first round that set it. Its shortfall is rounded up to the cent.
+  Warnings repeat in each round for as long as they're true.
 - Names and references are compared exactly, so "ann" and "Ann" are two households. They can't be
   empty or have control characters. Spaces around a CSV cell are dropped, and the library refuses them.
 - A claim's reference is unique in the fund. Its class can be corrected, but not its household: to
   move a claim, assess it at 0 and use a new reference.
+- A saved fund is refused if a round in it has a payment of 0, or a total to date that doesn't fit
+  the household's payments and advances.
 - An assessed claim can't go back to an estimate. Further damage is a new claim.
 - A recorded advance or a paid round can't be changed or withdrawn.
 - Rounds are paid in order, by number, and a round with no payments still counts.

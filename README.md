@@ -94,31 +94,62 @@ you send a round's payments. A round's fields are in src/rounds.stet and src/war
 
 ## What's proved
 
-These hold for every fund, including one that's loaded from a file, on the claims that it holds.
+These hold for every fund, including one that's loaded from a file, on the claims and the earlier
+rounds that it holds.
 
+Money
 - Advances and the payments of all rounds never add up to more than the cap.
 - A household is charged with exactly its advances and payments, and that total never goes down.
+- No call changes or withdraws a recorded advance or a paid round.
+
+Claims
+- A claim's reference belongs to one household only.
+- `estimate` and `assess` record the claim as it was given, and leave every other claim and all the
+  money as they were. They refuse only an unknown class, another household's reference, or an
+  estimate for an assessed claim, and then change nothing. No other call changes a claim.
+- The cap and the allowances change only when they're set, and then to the amount that was given.
+
+Rounds
 - A round brings each household that's below its share exactly up to it, at the percentages that it
-  announces, and pays the others nothing.
-- If a round pays a household, no other in its class is left with a smaller fraction of its assessed
-  damage covered, to within a cent. That compares households whose assessed claims are all in the
-  one class. No round takes any household past its assessed damage.
+  announces, and pays the others nothing. It takes nobody past their assessed damage.
+- If a round pays a household, then in each of its classes no other is left with a smaller fraction
+  of its assessed damage covered, to within a cent. A household's money counts toward its classes
+  in order of priority, and its claims in one class count together.
+- A round pays nothing toward a class until all assessed damage in those ahead of it is covered.
 - After a round, the fund can still pay those percentages on every estimate and allowance, and it
   couldn't have covered a higher one.
-- Every cent that a household has above the share that it can expect is in the round's warnings.
+- A round's counts of assessed claims, totals to date and reserves are right, and its balance adds
+  up to the cap.
 - `pay` prints a round only after its save has succeeded.
 
-The proofs are about calls that return. That sums don't overflow is checked at run time, and tested
-with the largest amounts.
+Warnings
+- Every cent that a household has above the share that it can expect is in the round's warnings,
+  and no more. Advances are blamed for it up to what the household has had since the last round
+  that paid it, and the rounds for the rest. A household that no round has paid is never reported
+  as overpaid by one.
+- A class is reported as fallen exactly when it's below a percentage that an earlier round set
+  while the class had assessed damage. The warning has the highest such percentage, and the first
+  round that set it.
+- Raising the cap by a shortfall brings that percentage back, and raising it by less doesn't.
+
+### Where the proofs stop
+
+- They're about calls that return. That sums don't overflow, that no line of a balance is negative,
+  and that every claim and earlier round fits the fund's classes are checked at run time.
+- They're about a `Fund` in memory and the `Round` that it returns, and not the CSV, the JSON or the
+  printed text.
+- A loaded fund's earlier rounds are taken from the file. Loading refuses rounds that don't add up,
+  but believes their percentages and counts, and any total to date that the household's advances
+  could explain. An edit to those would change later warnings, though not payments.
 
 ## What's only tested
 
-- That claims, allowances and CSV rows are recorded as they were given, and that a fund loads as it
-  was saved. Loading refuses rounds that don't add up, but can't notice every edit to the file.
-- The warning that a percentage fell, its shortfall, and whether rounds or advances get the blame.
+- That CSV rows and options reach the fund as they were given, and that a fund loads as it was saved.
 - That no round is too generous as long as no estimate or allowance was too low.
-- The reserves and other totals that a round shows, and the printed reports.
+- That a round can be planned without a panic, on generated histories and with the largest amounts.
+- The printed reports, and that `pay` and `show` print the round that was asked for.
 - That two commands at once, a crash or a failing disk leave the old fund or the new one.
 
-Generated histories are audited against a plain model, and test/large.sh runs 100,000 households.
-With a million households and two million claims, a round took about 5 seconds and 1.8 GB.
+Generated histories are audited against a plain model, which checks the claims after every step and
+each round's payments, balance and warnings. test/large.sh runs 100,000 households. With a million
+households and two million claims, a round took about 5 seconds and 1.8 GB.
