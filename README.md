@@ -144,7 +144,8 @@ Warnings
 
 ## What's only tested
 
-- That CSV rows and options reach the fund as they were given, and that a fund loads as it was saved.
+- That CSV rows and options reach the fund as they were given, and that a fund loads as it was
+  saved.
 - That no round is too generous as long as no estimate or allowance was too low.
 - That a round can be planned without a panic, on generated histories and with the largest amounts.
 - The printed reports, and that `pay` and `show` print the round that was asked for.

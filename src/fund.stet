@@ -11,7 +11,7 @@ import ./rounds {
   Payment, Round, assessed_in, is_balance_of, is_numbered, is_payment_to, last_to_date, payment_to,
   total_of,
 }
-import ./warnings { is_warned_of, lists_falls, warnings_at }
+import ./warnings { are_real, is_warned_of, lists_falls, warnings_at }
 
 pub data Advance { household: Name, amount: Money }
 
@@ -262,6 +262,8 @@ pub fn Fund.plan_round(self) -> Round {
     is_warned_of(result.warnings, name, household, level)
   }
 
+  claim are_real(result.warnings.overpaid, @households)
+  claim are_real(result.warnings.over_advanced, @households)
   claim lists_falls(result.warnings.fallen, @cap, @households, @classes, @rounds, level)
 
   safe = @level()

@@ -28,6 +28,11 @@ pub spec fn amount_for(amounts: Map<Name, Money>, name: Name) -> Int {
   if amounts.get(name) is some(amount) { amount.units } else { 0 }
 }
 
+// Nobody is named for an excess of 0, and nor is anybody that the fund doesn't know.
+pub spec fn are_real(excesses: Map<Name, Money>, households: Map<Name, Household>) -> Bool {
+  every name, excess in excesses { excess > 0 and households.has(name) }
+}
+
 pub fn warnings_at(
   cap: Money,
   households: Map<Name, Household>,
@@ -37,12 +42,14 @@ pub fn warnings_at(
 ) -> Warnings {
   proved require is_numbered(earlier)
   claim every name, household in households { is_warned_of(result, name, household, level) }
+  claim are_real(result.overpaid, households) and are_real(result.over_advanced, households)
   claim lists_falls(result.fallen, cap, households, classes, earlier, level)
 
   var overpaid = Map<Name, Money>(), over_advanced = Map<Name, Money>()
   for name, household in households {
-    invariant every other, _ in overpaid { households.has(other) and not _rest.has(other) }
-    invariant every other, _ in over_advanced { households.has(other) and not _rest.has(other) }
+    invariant are_real(overpaid, households) and are_real(over_advanced, households)
+    invariant every other, _ in overpaid { not _rest.has(other) }
+    invariant every other, _ in over_advanced { not _rest.has(other) }
     invariant every other, done in households {
       _rest.has(other) or is_warned_of(Warnings { overpaid, over_advanced }, other, done, level)
     }
