@@ -190,6 +190,19 @@ test "a round isn't blamed for an advance, and an estimate can justify one" {
   }
 }
 
+test "a round isn't blamed for an advance that came before it" {
+  var fund = homes_fund(1000)
+  fund.advance("a1", "ann", 100)
+  fund.assess("c1", "ann", "homes", 101)
+  expect fund.pay().amounts() == [("ann", 1)]
+
+  fund.assess("c1", "ann", "homes", 0)
+  expect fund.plan_round().warnings == Warnings {
+    overpaid: Map.of_pairs([("ann", 1)]),
+    over_advanced: Map.of_pairs([("ann", 100)]),
+  }
+}
+
 test "a percentage that was set before any assessment wasn't too generous" {
   var fund = homes_fund(100)
   expect fund.pay().percents() == [100]
