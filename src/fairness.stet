@@ -147,6 +147,15 @@ pub proof fn blame_is_deserved(fund: Fund, name: Name) {
   }
 }
 
+// Neither the rounds nor the advances are blamed for more than they paid the household.
+pub proof fn blame_is_within_what_was_paid(fund: Fund, name: Name) {
+  require fund.households.has(name)
+  claim if fund.plan_round() returns round {
+    amount_for(round.warnings.overpaid, name) <= paid_in(fund.rounds, name)
+      and amount_for(round.warnings.over_advanced, name) <= advanced_to(fund.advances, name)
+  }
+}
+
 // If an earlier round showed a class with assessed claims at a higher percentage, there's a
 // warning.
 pub proof fn no_fall_is_missed(fund: Fund, earlier: Round, rank: Size) {

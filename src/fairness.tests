@@ -46,13 +46,6 @@ fn Audit.had(self, person: Person) -> Int {
   @payouts.filter(payout => payout.person == person).sum(payout => payout.cents)
 }
 
-// The advances that the person has had since a round last paid them.
-fn Audit.advanced_lately(self, person: Person) -> Int {
-  own = @payouts.filter(payout => payout.person == person)
-  last_payment = own.find_last_where(payout => not payout.is_advance) else -1
-  own[last_payment + 1..].sum(payout => payout.cents)
-}
-
 // In cents, times `hundred_percent`.
 fn Audit.entitled(self, person: Person, rates: [Int], with_open: Bool) -> Int {
   @damages
@@ -68,8 +61,12 @@ fn Audit.can_afford(self, rates: [Int], extra: Int = 0) -> Bool {
 
 // The latest money is the first to be blamed.
 fn Audit.check_excess(self, warnings: Warnings, person: Person, excess: Int) {
-  by_advances = min(excess, @advanced_lately(person))
-  by_rounds = excess - by_advances
+  var by_advances = 0, by_rounds = 0
+  for payout in @payouts.filter(each => each.person == person).reversed() {
+    blamed = min(payout.cents, excess - by_advances - by_rounds)
+    if payout.is_advance { by_advances += blamed } else { by_rounds += blamed }
+  }
+
   expect warnings.overpaid.get(person.name)?.units == if by_rounds > 0 { by_rounds } else { none }
   expect warnings.over_advanced.get(person.name)?.units
     == if by_advances > 0 { by_advances } else { none }
