@@ -29,8 +29,8 @@
 - A percentage has six decimal places and is rounded down. A household's share is rounded down to
   the cent once, over all its claims. What rounding leaves stays in the fund.
 - A household is reported as overpaid only when it's above the share that it would have if its open
-  claims were assessed as estimated. The part up to what it had after the last round that paid it
-  is blamed on the rounds, and the rest on advances.
+  claims were assessed as estimated. The excess is the last money that it had, and each cent of it
+  is blamed on the round or the advance that paid it.
 - A fallen percentage is compared with the highest that an earlier round set while the class had
   assessed damage, and names the first round that set it. Its shortfall is rounded up to the cent.
   Warnings repeat in each round for as long as they're true.

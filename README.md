@@ -124,9 +124,8 @@ Rounds
 
 Warnings
 - Every cent that a household has above the share that it can expect is in the round's warnings,
-  and no more. Advances are blamed for it up to what the household has had since the last round
-  that paid it, and the rounds for the rest. A household that no round has paid is never reported
-  as overpaid by one.
+  and no more. The rounds are blamed for the part of their payments that lies above that share, and
+  advances for the rest. Neither is blamed for more than it paid the household.
 - A class is reported as fallen exactly when it's below a percentage that an earlier round set
   while the class had assessed damage. The warning has the highest such percentage, and the first
   round that set it.

@@ -127,22 +127,19 @@ pub proof fn no_claim_is_shared(fund: Fund, one: Name, other: Name, reference: N
   claim one == other
 }
 
-// Advances are blamed for no more than was advanced since a round last paid the household, and the
-// rounds are blamed only after all of that, and only if they paid it something.
-pub proof fn blame_is_deserved(fund: Fund, name: Name) {
+// The rounds are blamed only after all that was advanced since they last paid the household, and
+// always if the excess is more than that.
+pub proof fn the_latest_money_is_blamed_first(fund: Fund, name: Name) {
   require fund.households.has(name)
 
   spec advanced_since = paid_to(fund.households, name) - last_to_date(fund.rounds, name)
-  claim if fund.plan_round() returns round {
-    amount_for(round.warnings.over_advanced, name)
-      <= advanced_since
-      <= advanced_to(fund.advances, name)
-  }
-
+  claim advanced_since <= advanced_to(fund.advances, name)
   claim if fund.plan_round() returns round {
     if amount_for(round.warnings.overpaid, name) > 0 {
-      amount_for(round.warnings.over_advanced, name) == advanced_since
+      amount_for(round.warnings.over_advanced, name) >= advanced_since
         and paid_in(fund.rounds, name) > 0
+    } else {
+      amount_for(round.warnings.over_advanced, name) <= advanced_since
     }
   }
 }

@@ -8,8 +8,8 @@ import ./households { Household, Level, Loss, Status, rate }
 import ./refusals { Refusal }
 import ./reserving { Class, final_cost, known_cost, safe_level, total_cost }
 import ./rounds {
-  Payment, Round, assessed_in, is_balance_of, is_numbered, is_payment_to, last_to_date, payment_to,
-  total_of,
+  Payment, Round, assessed_in, is_balance_of, is_numbered, is_payment_to, last_to_date, paid_above,
+  payment_to, total_of,
 }
 import ./warnings { are_real, is_warned_of, lists_falls, warnings_at }
 
@@ -34,12 +34,21 @@ pub type Fund {
   claim every name: Name {
     paid_to(@households, name) == advanced_to(@advances, name) + paid_in(@rounds, name)
   }
-  // The blame for an excess is split at what the last round to pay the household left it with.
+  // A household knows what the last round to pay it left it with.
   claim every name: Name { raised_to(@households, name) == last_to_date(@rounds, name) }
   // That includes all that the rounds paid it, and is 0 if they paid it nothing.
   claim every name: Name {
     raised_to(@households, name) >= paid_in(@rounds, name)
       and (raised_to(@households, name) == 0 or paid_in(@rounds, name) > 0)
+  }
+  // Its payments don't overlap, so those above any share fit above it, and the rest fit below.
+  claim every name: Name, share: Int {
+    paid_above(@rounds, name, share) <= max(raised_to(@households, name) - share, 0)
+      and paid_in(@rounds, name) - paid_above(@rounds, name, share) <= max(share, 0)
+  }
+  // The last of them lies above any share that's less than it left the household with.
+  claim every name: Name, share: Int {
+    if 0 <= share < raised_to(@households, name) { paid_above(@rounds, name, share) > 0 }
   }
   // A number picks out one round, and a name picks out one class.
   claim is_numbered(@rounds)
@@ -259,7 +268,7 @@ pub fn Fund.plan_round(self) -> Round {
 
   // It warns of every excess, and of every percentage that has fallen.
   claim every name, household in @households {
-    is_warned_of(result.warnings, name, household, level)
+    is_warned_of(result.warnings, name, household, @rounds, level)
   }
 
   claim are_real(result.warnings.overpaid, @households)

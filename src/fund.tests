@@ -203,6 +203,22 @@ test "a round isn't blamed for an advance that came before it" {
   }
 }
 
+test "an excess is split among the advances and payments that it's made of" {
+  var fund = homes_fund(1000)
+  fund.advance("a1", "ann", 100)
+  fund.assess("c1", "ann", "homes", 150)
+  expect fund.pay().amounts() == [("ann", 50)]
+  fund.advance("a2", "ann", 40)
+  fund.assess("c1", "ann", "homes", 250)
+  expect fund.pay().amounts() == [("ann", 60)]
+
+  fund.assess("c1", "ann", "homes", 120)
+  expect fund.plan_round().warnings == Warnings {
+    overpaid: Map.of_pairs([("ann", 90)]),
+    over_advanced: Map.of_pairs([("ann", 40)]),
+  }
+}
+
 test "a percentage that was set before any assessment wasn't too generous" {
   var fund = homes_fund(100)
   expect fund.pay().percents() == [100]

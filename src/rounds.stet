@@ -47,6 +47,18 @@ pub spec fn last_to_date(rounds: [Round], name: Name) -> Int {
   }
 }
 
+// How much of what these rounds paid the household lies above its first `share` cents. A payment
+// took it from `to_date - amount` up to `to_date`.
+pub spec fn paid_above(rounds: [Round], name: Name, share: Int) -> Int {
+  claim result >= 0
+
+  rounds.sum(round => if round.payments.get(name) is some(payment) {
+    min(max(payment.to_date.units - share, 0), payment.amount.units)
+  } else {
+    0
+  })
+}
+
 pub spec fn total_of(payments: Map<Name, Payment>) -> Int {
   payments.values().sum(payment => payment.amount.units)
 }

@@ -4,14 +4,14 @@
 import ./amounts { Amount, Money, Name, Percent, whole }
 import ./households { Household, Level, percent_at, rate }
 import ./reserving { Class, cost_in_parts, total_cost }
-import ./rounds { Round, is_numbered }
+import ./rounds { Round, is_numbered, paid_above }
 
 pub data Warnings {
   // The classes whose percentage is below one that an earlier round set.
   fallen: List<Fall> = [],
-  // How far earlier rounds took each household above the share that it can now expect.
+  // What earlier rounds paid each household above the share that it can now expect.
   overpaid: Map<Name, Money> = Map(),
-  // How much further its advances did.
+  // What its advances did.
   over_advanced: Map<Name, Money> = Map(),
 }
 
@@ -41,7 +41,16 @@ pub fn warnings_at(
   level: Level,
 ) -> Warnings {
   proved require is_numbered(earlier)
-  claim every name, household in households { is_warned_of(result, name, household, level) }
+  proved require every name, household in households {
+    every share: Int {
+      paid_above(earlier, name, share) <= max(household.paid.units - share, 0)
+    }
+  }
+
+  claim every name, household in households {
+    is_warned_of(result, name, household, earlier, level)
+  }
+
   claim are_real(result.overpaid, households) and are_real(result.over_advanced, households)
   claim lists_falls(result.fallen, cap, households, classes, earlier, level)
 
@@ -51,17 +60,32 @@ pub fn warnings_at(
     invariant every other, _ in overpaid { not _rest.has(other) }
     invariant every other, _ in over_advanced { not _rest.has(other) }
     invariant every other, done in households {
-      _rest.has(other) or is_warned_of(Warnings { overpaid, over_advanced }, other, done, level)
+      _rest.has(other)
+        or is_warned_of(Warnings { overpaid, over_advanced }, other, done, earlier, level)
     }
 
     share = household.expected_share(level)
-    by_rounds = max(household.raised_to - share, 0)
+    if household.paid <= share { continue }
+    by_rounds = excess_from_rounds(earlier, name, share)
     by_advances = household.paid - share - by_rounds
     if by_rounds > 0 { overpaid[name] = by_rounds }
     if by_advances > 0 { over_advanced[name] = by_advances }
   }
 
   Warnings { fallen: falls_at(cap, households, classes, earlier, level), overpaid, over_advanced }
+}
+
+// Advances may lie between the payments, so each payment is placed by its own total to date.
+fn excess_from_rounds(earlier: [Round], name: Name, share: Money) -> Money {
+  claim result.units == paid_above(earlier, name, share.units)
+
+  var excess: Money = 0
+  for round in earlier {
+    payment = round.payments.get(name) else continue
+    if payment.to_date > share { excess += min(payment.to_date - share, payment.amount) }
+  }
+
+  excess
 }
 
 fn falls_at(
@@ -97,11 +121,17 @@ fn falls_at(
 }
 
 // Every cent that the household has above its expected share is reported, and no more.
-pub spec fn is_warned_of(warnings: Warnings, name: Name, household: Household, level: Int) -> Bool {
+pub spec fn is_warned_of(
+  warnings: Warnings,
+  name: Name,
+  household: Household,
+  earlier: [Round],
+  level: Int,
+) -> Bool {
   share = (household.worth(level, :assessed) + household.worth(level, :open)) / whole
   amount_for(warnings.overpaid, name) + amount_for(warnings.over_advanced, name)
       == max(household.paid.units - share, 0)
-    and amount_for(warnings.overpaid, name) == max(household.raised_to.units - share, 0)
+    and amount_for(warnings.overpaid, name) == paid_above(earlier, name, share)
 }
 
 // The steps that a round set for a class. If the class had no assessed damage they count as 0,
