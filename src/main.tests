@@ -92,6 +92,17 @@ test "one bad row keeps the whole file out" with scenarios {
   })
 }
 
+test "an amount that's split at a comma is refused, though the header has room for it"
+    with scenarios {
+  with_fund(() => {
+    before = read_file("fund")
+    input = "kind,reference,household,class,amount,\nassessment,C-2,Ben,homes,1,500\n"
+    expect run_command("record fund -", input: input)
+      == refused("line 2: a column with no name has a value, perhaps from a comma in an amount")
+    expect read_file("fund") == before
+  })
+}
+
 test "a file with no header is refused" with scenarios {
   input = each("", "advance,A-8,Ben,,10\n")
   with_fund(() => {
