@@ -1,0 +1,32 @@
+import ./reserving { Class }
+
+type Dollars = Int where 0 <= it <= 9_999_999
+type Place = Int where 0 <= it <= 4
+type Spare = Int where 0 <= it <= 2
+
+// The other cells in their usual order, with this one put among them and some empty ones after it.
+fn line_with(others: [Text], cell: Str, place: Place, spare: Spare) -> Text {
+  var cells = copy others
+  cells.insert(place, "{cell}{",".repeat(spare)}")
+  "{cells.join(",")}\n"
+}
+
+test "a row's amount is recorded whole or not at all, whatever spare columns there are" (
+  dollars: Dollars,
+  place: Place,
+  spare_in_header: Spare,
+  spare_in_row: Spare,
+) {
+  typed = each("{dollars}", dollars.with_commas())
+  text = line_with(["kind", "reference", "household", "class"], "amount", place, spare_in_header)
+    + line_with(["advance", "A-1", "Aroha", ""], typed, place, spare_in_row)
+
+  var fund = Fund.new(10_000_000, [Class { name: "homes", allowance: 0 }])
+  record_all(edit fund, text) catch _ {
+    expect typed.has(',') or spare_in_row != spare_in_header
+    expect fund.paid == 0
+    return
+  }
+
+  expect fund.paid.units == dollars * 100
+}
