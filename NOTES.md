@@ -44,3 +44,4 @@
 - A recorded advance or a paid round can't be changed or withdrawn.
 - Rounds are paid in order, by number, and a round with no payments still counts.
 - An amount can't be negative, and one with a fraction of a cent is refused and not rounded.
+- Other CSV columns are ignored. But if the one after the amount has no name, it has to be empty.

@@ -35,6 +35,13 @@ pub fn record_all(edit fund: Fund, text: Str) fails BadEntry | csv.ParseError | 
   }
 
   while rows.next() {
+    if has_split_amount(rows) {
+      fail BadEntry {
+        line: rows.line,
+        reason: "a column with no name has a value, perhaps from a comma in an amount",
+      }
+    }
+
     entry = rows.decode<Entry>(csv.RecordOptions { trim_cells: true })
     record(edit fund, entry) catch e {
       fail BadEntry {
@@ -46,6 +53,13 @@ pub fn record_all(edit fund: Fund, text: Str) fails BadEntry | csv.ParseError | 
       }
     }
   }
+}
+
+// If the header has a spare column after the amount, a row with 1,500 has the right number of
+// cells, and would be read as 1.
+fn has_split_amount(rows: csv.Reader) -> Bool {
+  next = (rows.names.find("amount") else panic("the header was checked")) + 1
+  next < rows.names.size and rows.names[next].is_blank() and not rows.row[next].is_blank()
 }
 
 fn record(edit fund: Fund, entry: Entry) fails Refusal | Kind {

@@ -30,3 +30,9 @@ test "a row's amount is recorded whole or not at all, whatever spare columns the
 
   expect fund.paid.units == dollars * 100
 }
+
+test "other columns are ignored, even one of row numbers with no name" {
+  var fund = Fund.new(100, [Class { name: "homes", allowance: 0 }])
+  record_all(edit fund, ",kind,reference,household,class,amount,note\n0,advance,A-1,Ben,,10,tarp\n")
+  expect fund.paid == 10
+}
