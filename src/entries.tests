@@ -1,3 +1,4 @@
+import ./fund { Advance }
 import ./reserving { Class }
 
 type Dollars = Int where 0 <= it <= 9_999_999
@@ -35,4 +36,28 @@ test "other columns are ignored, even one of row numbers with no name" {
   var fund = Fund.new(100, [Class { name: "homes", allowance: 0 }])
   record_all(edit fund, ",kind,reference,household,class,amount,note\n0,advance,A-1,Ben,,10,tarp\n")
   expect fund.paid == 10
+}
+
+test "spaces are dropped around any cell, in the header or in quotes too" {
+  space = each("", " ", "\t ")
+  quote = each("", `"`)
+  rows: List<List<Text>> = [
+    ["kind", "reference", "household", "class", "amount"],
+    ["advance", "A-1", "Aroha Smith", "", "10"],
+  ]
+  padded_row = each(0..2)
+  padded_cell = each(0..5)
+  var text = ""
+  for at, row in rows {
+    var cells = copy row
+    if at == padded_row {
+      cells[padded_cell] = "{space}{quote}{row[padded_cell]}{quote}{space}"
+    }
+
+    text.add("{cells.join(",")}\n")
+  }
+
+  var fund = Fund.new(100, [Class { name: "homes", allowance: 0 }])
+  record_all(edit fund, text)
+  expect fund.advances == Map.of_pairs([("A-1", Advance { household: "Aroha Smith", amount: 10 })])
 }
