@@ -35,7 +35,8 @@
   assessed damage, and names the first round that set it. Its shortfall is rounded up to the cent.
   Warnings repeat in each round for as long as they're true.
 - Names and references are compared exactly, so "ann" and "Ann" are two households. They can't be
-  empty or have control characters. Spaces around a CSV cell are dropped, and the library refuses them.
+  empty, or have a control character or a space at either end.
+- Spaces around a CSV cell are dropped, in the header too. A space outside a cell's quotes is refused.
 - A claim's reference is unique in the fund. Its class can be corrected, but not its household: to
   move a claim, assess it at 0 and use a new reference.
 - A saved fund is refused if a round in it has a payment of 0, or a total to date that doesn't fit

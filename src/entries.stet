@@ -27,6 +27,7 @@ pub BadEntry is Shown {
 // Records the rows in order. If one is bad, those before it stay recorded, so don't save the fund.
 pub fn record_all(edit fund: Fund, text: Str) fails BadEntry | csv.ParseError | csv.RecordError {
   var rows = csv.named_reader(text, ',')
+  rows.rename_columns(name => name.trim())
 
   // Without this, a lone row would be taken for the header, and silently dropped.
   columns = csv.column_names<Entry>()
@@ -59,7 +60,7 @@ pub fn record_all(edit fund: Fund, text: Str) fails BadEntry | csv.ParseError | 
 // cells, and would be read as 1.
 fn has_split_amount(rows: csv.Reader) -> Bool {
   next = (rows.names.find("amount") else panic("the header was checked")) + 1
-  next < rows.names.size and rows.names[next].is_blank() and not rows.row[next].is_blank()
+  next < rows.names.size and rows.names[next].is_empty() and not rows.row[next].is_blank()
 }
 
 fn record(edit fund: Fund, entry: Entry) fails Refusal | Kind {
