@@ -313,6 +313,16 @@ test "a saved fund whose rounds don't add up is refused" {
   expect Fund.from_json(saved_example().replace(from, to)) fails Refusal.damaged_round(1)
 }
 
+test "a saved fund that has lost an advance which a round counted is refused" {
+  var fund = homes_fund(1000)
+  fund.advance("a1", "bob", 400)
+  fund.assess("c1", "ann", "homes", 2000)
+  expect fund.pay().amounts() == [("ann", 600)]
+
+  damaged = fund.to_json().replace(`"a1":{"household":"bob","amount":400.00}`, "")
+  expect Fund.from_json(damaged) fails Refusal.damaged_round(1)
+}
+
 test "a saved fund in which two households have the same claim is refused" {
   copied = `"claims":{"bob":{"c1":{"class":"homes","status":"assessed","amount":150.00}},`
   expect Fund.from_json(saved_example().replace(`"claims":{`, copied)) fails Refusal.other_claimant(
