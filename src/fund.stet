@@ -30,6 +30,10 @@ pub type Fund {
     == @advances.values().sum(advance => advance.amount.units)
       + @rounds.sum(round => total_of(round.payments))
   claim @paid.units == @households.values().sum(household => household.paid.units)
+  // It never counts less as paid than one of its rounds did.
+  claim every round in @rounds {
+    round.balance.paid_before.units + round.balance.paid_now.units <= @paid.units
+  }
   // A household is charged with exactly what was paid to it.
   claim every name: Name {
     paid_to(@households, name) == advanced_to(@advances, name) + paid_in(@rounds, name)
@@ -311,6 +315,8 @@ pub fn Fund.pay_round(edit self, number: Int) -> Round fails Refusal {
 fn Fund.record_round(edit self, round: Round) {
   proved require @paid.units + total_of(round.payments) <= @cap.units
   proved require round.number == @rounds.size + 1
+  proved require round.balance.paid_before <= @paid,
+    round.balance.paid_now.units == total_of(round.payments)
   proved require every name, payment in round.payments {
     payment.amount > 0
       and payment.to_date.units >= raised_to(@households, name) + payment.amount.units
