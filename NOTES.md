@@ -39,8 +39,8 @@
 - Spaces around a CSV cell are dropped, in the header too. A space outside a cell's quotes is refused.
 - A claim's reference is unique in the fund. Its class can be corrected, but not its household: to
   move a claim, assess it at 0 and use a new reference.
-- A saved fund is refused if a round in it has a payment of 0, or a total to date that doesn't fit
-  the household's payments and advances.
+- A saved fund is refused if a round in it has a payment of 0, has a total to date that doesn't fit
+  the household's payments and advances, or counts more as already paid than the file can account for.
 - An assessed claim can't go back to an estimate. Further damage is a new claim.
 - A recorded advance or a paid round can't be changed or withdrawn.
 - Rounds are paid in order, by number, and a round with no payments still counts.

@@ -82,8 +82,10 @@ fn Fund.restore_round(edit self, round: Round) fails Refusal {
     total += payment.amount.units
   }
 
+  prove total == total_of(round.payments)
   is_sound = round.number == number
     and round.percentages.map(each => each.class) == @classes.map(class => class.name)
+    and round.balance.paid_before <= @paid
     and total == round.balance.paid_now.units
     and total <= @left().units
   if not is_sound { fail :damaged_round(number) }
