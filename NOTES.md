@@ -6,12 +6,25 @@
   percentage for everybody, use one class.
 - **May an advance put a household ahead of its class?** Here it may, since it's an emergency. It
   may also use money that the last round reserved, and only the cap limits it. The rule that nobody
-  moves ahead binds the rounds, and each round warns of advances that are above a share.
+  moves ahead binds the rounds, and each round warns of advances that are above a share. So an
+  advance of all that's left, to a household that has 50%, leaves a later claimant with nothing.
 - **Is a share per claim or per household?** Here it's per household, across all its claims and
   classes. So what it got too much on one claim counts toward its others, though it never repays.
   To compare households within a class, each one's money covers its classes in order of priority.
 - **Does a new claim use up the allowance?** Not by itself, since only the administrator knows
   whether it was one of the losses allowed for. Until the allowance is lowered it's reserved twice.
+- **When are two names one household?** Here, only when they're the same characters. An advance to
+  "ann" doesn't count toward the claim of "Ann", who is paid it again. The same goes for names that
+  look identical, such as "Tāne" with its accent typed two ways, or with an invisible space. The only
+  sign is the warning about an advance. Lookalikes could be refused, or households given numbers.
+- **How is a mistaken advance corrected?** Here it can't be, even if its name or amount was mistyped.
+  A correcting entry would allow that, and would also be a way to hide money that was paid.
+- **Should a row that replaces an earlier one have to say so?** Here the last row wins, silently.
+  Recording an old file again brings back its assessments, allowances and cap. One reference that's
+  used for a home and then for its contents keeps only the contents.
+- **Should extra CSV columns be refused?** Here they're ignored, so that a sheet can keep its notes.
+  But under the columns `amount,note`, a row that ends in an unquoted 1,500 is recorded as 1. And a
+  lone `"` in two rows' notes makes one note of all that's between them, so those rows are lost.
 
 ## Rules that must always hold
 1. Advances and payments together never exceed the fund, to the cent.

@@ -101,6 +101,7 @@ Money
 - Advances and the payments of all rounds never add up to more than the cap.
 - A household is charged with exactly its advances and payments, and that total never goes down.
 - No call changes or withdraws a recorded advance or a paid round.
+- A fund never counts less as paid than one of its rounds did.
 
 Claims
 - A claim's reference belongs to one household only.
@@ -137,15 +138,21 @@ Warnings
   and that every claim and earlier round fits the fund's classes are checked at run time.
 - They're about a `Fund` in memory and the `Round` that it returns, and not the CSV, the JSON or the
   printed text.
-- A loaded fund's earlier rounds are taken from the file. Loading refuses rounds that don't add up,
-  but believes their percentages and counts, and any total to date that the household's advances
-  could explain. An edit to those would change later warnings, though not payments.
+- A household is its name, exactly as it's spelled. An advance under another spelling doesn't count
+  toward its share.
+- The rules on who is ahead bind the rounds. An advance is limited only by the cap, and can spend
+  what a round reserved.
+- A loaded fund knows only what's in the file, so never edit it or go back to an older copy. Loading
+  refuses some contradictions, but if a round or an advance is missing, its money may be paid again.
+  It also believes a round's percentages, counts and reserves, and any total to date that advances
+  could explain. An edit to those changes reports and warnings, though not payments.
 
 ## What's only tested
 
 - That CSV rows and options reach the fund as they were given, and that a fund loads as it was
   saved.
-- That no round is too generous as long as no estimate or allowance was too low.
+- That no round is too generous as long as no estimate or allowance was too low, in a fund with no
+  advances and a fixed cap. A later advance, a lower cap or a lower reassessment can make one so.
 - That a round can be planned without a panic, on generated histories and with the largest amounts.
 - The printed reports, and that `pay` and `show` print the round that was asked for.
 - That two commands at once, a crash or a failing disk leave the old fund or the new one.
