@@ -103,6 +103,73 @@ test "an amount that's split at a comma is refused, though the header has room f
   })
 }
 
+fn with_empty_fund(scene: fn()) {
+  scenarios.run(main, autostart: false, () => {
+    expect run_command("new fund --cap 1000 --class homes=0 --class contents=0") == CommandResult {}
+    scene()
+  })
+}
+
+fn expect_recorded(input: Str) {
+  expect run_command("record fund -", input: input) == CommandResult {}
+}
+
+fn expect_refused(input: Str, message: Str) {
+  before = read_file("fund")
+  expect run_command("record fund -", input: input) == refused(message)
+  expect read_file("fund") == before
+}
+
+// The percentages and then the payments that `plan` prints, as in "homes 50%, Ann 500.00".
+fn planned() -> Text {
+  plan = run_command("plan fund")
+  expect plan.exit_code == 0
+  var rows = List<Text>()
+  for section in plan.stdout.split_text("\n\n").list()[1..3] {
+    for line in section.lines()[1..] { rows.push(line.words().list()[..2].join(" ")) }
+  }
+
+  rows.join(", ")
+}
+
+fn looks_like(line: Int, household: Str) -> Text {
+  "line {line}: a new household's name can't look like \"{household}\", which the fund already has"
+}
+
+test "an advance isn't paid again because an accent was typed another way" with scenarios {
+  (spelling, other) = each(("Ta\u{304}ne", "T\u{101}ne"), ("T\u{101}ne", "Ta\u{304}ne"))
+  start = "{header}advance,A1,{spelling},,200\n"
+  ben = "assessment,C2,Ben,homes,1000\n"
+  with_empty_fund(() => {
+    expect_refused("{start}assessment,C1,{other},homes,1000\n{ben}", looks_like(3, spelling))
+    expect_recorded("{start}assessment,C1,{spelling},homes,1000\n{ben}")
+    expect planned() == "homes 50%, contents 0%, {spelling} 300.00, Ben 500.00"
+  })
+}
+
+test "no kind of row adds a household whose name looks like another's" with scenarios {
+  name = each("ann lee", "Ann  Lee", "Ann\u{a0}Lee", "Ann Lee\u{200b}", "ANN LEE \u{200b}")
+  with_empty_fund(() => {
+    expect_recorded("{header}advance,A1,Ann Lee,,10\n")
+    expect_refused("{header}estimate,C1,{name},homes,10\n", looks_like(2, "Ann Lee"))
+    expect_refused("{header}assessment,C1,{name},homes,10\n", looks_like(2, "Ann Lee"))
+    expect_refused("{header}advance,A2,{name},,10\n", looks_like(2, "Ann Lee"))
+  })
+}
+
+test "names that differ by a letter, an accent or a missing space are separate" with scenarios {
+  (kind, class) = each(("estimate", "homes"), ("assessment", "homes"), ("advance", ""))
+  with_empty_fund(() => {
+    expect_recorded("{header}advance,A1,Ann Lee,,10\n")
+    for at, name in ["Anne Lee", "AnnLee", "Änn Lee"] {
+      expect_recorded("{header}{kind},R{at},{name},{class},10\n")
+    }
+
+    expect Fund.from_json(read_file("fund") else "").households.keys()
+      == ["Ann Lee", "Anne Lee", "AnnLee", "Änn Lee"]
+  })
+}
+
 test "a file with no header is refused" with scenarios {
   input = each("", "advance,A-8,Ben,,10\n")
   with_fund(() => {
