@@ -5,6 +5,7 @@ part saving
 import json { Json }
 import ./amounts { Money, Name, whole }
 import ./households { Household, Level, Loss, Status, rate }
+import ./lookalikes { lookalike_key }
 import ./refusals { Refusal }
 import ./reserving { Class, final_cost, known_cost, safe_level, total_cost }
 import ./rounds {
@@ -63,6 +64,8 @@ pub type Fund {
   claim every name: Name, reference: Name {
     (loss_of(@households, name, reference) is not none) == (@claimants.get(reference) == name)
   }
+  // No call adds a household whose name looks like another's.
+  claim every pub method { adds_no_lookalike(@households, old @households) }
   // Only recording a claim changes any claim.
   claim every pub method except [estimate, assess] { has_same_losses(@households, old @households) }
   // No advance or paid round is ever changed or withdrawn.
@@ -90,6 +93,14 @@ spec fn loss_of(households: Map<Name, Household>, name: Name, reference: Name) -
 spec fn has_same_losses(now: Map<Name, Household>, before: Map<Name, Household>) -> Bool {
   every name: Name, reference: Name {
     loss_of(now, name, reference) == loss_of(before, name, reference)
+  }
+}
+
+spec fn adds_no_lookalike(now: Map<Name, Household>, before: Map<Name, Household>) -> Bool {
+  every name: Name, other: Name {
+    if now.has(name) and not before.has(name) and now.has(other) and other != name {
+      lookalike_key(name) != lookalike_key(other)
+    }
   }
 }
 
