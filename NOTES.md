@@ -13,10 +13,6 @@
   To compare households within a class, each one's money covers its classes in order of priority.
 - **Does a new claim use up the allowance?** Not by itself, since only the administrator knows
   whether it was one of the losses allowed for. Until the allowance is lowered it's reserved twice.
-- **When are two names one household?** Here, only when they're the same characters. An advance to
-  "ann" doesn't count toward the claim of "Ann", who is paid it again. The same goes for names that
-  look identical, such as "Tāne" with its accent typed two ways, or with an invisible space. The only
-  sign is the warning about an advance. Lookalikes could be refused, or households given numbers.
 - **How is a mistaken advance corrected?** Here it can't be, even if its name or amount was mistyped.
   A correcting entry would allow that, and would also be a way to hide money that was paid.
 - **Should a row that replaces an earlier one have to say so?** Here the last row wins, silently.
@@ -37,6 +33,7 @@
 6. When earlier rounds have paid somebody more than the fund can now match, the administrator is
    told.
 7. My claim counts toward my share and nobody else's, and recording another claim never changes it.
+8. My advance never misses my share because my name was newly entered in a way that looks the same.
 
 ## Other rules
 - A percentage has six decimal places and is rounded down. A household's share is rounded down to
@@ -47,8 +44,9 @@
 - A fallen percentage is compared with the highest that an earlier round set while the class had
   assessed damage, and names the first round that set it. Its shortfall is rounded up to the cent.
   Warnings repeat in each round for as long as they're true.
-- Names and references are compared exactly, so "ann" and "Ann" are two households. They can't be
-  empty, or have a control character or a space at either end.
+- Names and references can't be empty, or have a control character or a space at either end. A mark
+  that changes the direction of text counts as a control character.
+- If a saved fund has several households that a new name looks like, the refusal gives the first.
 - Spaces around a CSV cell are dropped, in the header too. A space outside a cell's quotes is refused.
 - A claim's reference is unique in the fund. Its class can be corrected, but not its household: to
   move a claim, assess it at 0 and use a new reference.

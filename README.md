@@ -70,6 +70,23 @@ so err on the high side. The command moves no money: send the payments that `pay
 It exits with 0 even if there are warnings, 1 for a refusal or a failure, and 2 for a bad command
 line.
 
+### Household names
+
+Use household numbers for names if you can, since an advance that's recorded under one name doesn't
+count toward the share of another.
+
+The command and the library refuse a new household whose name looks like one that the fund has, and
+give the existing spelling. Names look alike if they differ only in any mix of:
+- case, by Unicode's default rules, which pair ß with SS, and I with i but not with Turkish ı;
+- an accent typed as one character or two;
+- invisible characters (Unicode's default ignorable ones);
+- the kind or number of spaces between words, or spaces at an end once invisible characters are
+  dropped.
+
+Nothing else counts, so "Tane" and "Tāne" are two households, as are "AnnLee" and "Ann Lee". Names
+are kept as typed, and references and classes are compared exactly. If a fund was saved with
+lookalikes, they stay separate households, and each exact spelling is accepted.
+
 ## The library
 
 `Fund`, in src/fund.stet, uses no files or clock. From a module beside it:
@@ -103,11 +120,16 @@ Money
 - No call changes or withdraws a recorded advance or a paid round.
 - A fund never counts less as paid than one of its rounds did.
 
+Households
+- No call adds a household whose name looks like another's, and a name is refused only if it would.
+  Loading keeps any lookalikes that the file has. Which names look alike is only tested.
+
 Claims
 - A claim's reference belongs to one household only.
 - `estimate` and `assess` record the claim as it was given, and leave every other claim and all the
-  money as they were. They refuse only an unknown class, another household's reference, or an
-  estimate for an assessed claim, and then change nothing. No other call changes a claim.
+  money as they were. They refuse only an unknown class, a new lookalike name, another household's
+  reference, or an estimate for an assessed claim, and then change nothing. No other call changes a
+  claim.
 - The cap and the allowances change only when they're set, and then to the amount that was given.
 
 Rounds
@@ -138,8 +160,8 @@ Warnings
   and that every claim and earlier round fits the fund's classes are checked at run time.
 - They're about a `Fund` in memory and the `Round` that it returns, and not the CSV, the JSON or the
   printed text.
-- A household is its name, exactly as it's spelled. An advance under another spelling doesn't count
-  toward its share.
+- A household is its name, exactly as it's spelled. An advance doesn't count toward its share if it's
+  under a spelling that doesn't look alike, or under a lookalike that the file already had.
 - The rules on who is ahead bind the rounds. An advance is limited only by the cap, and can spend
   what a round reserved.
 - A loaded fund knows only what's in the file, so never edit it or go back to an older copy. Loading
@@ -151,6 +173,7 @@ Warnings
 
 - That CSV rows and options reach the fund as they were given, and that a fund loads as it was
   saved.
+- Which names look alike, and that a refusal gives the existing spelling.
 - That no round is too generous as long as no estimate or allowance was too low, in a fund with no
   advances and a fixed cap. A later advance, a lower cap or a lower reassessment can make one so.
 - That a round can be planned without a panic, on generated histories and with the largest amounts.

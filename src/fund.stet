@@ -24,6 +24,7 @@ pub type Fund {
   pub readonly rounds: List<Round> = [],
   pub readonly paid: Money = 0,
   claimants: Map<Name, Name> = Map(),  // The household that each claim belongs to.
+  spellings: Map<Text, Name> = Map(),  // The first household with each `lookalike_key`.
 }
   // What has been paid out never exceeds the cap.
   claim @paid <= @cap
@@ -64,6 +65,9 @@ pub type Fund {
   claim every name: Name, reference: Name {
     (loss_of(@households, name, reference) is not none) == (@claimants.get(reference) == name)
   }
+  // `spellings` finds a household exactly when one has that key.
+  claim every name, _ in @households { @spellings.has(lookalike_key(name)) }
+  claim every key, name in @spellings { @households.has(name) and lookalike_key(name) == key }
   // No call adds a household whose name looks like another's.
   claim every pub method { adds_no_lookalike(@households, old @households) }
   // Only recording a claim changes any claim.
@@ -88,6 +92,10 @@ pub spec fn paid_to(households: Map<Name, Household>, name: Name) -> Int {
 
 spec fn loss_of(households: Map<Name, Household>, name: Name, reference: Name) -> Loss? {
   (try households.get(name)).losses.get(reference)
+}
+
+spec fn has_same_names(now: Map<Name, Household>, before: Map<Name, Household>) -> Bool {
+  every name: Name { now.has(name) == before.has(name) }
 }
 
 spec fn has_same_losses(now: Map<Name, Household>, before: Map<Name, Household>) -> Bool {
@@ -193,9 +201,18 @@ pub fn Fund.assess(edit self, reference: Name, household: Name, class: Name, amo
   @record_loss(reference, household, Loss { rank: @rank_of(class), status: :assessed, amount })
 }
 
-// The class is known, no other household has the reference, and an assessment isn't being undone.
+// The class is known, the name is admitted, no other household has the reference, and an assessment
+// isn't being undone.
 spec fn Fund.accepts(self, reference: Name, household: Name, class: Name, status: Status) -> Bool {
-  @classes.any(each => each.name == class) and @is_free_for(reference, household, status)
+  @classes.any(each => each.name == class)
+    and @admits(household)
+    and @is_free_for(reference, household, status)
+}
+
+// The name is exactly a known household's, or else looks like none of them.
+spec fn Fund.admits(self, name: Name) -> Bool {
+  @households.has(name)
+    or every other, _ in @households { lookalike_key(other) != lookalike_key(name) }
 }
 
 spec fn Fund.is_free_for(self, reference: Name, household: Name, status: Status) -> Bool {
@@ -228,7 +245,10 @@ spec fn Fund.has_recorded(
 pub fn Fund.advance(edit self, reference: Name, household: Name, amount: Money) fails Refusal {
   spec is_new = not (old @advances).has(reference)
 
-  claim if is_new { fails == (amount > old @cap - old @paid) }
+  claim if is_new {
+    fails == (amount > old @cap - old @paid or not (old self).admits(household))
+  }
+
   claim if succeeds { @advances.get(reference) == Advance { household, amount } }
   claim if fails or not is_new { identical(self, old self) }
   claim if succeeds and is_new { @paid == old @paid + amount }
@@ -240,8 +260,9 @@ pub fn Fund.advance(edit self, reference: Name, household: Name, amount: Money) 
   }
 
   if amount > @left() { fail :not_enough_left(@left()) }
+  @admit(household)
   @advances[reference] = advance
-  @households.get_or_insert(household, Household {}).paid += amount
+  @households[household].paid += amount
   @paid += amount
 }
 
@@ -337,6 +358,7 @@ fn Fund.record_round(edit self, round: Round) {
   claim @cap == old @cap
     and identical(@classes, old @classes)
     and identical(@advances, old @advances)
+  claim has_same_names(@households, old @households)
   claim has_same_losses(@households, old @households)
   claim every level: Level {
     if is_within_shares(round.payments, old @households, level) {
@@ -355,6 +377,7 @@ fn Fund.record_round(edit self, round: Round) {
 // Adds each payment to its household, and returns their total.
 fn credit(edit households: Map<Name, Household>, payments: Map<Name, Payment>) -> Money {
   claim result.units == total_of(payments)
+  claim has_same_names(households, old households)
   claim has_same_losses(households, old households)
   claim households.values().sum(household => household.paid.units)
     == (old households).values().sum(household => household.paid.units) + result.units
@@ -375,6 +398,7 @@ fn credit(edit households: Map<Name, Household>, payments: Map<Name, Payment>) -
 
   var total: Money = 0
   for name, payment in payments {
+    invariant has_same_names(households, old households)
     invariant has_same_losses(households, old households)
     invariant every other: Name {
       if _rest.has(other) {
@@ -400,7 +424,7 @@ fn credit(edit households: Map<Name, Household>, payments: Map<Name, Payment>) -
       }
     }
 
-    edit household = households.get_or_insert(name, Household {})
+    edit household = households[name]
     household.paid += payment.amount
     household.raised_to = payment.to_date
     total += payment.amount
@@ -436,10 +460,23 @@ fn Fund.rank_of(self, class: Name) -> Size fails Refusal {
   @classes.find_where(each => each.name == class) else fail :unknown_class(class)
 }
 
+// Adds the household if it's new. Call it after any other check, since a refusal changes nothing.
+fn Fund.admit(edit self, name: Name) fails Refusal {
+  if @households.has(name) { return }
+
+  // Under a second spelling, a household's share would miss its advances.
+  key = lookalike_key(name)
+  if @spellings.get(key) is some(existing) { fail :lookalike(existing) }
+  @spellings[key] = name
+  @households[name] = Household {}
+}
+
 fn Fund.record_loss(edit self, reference: Name, household: Name, loss: Loss) fails Refusal {
-  claim succeeds == (old self).is_free_for(reference, household, loss.status)
+  claim succeeds
+    == ((old self).admits(household) and (old self).is_free_for(reference, household, loss.status))
   claim if fails { identical(self, old self) }
   claim if succeeds { @has_recorded(old self, reference, household, loss) }
+  claim adds_no_lookalike(@households, old @households)
 
   // A claim that could move would be paid twice, once to each household.
   if @claimants.get(reference) is some(owner) and owner != household {
@@ -451,8 +488,9 @@ fn Fund.record_loss(edit self, reference: Name, household: Name, loss: Loss) fai
     fail :already_assessed(reference)
   }
 
+  @admit(household)
   @claimants[reference] = household
-  @households.get_or_insert(household, Household {}).losses[reference] = loss
+  @households[household].losses[reference] = loss
 }
 
 fn Fund.status_of(self, reference: Name, household: Name) -> Status? {

@@ -33,6 +33,40 @@ test "a claim stays with its household, and needs a known class" {
   expect fund.households.keys() == ["ann"]
 }
 
+test "a name that looks like a known household's is refused, and changes nothing" {
+  name: Name = each("ann lee", "Ann  Lee", "Ann\u{a0}Lee", "Ann Lee\u{200b}", "ANN LEE \u{200b}")
+  var fund = two_class_fund(1000)
+  match each(0..3) {
+    0 => fund.advance("a1", "Ann Lee", 10)
+    1 => fund.estimate("c1", "Ann Lee", "homes", 10)
+    else => fund.assess("c1", "Ann Lee", "homes", 10)
+  }
+
+  before = fund
+  expect fund.estimate("c2", name, "homes", 10) fails :lookalike("Ann Lee")
+  expect fund.assess("c2", name, "homes", 10) fails :lookalike("Ann Lee")
+  expect fund.advance("a2", name, 10) fails :lookalike("Ann Lee")
+  expect fund == before
+}
+
+test "an entry that's refused doesn't take its spelling" {
+  var fund = homes_fund(100)
+  fund.assess("c1", "bob", "homes", 10)
+  expect fund.advance("a1", "ann", 101) fails :not_enough_left(_)
+  expect fund.assess("c1", "ann", "homes", 10) fails :other_claimant(_, _)
+  expect fund.estimate("c2", "ann", "boats", 10) fails :unknown_class(_)
+  fund.advance("a1", "Ann", 10)
+  expect fund.households.keys() == ["bob", "Ann"]
+}
+
+test "references and classes are compared exactly" {
+  var fund = homes_fund(100)
+  fund.assess("c1", "ann", "homes", 10)
+  fund.assess("C1", "ann", "homes", 10)
+  expect fund.households["ann"].losses.keys() == ["c1", "C1"]
+  expect fund.assess("c2", "ann", "Homes", 10) fails :unknown_class("Homes")
+}
+
 test "advances stop at the cap, to the cent" {
   var fund = homes_fund(100)
   fund.advance("a1", "ann", 60)
@@ -321,6 +355,15 @@ test "a saved fund that has lost an advance which a round counted is refused" {
 
   damaged = fund.to_json().replace(`"a1":{"household":"bob","amount":400.00}`, "")
   expect Fund.from_json(damaged) fails Refusal.damaged_round(1)
+}
+
+test "a saved fund loads with a lookalike that only its advances name" {
+  var fund = homes_fund(100)
+  fund.assess("c1", "Ann", "homes", 100)
+  fund.advance("a1", "Ann", 10)
+  loaded = Fund.from_json(fund.to_json().replace(`"household":"Ann"`, `"household":"ann"`))
+  expect loaded.households.map((name, household) => (name, household.paid))
+    == [("Ann", 0), ("ann", 10)]
 }
 
 test "a saved fund in which two households have the same claim is refused" {

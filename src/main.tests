@@ -3,6 +3,7 @@
 import json
 import server/scenarios {
   CommandResult, check_all_or_nothing, check_concurrent, read_file, run_command, start_command,
+  write_file,
 }
 
 const header = "kind,reference,household,class,amount\n"
@@ -167,6 +168,22 @@ test "names that differ by a letter, an accent or a missing space are separate" 
 
     expect Fund.from_json(read_file("fund") else "").households.keys()
       == ["Ann Lee", "Anne Lee", "AnnLee", "Änn Lee"]
+  })
+}
+
+test "a fund that was saved with lookalikes keeps them apart, and takes no more" with scenarios {
+  saved = `{"cap":1000.00,`
+    + `"classes":[{"name":"homes","allowance":0.00},{"name":"contents","allowance":0.00}],`
+    + `"claims":{"ann":{},"Ann":{"C1":{"class":"homes","status":"assessed","amount":1000.00}},`
+    + `"Ben":{"C2":{"class":"homes","status":"assessed","amount":1000.00}}},`
+    + `"advances":{"A1":{"household":"ann","amount":200.00}},"rounds":[]}`
+  with_empty_fund(() => {
+    write_file("fund", saved)
+    expect planned() == "homes 40%, contents 0%, Ann 400.00, Ben 400.00"
+    expect_recorded("{header}advance,A2,ann,,10\n")
+    expect_recorded("{header}advance,A3,Ann,,10\n")
+    expect planned() == "homes 39.5%, contents 0%, Ann 385.00, Ben 395.00"
+    expect_refused("{header}advance,A4,ANN,,10\n", looks_like(2, "ann"))
   })
 }
 

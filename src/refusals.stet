@@ -7,6 +7,7 @@ pub type Refusal =
   | repeated_class(class: Name)
   | unknown_class(class: Name)
   | cap_below_paid(paid: Money)
+  | lookalike(existing: Name)
   | other_claimant(reference: Name, household: Name)
   | already_assessed(reference: Name)
   | different_advance(reference: Name)
@@ -21,6 +22,8 @@ pub Refusal is Shown {
       :repeated_class(class) => "the class {class} is listed twice"
       :unknown_class(class) => "the fund has no class {class}"
       :cap_below_paid(paid) => "the cap can't be less than the {paid} that has been paid"
+      :lookalike(existing) =>
+        "a new household's name can't look like \"{existing}\", which the fund already has"
       :other_claimant(reference, household) => "claim {reference} belongs to household {household}"
       :already_assessed(reference) =>
         "claim {reference} is assessed, and can't go back to an estimate"

@@ -41,7 +41,7 @@ pub fn Fund.from_json(text: [u8]) -> Fund fails json.Error | Refusal {
   saved = json.decode_saved<SavedFund>(text)
   var fund = Fund.new(saved.cap, saved.classes)
   for household, claims in saved.claims {
-    fund.add_household(household)
+    fund.restore_household(household)
     for reference, each in claims {
       loss = Loss { rank: fund.rank_of(each.class), status: each.status, amount: each.amount }
       fund.record_loss(reference, household, loss)
@@ -49,6 +49,7 @@ pub fn Fund.from_json(text: [u8]) -> Fund fails json.Error | Refusal {
   }
 
   for reference, advance in saved.advances {
+    fund.restore_household(advance.household)
     fund.advance(reference, advance.household, advance.amount)
   }
 
@@ -56,9 +57,12 @@ pub fn Fund.from_json(text: [u8]) -> Fund fails json.Error | Refusal {
   fund
 }
 
-// This keeps a household that has only advances in its place in the order.
-fn Fund.add_household(edit self, name: Name) {
-  if not @households.has(name) { @households[name] = Household {} }
+// This keeps a household that has only advances in its place in the order. Unlike `admit`, it takes
+// a lookalike, since an older file may have some.
+fn Fund.restore_household(edit self, name: Name) {
+  if @households.has(name) { return }
+  _ = @spellings.get_or_insert(lookalike_key(name), name)
+  @households[name] = Household {}
 }
 
 fn Fund.restore_round(edit self, round: Round) fails Refusal {
