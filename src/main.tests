@@ -187,6 +187,31 @@ test "a fund that was saved with lookalikes keeps them apart, and takes no more"
   })
 }
 
+test "a header with a column of notes is refused" with scenarios {
+  rows = each(
+    "assessment,C1,Ann,homes,1,500\n",
+    "assessment,C1,Ann,homes,1000,\"\nassessment,C2,Ben,homes,1000,\"\n",
+    "",
+  )
+  with_empty_fund(
+    () => expect_refused(
+      "kind,reference,household,class,amount,note\n{rows}",
+      `line 1: the column "note" isn't one of kind,reference,household,class,amount`,
+    )
+  )
+}
+
+test "columns may come in any order, and those with no name have to be empty" with scenarios {
+  with_empty_fund(() => {
+    expect_refused(
+      ",{header}7,assessment,C1,Ann,homes,1500\n",
+      "line 2: a column with no name has a value, perhaps from a comma in an amount",
+    )
+    expect_recorded("amount,class,household,reference,kind,,\n1500,homes,Ann,C1,assessment,,\n")
+    expect planned() == "homes 66.666666%, contents 0%, Ann 999.99"
+  })
+}
+
 test "a file with no header is refused" with scenarios {
   input = each("", "advance,A-8,Ben,,10\n")
   with_fund(() => {
