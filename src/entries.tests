@@ -1,3 +1,4 @@
+import random
 import ./fund { Advance }
 import ./reserving { Class }
 
@@ -34,6 +35,63 @@ test "a row's amount is recorded whole or not at all, whatever spare columns the
   }
 
   expect fund.paid.units == dollars * 100
+}
+
+type Column = kind | reference | household | class | amount | note | nameless
+type Thousands = Int where 1000 <= it <= 9999
+
+// A comma in the amount pushes out one of the row's empty cells, and a ditto mark replaces a cell.
+type Slip = comma(empty_cell: u8) | ditto
+
+data Row { dollars: Thousands, slip: Slip? }
+type Rows = List<Row> where it.size <= 4
+
+fn Row.line(self, number: Int, columns: [Column], ditto_at: Size) -> Text {
+  var cells: List<Text> = columns.map(column => match column {
+    :kind => "advance"
+    :reference => "A{number}"
+    :household => "H{number}"
+    :amount => if @slip is some(:comma(_)) { @dollars.with_commas() } else { "{@dollars}" }
+    :class | :note | :nameless => ""
+  })
+
+  match @slip {
+    some(:comma(empty_cell)) => {
+      empty = List.filled_by(cells.size, at => at).filter(at => cells[at].is_empty())
+      _ = cells.remove(empty[Int(empty_cell) % empty.size])
+    }
+    some(:ditto) => cells[ditto_at] = `"`
+    none => {}
+  }
+
+  "{cells.join(",")}\n"
+}
+
+test "a file is refused, or every row is recorded with its whole amount, whatever its columns" (
+  rows: Rows,
+  notes: Bool,
+  nameless: Spare,
+  seed: u32,
+) {
+  var columns: List<Column> = [:kind, :reference, :household, :class, :amount]
+  if notes { columns.push(:note) }
+  columns.grow_by(nameless, :nameless)
+  var rng = random.new(seed)
+  rng.shuffle(edit columns)
+  ditto_at = rng.below(columns.size)
+
+  var text =
+    "{columns.map(column => if column is :nameless { "" } else { column.name }).join(",")}\n"
+  for at, row in rows { text.add(row.line(at, columns, ditto_at)) }
+
+  var fund = new_fund()
+  record_all(edit fund, text) catch _ {
+    expect notes or rows.any(row => row.slip is not none)
+    return
+  }
+
+  expect fund.advances.values().map(advance => advance.amount.units)
+    == rows.map(row => row.dollars * 100)
 }
 
 test "other columns are ignored, even one of row numbers with no name" {
