@@ -18,9 +18,6 @@
 - **Should a row that replaces an earlier one have to say so?** Here the last row wins, silently.
   Recording an old file again brings back its assessments, allowances and cap. One reference that's
   used for a home and then for its contents keeps only the contents.
-- **Should extra CSV columns be refused?** Here they're ignored, so that a sheet can keep its notes.
-  But under the columns `amount,note`, a row that ends in an unquoted 1,500 is recorded as 1. And a
-  lone `"` in two rows' notes makes one note of all that's between them, so those rows are lost.
 
 ## Rules that must always hold
 1. Advances and payments together never exceed the fund, to the cent.
@@ -34,6 +31,7 @@
    told.
 7. My claim counts toward my share and nobody else's, and recording another claim never changes it.
 8. My advance never misses my share because my name was newly entered in a way that looks the same.
+9. A file's rows are all recorded, each with its whole amount, or none is.
 
 ## Other rules
 - A percentage has six decimal places and is rounded down. A household's share is rounded down to
@@ -56,4 +54,5 @@
 - A recorded advance or a paid round can't be changed or withdrawn.
 - Rounds are paid in order, by number, and a round with no payments still counts.
 - An amount can't be negative, and one with a fraction of a cent is refused and not rounded.
-- Other CSV columns are ignored. But if the one after the amount has no name, it has to be empty.
+- In a nameless CSV column, a tab counts as a space, and a line break or an invisible character
+  doesn't.

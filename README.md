@@ -54,7 +54,9 @@ Warning: round 1 set homes at 40%, which now needs 600.00 more.
 Warning: earlier rounds put Aroha 200.00 above its share.
 ```
 
-`record` takes a CSV file, or `-` for standard input, and records all of its rows or none.
+`record` takes a CSV file, or `-` for standard input, and records all of its rows or none. The
+header has the five columns above, in any order, and may name no others. A column with no name is
+allowed, but a row that has more than spaces in one is refused.
 
 | kind | Cells beside the amount | What it does |
 |-|-|-|
@@ -173,6 +175,7 @@ Warnings
 
 - That CSV rows and options reach the fund as they were given, and that a fund loads as it was
   saved.
+- That a file's rows are all recorded, each with its whole amount, or none is.
 - Which names look alike, and that a refusal gives the existing spelling.
 - That no round is too generous as long as no estimate or allowance was too low, in a fund with no
   advances and a fixed cap. A later advance, a lower cap or a lower reassessment can make one so.

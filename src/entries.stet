@@ -1,6 +1,7 @@
 // Reads what the administrator supplies, as rows of CSV, into a fund.
 
 import csv
+import unicode
 import ./amounts { Money, Name }
 import ./fund { Fund }
 import ./refusals { Refusal }
@@ -28,15 +29,10 @@ pub BadEntry is Shown {
 pub fn record_all(edit fund: Fund, text: Str) fails BadEntry | csv.ParseError | csv.RecordError {
   var rows = csv.named_reader(text, ',')
   rows.rename_columns(name => name.trim())
-
-  // Without this, a lone row would be taken for the header, and silently dropped.
-  columns = csv.column_names<Entry>()
-  if not columns.all(column => rows.names.has(column)) {
-    fail BadEntry { line: 1, reason: "the header needs the columns {columns.join(",")}" }
-  }
+  check_header(rows.names)
 
   while rows.next() {
-    if has_split_amount(rows) {
+    if has_nameless_value(rows) {
       fail BadEntry {
         line: rows.line,
         reason: "a column with no name has a value, perhaps from a comma in an amount",
@@ -56,11 +52,30 @@ pub fn record_all(edit fund: Fund, text: Str) fails BadEntry | csv.ParseError | 
   }
 }
 
-// If the header has a spare column after the amount, a row with 1,500 has the right number of
-// cells, and would be read as 1.
-fn has_split_amount(rows: csv.Reader) -> Bool {
-  next = (rows.names.find("amount") else panic("the header was checked")) + 1
-  next < rows.names.size and rows.names[next].is_empty() and not rows.row[next].is_blank()
+fn check_header(names: [Text]) fails BadEntry {
+  // Without this, a lone row would be taken for the header, and silently dropped.
+  columns = csv.column_names<Entry>()
+  if not columns.all(column => names.has(column)) {
+    fail BadEntry { line: 1, reason: "the header needs the columns {columns.join(",")}" }
+  }
+
+  // A column that isn't read could hide the 500 of 1,500, or whole rows between two stray quotes.
+  if names.first_where(name => not name.is_empty() and not columns.has(name)) is some(extra) {
+    fail BadEntry { line: 1, reason: "the column \"{extra}\" isn't one of {columns.join(",")}" }
+  }
+}
+
+// A spreadsheet may save spare columns, which hide nothing so long as they have only spaces.
+fn has_nameless_value(rows: csv.Reader) -> Bool {
+  for at, name in rows.names {
+    if name.is_empty() and not is_spaces(rows.row[at]) { return true }
+  }
+
+  false
+}
+
+fn is_spaces(cell: Str) -> Bool {
+  cell.chars.all(c => c == '\t' or unicode.category(c) is :space_separator)
 }
 
 fn record(edit fund: Fund, entry: Entry) fails Refusal | Kind {

@@ -94,10 +94,34 @@ test "a file is refused, or every row is recorded with its whole amount, whateve
     == rows.map(row => row.dollars * 100)
 }
 
-test "other columns are ignored, even one of row numbers with no name" {
+test "the first extra column is named, wherever it is" {
+  header = line_with(["kind", "reference", "household", "class"], ", Amount ", each(0..=4), 0)
   var fund = new_fund()
-  record_all(edit fund, ",kind,reference,household,class,amount,note\n0,advance,A-1,Ben,,10,tarp\n")
+  expect record_all(edit fund, "{header.trim_end()},amount,note") fails BadEntry {
+    line: 1,
+    reason: `the column "Amount" isn't one of kind,reference,household,class,amount`,
+  }
+}
+
+fn with_nameless_column(cell: Str, place: Size) -> Text {
+  var header: List<Text> = ["kind", "reference", "household", "class", "amount"]
+  var row: List<Text> = ["advance", "A-1", "Ben", "", "10"]
+  header.insert(place, " ")
+  row.insert(place, cell)
+  "{header.join(",")}\n{row.join(",")}\n"
+}
+
+test "a nameless column is allowed anywhere, if it has only spaces" {
+  var fund = new_fund()
+  record_all(edit fund, with_nameless_column(each("", `""`, " \t ", "\u{a0}"), each(0..=5)))
   expect fund.paid == 10
+}
+
+test "a row with more than spaces in a nameless column is refused" {
+  text = with_nameless_column(each("0", " tarp ", "\u{200b}", "\"\n\""), each(0..=5))
+  var fund = new_fund()
+  expect record_all(edit fund, text) fails BadEntry { line: 2, .. }
+  expect fund.paid == 0
 }
 
 test "spaces are dropped around any cell, even in the header, but refused outside quotes" {
@@ -132,7 +156,7 @@ test "spaces are dropped around any cell, even in the header, but refused outsid
 // If a quote after a space opened a cell, these two would make one note of the second row.
 test "ditto marks after a space don't swallow a row" {
   text = """
-    kind, reference, household, class, amount, note
+    kind, reference, household, class, amount,
     advance, A-1, Aroha, , 10, "
     advance, A-2, Ben, , 10, "
     """
