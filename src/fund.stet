@@ -72,6 +72,14 @@ pub type Fund {
   claim every pub method { adds_no_lookalike(@households, old @households) }
   // Only recording a claim changes any claim.
   claim every pub method except [estimate, assess] { has_same_losses(@households, old @households) }
+  // Once a claim is recorded, it stays with its household and in its class.
+  claim every pub method {
+    every name: Name, reference: Name {
+      if loss_of(old @households, name, reference) is some(was) {
+        loss_of(@households, name, reference)?.rank == was.rank
+      }
+    }
+  }
   // No advance or paid round is ever changed or withdrawn.
   claim every pub method {
     (every reference, advance in old @advances { @advances.get(reference) == advance })
