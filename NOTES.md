@@ -16,8 +16,7 @@
 - **How is a mistaken advance corrected?** Here it can't be, even if its name or amount was mistyped.
   A correcting entry would allow that, and would also be a way to hide money that was paid.
 - **Should a row that replaces an earlier one have to say so?** Here the last row wins, silently.
-  Recording an old file again brings back its assessments, allowances and cap. One reference that's
-  used for a home and then for its contents keeps only the contents.
+  Recording an old file again brings back its assessments, allowances and cap.
 
 ## Rules that must always hold
 1. Advances and payments together never exceed the fund, to the cent.
@@ -32,6 +31,7 @@
 7. My claim counts toward my share and nobody else's, and recording another claim never changes it.
 8. My advance never misses my share because my name was newly entered in a way that looks the same.
 9. A file's rows are all recorded, each with its whole amount, or none is.
+10. Once my claim is recorded, nothing changes its household or its class.
 
 ## Other rules
 - A percentage has six decimal places and is rounded down. A household's share is rounded down to
@@ -46,8 +46,7 @@
   that changes the direction of text counts as a control character.
 - If a saved fund has several households that a new name looks like, the refusal gives the first.
 - Spaces around a CSV cell are dropped, in the header too. A space outside a cell's quotes is refused.
-- A claim's reference is unique in the fund. Its class can be corrected, but not its household: to
-  move a claim, assess it at 0 and use a new reference.
+- A claim's reference is unique in the fund.
 - A saved fund is refused if a round in it has a payment of 0, has a total to date that doesn't fit
   the household's payments and advances, or counts more as already paid than the file can account for.
 - An assessed claim can't go back to an estimate. Further damage is a new claim.

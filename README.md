@@ -66,6 +66,9 @@ allowed, but a row that has more than spaces in one is refused.
 | `allowance` | class | Replaces the allowance. Lower it as losses are reported |
 | `cap` | none | Replaces the cap, which can't go below what has been paid |
 
+A claim's household and class are fixed, even if it stands at 0. To move a claim, assess it at 0 and
+use a new reference.
+
 Estimates and allowances are amounts of damage, and the percentages are only as safe as they are,
 so err on the high side. The command moves no money: send the payments that `pay` prints.
 `quakefund show fund.json 1` prints a paid round again, and `plan`, `pay` and `show` take `--json`.
@@ -128,10 +131,11 @@ Households
 
 Claims
 - A claim's reference belongs to one household only.
+- No call changes a recorded claim's household or class.
 - `estimate` and `assess` record the claim as it was given, and leave every other claim and all the
   money as they were. They refuse only an unknown class, a new lookalike name, another household's
-  reference, or an estimate for an assessed claim, and then change nothing. No other call changes a
-  claim.
+  reference, another class for a known reference, or an estimate for an assessed claim, and then
+  change nothing. No other call changes a claim.
 - The cap and the allowances change only when they're set, and then to the amount that was given.
 
 Rounds

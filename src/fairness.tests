@@ -134,22 +134,25 @@ fn Audit.check_round(edit self, round: Round) {
   expect round.balance.unallocated.units == @cap - @total() - reserved - unreported
 }
 
-fn Audit.report(edit self, edit fund: Fund, new: Damage) {
-  reference = new.reference()
-  amount = Money.units(new.cents)
-  earlier = @damages.find_where(each => each.person == new.person and each.slot == new.slot)
-  if new.is_assessed {
-    fund.assess(reference, new.person.name, new.kind.name, amount)
-  } else if earlier is some(at) and @damages[at].is_assessed {
-    expect fund.estimate(reference, new.person.name, new.kind.name, amount) fails :already_assessed(
-      _
-    )
-    return
+fn record(edit fund: Fund, damage: Damage) {
+  amount = Money.units(damage.cents)
+  if damage.is_assessed {
+    fund.assess(damage.reference(), damage.person.name, damage.kind.name, amount)
   } else {
-    fund.estimate(reference, new.person.name, new.kind.name, amount)
+    fund.estimate(damage.reference(), damage.person.name, damage.kind.name, amount)
   }
+}
 
-  if earlier is some(at) { @damages[at] = new } else { @damages.push(new) }
+fn Audit.report(edit self, edit fund: Fund, new: Damage) {
+  earlier = @damages.find_where(each => each.person == new.person and each.slot == new.slot)
+  if earlier is some(at) and @damages[at].kind != new.kind {
+    expect record(edit fund, new) fails :other_class(_, class) and class == @damages[at].kind.name
+  } else if earlier is some(at) and @damages[at].is_assessed and not new.is_assessed {
+    expect record(edit fund, new) fails :already_assessed(_)
+  } else {
+    record(edit fund, new)
+    if earlier is some(at) { @damages[at] = new } else { @damages.push(new) }
+  }
 }
 
 // The person reports a claim under a reference that's somebody else's.

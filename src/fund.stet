@@ -209,12 +209,11 @@ pub fn Fund.assess(edit self, reference: Name, household: Name, class: Name, amo
   @record_loss(reference, household, Loss { rank: @rank_of(class), status: :assessed, amount })
 }
 
-// The class is known, the name is admitted, no other household has the reference, and an assessment
-// isn't being undone.
+// The class is known, and neither the name nor the reference is in the way.
 spec fn Fund.accepts(self, reference: Name, household: Name, class: Name, status: Status) -> Bool {
-  @classes.any(each => each.name == class)
+  @classes.find_where(each => each.name == class) is some(rank)
     and @admits(household)
-    and @is_free_for(reference, household, status)
+    and @is_free_for(reference, household, rank, status)
 }
 
 // The name is exactly a known household's, or else looks like none of them.
@@ -223,10 +222,20 @@ spec fn Fund.admits(self, name: Name) -> Bool {
     or every other, _ in @households { lookalike_key(other) != lookalike_key(name) }
 }
 
-spec fn Fund.is_free_for(self, reference: Name, household: Name, status: Status) -> Bool {
+// No other household has the reference, its class is the same, and no assessment is being undone.
+spec fn Fund.is_free_for(
+  self,
+  reference: Name,
+  household: Name,
+  rank: Int,
+  status: Status,
+) -> Bool {
   (every other: Name {
     other == household or loss_of(@households, other, reference) is none
-  }) and not (status is :open and loss_of(@households, household, reference)?.status == :assessed)
+  })
+    and if loss_of(@households, household, reference) is some(earlier) {
+      earlier.rank == rank and not (status is :open and earlier.status is :assessed)
+    }
 }
 
 // The household has this claim, and every other claim and all the money are as they were.
@@ -481,7 +490,8 @@ fn Fund.admit(edit self, name: Name) fails Refusal {
 
 fn Fund.record_loss(edit self, reference: Name, household: Name, loss: Loss) fails Refusal {
   claim succeeds
-    == ((old self).admits(household) and (old self).is_free_for(reference, household, loss.status))
+    == ((old self).admits(household)
+      and (old self).is_free_for(reference, household, loss.rank, loss.status))
   claim if fails { identical(self, old self) }
   claim if succeeds { @has_recorded(old self, reference, household, loss) }
   claim adds_no_lookalike(@households, old @households)
@@ -491,16 +501,15 @@ fn Fund.record_loss(edit self, reference: Name, household: Name, loss: Loss) fai
     fail :other_claimant(reference, owner)
   }
 
-  // A stale estimate would otherwise stop the payments on an assessed claim.
-  if loss.status is :open and @status_of(reference, household) == :assessed {
-    fail :already_assessed(reference)
+  if @households.get(household)?.losses.get(reference) is some(earlier) {
+    // A claim for contents would otherwise wipe out the claim for the home.
+    if loss.rank != earlier.rank { fail :other_class(reference, @classes[earlier.rank].name) }
+
+    // A stale estimate would otherwise stop the payments on an assessed claim.
+    if loss.status is :open and earlier.status is :assessed { fail :already_assessed(reference) }
   }
 
   @admit(household)
   @claimants[reference] = household
   @households[household].losses[reference] = loss
-}
-
-fn Fund.status_of(self, reference: Name, household: Name) -> Status? {
-  (try @households.get(household)).losses.get(reference)?.status
 }

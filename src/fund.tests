@@ -33,6 +33,21 @@ test "a claim stays with its household, and needs a known class" {
   expect fund.households.keys() == ["ann"]
 }
 
+test "a claim stays in its class, even at 0 and after it's saved" {
+  var saved = two_class_fund(100)
+  amount: Money = each(0, 80)
+  if each(false, true) {
+    saved.assess("c1", "ann", "contents", amount)
+  } else {
+    saved.estimate("c1", "ann", "contents", amount)
+  }
+
+  var fund = Fund.from_json(saved.to_json())
+  expect fund.estimate("c1", "ann", "homes", 60) fails :other_class("c1", "contents")
+  expect fund.assess("c1", "ann", "homes", 60) fails :other_class("c1", "contents")
+  expect fund == saved
+}
+
 test "a name that looks like a known household's is refused, and changes nothing" {
   name: Name = each("ann lee", "Ann  Lee", "Ann\u{a0}Lee", "Ann Lee\u{200b}", "ANN LEE \u{200b}")
   var fund = two_class_fund(1000)

@@ -9,6 +9,7 @@ pub type Refusal =
   | cap_below_paid(paid: Money)
   | lookalike(existing: Name)
   | other_claimant(reference: Name, household: Name)
+  | other_class(reference: Name, class: Name)
   | already_assessed(reference: Name)
   | different_advance(reference: Name)
   | not_enough_left(left: Money)
@@ -25,6 +26,7 @@ pub Refusal is Shown {
       :lookalike(existing) =>
         "a new household's name can't look like \"{existing}\", which the fund already has"
       :other_claimant(reference, household) => "claim {reference} belongs to household {household}"
+      :other_class(reference, class) => "claim {reference} belongs to class {class}"
       :already_assessed(reference) =>
         "claim {reference} is assessed, and can't go back to an estimate"
       :different_advance(reference) =>
