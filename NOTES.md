@@ -1,22 +1,9 @@
 # Notes
 
 ## Open questions about the spec
-- **What is a class?** The spec doesn't say how classes relate. Here they are an order of priority:
-  a class gets nothing until those ahead of it are covered in full, reserves included. For one
-  percentage for everybody, use one class.
-- **May an advance put a household ahead of its class?** Here it may, since it's an emergency. It
-  may also use money that the last round reserved, and only the cap limits it. The rule that nobody
-  moves ahead binds the rounds, and each round warns of advances that are above a share. So an
-  advance of all that's left, to a household that has 50%, leaves a later claimant with nothing.
-- **Is a share per claim or per household?** Here it's per household, across all its claims and
-  classes. So what it got too much on one claim counts toward its others, though it never repays.
-  To compare households within a class, each one's money covers its classes in order of priority.
-- **Does a new claim use up the allowance?** Not by itself, since only the administrator knows
-  whether it was one of the losses allowed for. Until the allowance is lowered it's reserved twice.
-- **How is a mistaken advance corrected?** Here it can't be, even if its name or amount was mistyped.
-  A correcting entry would allow that, and would also be a way to hide money that was paid.
-- **Should a row that replaces an earlier one have to say so?** Here the last row wins, silently.
-  Recording an old file again brings back its assessments, allowances and cap.
+- **Do Turkish capitals count as case?** Here case follows Unicode's default rules, so "IŞIK" and
+  "Işık" are two households, as are "İPEK" and "ipek". Pairing I with both i and ı would also join
+  names that differ by a letter.
 
 ## Rules that must always hold
 1. Advances and payments together never exceed the fund, to the cent.
@@ -34,6 +21,16 @@
 10. Once my claim is recorded, nothing changes its household or its class.
 
 ## Other rules
+- Classes are an order of priority: a class gets nothing until those ahead of it are covered in
+  full, reserves included. For one percentage for everybody, use one class.
+- A share is per household, across all its claims and classes. So what it got too much on one claim
+  counts toward its others. To compare households within a class, each one's money covers its
+  classes in order of priority.
+- Only the cap limits an advance, since the fund must count money that has gone out. So one may put
+  a household ahead of its class, or spend what a round reserved. Rounds warn of any above a share.
+- A recorded advance can't be corrected or withdrawn, even if it was mistyped. Nor can a paid round.
+- A new claim doesn't lower the allowance. Until the administrator does, that loss is reserved twice.
+- The last row wins, for a claim's amount, an allowance or the cap.
 - A percentage has six decimal places and is rounded down. A household's share is rounded down to
   the cent once, over all its claims. What rounding leaves stays in the fund.
 - A household is reported as overpaid only when it's above the share that it would have if its open
@@ -50,7 +47,6 @@
 - A saved fund is refused if a round in it has a payment of 0, has a total to date that doesn't fit
   the household's payments and advances, or counts more as already paid than the file can account for.
 - An assessed claim can't go back to an estimate. Further damage is a new claim.
-- A recorded advance or a paid round can't be changed or withdrawn.
 - Rounds are paid in order, by number, and a round with no payments still counts.
 - An amount can't be negative, and one with a fraction of a cent is refused and not rounded.
 - In a nameless CSV column, a tab counts as a space, and a line break or an invisible character

@@ -69,6 +69,9 @@ allowed, but a row that has more than spaces in one is refused.
 A claim's household and class are fixed, even if it stands at 0. To move a claim, assess it at 0 and
 use a new reference.
 
+**The last row wins, so recording an old file again brings back its figures.** Without a warning, it
+undoes any later change to those claims' amounts, those allowances and the cap.
+
 Estimates and allowances are amounts of damage, and the percentages are only as safe as they are,
 so err on the high side. The command moves no money: send the payments that `pay` prints.
 `quakefund show fund.json 1` prints a paid round again, and `plan`, `pay` and `show` take `--json`.
