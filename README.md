@@ -191,5 +191,6 @@ Warnings
 - That two commands at once, a crash or a failing disk leave the old fund or the new one.
 
 Generated histories are audited against a plain model, which checks the claims after every step and
-each round's payments, balance and warnings. test/large.sh runs 100,000 households. With a million
-households and two million claims, a round took about 5 seconds and 1.8 GB.
+each round's payments, balance and warnings. test/large.sh pays 100,000 households, and finds a
+lookalike among 200,000. With a million households and two million claims, a round took about
+6 seconds and 1.8 GB.

@@ -42,3 +42,19 @@ awk -v cap="$cap" -v count="$households" '
     left = cap * 100 - cents - count * 50000
     if (left < 0 || left >= 2 * count) { print "cents left: " left; exit 1 }
   }' first second
+
+# Lookalikes are found by an index. Comparing every pair of these names would take many minutes.
+names() {
+  awk -v count=$((households * 2)) 'BEGIN {
+    print "kind,reference,household,class,amount"
+    for (i = 1; i <= count; i++) printf "assessment,C%d,Tāne %d,homes,1000\n", i, i
+  }'
+}
+
+"$PROGRAM" new named --cap 1000 --class homes=0
+names | timeout 30 "$PROGRAM" record named -
+status=0
+printf 'kind,reference,household,class,amount\nadvance,A1,TĀNE  %d,,1\n' "$households" |
+  timeout 30 "$PROGRAM" record named - 2> refusal || status=$?
+test "$status" = 1
+grep -q "line 2: .*\"Tāne $households\"" refusal
