@@ -29,7 +29,7 @@
 - Only the cap limits an advance, since the fund must count money that has gone out. So one may put
   a household ahead of its class, or spend what a round reserved. Rounds warn of any above a share.
 - A recorded advance can't be corrected or withdrawn, even if it was mistyped. Nor can a paid round.
-- A new claim doesn't lower the allowance. Until the administrator does, that loss is reserved twice.
+- A new claim doesn't lower the allowance. Until the administrator does, it's reserved twice.
 - The last row wins, for a claim's amount, an allowance or the cap.
 - A percentage has six decimal places and is rounded down. A household's share is rounded down to
   the cent once, over all its claims. What rounding leaves stays in the fund.

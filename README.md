@@ -70,7 +70,7 @@ A claim's household and class are fixed, even if it stands at 0. To move a claim
 use a new reference.
 
 **The last row wins, so recording an old file again brings back its figures.** Without a warning, it
-undoes any later change to those claims' amounts, those allowances and the cap.
+can undo any later change to those claims' amounts, those allowances and the cap.
 
 Estimates and allowances are amounts of damage, and the percentages are only as safe as they are,
 so err on the high side. The command moves no money: send the payments that `pay` prints.
@@ -169,8 +169,8 @@ Warnings
   and that every claim and earlier round fits the fund's classes are checked at run time.
 - They're about a `Fund` in memory and the `Round` that it returns, and not the CSV, the JSON or the
   printed text.
-- A household is its name, exactly as it's spelled. An advance doesn't count toward its share if it's
-  under a spelling that doesn't look alike, or under a lookalike that the file already had.
+- A household is its name, exactly as it's spelled. An advance doesn't count toward its share if
+  it's under a spelling that doesn't look alike, or under a lookalike that the file already had.
 - The rules on who is ahead bind the rounds. An advance is limited only by the cap, and can spend
   what a round reserved.
 - A loaded fund knows only what's in the file, so never edit it or go back to an older copy. Loading
