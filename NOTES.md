@@ -1,9 +1,7 @@
 # Notes
 
 ## Open questions about the spec
-- **Do Turkish capitals count as case?** Here case follows Unicode's default rules, so "IŞIK" and
-  "Işık" are two households, as are "İPEK" and "ipek". Pairing I with both i and ı would also join
-  names that differ by a letter.
+None.
 
 ## Rules that must always hold
 1. Advances and payments together never exceed the fund, to the cent.
@@ -11,14 +9,17 @@
 3. Money that I've been paid is never demanded back.
 4. No round moves anybody to a higher percentage while my assessed claim of the same class is
    behind, however late I claimed.
-5. A round leaves enough to pay its percentage on every open estimate and on the allowance, and it
-   pays the highest percentage that does.
-6. When earlier rounds have paid somebody more than the fund can now match, the administrator is
-   told.
+5. A round leaves enough to pay its percentages even if every open estimate and allowance is too low
+   by its whole margin, and it pays the highest percentages that do.
+6. When earlier rounds have paid somebody more than the fund can now match, with every margin at 0,
+   the administrator is told.
 7. My claim counts toward my share and nobody else's, and recording another claim never changes it.
 8. My advance never misses my share because my name was newly entered in a way that looks the same.
 9. A file's rows are all recorded, each with its whole amount, or none is.
 10. Once my claim is recorded, nothing changes its household or its class.
+11. Once no claim is open and no allowance is left, a margin holds back none of my money.
+12. Setting a margin never changes whether, or by how much, the next round reports me as above my
+    share.
 
 ## Other rules
 - Classes are an order of priority: a class gets nothing until those ahead of it are covered in
@@ -30,15 +31,21 @@
   a household ahead of its class, or spend what a round reserved. Rounds warn of any above a share.
 - A recorded advance can't be corrected or withdrawn, even if it was mistyped. Nor can a paid round.
 - A new claim doesn't lower the allowance. Until the administrator does, it's reserved twice.
-- The last row wins, for a claim's amount, an allowance or the cap.
+- The last row wins, for a claim's amount, an allowance, a margin or the cap.
 - A percentage has six decimal places and is rounded down. A household's share is rounded down to
   the cent once, over all its claims. What rounding leaves stays in the fund.
-- A household is reported as overpaid only when it's above the share that it would have if its open
-  claims were assessed as estimated. The excess is the last money that it had, and each cent of it
-  is blamed on the round or the advance that paid it.
-- A fallen percentage is compared with the highest that an earlier round set while the class had
-  assessed damage, and names the first round that set it. Its shortfall is rounded up to the cent.
-  Warnings repeat in each round for as long as they're true.
+- A margin is added with nothing rounded. The two reserves include it, and are rounded down to the
+  cent: the one for open claims once for each household, and the other once in all.
+- A household is reported as overpaid only when it's above the share that it would have at the
+  expected percentages, if its open claims were assessed as estimated. The excess is the last money
+  that it had, and each cent of it is blamed on the round or the advance that paid it.
+- A fallen percentage is a payout that's below the highest that an earlier round set while the class
+  had assessed damage, and names the first round that set it. Its shortfall includes the margins,
+  and is rounded up to the cent. Warnings repeat in each round for as long as they're true.
+- An assessed claim keeps its last estimate, however often it's reassessed. An estimate of 0 counts
+  as an estimate. An overrun is given in full, however large it is.
+- A fund that was saved before there were margins has margins of 0. Its paid rounds have no overruns
+  and expect what they paid, and its assessed claims count as never estimated.
 - Names and references can't be empty, or have a control character or a space at either end. A mark
   that changes the direction of text counts as a control character.
 - If a saved fund has several households that a new name looks like, the refusal gives the first.
