@@ -8,6 +8,9 @@ pub type Money = Amount where it >= 0
 pub type Millionths = Decimal(6)
 pub type Percent = Millionths where 0 <= it <= 100
 
+// How many percent too low a class's estimates and allowance may turn out to be.
+pub type Margin = Int where 0 <= it <= 1000
+
 // The number of steps from 0% to 100%. An amount in cents times a percentage in steps is a whole
 // number of "parts", with this many to the cent, so shares add up with no rounding.
 pub const whole = 100_000_000

@@ -2,7 +2,7 @@
 
 import csv
 import unicode
-import ./amounts { Money, Name }
+import ./amounts { Margin, Money, Name }
 import ./fund { Fund }
 import ./refusals { Refusal }
 
@@ -12,6 +12,7 @@ table Kind   | cells: Str {
   assessment | "a reference, a household and a class"
   advance    | "a reference and a household, and no class"
   allowance  | "a class, and no reference or household"
+  margin     | "a class, and no reference or household"
   cap        | "no reference, household or class"
 }
 
@@ -46,6 +47,7 @@ pub fn record_all(edit fund: Fund, text: Str) fails BadEntry | csv.ParseError | 
         reason: match e {
           Refusal(refusal) => refusal.text()
           Kind(kind) => "the kind {kind} takes {kind.cells}"
+          BadMargin(_) => "a margin is a whole percentage from 0 to 1000, such as 25 for 25%"
         },
       }
     }
@@ -78,7 +80,7 @@ fn is_spaces(cell: Str) -> Bool {
   cell.chars.all(c => c == '\t' or unicode.category(c) is :space_separator)
 }
 
-fn record(edit fund: Fund, entry: Entry) fails Refusal | Kind {
+fn record(edit fund: Fund, entry: Entry) fails Refusal | Kind | BadMargin {
   match (entry.kind, entry.reference, entry.household, entry.class) {
     (:estimate, some(reference), some(household), some(class)) =>
       fund.estimate(reference, household, class, entry.amount)
@@ -87,7 +89,19 @@ fn record(edit fund: Fund, entry: Entry) fails Refusal | Kind {
     (:advance, some(reference), some(household), none) =>
       fund.advance(reference, household, entry.amount)
     (:allowance, none, none, some(class)) => fund.set_allowance(class, entry.amount)
+    (:margin, none, none, some(class)) => fund.set_margin(class, to_margin(entry.amount))
     (:cap, none, none, none) => fund.set_cap(entry.amount)
     else => fail entry.kind
   }
+}
+
+type BadMargin {}
+
+// A fraction isn't rounded, since 0.25 is probably a slip for 25.
+fn to_margin(amount: Money) -> Margin fails BadMargin {
+  claim succeeds == (amount.units % 100 == 0 and amount <= 1000)
+  claim if succeeds { result * 100 == amount.units }
+
+  if amount.units % 100 != 0 { fail BadMargin {} }
+  Margin.of(amount.units / 100) else fail BadMargin {}
 }

@@ -3,7 +3,7 @@
 part saving
 
 import json { Json }
-import ./amounts { Money, Name, whole }
+import ./amounts { Margin, Money, Name, whole }
 import ./households { Household, Level, Loss, Status, rate }
 import ./lookalikes { lookalike_key }
 import ./refusals { Refusal }
@@ -86,9 +86,9 @@ pub type Fund {
       and (old @rounds).size <= @rounds.size
       and identical(@rounds[..(old @rounds).size], old @rounds)
   }
-  // The cap and the allowances change only when the administrator sets them.
+  // The cap, the allowances and the margins change only when the administrator sets them.
   claim every pub method except [set_cap] { @cap == old @cap }
-  claim every pub method except [set_allowance] { identical(@classes, old @classes) }
+  claim every pub method except [set_allowance, set_margin] { identical(@classes, old @classes) }
   // Nothing takes money back from a household.
   claim every pub method {
     every name: Name { paid_to(@households, name) >= paid_to(old @households, name) }
@@ -174,6 +174,19 @@ pub fn Fund.set_allowance(edit self, class: Name, allowance: Money) fails Refusa
 
   rank = @rank_of(class)
   @classes[rank].allowance = allowance
+}
+
+// Replaces a class's safety margin. The estimates and the allowance stay as they were recorded.
+pub fn Fund.set_margin(edit self, class: Name, margin: Margin) fails Refusal {
+  claim succeeds == (old @classes).any(each => each.name == class)
+  claim identical(self, Fund { ..old self, classes: @classes })
+    and @classes.size == old @classes.size
+  claim every at, was in old @classes {
+    @classes[at] == if was.name == class { Class { ..was, margin } } else { was }
+  }
+
+  rank = @rank_of(class)
+  @classes[rank].margin = margin
 }
 
 // Opens a claim that hasn't been assessed yet, or revises its estimate.

@@ -82,6 +82,15 @@ test "references and classes are compared exactly" {
   expect fund.assess("c2", "ann", "Homes", 10) fails :unknown_class("Homes")
 }
 
+test "a margin belongs to one class, and outlasts a new allowance" {
+  var fund = two_class_fund(100)
+  fund.set_margin("contents", 25)
+  fund.set_allowance("contents", 5)
+  expect fund.set_margin("boats", 5) fails :unknown_class("boats")
+  expect fund.classes
+    == [Class { name: "homes", allowance: 0 }, Class { name: "contents", allowance: 5, margin: 25 }]
+}
+
 test "advances stop at the cap, to the cent" {
   var fund = homes_fund(100)
   fund.advance("a1", "ann", 60)

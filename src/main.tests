@@ -82,7 +82,7 @@ test "one bad row keeps the whole file out" with scenarios {
     ),
     (
       "refund,C-9,Ben,homes,1",
-      "kind: must be one of the allowed values (estimate, assessment, advance, allowance, cap), on line 3",
+      "kind: must be one of the allowed values (estimate, assessment, advance, allowance, margin, cap), on line 3",
     ),
   )
   with_fund(() => {
@@ -377,4 +377,44 @@ test "two commands at once act as if one ran after the other" with scenarios {
 test "whatever fails, the fund is the old one or the new one" with scenarios {
   command = each("record fund march", "pay fund 1")
   with_fund(() => check_all_or_nothing(command, reads: ["plan fund", "show fund 1"]))
+}
+
+// Ann is assessed at 1000 and Ben estimated at 1000, with 1000 more allowed for and a cap of 1200.
+fn with_ann_and_ben(scene: fn()) {
+  scenarios.run(main, autostart: false, () => {
+    expect run_command("new fund --cap 1200 --class homes=1000") == CommandResult {}
+    expect_recorded("{header}assessment,C1,Ann,homes,1000\nestimate,C2,Ben,homes,1000\n")
+    scene()
+  })
+}
+
+fn saved_fund() -> Fund { Fund.from_json(read_file("fund") else "") }
+
+test "a margin row replaces the margin, and leaves the estimates and the allowance" with scenarios {
+  (typed, margin) = each(("0", 0), ("50.00", 50), ("1000", 1000))
+  with_ann_and_ben(() => {
+    before = saved_fund()
+    expect before.classes[0].margin == 0
+    expect_recorded("{header}margin,,,homes,7\n")
+    expect_recorded("{header}margin,,,homes,{typed}\n")
+    expect saved_fund().classes == [Class { name: "homes", allowance: 1000, margin }]
+    expect saved_fund().households == before.households
+  })
+}
+
+test "a bad margin row keeps the whole file out" with scenarios {
+  bad_amount = "line 3: a margin is a whole percentage from 0 to 1000, such as 25 for 25%"
+  bad_cells = "line 3: the kind margin takes a class, and no reference or household"
+  (row, message) = each(
+    ("margin,,,homes,0.25", bad_amount),
+    ("margin,,,homes,50.01", bad_amount),
+    ("margin,,,homes,1001", bad_amount),
+    ("margin,,,homes,-1", "amount: must be at least 0, on line 3"),
+    ("margin,,,homes,50%", "amount: must be a number with at most 2 decimal places, on line 3"),
+    ("margin,,,boats,50", "line 3: the fund has no class boats"),
+    ("margin,,,,50", bad_cells),
+    ("margin,C1,,homes,50", bad_cells),
+    ("margin,,Ann,homes,50", bad_cells),
+  )
+  with_ann_and_ben(() => expect_refused("{header}margin,,,homes,10\n{row}\n", message))
 }

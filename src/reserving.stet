@@ -1,10 +1,10 @@
 // Finds the highest level of payout that a fund can keep up if every estimate comes true.
 
-import ./amounts { Money, Name, whole }
+import ./amounts { Margin, Money, Name, whole }
 import ./households { Household, Level, percent_at, rate }
 
 // A class of claims, with the allowance for its losses that nobody has reported yet.
-pub data Class { name: Name, allowance: Money }
+pub data Class { name: Name, allowance: Money, margin: Margin = 0 }
 
 // What a household will have cost in the end, in parts. Money that it has above its share isn't
 // coming back, so it can't be counted on for anybody else.
