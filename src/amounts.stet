@@ -15,6 +15,9 @@ pub type Margin = Int where 0 <= it <= 1000
 // number of "parts", with this many to the cent, so shares add up with no rounding.
 pub const whole = 100_000_000
 
+// A margin adds hundredths of a part, which are "grains", so it needs no rounding either.
+pub const grains_in_cent = 100 * whole
+
 // The name of a household, a claim, an advance or a class. A stray space would make a second
 // household, whose share would miss the first one's advances.
 pub type Name = Text

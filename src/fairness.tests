@@ -1,6 +1,6 @@
 // Runs whole histories through a fund, and audits each round from a plain list of what happened.
 
-import ./amounts { Money }
+import ./amounts { Margin, Money }
 import ./households { Status }
 import ./reserving { Class }
 import ./warnings { Fall, Warnings }
@@ -16,6 +16,7 @@ type Step =
   | assess(Person, Slot, Kind, Cents)
   | take_over(Person, Status, claim_at: u8)
   | allow(Kind, Cents)
+  | margin(Kind, Margin)
   | advance(Person, Cents)
   | cap(Cents)
   | round
@@ -32,6 +33,7 @@ data Precedent { round: Int, kind: Kind, rate: Int }
 data Audit {
   cap: Int,
   allowances: [Int; 2] = [0, 0],
+  margins: [Int; 2] = [0, 0],
   damages: List<Damage> = [],
   payouts: List<Payout> = [],
   precedents: List<Precedent> = [],
@@ -53,10 +55,33 @@ fn Audit.entitled(self, person: Person, rates: [Int], with_open: Bool) -> Int {
     .sum(each => each.cents * rates[Int(each.kind)])
 }
 
+// In hundredths of a cent, times `hundred_percent`.
+fn Audit.padded(self, person: Person, rates: [Int]) -> Int {
+  @damages.filter(each => each.person == person).sum(each => {
+    rank = Int(each.kind)
+    each.cents * rates[rank] * if each.is_assessed { 100 } else { 100 + @margins[rank] }
+  })
+}
+
+fn Audit.padded_allowances(self, rates: [Int]) -> Int {
+  [0, 1].sum(rank => @allowances[rank] * (100 + @margins[rank]) * rates[rank])
+}
+
+const padded_cent = 100 * hundred_percent
+
 fn Audit.can_afford(self, rates: [Int], extra: Int = 0) -> Bool {
-  known =
-    Person.all.sum(person => max(@had(person) * hundred_percent, @entitled(person, rates, true)))
-  known + @allowances[0] * rates[0] + @allowances[1] * rates[1] <= (@cap + extra) * hundred_percent
+  known = Person.all.sum(person => max(@had(person) * padded_cent, @padded(person, rates)))
+  known + @padded_allowances(rates) <= (@cap + extra) * padded_cent
+}
+
+fn Audit.check_highest(self, rates: [Int]) {
+  expect rates[0] == hundred_percent or rates[1] == 0
+  expect @can_afford(rates)
+  if rates[0] < hundred_percent {
+    expect not @can_afford([rates[0] + 1, 0])
+  } else if rates[1] < hundred_percent {
+    expect not @can_afford([hundred_percent, rates[1] + 1])
+  }
 }
 
 // The latest money is the first to be blamed.
@@ -88,15 +113,12 @@ fn Audit.check_falls(self, falls: [Fall], rates: [Int]) {
   }
 }
 
-fn Audit.check_round(edit self, round: Round) {
+fn Audit.check_round(edit self, edit fund: Fund) {
+  expected_rates = [0, 1].map(rank => households.percent_at(fund.expected_level(), rank).units)
+  round = fund.pay_round(fund.rounds.size + 1)
   rates = round.percentages.map(each => each.percent.units)
-  expect rates[0] == hundred_percent or rates[1] == 0
-  expect @can_afford(rates)
-  if rates[0] < hundred_percent {
-    expect not @can_afford([rates[0] + 1, 0])
-  } else if rates[1] < hundred_percent {
-    expect not @can_afford([hundred_percent, rates[1] + 1])
-  }
+  @check_highest(rates)
+  Audit { ..self, margins: [0, 0] }.check_highest(expected_rates)
 
   @rounds += 1
   expect round.number == @rounds
@@ -121,12 +143,12 @@ fn Audit.check_round(edit self, round: Round) {
         .map(payment => (payment.amount.units, payment.to_date.units))
       == if due > 0 { (due, @had(person)) } else { none }
 
-    expected = @entitled(person, rates, true) / hundred_percent
-    reserved += max(expected - @had(person), 0)
+    reserved += max(@padded(person, rates) / padded_cent - @had(person), 0)
+    expected = @entitled(person, expected_rates, true) / hundred_percent
     @check_excess(round.warnings, person, max(@had(person) - expected, 0))
   }
 
-  unreported = (@allowances[0] * rates[0] + @allowances[1] * rates[1]) / hundred_percent
+  unreported = @padded_allowances(rates) / padded_cent
   expect round.balance.paid_before.units == paid_before
   expect round.balance.paid_now.units == @total() - paid_before
   expect round.balance.reserved_for_open.units == reserved
@@ -196,6 +218,10 @@ fn audited(cap: Cents, steps: [Step]) -> Fund {
         fund.set_allowance(kind.name, Money.units(cents))
         audit.allowances[Int(kind)] = cents
       }
+      :margin(kind, margin) => {
+        fund.set_margin(kind.name, margin)
+        audit.margins[Int(kind)] = margin
+      }
       :advance(person, cents) => if audit.total() + cents > audit.cap {
         expect fund.advance("{at}", person.name, Money.units(cents)) fails :not_enough_left(_)
       } else {
@@ -208,14 +234,14 @@ fn audited(cap: Cents, steps: [Step]) -> Fund {
         fund.set_cap(Money.units(cents))
         audit.cap = cents
       }
-      :round => audit.check_round(fund.pay_round(fund.rounds.size + 1))
+      :round => audit.check_round(edit fund)
     }
 
     expect fund.paid.units == audit.total() and audit.total() <= audit.cap
     audit.check_claims(fund)
   }
 
-  audit.check_round(fund.pay_round(fund.rounds.size + 1))
+  audit.check_round(edit fund)
   fund
 }
 
@@ -267,6 +293,39 @@ test "if no estimate or allowance was too low, no round is ever too generous" (
       each.kind.name,
       Money.units(each.assessed + each.over_estimate),
     )
+    if at > 0 {
+      last = arrivals[at - 1]
+      fund.assess("{at - 1}", last.person.name, last.kind.name, Money.units(last.assessed))
+    }
+
+    expect fund.level() >= level
+    level = fund.level()
+    expect fund.pay_round(at + 1).warnings == Warnings {}
+  }
+}
+
+// The lowest estimate of this damage that the margin covers.
+fn too_low(cents: Cents, margin: Margin) -> Money {
+  Money.units((cents * 100).ceil_div(100 + margin))
+}
+
+test "if nothing was too low by more than its margin, no round is ever too generous" (
+  cap: Cents,
+  margins: [Margin; 2],
+  arrivals: List<Arrival>,
+) {
+  var fund = new_fund(cap), allowances: [Money; 2] = [0, 0], level = 0
+  estimates = arrivals.map(each => too_low(each.assessed, margins[Int(each.kind)]))
+  for at, each in arrivals { allowances[Int(each.kind)] += estimates[at] }
+  for rank, kind in Kind.all {
+    fund.set_margin(kind.name, margins[rank])
+    fund.set_allowance(kind.name, allowances[rank])
+  }
+
+  for at, each in arrivals {
+    allowances[Int(each.kind)] -= estimates[at]
+    fund.set_allowance(each.kind.name, allowances[Int(each.kind)])
+    fund.estimate("{at}", each.person.name, each.kind.name, estimates[at])
     if at > 0 {
       last = arrivals[at - 1]
       fund.assess("{at - 1}", last.person.name, last.kind.name, Money.units(last.assessed))

@@ -3,11 +3,11 @@
 part saving
 
 import json { Json }
-import ./amounts { Margin, Money, Name, whole }
+import ./amounts { Margin, Money, Name, grains_in_cent, whole }
 import ./households { Household, Level, Loss, Status, rate }
 import ./lookalikes { lookalike_key }
 import ./refusals { Refusal }
-import ./reserving { Class, final_cost, known_cost, safe_level, total_cost }
+import ./reserving { Class, expected_cost, final_cost, known_cost, safe_level, total_cost }
 import ./rounds {
   Payment, Round, assessed_in, is_balance_of, is_numbered, is_payment_to, last_to_date, paid_above,
   payment_to, total_of,
@@ -299,17 +299,28 @@ pub fn Fund.advance(edit self, reference: Name, household: Name, amount: Money) 
 // The level that the next round would pay.
 pub fn Fund.level(self) -> Level {
   // The fund can bring everybody up to this level, and to no higher one.
-  claim total_cost(@households, @classes, result) <= @cap.units * whole
+  claim total_cost(@households, @classes, result) <= @cap.units * grains_in_cent
   claim every higher in result + 1..=@classes.size * whole {
-    total_cost(@households, @classes, higher) > @cap.units * whole
+    total_cost(@households, @classes, higher) > @cap.units * grains_in_cent
   }
 
   safe_level(@cap, @households, @classes)
 }
 
+// The level that the next round would pay if every margin were 0.
+pub fn Fund.expected_level(self) -> Level {
+  claim expected_cost(@households, @classes, result) <= @cap.units * whole
+  claim every higher in result + 1..=@classes.size * whole {
+    expected_cost(@households, @classes, higher) > @cap.units * whole
+  }
+
+  reserving.expected_level(@cap, @households, @classes)
+}
+
 // What the next round would pay, as things stand.
 pub fn Fund.plan_round(self) -> Round {
   spec level = @level()
+  spec expected_level = @expected_level()
 
   claim result.number == @rounds.size + 1
 
@@ -334,7 +345,7 @@ pub fn Fund.plan_round(self) -> Round {
 
   // It warns of every excess, and of every percentage that has fallen.
   claim every name, household in @households {
-    is_warned_of(result.warnings, name, household, @rounds, level)
+    is_warned_of(result.warnings, name, household, @rounds, expected_level)
   }
 
   claim are_real(result.warnings.overpaid, @households)
@@ -342,6 +353,7 @@ pub fn Fund.plan_round(self) -> Round {
   claim lists_falls(result.warnings.fallen, @cap, @households, @classes, @rounds, level)
 
   safe = @level()
+  expected = @expected_level()
 
   // The payments are only a part of the level's cost, which the cap covers.
   proof payments_fit(@households, @classes, safe)
@@ -350,7 +362,7 @@ pub fn Fund.plan_round(self) -> Round {
     percentages: rounds.percentages_at(@households, @classes, safe),
     payments: rounds.payments_at(@households, safe),
     balance: rounds.balance_at(@cap, @households, @classes, safe),
-    warnings: warnings_at(@cap, @households, @classes, @rounds, safe),
+    warnings: warnings_at(@cap, @households, @classes, @rounds, safe, expected),
   }
 }
 
@@ -363,9 +375,10 @@ pub fn Fund.pay_round(edit self, number: Int) -> Round fails Refusal {
     identical(result, (old self).plan_round()) and identical(@rounds, old @rounds + [result])
   }
 
-  // What's left still covers the same percentages of every estimate and allowance.
+  // What's left still covers the same percentages of every estimate and allowance, with their
+  // margins.
   claim if succeeds {
-    total_cost(@households, @classes, (old self).level()) <= @cap.units * whole
+    total_cost(@households, @classes, (old self).level()) <= @cap.units * grains_in_cent
   }
 
   if number != @rounds.size + 1 { fail :wrong_round(@rounds.size + 1) }
@@ -392,7 +405,7 @@ fn Fund.record_round(edit self, round: Round) {
   claim has_same_losses(@households, old @households)
   claim every level: Level {
     if is_within_shares(round.payments, old @households, level) {
-      known_cost(@households, level) == known_cost(old @households, level)
+      known_cost(@households, @classes, level) == known_cost(old @households, @classes, level)
     }
   }
 
@@ -420,9 +433,9 @@ fn credit(edit households: Map<Name, Household>, payments: Map<Name, Payment>) -
       == (payments.get(name)?.to_date.units else raised_to(old households, name))
   }
 
-  claim every level: Level {
+  claim every classes: List<Class>, level: Level {
     if is_within_shares(payments, old households, level) {
-      known_cost(households, level) == known_cost(old households, level)
+      known_cost(households, classes, level) == known_cost(old households, classes, level)
     }
   }
 
@@ -448,9 +461,9 @@ fn credit(edit households: Map<Name, Household>, payments: Map<Name, Payment>) -
           == (payments.get(other)?.to_date.units else raised_to(old households, other))
     }
 
-    invariant every level: Level {
+    invariant every classes: List<Class>, level: Level {
       if is_within_shares(payments, old households, level) {
-        known_cost(households, level) == known_cost(old households, level)
+        known_cost(households, classes, level) == known_cost(old households, classes, level)
       }
     }
 
@@ -479,10 +492,11 @@ proof fn payments_fit(households: Map<Name, Household>, classes: [Class], level:
   claim (
     households.values().sum(household => household.paid.units)
       + households.values().sum(household => max(household.share(level) - household.paid.units, 0))
-  ) * whole <= total_cost(households, classes, level)
+  ) * grains_in_cent <= total_cost(households, classes, level)
 
   prove every household in households.values() {
-    max(household.paid.units, household.share(level)) * whole <= final_cost(household, level)
+    max(household.paid.units, household.share(level)) * grains_in_cent
+      <= final_cost(household, classes, level)
   }
 }
 

@@ -351,6 +351,112 @@ test "a shortfall that's too large for an amount doesn't stop the round" {
     == [Fall { class: "homes", round: 1, percent: 100, shortfall: none }]
 }
 
+fn ann_and_ben(margin: Margin) -> Fund {
+  var fund = homes_fund(1200, allowance: 1000)
+  fund.assess("C1", "Ann", "homes", 1000)
+  fund.estimate("C2", "Ben", "homes", 1000)
+  fund.set_margin("homes", margin)
+  fund
+}
+
+// For open claims, for unreported losses, and what's unallocated.
+fn Round.reserves(self) -> List<Money> {
+  [@balance.reserved_for_open, @balance.reserved_for_unreported, @balance.unallocated]
+}
+
+test "a margin holds the percentage when estimates turn out too low by all of it" {
+  var fund = ann_and_ben(50)
+  first = fund.pay()
+  expect first.percents() == [30]
+  expect first.amounts() == [("Ann", 300)] and first.reserves() == [450, 450, 0]
+
+  fund.assess("C2", "Ben", "homes", 1500)
+  fund.assess("C3", "Chen", "homes", 1500)
+  fund.set_allowance("homes", 0)
+  second = fund.pay()
+  expect second.percents() == [30]
+  expect second.amounts() == [("Ben", 450), ("Chen", 450)] and second.warnings == Warnings {}
+}
+
+test "a margin that wasn't needed is paid out" {
+  var fund = ann_and_ben(50)
+  _ = fund.pay()
+  fund.assess("C2", "Ben", "homes", 1000)
+  fund.set_allowance("homes", 0)
+  second = fund.pay()
+  expect second.percents() == [60]
+  expect second.amounts() == [("Ann", 300), ("Ben", 600)]
+}
+
+test "a new margin can make a percentage fall, but puts nobody above their share" {
+  var fund = ann_and_ben(0)
+  expect fund.pay().amounts() == [("Ann", 400)]
+  fund.set_margin("homes", 50)
+  plan = fund.plan_round()
+  expect plan.percents() == [26.666666]
+  expect plan.amounts() == [] and plan.reserves() == [399.99, 399.99, 0.02]
+  expect plan.warnings
+    == Warnings { fallen: [Fall { class: "homes", round: 1, percent: 40, shortfall: 400 }] }
+}
+
+test "an advance that's within the expected share isn't a warning" {
+  var fund = ann_and_ben(50)
+  fund.advance("A1", "Ann", 350)
+  plan = fund.plan_round()
+  expect plan.percents() == [28.333333]
+  expect plan.amounts() == [] and plan.warnings == Warnings {}
+}
+
+test "a margin doesn't justify an advance" {
+  var fund = ann_and_ben(50)
+  fund.advance("A1", "Ben", 600)
+  plan = fund.plan_round()
+  expect plan.percents() == [24]
+  expect plan.amounts() == [("Ann", 240)] and plan.reserves() == [0, 360, 0]
+  expect plan.warnings == Warnings { over_advanced: Map.of_pairs([("Ben", 300)]) }
+}
+
+test "a class's margin comes before later classes, and assessed claims get none" {
+  var fund = two_class_fund(1200)
+  fund.assess("C1", "Ann", "homes", 600)
+  fund.estimate("C2", "Ben", "homes", 400)
+  fund.assess("C3", "Chen", "contents", 1000)
+  fund.set_margin("homes", 25)
+  fund.set_margin("contents", 1000)
+  plan = fund.plan_round()
+  expect plan.percents() == [100, 10]
+  expect plan.amounts() == [("Ann", 600), ("Chen", 100)] and plan.reserves() == [500, 0, 0]
+
+  fund.set_margin("homes", 100)
+  cautious = fund.plan_round()
+  expect cautious.percents() == [85.714285, 0]
+  expect cautious.amounts() == [("Ann", 514.28)]
+}
+
+test "a margin of half a cent isn't rounded" {
+  var fund = homes_fund(1)
+  fund.set_margin("homes", 50)
+  fund.assess("C1", "Ann", "homes", 1.97)
+  fund.estimate("C2", "Ben", "homes", 0.01)
+  fund.estimate("C3", "Chen", "homes", 0.01)
+  plan = fund.plan_round()
+  expect plan.percents() == [50]
+  expect plan.amounts() == [("Ann", 0.98)]
+}
+
+test "the largest margin can be held on the largest amounts" {
+  most = Money.units(Int.max_value())
+  var fund = homes_fund(most, allowance: most)
+  fund.assess("C1", "Ann", "homes", most)
+  fund.estimate("C2", "Ben", "homes", most)
+  expect fund.pay().percents() == [33.333333]
+  fund.set_margin("homes", 1000)
+  round = fund.pay()
+  expect round.percents() == [3.030303]
+  expect round.warnings
+    == Warnings { fallen: [Fall { class: "homes", round: 1, percent: 33.333333, shortfall: none }] }
+}
+
 fn saved_example() -> Text {
   var fund = homes_fund(100, allowance: 50)
   fund.assess("c1", "ann", "homes", 150)

@@ -1,54 +1,96 @@
-// Finds the highest level of payout that a fund can keep up if every estimate comes true.
+// Finds the highest level of payout that a fund can keep up if every estimate and allowance is
+// too low by its whole margin, and the one that it can expect if they come true.
 
-import ./amounts { Margin, Money, Name, whole }
+import ./amounts { Margin, Money, Name, grains_in_cent, whole }
 import ./households { Household, Level, percent_at, rate }
 
 // A class of claims, with the allowance for its losses that nobody has reported yet.
 pub data Class { name: Name, allowance: Money, margin: Margin = 0 }
 
-// What a household will have cost in the end, in parts. Money that it has above its share isn't
-// coming back, so it can't be counted on for anybody else.
-pub spec fn final_cost(household: Household, level: Int) -> Int {
-  max(
-    household.paid.units * whole,
-    household.worth(level, :assessed) + household.worth(level, :open),
-  )
+pub spec fn margin_at(classes: [Class], rank: Int) -> Int {
+  if classes.get(rank) is some(class) { class.margin } else { 0 }
 }
 
-pub spec fn known_cost(households: Map<Name, Household>, level: Int) -> Int {
-  households.values().sum(household => final_cost(household, level))
+// What the margins add to the worth of a household's open claims, in grains.
+pub spec fn margin_worth(household: Household, classes: [Class], level: Int) -> Int {
+  claim result >= 0
+
+  household.losses.values().sum(loss => if loss.status == :open {
+    loss.amount.units * margin_at(classes, loss.rank) * rate(level, loss.rank)
+  } else {
+    0
+  })
+}
+
+// What all of a household's claims are worth with the margins, in grains.
+pub spec fn padded_worth(household: Household, classes: [Class], level: Int) -> Int {
+  (household.worth(level, :assessed) + household.worth(level, :open)) * 100
+    + margin_worth(household, classes, level)
+}
+
+// What a household may have cost in the end, in grains. Money that it has above its share isn't
+// coming back, so it can't be counted on for anybody else.
+pub spec fn final_cost(household: Household, classes: [Class], level: Int) -> Int {
+  max(household.paid.units * grains_in_cent, padded_worth(household, classes, level))
+}
+
+pub spec fn known_cost(households: Map<Name, Household>, classes: [Class], level: Int) -> Int {
+  households.values().sum(household => final_cost(household, classes, level))
 }
 
 pub spec fn unreported_cost(classes: [Class], level: Int) -> Int {
-  range_list(0, classes.size).sum(rank => classes[rank].allowance.units * rate(level, rank))
+  range_list(0, classes.size)
+    .sum(rank => classes[rank].allowance.units * (100 + classes[rank].margin) * rate(level, rank))
 }
 
-// What the fund has to hold, in parts, to bring everybody up to this level. Nothing is rounded, so
+// What the fund has to hold, in grains, to bring everybody up to this level. Nothing is rounded, so
 // that it doesn't matter how the allowance is later split into claims.
 pub spec fn total_cost(households: Map<Name, Household>, classes: [Class], level: Int) -> Int {
-  known_cost(households, level) + unreported_cost(classes, level)
+  known_cost(households, classes, level) + unreported_cost(classes, level)
 }
 
-pub fn cost_in_parts(households: Map<Name, Household>, classes: [Class], level: Level) -> i128 {
+// What it has to hold, in parts, if every estimate and allowance comes true.
+pub spec fn expected_cost(households: Map<Name, Household>, classes: [Class], level: Int) -> Int {
+  households.values().sum(
+    household => max(
+      household.paid.units * whole,
+      household.worth(level, :assessed) + household.worth(level, :open),
+    )
+  ) + range_list(0, classes.size).sum(rank => classes[rank].allowance.units * rate(level, rank))
+}
+
+pub fn cost_in_grains(households: Map<Name, Household>, classes: [Class], level: Level) -> i128 {
   claim result == total_cost(households, classes, level)
 
   var known: i128 = 0
   for _, household in households {
     known += max(
-      i128(household.paid.units) * whole,
-      household.parts(level, :assessed) + household.parts(level, :open),
+      i128(household.paid.units) * grains_in_cent,
+      padded_in_grains(household, classes, level),
     )
   }
 
-  known + unreported_in_parts(classes, level)
+  known + unreported_in_grains(classes, level)
 }
 
-pub fn unreported_in_parts(classes: [Class], level: Level) -> i128 {
+pub fn padded_in_grains(household: Household, classes: [Class], level: Level) -> i128 {
+  claim result == padded_worth(household, classes, level)
+
+  var total: i128 = 0
+  for _, loss in household.losses {
+    margin = if loss.status is :open { classes[loss.rank].margin } else { 0 }
+    total += i128(loss.amount.units) * (100 + margin) * percent_at(level, loss.rank).units
+  }
+
+  total
+}
+
+pub fn unreported_in_grains(classes: [Class], level: Level) -> i128 {
   claim result == unreported_cost(classes, level)
 
   var total: i128 = 0
   for rank, class in classes {
-    total += i128(class.allowance.units) * percent_at(level, rank).units
+    total += i128(class.allowance.units) * (100 + class.margin) * percent_at(level, rank).units
   }
 
   total
@@ -59,9 +101,9 @@ pub fn safe_level(cap: Money, households: Map<Name, Household>, classes: [Class]
 
   // The fund can afford this level, and can't afford any higher one.
   claim result <= classes.size * whole
-  claim total_cost(households, classes, result) <= cap.units * whole
+  claim total_cost(households, classes, result) <= cap.units * grains_in_cent
   claim every higher in result + 1..=classes.size * whole {
-    total_cost(households, classes, higher) > cap.units * whole
+    total_cost(households, classes, higher) > cap.units * grains_in_cent
   } by {
     cost_rises(households, classes, result + 1, higher)
   }
@@ -70,12 +112,12 @@ pub fn safe_level(cap: Money, households: Map<Name, Household>, classes: [Class]
   var affordable: Level = 0, too_high = classes.size * whole + 1
   while too_high - affordable > 1 {
     // The cost only rises with the level, so the answer stays between these two.
-    invariant total_cost(households, classes, affordable) <= cap.units * whole
+    invariant total_cost(households, classes, affordable) <= cap.units * grains_in_cent
     invariant too_high > classes.size * whole
-      or total_cost(households, classes, too_high) > cap.units * whole
+      or total_cost(households, classes, too_high) > cap.units * grains_in_cent
 
     middle = affordable + (too_high - affordable) / 2
-    if cost_in_parts(households, classes, middle) <= i128(cap.units) * whole {
+    if cost_in_grains(households, classes, middle) <= i128(cap.units) * grains_in_cent {
       affordable = middle
     } else {
       too_high = middle
@@ -85,9 +127,22 @@ pub fn safe_level(cap: Money, households: Map<Name, Household>, classes: [Class]
   affordable
 }
 
+// The level that would be safe if every margin were 0.
+pub fn expected_level(cap: Money, households: Map<Name, Household>, classes: [Class]) -> Level {
+  proved require households.values().sum(household => household.paid.units) <= cap.units
+
+  claim result <= classes.size * whole
+  claim expected_cost(households, classes, result) <= cap.units * whole
+  claim every higher in result + 1..=classes.size * whole {
+    expected_cost(households, classes, higher) > cap.units * whole
+  }
+
+  safe_level(cap, households, classes.map(class => Class { ..class, margin: 0 }))
+}
+
 proof fn level_zero_costs_what_was_paid(households: Map<Name, Household>, classes: [Class]) {
   claim total_cost(households, classes, 0)
-    == households.values().sum(household => household.paid.units) * whole
+    == households.values().sum(household => household.paid.units) * grains_in_cent
 }
 
 pub proof fn cost_rises(households: Map<Name, Household>, classes: [Class], low: Int, high: Int) {
@@ -95,6 +150,6 @@ pub proof fn cost_rises(households: Map<Name, Household>, classes: [Class], low:
   claim total_cost(households, classes, low) <= total_cost(households, classes, high)
 
   prove every household in households.values() {
-    final_cost(household, low) <= final_cost(household, high)
+    final_cost(household, classes, low) <= final_cost(household, classes, high)
   }
 }

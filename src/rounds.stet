@@ -1,8 +1,8 @@
 // Works out a round of payments. Nothing here changes a fund.
 
-import ./amounts { Amount, Money, Name, Percent, whole }
+import ./amounts { Amount, Money, Name, Percent, grains_in_cent }
 import ./households { Household, Level, percent_at, rate }
-import ./reserving { Class, unreported_cost, unreported_in_parts }
+import ./reserving { Class, padded_in_grains, padded_worth, unreported_cost, unreported_in_grains }
 import ./warnings { Warnings }
 
 pub data Round {
@@ -133,10 +133,11 @@ pub fn payments_at(households: Map<Name, Household>, level: Level) -> Map<Name, 
   payments
 }
 
-// What the household's open claims would add to all that it has after a round, in cents.
-pub spec fn reserve_for(household: Household, level: Int) -> Int {
-  expected = (household.worth(level, :assessed) + household.worth(level, :open)) / whole
-  max(expected - max(household.paid.units, household.share(level)), 0)
+// What the household's open claims and their margins would add to all that it has after a round,
+// in cents.
+pub spec fn reserve_for(household: Household, classes: [Class], level: Int) -> Int {
+  padded = padded_worth(household, classes, level) / grains_in_cent
+  max(padded - max(household.paid.units, household.share(level)), 0)
 }
 
 // Each line is what it says, and together they account for the whole cap.
@@ -151,8 +152,9 @@ pub spec fn is_balance_of(
   balance.paid_before.units == all.sum(household => household.paid.units)
     and balance.paid_now.units
       == all.sum(household => max(household.share(level) - household.paid.units, 0))
-    and balance.reserved_for_open.units == all.sum(household => reserve_for(household, level))
-    and balance.reserved_for_unreported.units == unreported_cost(classes, level) / whole
+    and balance.reserved_for_open.units
+      == all.sum(household => reserve_for(household, classes, level))
+    and balance.reserved_for_unreported.units == unreported_cost(classes, level) / grains_in_cent
     and cap.units
       == balance.paid_before.units
         + balance.paid_now.units
@@ -175,10 +177,11 @@ pub fn balance_at(
     due = household.due(level)
     paid_before += household.paid
     paid_now += due
-    reserved_for_open += max(household.expected_share(level) - household.paid - due, 0)
+    padded = Amount.units(Int(padded_in_grains(household, classes, level) / grains_in_cent))
+    reserved_for_open += max(padded - household.paid - due, 0)
   }
 
-  reserved_for_unreported = Amount.units(Int(unreported_in_parts(classes, level) / whole))
+  reserved_for_unreported = Amount.units(Int(unreported_in_grains(classes, level) / grains_in_cent))
   unallocated = cap - paid_before - paid_now - reserved_for_open - reserved_for_unreported
   Balance { paid_before, paid_now, reserved_for_open, reserved_for_unreported, unallocated }
 }

@@ -1,9 +1,9 @@
 // Finds where earlier payments were more than the fund can now match. Nothing is taken back, so
 // these are only for the administrator to know.
 
-import ./amounts { Amount, Money, Name, Percent, whole }
+import ./amounts { Amount, Money, Name, Percent, grains_in_cent, whole }
 import ./households { Household, Level, percent_at, rate }
-import ./reserving { Class, cost_in_parts, total_cost }
+import ./reserving { Class, cost_in_grains, total_cost }
 import ./rounds { Round, is_numbered, paid_above }
 
 pub data Warnings {
@@ -33,12 +33,15 @@ pub spec fn are_real(excesses: Map<Name, Money>, households: Map<Name, Household
   every name, excess in excesses { excess > 0 and households.has(name) }
 }
 
+// A fall is judged at the level that's paid. An excess is judged at the level that's expected,
+// since caution isn't overpayment.
 pub fn warnings_at(
   cap: Money,
   households: Map<Name, Household>,
   classes: [Class],
   earlier: [Round],
   level: Level,
+  expected: Level,
 ) -> Warnings {
   proved require is_numbered(earlier)
   proved require every name, household in households {
@@ -48,7 +51,7 @@ pub fn warnings_at(
   }
 
   claim every name, household in households {
-    is_warned_of(result, name, household, earlier, level)
+    is_warned_of(result, name, household, earlier, expected)
   }
 
   claim are_real(result.overpaid, households) and are_real(result.over_advanced, households)
@@ -61,10 +64,10 @@ pub fn warnings_at(
     invariant every other, _ in over_advanced { not _rest.has(other) }
     invariant every other, done in households {
       _rest.has(other)
-        or is_warned_of(Warnings { overpaid, over_advanced }, other, done, earlier, level)
+        or is_warned_of(Warnings { overpaid, over_advanced }, other, done, earlier, expected)
     }
 
-    share = household.expected_share(level)
+    share = household.expected_share(expected)
     if household.paid <= share { continue }
     by_rounds = excess_from_rounds(earlier, name, share)
     by_advances = household.paid - share - by_rounds
@@ -107,8 +110,8 @@ fn falls_at(
 
     (round, percent) = highest_percent(earlier, rank) else continue
     if percent <= percent_at(level, rank) { continue }
-    cost = cost_in_parts(households, classes, rank * whole + percent.units)
-    cents = Int.of((cost + whole - 1) / whole - cap.units)
+    cost = cost_in_grains(households, classes, rank * whole + percent.units)
+    cents = Int.of((cost + grains_in_cent - 1) / grains_in_cent - cap.units)
     fallen.push(Fall {
       class: class.name,
       round,
@@ -193,12 +196,14 @@ pub spec fn is_first_peak(earlier: [Round], rank: Int, number: Int, steps: Int) 
     and (every round in earlier { precedent(round, rank) <= steps })
 }
 
-// With the shortfall, the cap covers this cost in parts, and with a cent less it doesn't.
+// With the shortfall, the cap covers this cost in grains, and with a cent less it doesn't.
 pub spec fn is_shortfall(shortfall: Money?, cap: Money, cost: Int) -> Bool {
   if shortfall is some(more) {
-    (cap.units + more.units - 1) * whole < cost <= (cap.units + more.units) * whole
+    (cap.units + more.units - 1) * grains_in_cent
+      < cost
+      <= (cap.units + more.units) * grains_in_cent
   } else {
-    cost > (cap.units + Int.max_value()) * whole
+    cost > (cap.units + Int.max_value()) * grains_in_cent
   }
 }
 
