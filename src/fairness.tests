@@ -113,10 +113,10 @@ fn Audit.check_falls(self, falls: [Fall], rates: [Int]) {
   }
 }
 
-fn Audit.check_round(edit self, edit fund: Fund) {
-  expected_rates = [0, 1].map(rank => households.percent_at(fund.expected_level(), rank).units)
-  round = fund.pay_round(fund.rounds.size + 1)
+fn Audit.check_round(edit self, round: Round) {
   rates = round.percentages.map(each => each.percent.units)
+  expected_rates = round.percentages.map(each => each.expected.units)
+  expect round.percentages.map(each => Int(each.margin)) == @margins
   @check_highest(rates)
   Audit { ..self, margins: [0, 0] }.check_highest(expected_rates)
 
@@ -234,14 +234,14 @@ fn audited(cap: Cents, steps: [Step]) -> Fund {
         fund.set_cap(Money.units(cents))
         audit.cap = cents
       }
-      :round => audit.check_round(edit fund)
+      :round => audit.check_round(fund.pay_round(fund.rounds.size + 1))
     }
 
     expect fund.paid.units == audit.total() and audit.total() <= audit.cap
     audit.check_claims(fund)
   }
 
-  audit.check_round(edit fund)
+  audit.check_round(fund.pay_round(fund.rounds.size + 1))
   fund
 }
 

@@ -324,12 +324,14 @@ pub fn Fund.plan_round(self) -> Round {
 
   claim result.number == @rounds.size + 1
 
-  // It announces the level that it pays.
+  // It announces the level that it pays, the margins, and the level that it expects.
   claim result.percentages.size == @classes.size
   claim every rank, shown in result.percentages {
     shown.class == @classes[rank].name
       and shown.percent.units == rate(level, rank)
       and shown.assessed_claims == assessed_in(@households, rank)
+      and shown.margin == @classes[rank].margin
+      and shown.expected.units == rate(expected_level, rank)
   }
 
   // Each household is brought up to its share and no further, counting all that it has had.
@@ -359,7 +361,7 @@ pub fn Fund.plan_round(self) -> Round {
   proof payments_fit(@households, @classes, safe)
   Round {
     number: @rounds.size + 1,
-    percentages: rounds.percentages_at(@households, @classes, safe),
+    percentages: rounds.percentages_at(@households, @classes, safe, expected),
     payments: rounds.payments_at(@households, safe),
     balance: rounds.balance_at(@cap, @households, @classes, safe),
     warnings: warnings_at(@cap, @households, @classes, @rounds, safe, expected),

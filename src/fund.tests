@@ -122,6 +122,8 @@ fn Fund.pay(edit self) -> Round {
 
 fn Round.percents(self) -> List<Percent> { @percentages.map(each => each.percent) }
 
+fn Round.expected(self) -> List<Percent> { @percentages.map(each => each.expected) }
+
 fn Round.amounts(self) -> List<(Name, Money)> {
   @payments.map((name, payment) => (name, payment.amount))
 }
@@ -287,7 +289,8 @@ test "a percentage that was set before any assessment wasn't too generous" {
 test "a class whose claims were all rejected sets no percentage to fall from" {
   var fund = homes_fund(100)
   fund.assess("c1", "ann", "homes", 0)
-  expect fund.pay().percentages == [Percentage { class: "homes", percent: 100, assessed_claims: 0 }]
+  expect fund.pay().percentages
+    == [Percentage { class: "homes", percent: 100, assessed_claims: 0, margin: 0, expected: 100 }]
   fund.assess("c2", "bob", "homes", 400)
   expect fund.pay().warnings == Warnings {}
 }
@@ -367,14 +370,14 @@ fn Round.reserves(self) -> List<Money> {
 test "a margin holds the percentage when estimates turn out too low by all of it" {
   var fund = ann_and_ben(50)
   first = fund.pay()
-  expect first.percents() == [30]
+  expect first.percents() == [30] and first.expected() == [40]
   expect first.amounts() == [("Ann", 300)] and first.reserves() == [450, 450, 0]
 
   fund.assess("C2", "Ben", "homes", 1500)
   fund.assess("C3", "Chen", "homes", 1500)
   fund.set_allowance("homes", 0)
   second = fund.pay()
-  expect second.percents() == [30]
+  expect second.percents() == [30] and second.expected() == [30]
   expect second.amounts() == [("Ben", 450), ("Chen", 450)] and second.warnings == Warnings {}
 }
 
@@ -393,7 +396,7 @@ test "a new margin can make a percentage fall, but puts nobody above their share
   expect fund.pay().amounts() == [("Ann", 400)]
   fund.set_margin("homes", 50)
   plan = fund.plan_round()
-  expect plan.percents() == [26.666666]
+  expect plan.percents() == [26.666666] and plan.expected() == [40]
   expect plan.amounts() == [] and plan.reserves() == [399.99, 399.99, 0.02]
   expect plan.warnings
     == Warnings { fallen: [Fall { class: "homes", round: 1, percent: 40, shortfall: 400 }] }
@@ -403,7 +406,7 @@ test "an advance that's within the expected share isn't a warning" {
   var fund = ann_and_ben(50)
   fund.advance("A1", "Ann", 350)
   plan = fund.plan_round()
-  expect plan.percents() == [28.333333]
+  expect plan.percents() == [28.333333] and plan.expected() == [40]
   expect plan.amounts() == [] and plan.warnings == Warnings {}
 }
 
@@ -411,7 +414,7 @@ test "a margin doesn't justify an advance" {
   var fund = ann_and_ben(50)
   fund.advance("A1", "Ben", 600)
   plan = fund.plan_round()
-  expect plan.percents() == [24]
+  expect plan.percents() == [24] and plan.expected() == [30]
   expect plan.amounts() == [("Ann", 240)] and plan.reserves() == [0, 360, 0]
   expect plan.warnings == Warnings { over_advanced: Map.of_pairs([("Ben", 300)]) }
 }
@@ -424,12 +427,12 @@ test "a class's margin comes before later classes, and assessed claims get none"
   fund.set_margin("homes", 25)
   fund.set_margin("contents", 1000)
   plan = fund.plan_round()
-  expect plan.percents() == [100, 10]
+  expect plan.percents() == [100, 10] and plan.expected() == [100, 20]
   expect plan.amounts() == [("Ann", 600), ("Chen", 100)] and plan.reserves() == [500, 0, 0]
 
   fund.set_margin("homes", 100)
   cautious = fund.plan_round()
-  expect cautious.percents() == [85.714285, 0]
+  expect cautious.percents() == [85.714285, 0] and cautious.expected() == [100, 20]
   expect cautious.amounts() == [("Ann", 514.28)]
 }
 
@@ -440,7 +443,7 @@ test "a margin of half a cent isn't rounded" {
   fund.estimate("C2", "Ben", "homes", 0.01)
   fund.estimate("C3", "Chen", "homes", 0.01)
   plan = fund.plan_round()
-  expect plan.percents() == [50]
+  expect plan.percents() == [50] and plan.expected() == [50.251256]
   expect plan.amounts() == [("Ann", 0.98)]
 }
 
@@ -452,7 +455,7 @@ test "the largest margin can be held on the largest amounts" {
   expect fund.pay().percents() == [33.333333]
   fund.set_margin("homes", 1000)
   round = fund.pay()
-  expect round.percents() == [3.030303]
+  expect round.percents() == [3.030303] and round.expected() == [33.333333]
   expect round.warnings
     == Warnings { fallen: [Fall { class: "homes", round: 1, percent: 33.333333, shortfall: none }] }
 }
@@ -472,7 +475,7 @@ test "a saved fund whose rounds don't add up is refused" {
     (`"amount":65.00`, `"amount":66.00`),
     (`"a1":{"household":"ann"`, `"a1":{"household":"bob"`),
     (`"payments":{"ann"`, `"payments":{"bob"`),
-    (`"percentages":[{"class":"homes"`, `"percentages":[{"class":"boats"`),
+    (`"class":"homes","percent"`, `"class":"boats","percent"`),
   )
   expect Fund.from_json(saved_example().replace(from, to)) fails Refusal.damaged_round(1)
 }

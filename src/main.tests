@@ -418,3 +418,118 @@ test "a bad margin row keeps the whole file out" with scenarios {
   )
   with_ann_and_ben(() => expect_refused("{header}margin,,,homes,10\n{row}\n", message))
 }
+
+const cautious_round = """
+  Class  Payout  Assessed claims  Margin  Expected
+  homes     30%                1     50%       40%
+
+  Household  Payment  Paid to date
+  Ann         300.00        300.00
+
+  Paid before, with advances        0.00
+  Paid in this round              300.00
+  Reserved for open claims        450.00
+  Reserved for unreported losses  450.00
+  Unallocated                       0.00
+  """
+
+test "a paid round keeps its margin and what it expected" with scenarios {
+  with_ann_and_ben(() => {
+    expect_recorded("{header}margin,,,homes,50\n")
+    expect run_command("pay fund 1") == printed("Round 1", cautious_round)
+    expect_recorded("{header}assessment,C2,Ben,homes,1000\nallowance,,,homes,0\n")
+    expect planned() == "homes 60%, Ann 300.00, Ben 600.00"
+    expect run_command("pay fund 2").exit_code == 0
+    expect_recorded("{header}margin,,,homes,0\n")
+    expect run_command("show fund 1") == printed("Round 1", cautious_round)
+  })
+}
+
+test "one class's margin adds the columns for all of them" with scenarios {
+  with_empty_fund(() => {
+    expect_recorded("{header}estimate,C1,Ann,contents,1000\nmargin,,,contents,1000\n")
+    expect run_command("plan fund").stdout.lines()[2..5] == [
+      "Class        Payout  Assessed claims  Margin  Expected",
+      "homes          100%                0      0%      100%",
+      "contents  9.090909%                0   1000%      100%",
+    ]
+  })
+}
+
+// The part of a round's JSON with this name, without its spaces.
+fn json_part(command: Str, name: Str) -> Text {
+  json.parse(run_command("{command} --json").stdout)
+    .at("round")
+    .at(name)
+    .json()
+    .words()
+    .list()
+    .join("")
+}
+
+test "JSON always has the margin and the expected percentage" with scenarios {
+  (margin, percent) = each((0, "40.000000"), (50, "30.000000"))
+  with_ann_and_ben(() => {
+    expect_recorded("{header}margin,,,homes,{margin}\n")
+    expect json_part("pay fund 1", "percentages")
+      == `[{"class":"homes","percent":`
+        + percent
+        + `,"assessed_claims":1,`
+        + `"margin":`
+        + "{margin}"
+        + `,"expected":40.000000}]`
+  })
+}
+
+// What the program saved after Ann and Ben's first round, before it had margins.
+const saved_before_margins = `{"cap":1200.00,"classes":[{"name":"homes","allowance":1000.00}],`
+  + `"claims":{"Ann":{"C1":{"class":"homes","status":"assessed","amount":1000.00}},`
+  + `"Ben":{"C2":{"class":"homes","status":"open","amount":1000.00}}},"advances":{},`
+  + `"rounds":[{"number":1,`
+  + `"percentages":[{"class":"homes","percent":40.000000,"assessed_claims":1}],`
+  + `"payments":{"Ann":{"amount":400.00,"to_date":400.00}},`
+  + `"balance":{"paid_before":0.00,"paid_now":400.00,"reserved_for_open":400.00,`
+  + `"reserved_for_unreported":400.00,"unallocated":0.00},`
+  + `"warnings":{"fallen":[],"overpaid":{},"over_advanced":{}}}]}`
+
+const round_without_margin = """
+  Class  Payout  Assessed claims
+  homes     40%                1
+
+  Household  Payment  Paid to date
+  Ann         400.00        400.00
+
+  Paid before, with advances        0.00
+  Paid in this round              400.00
+  Reserved for open claims        400.00
+  Reserved for unreported losses  400.00
+  Unallocated                       0.00
+  """
+
+const plan_after_new_margin = """
+  Class      Payout  Assessed claims  Margin  Expected
+  homes  26.666666%                1     50%       40%
+
+  No payments.
+
+  Paid before, with advances      400.00
+  Paid in this round                0.00
+  Reserved for open claims        399.99
+  Reserved for unreported losses  399.99
+  Unallocated                       0.02
+
+  Warning: round 1 set homes at 40%, which now needs 400.00 more.
+  """
+
+test "a round that was saved before margins is like one that had none" with scenarios {
+  is_old = each(false, true)
+  with_ann_and_ben(() => {
+    expect run_command("pay fund 1") == printed("Round 1", round_without_margin)
+    expect Fund.from_json(saved_before_margins) == saved_fund()
+    if is_old { write_file("fund", saved_before_margins) }
+
+    expect_recorded("{header}margin,,,homes,50\n")
+    expect run_command("plan fund") == printed("Plan for round 2 (not paid)", plan_after_new_margin)
+    expect run_command("show fund 1") == printed("Round 1", round_without_margin)
+  })
+}

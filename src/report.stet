@@ -32,12 +32,23 @@ pub fn Report.to_text(self) -> Text {
 }
 
 fn percentage_table(round: Round) -> Text {
-  var rows: List<List<Text>> = [["Class", "Payout", "Assessed claims"]]
+  var rows: List<List<Text>> = [["Class", "Payout", "Assessed claims", "Margin", "Expected"]]
   for each in round.percentages {
-    rows.push([each.class, percent_text(each.percent), each.assessed_claims.with_commas()])
+    rows.push([
+      each.class,
+      percent_text(each.percent),
+      each.assessed_claims.with_commas(),
+      "{each.margin}%",
+      percent_text(each.expected),
+    ])
   }
 
-  unicode.format_table(rows, [:left, :right, :right])
+  // Without a margin, the last two columns would say nothing new.
+  if round.percentages.all(each => each.margin == 0) {
+    for edit row in rows { row.truncate(3) }
+  }
+
+  unicode.format_table(rows, [:left, :right, :right, :right, :right])
 }
 
 fn payment_table(round: Round) -> Text {

@@ -1,6 +1,7 @@
 // Works out a round of payments. Nothing here changes a fund.
 
-import ./amounts { Amount, Money, Name, Percent, grains_in_cent }
+import json { Json }
+import ./amounts { Amount, Margin, Money, Name, Percent, grains_in_cent }
 import ./households { Household, Level, percent_at, rate }
 import ./reserving { Class, padded_in_grains, padded_worth, unreported_cost, unreported_in_grains }
 import ./warnings { Warnings }
@@ -13,8 +14,32 @@ pub data Round {
   warnings: Warnings,
 }
 
-// `assessed_claims` leaves out those that were assessed at 0.
-pub data Percentage { class: Name, percent: Percent, assessed_claims: Size }
+pub data Percentage {
+  class: Name,
+  percent: Percent,
+  assessed_claims: Size,  // This leaves out those that were assessed at 0.
+  margin: Margin,
+  expected: Percent,  // What the round would have set if every margin were 0.
+}
+
+pub Percentage is Json {
+  version = 2
+
+  fn upgrade(take old: PercentageV1) -> Percentage {
+    Percentage {
+      class: old.class,
+      percent: old.percent,
+      assessed_claims: old.assessed_claims,
+      margin: 0,
+      expected: old.percent,
+    }
+  }
+}
+
+// A percentage as it was saved before there were margins.
+data PercentageV1 { class: Name, percent: Percent, assessed_claims: Size }
+
+pub PercentageV1 is Json
 
 // `to_date` is all that the household has had, including this payment and its advances.
 pub data Payment { amount: Money, to_date: Money }
@@ -75,12 +100,15 @@ pub fn percentages_at(
   households: Map<Name, Household>,
   classes: [Class],
   level: Level,
+  expected: Level,
 ) -> List<Percentage> {
   claim result.size == classes.size
   claim every rank, shown in result {
     shown.class == classes[rank].name
       and shown.percent.units == rate(level, rank)
       and shown.assessed_claims == assessed_in(households, rank)
+      and shown.margin == classes[rank].margin
+      and shown.expected.units == rate(expected, rank)
   }
 
   var counts = List<Size>.filled(classes.size, 0)
@@ -94,6 +122,8 @@ pub fn percentages_at(
     class: classes[rank].name,
     percent: percent_at(level, rank),
     assessed_claims: counts[rank],
+    margin: classes[rank].margin,
+    expected: percent_at(expected, rank),
   })
 }
 
