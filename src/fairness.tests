@@ -35,6 +35,7 @@ data Audit {
   allowances: [Int; 2] = [0, 0],
   margins: [Int; 2] = [0, 0],
   damages: List<Damage> = [],
+  estimates: Map<Text, Int> = Map(),  // The last for each reference.
   payouts: List<Payout> = [],
   precedents: List<Precedent> = [],
   rounds: Int = 0,
@@ -174,6 +175,7 @@ fn Audit.report(edit self, edit fund: Fund, new: Damage) {
   } else {
     record(edit fund, new)
     if earlier is some(at) { @damages[at] = new } else { @damages.push(new) }
+    if not new.is_assessed { @estimates[new.reference()] = new.cents }
   }
 }
 
@@ -192,10 +194,12 @@ fn Audit.try_taking_over(self, edit fund: Fund, person: Person, status: Status, 
 fn Audit.check_claims(self, fund: Fund) {
   expect fund.households.values().sum(household => household.losses.size) == @damages.size
   for each in @damages {
+    estimate = @estimates.get(each.reference()).map(cents => Money.units(cents))
     expect fund.households[each.person.name].losses.get(each.reference()) == Loss {
       rank: Int(each.kind),
       status: if each.is_assessed { :assessed } else { :open },
       amount: Money.units(each.cents),
+      last_estimate: if each.is_assessed { estimate } else { none },
     }
   }
 }

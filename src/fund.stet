@@ -206,7 +206,7 @@ pub fn Fund.estimate(edit self, reference: Name, household: Name, class: Name, a
 }
 
 // Records a claim's assessment, which replaces its estimate or its earlier assessment, if it has
-// one. To reject a claim, assess it at 0.
+// one. The last estimate is kept beside it. To reject a claim, assess it at 0.
 pub fn Fund.assess(edit self, reference: Name, household: Name, class: Name, amount: Money)
     fails Refusal {
   claim succeeds == (old self).accepts(reference, household, class, :assessed)
@@ -214,12 +214,28 @@ pub fn Fund.assess(edit self, reference: Name, household: Name, class: Name, amo
     identical(self, old self)
   } else {
     any rank, each in @classes {
-      each.name == class
-        and @has_recorded(old self, reference, household, Loss { rank, status: :assessed, amount })
+      each.name == class and @has_recorded(old self, reference, household, Loss {
+        rank,
+        status: :assessed,
+        amount,
+        last_estimate: (old self).last_estimate_of(household, reference),
+      })
     }
   }
 
-  @record_loss(reference, household, Loss { rank: @rank_of(class), status: :assessed, amount })
+  rank = @rank_of(class)
+  last_estimate = if @households.get(household)?.losses.get(reference) is some(earlier) {
+    if earlier.status is :open { earlier.amount } else { earlier.last_estimate }
+  } else {
+    none
+  }
+
+  @record_loss(reference, household, Loss { rank, status: :assessed, amount, last_estimate })
+}
+
+spec fn Fund.last_estimate_of(self, household: Name, reference: Name) -> Money? {
+  loss = try loss_of(@households, household, reference)
+  if loss.status is :assessed { loss.last_estimate } else { loss.amount }
 }
 
 // The class is known, and neither the name nor the reference is in the way.

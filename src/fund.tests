@@ -21,7 +21,21 @@ test "an assessment replaces the estimate, and an estimate can't replace an asse
   fund.estimate("c1", "ann", "homes", 80)
   fund.assess("c1", "ann", "homes", 60)
   expect fund.estimate("c1", "ann", "homes", 80) fails :already_assessed("c1")
-  expect fund.households["ann"].losses.values() == [Loss { rank: 0, status: :assessed, amount: 60 }]
+  expect fund.households["ann"].losses.values()
+    == [Loss { rank: 0, status: :assessed, amount: 60, last_estimate: 80 }]
+}
+
+test "a claim keeps its last estimate through any reassessment, if it had one" {
+  var fund = homes_fund(100)
+  fund.estimate("c1", "ann", "homes", 80)
+  fund.estimate("c1", "ann", "homes", 0)
+  for amount in [60, 0, 70] {
+    fund.assess("c1", "ann", "homes", Money.units(amount))
+    fund.assess("c2", "ann", "homes", Money.units(amount))
+    fund = Fund.from_json(fund.to_json())
+    losses = fund.households["ann"].losses
+    expect losses["c1"].last_estimate == 0 and losses["c2"].last_estimate is none
+  }
 }
 
 test "a claim stays with its household, and needs a known class" {

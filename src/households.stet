@@ -25,7 +25,12 @@ pub fn percent_at(level: Level, rank: Size) -> Percent {
 pub type Status = open | assessed
 
 // One claim on the fund.
-pub data Loss { rank: Size, status: Status, amount: Money }
+pub data Loss {
+  rank: Size,
+  status: Status,
+  amount: Money,
+  last_estimate: Money? = none,  // Once it's assessed, this is the estimate that it had, if any.
+}
 
 pub data Household {
   losses: Map<Name, Loss> = Map(),

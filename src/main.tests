@@ -41,6 +41,7 @@ test "each kind of row reaches the fund" with scenarios {
   expected.advance("A-1", "Aroha", 100)
   expected.advance("A-2", "Dev", 30)
   expected.assess("C-1", "Aroha", "homes", 1000)
+  expected.estimate("C-2", "Ben", "homes", 500)
   expected.assess("C-2", "Ben", "homes", 1500)
   expected.assess("C-3", "Chen", "homes", 1500)
   expected.estimate("C-4", "Chen", "homes", 0.5)

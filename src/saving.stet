@@ -11,7 +11,7 @@ data SavedFund {
   rounds: List<Round>,
 }
 
-data SavedClaim { class: Name, status: Status, amount: Money }
+data SavedClaim { class: Name, status: Status, amount: Money, last_estimate: Money? }
 
 SavedFund is Json { is_saved = true }
 
@@ -24,6 +24,7 @@ pub fn Fund.to_json(self) -> Text {
         class: @classes[loss.rank].name,
         status: loss.status,
         amount: loss.amount,
+        last_estimate: loss.last_estimate,
       }
     }
   }
@@ -43,7 +44,13 @@ pub fn Fund.from_json(text: [u8]) -> Fund fails json.Error | Refusal {
   for household, claims in saved.claims {
     fund.restore_household(household)
     for reference, each in claims {
-      loss = Loss { rank: fund.rank_of(each.class), status: each.status, amount: each.amount }
+      loss = Loss {
+        rank: fund.rank_of(each.class),
+        status: each.status,
+        amount: each.amount,
+        last_estimate: each.last_estimate,
+      }
+
       fund.record_loss(reference, household, loss)
     }
   }
