@@ -114,6 +114,26 @@ fn Audit.check_falls(self, falls: [Fall], rates: [Int]) {
   }
 }
 
+fn Audit.check_overruns(self, warnings: Warnings) {
+  var named = List<Text>()
+  for rank, kind in Kind.all {
+    all = @damages.filter(each => each.kind == kind)
+    compared = all.filter(each => each.is_assessed and @estimates.has(each.reference()))
+    assessed = compared.sum(each => each.cents)
+    estimated = compared.sum(each => @estimates[each.reference()])
+    is_uncertain = @allowances[rank] > 0 or all.any(each => not each.is_assessed and each.cents > 0)
+    if is_uncertain
+        and estimated > 0
+        and (assessed - estimated) * 100 > estimated * @margins[rank] {
+      named.push(kind.name)
+      expect warnings.overruns.get(kind.name)?.percent
+        == i128((assessed * 100).ceil_div(estimated) - 100)
+    }
+  }
+
+  expect warnings.overruns.map((name, _) => "{name}") == named
+}
+
 fn Audit.check_round(edit self, round: Round) {
   rates = round.percentages.map(each => each.percent.units)
   expected_rates = round.percentages.map(each => each.expected.units)
@@ -123,6 +143,7 @@ fn Audit.check_round(edit self, round: Round) {
 
   @rounds += 1
   expect round.number == @rounds
+  @check_overruns(round.warnings)
   @check_falls(round.warnings.fallen, rates)
   for rank, kind in Kind.all {
     assessed = @damages.count(each => each.kind == kind and each.is_assessed and each.cents > 0)
@@ -256,6 +277,21 @@ test "every round of any history passes an audit" (cap: Cents, steps: List<Step>
 // Percentages rise and fall far more often in these.
 test "a history with a round after every step passes an audit" (cap: Cents, steps: List<Step>) {
   _ = audited(cap, steps.flat_map(step => [step, :round]))
+}
+
+// Random steps seldom assess a claim that has an estimate, so each of these does.
+test "a history of claims that are estimated and then assessed passes an audit" (
+  cap: Cents,
+  claims: List<(Person, Slot, Kind, Cents, Cents, Step)>,
+) {
+  fund = audited(cap, claims.flat_map(((person, slot, kind, estimated, assessed, other)) => [
+    Step.estimate(person, slot, kind, estimated),
+    other,
+    :round,
+    :assess(person, slot, kind, assessed),
+    :round,
+  ]))
+  expect Fund.from_json(fund.to_json()) == fund
 }
 
 test "a fund loads as it was saved" (cap: Cents, steps: List<Step>) {

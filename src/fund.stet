@@ -6,6 +6,7 @@ import json { Json }
 import ./amounts { Margin, Money, Name, grains_in_cent, whole }
 import ./households { Household, Level, Loss, Status, rate }
 import ./lookalikes { lookalike_key }
+import ./overruns { lists_overruns }
 import ./refusals { Refusal }
 import ./reserving { Class, expected_cost, final_cost, known_cost, safe_level, total_cost }
 import ./rounds {
@@ -361,7 +362,7 @@ pub fn Fund.plan_round(self) -> Round {
   claim @paid.units + total_of(result.payments) <= @cap.units
   claim is_balance_of(result.balance, @cap, @households, @classes, level)
 
-  // It warns of every excess, and of every percentage that has fallen.
+  // It warns of every excess, every percentage that has fallen and every margin that was too small.
   claim every name, household in @households {
     is_warned_of(result.warnings, name, household, @rounds, expected_level)
   }
@@ -369,6 +370,7 @@ pub fn Fund.plan_round(self) -> Round {
   claim are_real(result.warnings.overpaid, @households)
   claim are_real(result.warnings.over_advanced, @households)
   claim lists_falls(result.warnings.fallen, @cap, @households, @classes, @rounds, level)
+  claim lists_overruns(result.warnings.overruns, @households, @classes)
 
   safe = @level()
   expected = @expected_level()

@@ -474,6 +474,45 @@ test "the largest margin can be held on the largest amounts" {
     == Warnings { fallen: [Fall { class: "homes", round: 1, percent: 33.333333, shortfall: none }] }
 }
 
+fn Fund.overruns(self) -> List<(Name, i128)> {
+  @plan_round().warnings.overruns.map((class, overrun) => (class, overrun.percent))
+}
+
+test "an overrun counts only its class's claims that had an estimate, even one of 0" {
+  var fund = two_class_fund(1000)
+  fund.set_allowance("homes", 1)
+  fund.set_allowance("contents", 1)
+  fund.assess("c1", "ann", "homes", 500)
+  fund.estimate("c2", "ann", "homes", 0)
+  fund.assess("c2", "ann", "homes", 10)
+  expect fund.overruns() == []
+
+  fund.estimate("c3", "bob", "homes", 100)
+  expect fund.overruns() == []
+  fund.assess("c3", "bob", "homes", 100)
+  expect fund.overruns() == [("homes", 10)]
+}
+
+test "an overrun is a warning only while its class has an estimate or allowance above 0" {
+  var fund = two_class_fund(1000)
+  fund.estimate("c1", "ann", "homes", 100)
+  fund.assess("c1", "ann", "homes", 100.01)
+  fund.estimate("c2", "bob", "homes", 0)
+  fund.estimate("c3", "bob", "contents", 5)
+  fund.set_allowance("contents", 5)
+  expect fund.overruns() == []
+
+  if each(false, true) {
+    fund.set_allowance("homes", 0.01)
+  } else {
+    fund.estimate("c2", "bob", "homes", 0.01)
+  }
+
+  expect fund.overruns() == [("homes", 1)]
+  fund.set_margin("homes", 1)
+  expect fund.overruns() == []
+}
+
 fn saved_example() -> Text {
   var fund = homes_fund(100, allowance: 50)
   fund.assess("c1", "ann", "homes", 150)

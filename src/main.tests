@@ -320,10 +320,7 @@ test "a round is planned, paid once, and shown later as it was paid" with scenar
 
 fn warnings_after(rows: Str) -> List<Text> {
   expect run_command("record two -", input: "{header}{rows}") == CommandResult {}
-  run_command("plan two").stdout
-    .lines()
-    .filter(line => line.starts_with("Warning"))
-    .map(line => "{line}")
+  warnings_of("plan two")
 }
 
 test "each class's fall is printed, in the order of the --class options" with scenarios {
@@ -532,5 +529,88 @@ test "a round that was saved before margins is like one that had none" with scen
     expect_recorded("{header}margin,,,homes,50\n")
     expect run_command("plan fund") == printed("Plan for round 2 (not paid)", plan_after_new_margin)
     expect run_command("show fund 1") == printed("Round 1", round_without_margin)
+  })
+}
+
+fn warnings_of(command: Str) -> List<Text> {
+  report = run_command(command)
+  expect report.exit_code == 0
+  report.stdout.lines().filter(line => line.starts_with("Warning")).map(line => "{line}")
+}
+
+fn expect_overruns(command: Str, overruns: Str) {
+  expect json_part(command, "warnings").starts_with(`{"overruns":` + overruns + ",")
+}
+
+test "a round warns once assessments pass their estimates by more than the margin" with scenarios {
+  warning = "Warning: homes has been assessed 51% above its estimates, and its margin is 50%."
+  with_ann_and_ben(() => {
+    for row in [
+      "margin,,,homes,50",
+      "estimate,C2,Ben,homes,500",
+      "estimate,C3,Chen,homes,100",
+      "assessment,C2,Ben,homes,900",
+      "assessment,C3,Chen,homes,0",
+    ] {
+      expect_recorded("{header}{row}\n")
+    }
+
+    expect warnings_of("plan fund") == []
+    expect_overruns("plan fund", `{}`)
+
+    expect_recorded("{header}assessment,C2,Ben,homes,900.01\n")
+    expect warnings_of("plan fund") == [warning]
+    expect_overruns("pay fund 1", `{"homes":51}`)
+
+    expect_recorded("{header}allowance,,,homes,0\n")
+    expect_overruns("plan fund", `{}`)
+    expect_recorded("{header}margin,,,homes,60\n")
+    expect warnings_of("show fund 1") == [warning]
+  })
+}
+
+test "overruns come before other warnings, in order of priority" with scenarios {
+  input = """
+    kind,reference,household,class,amount
+    estimate,C2,Ben,contents,100
+    assessment,C2,Ben,contents,300
+    estimate,C3,Ben,homes,1000
+    assessment,C3,Ben,homes,1100
+    allowance,,,homes,100
+    allowance,,,contents,100
+    margin,,,contents,25
+    """
+  with_empty_fund(() => {
+    expect_recorded("{header}assessment,C1,Ann,homes,100\n")
+    expect run_command("pay fund 1").exit_code == 0
+    expect_recorded(input)
+    expect warnings_of("plan fund") == [
+      "Warning: homes has been assessed 10% above its estimates, and its margin is 0%.",
+      "Warning: contents has been assessed 200% above its estimates, and its margin is 25%.",
+      "Warning: round 1 set homes at 100%, which now needs 300.00 more.",
+      "Warning: earlier rounds put Ann 25.00 above its share.",
+    ]
+
+    expect_overruns("plan fund", `{"homes":10,"contents":200}`)
+  })
+}
+
+test "an overrun that's too large for an Int is printed and saved in full" with scenarios {
+  most = Money.units(Int.max_value())
+  with_ann_and_ben(() => {
+    expect_recorded("{header}estimate,C2,Ben,homes,0.01\nassessment,C2,Ben,homes,{most}\n")
+    expect warnings_of("pay fund 1")[0].contains(" 922337203685477580600% above")
+    expect_overruns("show fund 1", `{"homes":922337203685477580600}`)
+  })
+}
+
+test "of the claims that were saved before margins, only open ones have estimates" with scenarios {
+  with_ann_and_ben(() => {
+    write_file("fund", saved_before_margins)
+    expect_overruns("show fund 1", `{}`)
+    expect_recorded("{header}assessment,C1,Ann,homes,5000\n")
+    expect_overruns("plan fund", `{}`)
+    expect_recorded("{header}assessment,C2,Ben,homes,1200\n")
+    expect_overruns("plan fund", `{"homes":20}`)
   })
 }

@@ -25,7 +25,7 @@ pub fn Report.to_text(self) -> Text {
     percentage_table(@round),
     payment_table(@round),
     balance_table(@round.balance),
-    warning_lines(@round.warnings),
+    overrun_lines(@round) + warning_lines(@round.warnings),
   ]
 
   sections.filter(section => not section.is_empty()).join("\n")
@@ -71,6 +71,17 @@ fn balance_table(balance: Balance) -> Text {
   ]
 
   unicode.format_table(rows, [:left, :right])
+}
+
+fn overrun_lines(round: Round) -> Text {
+  var lines = ""
+  for each in round.percentages {
+    overrun = round.warnings.overruns.get(each.class) else continue
+    lines.add("Warning: {each.class} has been assessed {overrun.percent}% above its estimates, ")
+    lines.add("and its margin is {each.margin}%.\n")
+  }
+
+  lines
 }
 
 fn warning_lines(warnings: Warnings) -> Text {

@@ -1,12 +1,15 @@
-// Finds where earlier payments were more than the fund can now match. Nothing is taken back, so
-// these are only for the administrator to know.
+// Finds where earlier payments were more than the fund can now match, or a margin looks too small.
+// Nothing is taken back, so these are only for the administrator to know.
 
 import ./amounts { Amount, Money, Name, Percent, grains_in_cent, whole }
 import ./households { Household, Level, percent_at, rate }
+import ./overruns { Overrun, has_distinct_names, lists_overruns, overruns_in }
 import ./reserving { Class, cost_in_grains, total_cost }
 import ./rounds { Round, is_numbered, paid_above }
 
 pub data Warnings {
+  // The classes that have been assessed above their estimates by more than their margin.
+  overruns: Map<Name, Overrun> = Map(),
   // The classes whose percentage is below one that an earlier round set.
   fallen: List<Fall> = [],
   // What earlier rounds paid each household above the share that it can now expect.
@@ -43,7 +46,7 @@ pub fn warnings_at(
   level: Level,
   expected: Level,
 ) -> Warnings {
-  proved require is_numbered(earlier)
+  proved require is_numbered(earlier), has_distinct_names(classes)
   proved require every name, household in households {
     every share: Int {
       paid_above(earlier, name, share) <= max(household.paid.units - share, 0)
@@ -56,6 +59,7 @@ pub fn warnings_at(
 
   claim are_real(result.overpaid, households) and are_real(result.over_advanced, households)
   claim lists_falls(result.fallen, cap, households, classes, earlier, level)
+  claim lists_overruns(result.overruns, households, classes)
 
   var overpaid = Map<Name, Money>(), over_advanced = Map<Name, Money>()
   for name, household in households {
@@ -75,7 +79,12 @@ pub fn warnings_at(
     if by_advances > 0 { over_advanced[name] = by_advances }
   }
 
-  Warnings { fallen: falls_at(cap, households, classes, earlier, level), overpaid, over_advanced }
+  Warnings {
+    overruns: overruns_in(households, classes),
+    fallen: falls_at(cap, households, classes, earlier, level),
+    overpaid,
+    over_advanced,
+  }
 }
 
 // Advances may lie between the payments, so each payment is placed by its own total to date.
