@@ -8,7 +8,7 @@ import ./households { Household, Level, Loss, Status, rate }
 import ./lookalikes { lookalike_key }
 import ./overruns { lists_overruns }
 import ./refusals { Refusal }
-import ./reserving { Class, expected_cost, final_cost, known_cost, safe_level, total_cost }
+import ./reserving { Class, Levels, expected_cost, final_cost, find_levels, known_cost, total_cost }
 import ./rounds {
   Payment, Round, assessed_in, is_balance_of, is_numbered, is_payment_to, last_to_date, paid_above,
   payment_to, total_of,
@@ -321,7 +321,7 @@ pub fn Fund.level(self) -> Level {
     total_cost(@households, @classes, higher) > @cap.units * grains_in_cent
   }
 
-  safe_level(@cap, @households, @classes)
+  find_levels(@cap, @households, @classes).safe
 }
 
 // The level that the next round would pay if every margin were 0.
@@ -331,7 +331,7 @@ pub fn Fund.expected_level(self) -> Level {
     expected_cost(@households, @classes, higher) > @cap.units * whole
   }
 
-  reserving.expected_level(@cap, @households, @classes)
+  find_levels(@cap, @households, @classes).expected
 }
 
 // What the next round would pay, as things stand.
@@ -372,8 +372,7 @@ pub fn Fund.plan_round(self) -> Round {
   claim lists_falls(result.warnings.fallen, @cap, @households, @classes, @rounds, level)
   claim lists_overruns(result.warnings.overruns, @households, @classes)
 
-  safe = @level()
-  expected = @expected_level()
+  Levels { safe, expected } = find_levels(@cap, @households, @classes)
 
   // The payments are only a part of the level's cost, which the cap covers.
   proof payments_fit(@households, @classes, safe)

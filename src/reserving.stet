@@ -63,14 +63,14 @@ pub fn cost_in_grains(households: Map<Name, Household>, classes: [Class], level:
   claim result == total_cost(households, classes, level)
 
   var known: i128 = 0
-  for _, household in households {
-    known += max(
-      i128(household.paid.units) * grains_in_cent,
-      padded_in_grains(household, classes, level),
-    )
-  }
-
+  for _, household in households { known += final_in_grains(household, classes, level) }
   known + unreported_in_grains(classes, level)
+}
+
+fn final_in_grains(household: Household, classes: [Class], level: Level) -> i128 {
+  claim result == final_cost(household, classes, level)
+
+  max(i128(household.paid.units) * grains_in_cent, padded_in_grains(household, classes, level))
 }
 
 pub fn padded_in_grains(household: Household, classes: [Class], level: Level) -> i128 {
@@ -79,7 +79,8 @@ pub fn padded_in_grains(household: Household, classes: [Class], level: Level) ->
   var total: i128 = 0
   for _, loss in household.losses {
     margin = if loss.status is :open { classes[loss.rank].margin } else { 0 }
-    total += i128(loss.amount.units) * (100 + margin) * percent_at(level, loss.rank).units
+    grains_each = (100 + margin) * percent_at(level, loss.rank).units
+    total += i128(loss.amount.units) * grains_each
   }
 
   total
@@ -96,48 +97,88 @@ pub fn unreported_in_grains(classes: [Class], level: Level) -> i128 {
   total
 }
 
-pub fn safe_level(cap: Money, households: Map<Name, Household>, classes: [Class]) -> Level {
+// The level that a round pays, and the one that it would pay if every margin were 0.
+pub data Levels { safe: Level, expected: Level }
+
+// The cost only rises with the level, so the answer stays between these two.
+data Search { affordable: Level, too_high: Level }
+
+fn Search.is_done(self) -> Bool { @too_high - @affordable <= 1 }
+
+fn Search.middle(self) -> Level { @affordable + (@too_high - @affordable) / 2 }
+
+fn Search.narrow(edit self, can_afford_middle: Bool) {
+  if can_afford_middle { @affordable = @middle() } else { @too_high = @middle() }
+}
+
+spec fn Search.is_sound(
+  self,
+  cap: Money,
+  households: Map<Name, Household>,
+  classes: [Class],
+) -> Bool {
+  @affordable < @too_high <= classes.size * whole + 1
+    and total_cost(households, classes, @affordable) <= cap.units * grains_in_cent
+    and (@too_high > classes.size * whole
+      or total_cost(households, classes, @too_high) > cap.units * grains_in_cent)
+}
+
+pub fn find_levels(cap: Money, households: Map<Name, Household>, classes: [Class]) -> Levels {
   proved require households.values().sum(household => household.paid.units) <= cap.units
 
   // The fund can afford this level, and can't afford any higher one.
-  claim result <= classes.size * whole
-  claim total_cost(households, classes, result) <= cap.units * grains_in_cent
-  claim every higher in result + 1..=classes.size * whole {
+  claim result.safe <= classes.size * whole
+  claim total_cost(households, classes, result.safe) <= cap.units * grains_in_cent
+  claim every higher in result.safe + 1..=classes.size * whole {
     total_cost(households, classes, higher) > cap.units * grains_in_cent
   } by {
-    cost_rises(households, classes, result + 1, higher)
+    cost_rises(households, classes, result.safe + 1, higher)
   }
 
-  proof level_zero_costs_what_was_paid(households, classes)
-  var affordable: Level = 0, too_high = classes.size * whole + 1
-  while too_high - affordable > 1 {
-    // The cost only rises with the level, so the answer stays between these two.
-    invariant total_cost(households, classes, affordable) <= cap.units * grains_in_cent
-    invariant too_high > classes.size * whole
-      or total_cost(households, classes, too_high) > cap.units * grains_in_cent
-
-    middle = affordable + (too_high - affordable) / 2
-    if cost_in_grains(households, classes, middle) <= i128(cap.units) * grains_in_cent {
-      affordable = middle
-    } else {
-      too_high = middle
-    }
-  }
-
-  affordable
-}
-
-// The level that would be safe if every margin were 0.
-pub fn expected_level(cap: Money, households: Map<Name, Household>, classes: [Class]) -> Level {
-  proved require households.values().sum(household => household.paid.units) <= cap.units
-
-  claim result <= classes.size * whole
-  claim expected_cost(households, classes, result) <= cap.units * whole
-  claim every higher in result + 1..=classes.size * whole {
+  // The same goes for the expected level, without the margins.
+  claim result.expected <= classes.size * whole
+  claim expected_cost(households, classes, result.expected) <= cap.units * whole
+  claim every higher in result.expected + 1..=classes.size * whole {
     expected_cost(households, classes, higher) > cap.units * whole
   }
 
-  safe_level(cap, households, classes.map(class => Class { ..class, margin: 0 }))
+  bare = classes.map(class => Class { ..class, margin: 0 })
+  proof level_zero_costs_what_was_paid(households, classes)
+  proof level_zero_costs_what_was_paid(households, bare)
+  var safe = Search { affordable: 0, too_high: classes.size * whole + 1 }, expected = copy safe
+  while not (safe.is_done() and expected.is_done()) {
+    invariant safe.is_sound(cap, households, classes)
+    invariant expected.is_sound(cap, households, bare)
+
+    (cost, bare_cost) = both_costs(households, classes, safe.middle(), bare, expected.middle())
+    safe.narrow(cost <= i128(cap.units) * grains_in_cent)
+    expected.narrow(bare_cost <= i128(cap.units) * grains_in_cent)
+  }
+
+  Levels { safe: safe.affordable, expected: expected.affordable }
+}
+
+// Most of a search's time goes on fetching the households, so the two searches share each pass.
+fn both_costs(
+  households: Map<Name, Household>,
+  classes: [Class],
+  level: Level,
+  bare: [Class],
+  bare_level: Level,
+) -> (i128, i128) {
+  claim result.0 == total_cost(households, classes, level)
+  claim result.1 == total_cost(households, bare, bare_level)
+
+  var known: i128 = 0, bare_known: i128 = 0
+  for _, household in households {
+    known += final_in_grains(household, classes, level)
+    bare_known += final_in_grains(household, bare, bare_level)
+  }
+
+  (
+    known + unreported_in_grains(classes, level),
+    bare_known + unreported_in_grains(bare, bare_level),
+  )
 }
 
 proof fn level_zero_costs_what_was_paid(households: Map<Name, Household>, classes: [Class]) {

@@ -15,7 +15,7 @@ fn percents(
   }
 
   classes = allowances.map(allowance => Class { name: "any", allowance })
-  level = safe_level(cap, all, classes)
+  level = find_levels(cap, all, classes).safe
   List.filled_by(classes.size, rank => percent_at(level, rank))
 }
 
