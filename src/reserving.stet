@@ -155,6 +155,14 @@ pub fn find_levels(cap: Money, households: Map<Name, Household>, classes: [Class
     expected.narrow(bare_cost <= i128(cap.units) * grains_in_cent)
   }
 
+  proof bare_cost_is_expected(households, classes, bare, expected.affordable)
+  prove every higher in expected.affordable + 1..=classes.size * whole {
+    expected_cost(households, classes, higher) > cap.units * whole
+  } by {
+    cost_rises(households, bare, expected.affordable + 1, higher)
+    bare_cost_is_expected(households, classes, bare, higher)
+  }
+
   Levels { safe: safe.affordable, expected: expected.affordable }
 }
 
@@ -179,6 +187,22 @@ fn both_costs(
     known + unreported_in_grains(classes, level),
     bare_known + unreported_in_grains(bare, bare_level),
   )
+}
+
+proof fn bare_cost_is_expected(
+  households: Map<Name, Household>,
+  classes: [Class],
+  bare: [Class],
+  level: Int,
+) {
+  require bare.size == classes.size
+  require every rank, class in bare {
+    class.margin == 0 and class.allowance == classes[rank].allowance
+  }
+
+  claim total_cost(households, bare, level) == expected_cost(households, classes, level) * 100
+
+  prove every household in households.values() { margin_worth(household, bare, level) == 0 }
 }
 
 proof fn level_zero_costs_what_was_paid(households: Map<Name, Household>, classes: [Class]) {
