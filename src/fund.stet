@@ -316,6 +316,7 @@ pub fn Fund.advance(edit self, reference: Name, household: Name, amount: Money) 
 // The level that the next round would pay.
 pub fn Fund.level(self) -> Level {
   // The fund can bring everybody up to this level, and to no higher one.
+  claim result <= @classes.size * whole
   claim total_cost(@households, @classes, result) <= @cap.units * grains_in_cent
   claim every higher in result + 1..=@classes.size * whole {
     total_cost(@households, @classes, higher) > @cap.units * grains_in_cent
@@ -326,6 +327,7 @@ pub fn Fund.level(self) -> Level {
 
 // The level that the next round would pay if every margin were 0.
 pub fn Fund.expected_level(self) -> Level {
+  claim result <= @classes.size * whole
   claim expected_cost(@households, @classes, result) <= @cap.units * whole
   claim every higher in result + 1..=@classes.size * whole {
     expected_cost(@households, @classes, higher) > @cap.units * whole

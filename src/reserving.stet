@@ -70,7 +70,13 @@ pub fn cost_in_grains(households: Map<Name, Household>, classes: [Class], level:
 fn final_in_grains(household: Household, classes: [Class], level: Level) -> i128 {
   claim result == final_cost(household, classes, level)
 
-  max(i128(household.paid.units) * grains_in_cent, padded_in_grains(household, classes, level))
+  max(in_grains(household.paid), padded_in_grains(household, classes, level))
+}
+
+fn in_grains(amount: Money) -> i128 {
+  claim result == amount.units * grains_in_cent
+
+  i128(amount.units) * grains_in_cent
 }
 
 pub fn padded_in_grains(household: Household, classes: [Class], level: Level) -> i128 {
@@ -151,8 +157,8 @@ pub fn find_levels(cap: Money, households: Map<Name, Household>, classes: [Class
     invariant expected.is_sound(cap, households, bare)
 
     (cost, bare_cost) = both_costs(households, classes, safe.middle(), bare, expected.middle())
-    safe.narrow(cost <= i128(cap.units) * grains_in_cent)
-    expected.narrow(bare_cost <= i128(cap.units) * grains_in_cent)
+    safe.narrow(cost <= in_grains(cap))
+    expected.narrow(bare_cost <= in_grains(cap))
   }
 
   proof bare_cost_is_expected(households, classes, bare, expected.affordable)
@@ -189,7 +195,7 @@ fn both_costs(
   )
 }
 
-proof fn bare_cost_is_expected(
+pub proof fn bare_cost_is_expected(
   households: Map<Name, Household>,
   classes: [Class],
   bare: [Class],

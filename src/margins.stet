@@ -1,0 +1,242 @@
+// What a safety margin promises, and what it can never do to a household.
+
+import ./amounts { Name, grains_in_cent, whole }
+import ./fund { Fund }
+import ./households { Household, Loss, rate }
+import ./reserving {
+  Class, bare_cost_is_expected, expected_cost, final_cost, margin_at, margin_worth, padded_worth,
+  total_cost,
+}
+import ./rounds { payment_to }
+import ./warnings { amount_for, is_warned_of }
+
+// The second amount is higher than the first by no more than this many percent.
+spec fn is_within(cents: Int, later_cents: Int, percent: Int) -> Bool {
+  later_cents * 100 <= cents * (100 + percent)
+}
+
+// An open claim has risen by no more than its margin, and may have been assessed. An assessed one
+// hasn't risen.
+spec fn is_covered_loss(loss: Loss, later: Loss, classes: [Class]) -> Bool {
+  margin = if loss.status is :open { margin_at(classes, loss.rank) } else { 0 }
+  later.rank == loss.rank and is_within(loss.amount.units, later.amount.units, margin)
+}
+
+spec fn are_covered_losses(losses: [Loss], later: [Loss], classes: [Class]) -> Bool {
+  later.size == losses.size
+    and every at, loss in losses { is_covered_loss(loss, later[at], classes) }
+}
+
+spec fn are_covered_households(
+  households: [Household],
+  later: [Household],
+  classes: [Class],
+) -> Bool {
+  later.size == households.size and every at, household in households {
+    later[at].paid == household.paid
+      and are_covered_losses(household.losses.values(), later[at].losses.values(), classes)
+  }
+}
+
+spec fn are_covered_allowances(classes: [Class], later: [Class]) -> Bool {
+  later.size == classes.size and every rank, class in classes {
+    is_within(class.allowance.units, later[rank].allowance.units, class.margin)
+  }
+}
+
+// The fund is `before` once its next round is paid. In `later`, any of its open estimates and
+// allowances have turned out too low, by as much as their whole margin. It can still pay the
+// round's percentages on all of them.
+pub fn a_round_outlasts_low_estimates(before: Fund, later: Fund) -> ProofOnly<Bool> {
+  claim if succeeds { result }
+
+  level = before.level()
+  var fund = before
+  _ = fund.pay_round(fund.rounds.size + 1)
+  proof covered_costs_no_more(fund, later, level)
+  proof_only(
+    if later.cap == fund.cap
+        and are_covered_households(
+          fund.households.values(),
+          later.households.values(),
+          fund.classes,
+        )
+        and are_covered_allowances(fund.classes, later.classes) {
+      expected_cost(later.households, later.classes, level) <= later.cap.units * whole
+    }
+  )
+}
+
+// The funds have the same money, claims, allowances and rounds, as they do before and after
+// `set_margin`.
+spec fn differ_only_in_margins(one: Fund, other: Fund) -> Bool {
+  one.cap == other.cap
+    and identical(one.households, other.households)
+    and identical(one.rounds, other.rounds)
+    and one.classes.size == other.classes.size
+    and every rank, class in one.classes { class.allowance == other.classes[rank].allowance }
+}
+
+spec fn is_settled(fund: Fund) -> Bool {
+  (every class in fund.classes { class.allowance == 0 })
+    and every household in fund.households.values() {
+      every loss in household.losses.values() { loss.status is :assessed }
+    }
+}
+
+// Once no claim is open and no allowance is left, a household is paid the same whatever the margins
+// are, so it gets what it would with none.
+pub proof fn a_settled_fund_holds_nothing_back(fund: Fund, other: Fund, name: Name) {
+  require differ_only_in_margins(fund, other), is_settled(fund)
+  claim if fund.plan_round() returns round and other.plan_round() returns other_round {
+    payment_to(round.payments, name) == payment_to(other_round.payments, name)
+  }
+
+  expected_level_ignores_margins(fund, other)
+  settled_pays_what_it_expects(fund)
+  settled_pays_what_it_expects(other)
+}
+
+// The margins don't change whether a household is reported as above its share, or by how much.
+pub proof fn a_margin_blames_nobody(fund: Fund, other: Fund, name: Name) {
+  require differ_only_in_margins(fund, other)
+  claim if fund.plan_round() returns round and other.plan_round() returns other_round {
+    amount_for(round.warnings.overpaid, name) == amount_for(other_round.warnings.overpaid, name)
+      and amount_for(round.warnings.over_advanced, name)
+        == amount_for(other_round.warnings.over_advanced, name)
+  }
+
+  expected_level_ignores_margins(fund, other)
+  excess_is_at_expected_level(fund, name)
+  excess_is_at_expected_level(other, name)
+}
+
+// A margin never raises a payout, and where there are none, the payouts are what's expected.
+pub proof fn a_margin_only_holds_back(fund: Fund, rank: Size) {
+  require rank < fund.classes.size
+  claim if fund.plan_round() returns round {
+    round.percentages[rank].percent <= round.percentages[rank].expected
+      and if fund.classes.all(class => class.margin == 0) {
+        round.percentages[rank].percent == round.percentages[rank].expected
+      }
+  }
+
+  if fund.level() returns level and fund.expected_level() returns expected {
+    margins_only_add(fund.households, fund.classes, level)
+    margins_only_add(fund.households, fund.classes, expected)
+  }
+}
+
+proof fn excess_is_at_expected_level(fund: Fund, name: Name) {
+  claim if fund.plan_round() returns round and fund.expected_level() returns level {
+    if fund.households.get(name) is some(household) {
+      is_warned_of(round.warnings, name, household, fund.rounds, level)
+    } else {
+      amount_for(round.warnings.overpaid, name) == 0
+        and amount_for(round.warnings.over_advanced, name) == 0
+    }
+  }
+}
+
+proof fn margins_only_add(households: Map<Name, Household>, classes: [Class], level: Int) {
+  claim total_cost(households, classes, level) >= expected_cost(households, classes, level) * 100
+  claim if classes.all(class => class.margin == 0) {
+    total_cost(households, classes, level) == expected_cost(households, classes, level) * 100
+  }
+
+  if classes.all(class => class.margin == 0) {
+    bare_cost_is_expected(households, classes, classes, level)
+  }
+}
+
+proof fn expected_level_ignores_margins(fund: Fund, other: Fund) {
+  require differ_only_in_margins(fund, other)
+  claim if fund.expected_level() returns level and other.expected_level() returns other_level {
+    level == other_level
+  }
+
+  prove every level: Int {
+    expected_cost(fund.households, fund.classes, level)
+      == expected_cost(other.households, other.classes, level)
+  }
+}
+
+proof fn settled_pays_what_it_expects(fund: Fund) {
+  require is_settled(fund)
+  claim if fund.level() returns level and fund.expected_level() returns expected {
+    level == expected
+  }
+
+  prove every level: Int {
+    total_cost(fund.households, fund.classes, level)
+      == expected_cost(fund.households, fund.classes, level) * 100
+  } by {
+    prove every household in fund.households.values() {
+      margin_worth(household, fund.classes, level) == 0
+    }
+  }
+}
+
+proof fn covered_costs_no_more(fund: Fund, later: Fund, level: Int) {
+  claim if are_covered_households(fund.households.values(), later.households.values(), fund.classes)
+      and are_covered_allowances(fund.classes, later.classes) {
+    expected_cost(later.households, later.classes, level) * 100
+      <= total_cost(fund.households, fund.classes, level)
+  }
+
+  if are_covered_households(fund.households.values(), later.households.values(), fund.classes)
+      and are_covered_allowances(fund.classes, later.classes) {
+    households_cost_no_more(
+      fund.households.values(),
+      later.households.values(),
+      fund.classes,
+      level,
+    )
+    prove every rank, class in fund.classes {
+      later.classes[rank].allowance.units * rate(level, rank) * 100
+        <= class.allowance.units * (100 + class.margin) * rate(level, rank)
+    }
+  }
+}
+
+proof fn households_cost_no_more(
+  households: [Household],
+  later: [Household],
+  classes: [Class],
+  level: Int,
+) {
+  require are_covered_households(households, later, classes)
+  claim later.sum(
+    household => max(
+      household.paid.units * whole,
+      household.worth(level, :assessed) + household.worth(level, :open),
+    )
+  ) * 100 <= households.sum(household => final_cost(household, classes, level))
+
+  if households.size > 0 {
+    last = households.size - 1
+    households_cost_no_more(households[..last], later[..last], classes, level)
+    losses_cost_no_more(
+      households[last].losses.values(),
+      later[last].losses.values(),
+      classes,
+      level,
+    )
+    prove (later[last].worth(level, :assessed) + later[last].worth(level, :open)) * 100
+      <= padded_worth(households[last], classes, level)
+  }
+}
+
+proof fn losses_cost_no_more(losses: [Loss], later: [Loss], classes: [Class], level: Int) {
+  require are_covered_losses(losses, later, classes)
+  claim later.sum(loss => loss.amount.units * rate(level, loss.rank)) * 100 <= losses.sum(
+    loss => loss.amount.units
+      * (100 + if loss.status is :open { margin_at(classes, loss.rank) } else { 0 })
+      * rate(level, loss.rank)
+  )
+
+  if losses.size > 0 {
+    last = losses.size - 1
+    losses_cost_no_more(losses[..last], later[..last], classes, level)
+  }
+}
