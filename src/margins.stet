@@ -48,7 +48,7 @@ spec fn are_covered_allowances(classes: [Class], later: [Class]) -> Bool {
 // allowances have turned out too low, by as much as their whole margin. It can still pay the
 // round's percentages on all of them.
 pub fn a_round_outlasts_low_estimates(before: Fund, later: Fund) -> ProofOnly<Bool> {
-  claim if succeeds { result }
+  claim succeeds and result
 
   level = before.level()
   var fund = before

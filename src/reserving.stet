@@ -150,7 +150,6 @@ pub fn find_levels(cap: Money, households: Map<Name, Household>, classes: [Class
 
   bare = classes.map(class => Class { ..class, margin: 0 })
   proof level_zero_costs_what_was_paid(households, classes)
-  proof level_zero_costs_what_was_paid(households, bare)
   var safe = Search { affordable: 0, too_high: classes.size * whole + 1 }, expected = copy safe
   while not (safe.is_done() and expected.is_done()) {
     invariant safe.is_sound(cap, households, classes)
