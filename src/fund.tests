@@ -376,6 +376,19 @@ fn ann_and_ben(margin: Margin) -> Fund {
   fund
 }
 
+// The plan, which has to be the same if the fund is saved and loaded first.
+fn Fund.plan_either_way(self) -> Round {
+  loaded = Fund.from_json(@to_json())
+  expect loaded == self and loaded.plan_round() == @plan_round()
+  @plan_round()
+}
+
+fn Fund.pay_either_way(edit self) -> Round {
+  plan = @plan_either_way()
+  expect @pay() == plan
+  plan
+}
+
 // For open claims, for unreported losses, and what's unallocated.
 fn Round.reserves(self) -> List<Money> {
   [@balance.reserved_for_open, @balance.reserved_for_unreported, @balance.unallocated]
@@ -383,33 +396,33 @@ fn Round.reserves(self) -> List<Money> {
 
 test "a margin holds the percentage when estimates turn out too low by all of it" {
   var fund = ann_and_ben(50)
-  first = fund.pay()
+  first = fund.pay_either_way()
   expect first.percents() == [30] and first.expected() == [40]
   expect first.amounts() == [("Ann", 300)] and first.reserves() == [450, 450, 0]
 
   fund.assess("C2", "Ben", "homes", 1500)
   fund.assess("C3", "Chen", "homes", 1500)
   fund.set_allowance("homes", 0)
-  second = fund.pay()
+  second = fund.pay_either_way()
   expect second.percents() == [30] and second.expected() == [30]
   expect second.amounts() == [("Ben", 450), ("Chen", 450)] and second.warnings == Warnings {}
 }
 
 test "a margin that wasn't needed is paid out" {
   var fund = ann_and_ben(50)
-  _ = fund.pay()
+  _ = fund.pay_either_way()
   fund.assess("C2", "Ben", "homes", 1000)
   fund.set_allowance("homes", 0)
-  second = fund.pay()
+  second = fund.pay_either_way()
   expect second.percents() == [60]
   expect second.amounts() == [("Ann", 300), ("Ben", 600)]
 }
 
 test "a new margin can make a percentage fall, but puts nobody above their share" {
   var fund = ann_and_ben(0)
-  expect fund.pay().amounts() == [("Ann", 400)]
+  expect fund.pay_either_way().amounts() == [("Ann", 400)]
   fund.set_margin("homes", 50)
-  plan = fund.plan_round()
+  plan = fund.plan_either_way()
   expect plan.percents() == [26.666666] and plan.expected() == [40]
   expect plan.amounts() == [] and plan.reserves() == [399.99, 399.99, 0.02]
   expect plan.warnings
@@ -419,7 +432,7 @@ test "a new margin can make a percentage fall, but puts nobody above their share
 test "an advance that's within the expected share isn't a warning" {
   var fund = ann_and_ben(50)
   fund.advance("A1", "Ann", 350)
-  plan = fund.plan_round()
+  plan = fund.plan_either_way()
   expect plan.percents() == [28.333333] and plan.expected() == [40]
   expect plan.amounts() == [] and plan.warnings == Warnings {}
 }
@@ -427,7 +440,7 @@ test "an advance that's within the expected share isn't a warning" {
 test "a margin doesn't justify an advance" {
   var fund = ann_and_ben(50)
   fund.advance("A1", "Ben", 600)
-  plan = fund.plan_round()
+  plan = fund.plan_either_way()
   expect plan.percents() == [24] and plan.expected() == [30]
   expect plan.amounts() == [("Ann", 240)] and plan.reserves() == [0, 360, 0]
   expect plan.warnings == Warnings { over_advanced: Map.of_pairs([("Ben", 300)]) }
@@ -440,12 +453,12 @@ test "a class's margin comes before later classes, and assessed claims get none"
   fund.assess("C3", "Chen", "contents", 1000)
   fund.set_margin("homes", 25)
   fund.set_margin("contents", 1000)
-  plan = fund.plan_round()
+  plan = fund.plan_either_way()
   expect plan.percents() == [100, 10] and plan.expected() == [100, 20]
   expect plan.amounts() == [("Ann", 600), ("Chen", 100)] and plan.reserves() == [500, 0, 0]
 
   fund.set_margin("homes", 100)
-  cautious = fund.plan_round()
+  cautious = fund.plan_either_way()
   expect cautious.percents() == [85.714285, 0] and cautious.expected() == [100, 20]
   expect cautious.amounts() == [("Ann", 514.28)]
 }
@@ -456,7 +469,7 @@ test "a margin of half a cent isn't rounded" {
   fund.assess("C1", "Ann", "homes", 1.97)
   fund.estimate("C2", "Ben", "homes", 0.01)
   fund.estimate("C3", "Chen", "homes", 0.01)
-  plan = fund.plan_round()
+  plan = fund.plan_either_way()
   expect plan.percents() == [50] and plan.expected() == [50.251256]
   expect plan.amounts() == [("Ann", 0.98)]
 }
@@ -466,9 +479,9 @@ test "the largest margin can be held on the largest amounts" {
   var fund = homes_fund(most, allowance: most)
   fund.assess("C1", "Ann", "homes", most)
   fund.estimate("C2", "Ben", "homes", most)
-  expect fund.pay().percents() == [33.333333]
+  expect fund.pay_either_way().percents() == [33.333333]
   fund.set_margin("homes", 1000)
-  round = fund.pay()
+  round = fund.pay_either_way()
   expect round.percents() == [3.030303] and round.expected() == [33.333333]
   expect round.warnings
     == Warnings { fallen: [Fall { class: "homes", round: 1, percent: 33.333333, shortfall: none }] }
