@@ -42,10 +42,10 @@ None.
 - A fallen percentage is a payout that's below the highest that an earlier round set while the class
   had assessed damage, and names the first round that set it. Its shortfall includes the margins,
   and is rounded up to the cent. Warnings repeat in each round for as long as they're true.
-- An assessed claim keeps its last estimate, however often it's reassessed. An estimate of 0 counts
-  as an estimate. An overrun is given in full, however large it is.
-- A fund that was saved before there were margins has margins of 0. Its paid rounds have no overruns
-  and expect what they paid, and its assessed claims count as never estimated.
+- Overruns are the first warnings, in order of priority, and each is given in full, however large it
+  is. A claim that was estimated at 0 counts as having had an estimate.
+- A paid round keeps its margins and expected percentages. One that was saved before there were
+  margins has no overruns, and expects what it paid.
 - Names and references can't be empty, or have a control character or a space at either end. A mark
   that changes the direction of text counts as a control character.
 - If a saved fund has several households that a new name looks like, the refusal gives the first.

@@ -6,9 +6,10 @@ small command, `quakefund`, that drives it.
 Each round finds the highest percentage that the fund could pay on every assessed claim, every open
 estimate and the allowance for unreported losses, counting money already paid as gone. It then pays
 each household what it lacks of that percentage of its assessed claims, after its advances. If
-estimates were too low, the percentage falls, only those below it are paid, and the round warns.
+estimates were too low, the percentage falls, only those below it are paid, and the round warns. A
+[safety margin](#safety-margins) holds money back against that.
 
-Classes of claim are listed in order of priority, and each has its own percentage and allowance.
+Classes of claim are listed in order of priority, and each has a percentage, allowance and margin.
 [NOTES.md](NOTES.md) has the choices that were made where [SPEC.md](SPEC.md) is silent.
 
 ## The command
@@ -64,19 +65,72 @@ allowed, but a row that has more than spaces in one is refused.
 | `assessment` | reference, household, class | Assesses or reassesses a claim. 0 rejects it |
 | `advance` | reference, household | Records an advance. The same row again changes nothing |
 | `allowance` | class | Replaces the allowance. Lower it as losses are reported |
+| `margin` | class | Replaces the margin, a whole percentage from 0 to 1000. It's 0 at first |
 | `cap` | none | Replaces the cap, which can't go below what has been paid |
 
 A claim's household and class are fixed, even if it stands at 0. To move a claim, assess it at 0 and
 use a new reference.
 
 **The last row wins, so recording an old file again brings back its figures.** Without a warning, it
-can undo any later change to those claims' amounts, those allowances and the cap.
+can undo any later change to those claims' amounts, those allowances and margins, and the cap.
 
 Estimates and allowances are amounts of damage, and the percentages are only as safe as they are,
-so err on the high side. The command moves no money: send the payments that `pay` prints.
+so set a margin if they may be low. The command moves no money: send the payments that `pay` prints.
 `quakefund show fund.json 1` prints a paid round again, and `plan`, `pay` and `show` take `--json`.
 It exits with 0 even if there are warnings, 1 for a refusal or a failure, and 2 for a bad command
 line.
+
+### Safety margins
+
+A round counts each open estimate and allowance as larger by its class's margin, and pays the
+highest percentages that it can then afford. Your records stay as you gave them.
+
+```sh
+quakefund new cautious.json --cap 1200 --class homes=1000
+quakefund record cautious.json - <<END
+kind,reference,household,class,amount
+assessment,C1,Ann,homes,1000
+estimate,C2,Ben,homes,1000
+margin,,,homes,50
+END
+quakefund pay cautious.json 1
+```
+```text
+Round 1
+
+Class  Payout  Assessed claims  Margin  Expected
+homes     30%                1     50%       40%
+
+Household  Payment  Paid to date
+Ann         300.00        300.00
+
+Paid before, with advances        0.00
+Paid in this round              300.00
+Reserved for open claims        450.00
+Reserved for unreported losses  450.00
+Unallocated                       0.00
+```
+
+Everybody can still have 30% if Ben's claim and the unreported losses come to 1500 each. What turns
+out not to be needed is paid in later rounds. `Expected` is what the round would set if every margin
+were 0, and whether a household is above its share is judged by that. The two columns are printed
+if any class has a margin, and JSON always has `margin` and `expected`.
+
+**A margin doesn't cover a claim that's reassessed upward,** since assessed claims get none.
+
+A claim keeps its last estimate once it's assessed. If a class's claims that had estimates, rejected
+ones included, are in total assessed above them by more than the margin, a round warns:
+
+```text
+Warning: homes has been assessed 51% above its estimates, and its margin is 50%.
+```
+
+The number is rounded up, so it's the lowest margin that would have covered those claims, and JSON
+has it in `overruns`. There's no warning if those estimates total 0, or once the class has no open
+estimate or allowance above 0. It can't tell you that an allowance is too low.
+
+A fund that was saved before there were margins loads with margins of 0, and its assessed claims
+count as never estimated. Once it's saved again, an older `quakefund` refuses it.
 
 ### Household names
 
@@ -114,8 +168,9 @@ fn main() {
 }
 ```
 
-It also has `set_cap`, `set_allowance`, `plan_round`, `to_json` and `from_json`. Save the fund before
-you send a round's payments. A round's fields are in src/rounds.stet and src/warnings.stet.
+It also has `set_cap`, `set_allowance`, `set_margin`, `plan_round`, `to_json` and `from_json`. Save
+the fund before you send a round's payments. A round's fields are in src/rounds.stet and
+src/warnings.stet.
 
 ## What's proved
 
@@ -139,7 +194,9 @@ Claims
   money as they were. They refuse only an unknown class, a new lookalike name, another household's
   reference, another class for a known reference, or an estimate for an assessed claim, and then
   change nothing. No other call changes a claim.
-- The cap and the allowances change only when they're set, and then to the amount that was given.
+- An assessed claim keeps the last estimate that it had, if any, however often it's reassessed.
+- The cap, the allowances and the margins change only when they're set, and then to the amount that
+  was given.
 
 Rounds
 - A round brings each household that's below its share exactly up to it, at the percentages that it
@@ -148,16 +205,30 @@ Rounds
   of its assessed damage covered, to within a cent. A household's money counts toward its classes
   in order of priority, and its claims in one class count together.
 - A round pays nothing toward a class until all assessed damage in those ahead of it is covered.
-- After a round, the fund can still pay those percentages on every estimate and allowance, and it
-  couldn't have covered a higher one.
+- After a round, the fund can still pay those percentages on every estimate and allowance with its
+  margin, and it couldn't have covered a higher one.
 - A round's counts of assessed claims, totals to date and reserves are right, and its balance adds
   up to the cap.
 - `pay` prints a round only after its save has succeeded.
 
+Margins
+- If, after a round, any open estimates and allowances rise by up to their whole margin, whether or
+  not those claims are then assessed, the fund can still pay the round's percentages on all of them.
+  An allowance that turns into new claims is only tested.
+- Once no claim is open and no allowance is left, each household is paid the same whatever the
+  margins are.
+- The margins never change whether the next round reports a household as above its share, or by how
+  much.
+- A round gives each class's margin, and the highest percentages that the fund could afford with no
+  margins. No payout is above those, and with no margins they're the payouts.
+
 Warnings
-- Every cent that a household has above the share that it can expect is in the round's warnings,
-  and no more. The rounds are blamed for the part of their payments that lies above that share, and
-  advances for the rest. Neither is blamed for more than it paid the household.
+- Every cent that a household has above its share at the expected percentages, with its open claims
+  as estimated, is in the round's warnings, and no more. The rounds are blamed for the part of their
+  payments that lies above that share, and advances for the rest. Neither is blamed for more than it
+  paid the household.
+- A class has an overrun exactly when [Safety margins](#safety-margins) says, with that number.
+  The order of the overruns is only tested.
 - A class is reported as fallen exactly when it's below a percentage that an earlier round set
   while the class had assessed damage. The warning has the highest such percentage, and the first
   round that set it.
@@ -175,22 +246,24 @@ Warnings
   what a round reserved.
 - A loaded fund knows only what's in the file, so never edit it or go back to an older copy. Loading
   refuses some contradictions, but if a round or an advance is missing, its money may be paid again.
-  It also believes a round's percentages, counts and reserves, and any total to date that advances
-  could explain. An edit to those changes reports and warnings, though not payments.
+  It also believes a claim's last estimate, a round's percentages, counts and reserves, and any
+  total to date that advances could explain. An edit to those changes reports and warnings, though
+  not payments.
 
 ## What's only tested
 
 - That CSV rows and options reach the fund as they were given, and that a fund loads as it was
-  saved.
+  saved, even from before there were margins.
 - That a file's rows are all recorded, each with its whole amount, or none is.
 - Which names look alike, and that a refusal gives the existing spelling.
-- That no round is too generous as long as no estimate or allowance was too low, in a fund with no
-  advances and a fixed cap. A later advance, a lower cap or a lower reassessment can make one so.
+- That no round is too generous as long as no estimate or allowance was too low by more than its
+  margin, in a fund with no advances, a fixed cap and fixed margins. A later advance, a lower cap or
+  a reassessment can make one so, and a higher margin can make a percentage fall.
 - That a round can be planned without a panic, on generated histories and with the largest amounts.
 - The printed reports, and that `pay` and `show` print the round that was asked for.
 - That two commands at once, a crash or a failing disk leave the old fund or the new one.
 
 Generated histories are audited against a plain model, which checks the claims after every step and
 each round's payments, balance and warnings. test/large.sh pays 100,000 households, and finds a
-lookalike among 200,000. With a million households and two million claims, a round took about
-6 seconds and 1.8 GB.
+lookalike among 200,000. test/margin.sh takes 20,000 through estimates that are 30% low. With a
+million households and two million claims, a round took about 7 seconds and 1.8 GB.
