@@ -10,7 +10,7 @@ None.
 4. No round moves anybody to a higher percentage while my assessed claim of the same class is
    behind, however late I claimed.
 5. A round leaves enough to pay its percentages even if every open estimate and allowance is too low
-   by its whole margin, and it pays the highest percentages that do.
+   by its whole margin, and it sets the highest percentages that do.
 6. When earlier rounds have paid somebody more than the fund can now match, with every margin at 0,
    the administrator is told.
 7. My claim counts toward my share and nobody else's, and recording another claim never changes it.
@@ -20,6 +20,9 @@ None.
 11. Once no claim is open and no allowance is left, a margin holds back none of my money.
 12. Setting a margin never changes whether, or by how much, the next round reports me as above my
     share.
+13. A round never pays more than its limit.
+14. A limit only delays my money: if nothing else changes, a next round with no limit leaves me with
+    exactly what I'd have had without it.
 
 ## Other rules
 - Classes are an order of priority: a class gets nothing until those ahead of it are covered in
@@ -36,16 +39,23 @@ None.
   the cent once, over all its claims. What rounding leaves stays in the fund.
 - A margin is added with nothing rounded. The two reserves include it, and are rounded down to the
   cent: the one for open claims once for each household, and the other once in all.
+- A round that's over its limit pays as if its percentages were lower, the last class's first, and
+  takes the highest whose payments fit. So those who are furthest behind are paid first, as rule 4
+  needs. Those percentages and the shares are rounded as usual, and what that leaves of the limit
+  goes to nobody, since only a name or a place in the list could break a tie.
 - A household is reported as overpaid only when it's above the share that it would have at the
   expected percentages, if its open claims were assessed as estimated. The excess is the last money
   that it had, and each cent of it is blamed on the round or the advance that paid it.
 - A fallen percentage is a payout that's below the highest that an earlier round set while the class
   had assessed damage, and names the first round that set it. Its shortfall includes the margins,
   and is rounded up to the cent. Warnings repeat in each round for as long as they're true.
+- A round sets its percentages even if its limit lets it pay nothing, so a later one can fall from
+  them.
 - Overruns are the first warnings, in order of priority, and each is given in full, however large it
   is. A claim that was estimated at 0 counts as having had an estimate.
 - A paid round keeps its margins and expected percentages. One that was saved before there were
   margins has no overruns, and expects what it paid.
+- A paid round keeps what was waiting for cash, and not its limit.
 - Names and references can't be empty, or have a control character or a space at either end. A mark
   that changes the direction of text counts as a control character.
 - If a saved fund has several households that a new name looks like, the refusal gives the first.
