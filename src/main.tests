@@ -614,3 +614,57 @@ test "of the claims that were saved before margins, only open ones have estimate
     expect_overruns("plan fund", `{"homes":20}`)
   })
 }
+
+// Ann and Ben are assessed at 1000 and 3000, and Chen estimated at 1000, with 1000 more allowed for
+// and a cap of 3000.
+fn with_three_claims(scene: fn()) {
+  scenarios.run(main, autostart: false, () => {
+    expect run_command("new fund --cap 3000 --class homes=1000") == CommandResult {}
+    expect_recorded("{header}assessment,C1,Ann,homes,1000\nassessment,C2,Ben,homes,3000\n")
+    expect_recorded("{header}estimate,C3,Chen,homes,1000\n")
+    scene()
+  })
+}
+
+// What the program saved after their first round, before it had limits.
+const saved_before_limits = `{"cap":3000.00,`
+  + `"classes":[{"name":"homes","allowance":1000.00,"margin":0}],`
+  + `"claims":{"Ann":{"C1":{"class":"homes","status":"assessed","amount":1000.00}},`
+  + `"Ben":{"C2":{"class":"homes","status":"assessed","amount":3000.00}},`
+  + `"Chen":{"C3":{"class":"homes","status":"open","amount":1000.00}}},"advances":{},`
+  + `"rounds":[{"number":1,"percentages":[{"stet_version":2,"class":"homes","percent":50.000000,`
+  + `"assessed_claims":2,"margin":0,"expected":50.000000}],`
+  + `"payments":{"Ann":{"amount":500.00,"to_date":500.00},`
+  + `"Ben":{"amount":1500.00,"to_date":1500.00}},`
+  + `"balance":{"paid_before":0.00,"paid_now":2000.00,"reserved_for_open":500.00,`
+  + `"reserved_for_unreported":500.00,"unallocated":0.00},`
+  + `"warnings":{"overruns":{},"fallen":[],"overpaid":{},"over_advanced":{}}}]}`
+
+const uncut_round = """
+  Class  Payout  Assessed claims
+  homes     50%                2
+
+  Household   Payment  Paid to date
+  Ann          500.00        500.00
+  Ben        1,500.00      1,500.00
+
+  Paid before, with advances          0.00
+  Paid in this round              2,000.00
+  Reserved for open claims          500.00
+  Reserved for unreported losses    500.00
+  Unallocated                         0.00
+  """
+
+const uncut_balance = `{"paid_before":0.00,"paid_now":2000.00,"waiting":0.00,`
+  + `"reserved_for_open":500.00,"reserved_for_unreported":500.00,"unallocated":0.00}`
+
+test "a round that was saved before limits has nothing waiting" with scenarios {
+  with_three_claims(() => {
+    expect run_command("pay fund 1") == printed("Round 1", uncut_round)
+    expect Fund.from_json(saved_before_limits) == saved_fund()
+
+    write_file("fund", saved_before_limits)
+    expect run_command("show fund 1") == printed("Round 1", uncut_round)
+    expect json_part("show fund 1", "balance") == uncut_balance
+  })
+}

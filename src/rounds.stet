@@ -48,6 +48,7 @@ pub data Payment { amount: Money, to_date: Money }
 pub data Balance {
   paid_before: Money,
   paid_now: Money,
+  waiting: Money = 0,  // What the round's limit cut from its payments. It isn't a debt.
   reserved_for_open: Money,
   reserved_for_unreported: Money,
   unallocated: Money,
