@@ -8,7 +8,10 @@ import ./households { Household, Level, Loss, Status, rate }
 import ./lookalikes { lookalike_key }
 import ./overruns { lists_overruns }
 import ./refusals { Refusal }
-import ./reserving { Class, Levels, expected_cost, final_cost, find_levels, known_cost, total_cost }
+import ./reserving {
+  Class, Levels, expected_cost, final_cost, find_levels, is_highest_within, known_cost,
+  level_within, total_cost,
+}
 import ./rounds {
   Payment, Round, assessed_in, is_balance_of, is_numbered, is_payment_to, last_to_date, paid_above,
   payment_to, total_of,
@@ -313,7 +316,7 @@ pub fn Fund.advance(edit self, reference: Name, household: Name, amount: Money) 
   @paid += amount
 }
 
-// The level that the next round would pay.
+// The level that the next round would set.
 pub fn Fund.level(self) -> Level {
   // The fund can bring everybody up to this level, and to no higher one.
   claim result <= @classes.size * whole
@@ -325,7 +328,7 @@ pub fn Fund.level(self) -> Level {
   find_levels(@cap, @households, @classes).safe
 }
 
-// The level that the next round would pay if every margin were 0.
+// The level that the next round would set if every margin were 0.
 pub fn Fund.expected_level(self) -> Level {
   claim result <= @classes.size * whole
   claim expected_cost(@households, @classes, result) <= @cap.units * whole
@@ -336,14 +339,23 @@ pub fn Fund.expected_level(self) -> Level {
   find_levels(@cap, @households, @classes).expected
 }
 
-// What the next round would pay, as things stand.
-pub fn Fund.plan_round(self) -> Round {
+// The level that the next round would bring households up to, with this limit.
+pub fn Fund.payable_level(self, limit: Money?) -> Level {
+  claim is_highest_within(result, limit, @households, @level())
+
+  level_within(limit, @households, @level())
+}
+
+// What the next round would pay, as things stand. The limit is the most that its payments may
+// total, and changes none of its percentages, reserves or warnings.
+pub fn Fund.plan_round(self, limit: Money? = none) -> Round {
   spec level = @level()
   spec expected_level = @expected_level()
+  spec payable_level = @payable_level(limit)
 
   claim result.number == @rounds.size + 1
 
-  // It announces the level that it pays, the margins, and the level that it expects.
+  // It announces the level that it sets, the margins, and the level that it expects.
   claim result.percentages.size == @classes.size
   claim every rank, shown in result.percentages {
     shown.class == @classes[rank].name
@@ -353,16 +365,18 @@ pub fn Fund.plan_round(self) -> Round {
       and shown.expected.units == rate(expected_level, rank)
   }
 
-  // Each household is brought up to its share and no further, counting all that it has had.
+  // Each household is brought up to its share, or as far toward it as the limit allows, and no
+  // further, counting all that it has had.
   claim every name, household in @households {
     household.paid.units + payment_to(result.payments, name)
-      == max(household.paid.units, household.share(level))
+      == max(household.paid.units, household.share(payable_level))
   }
 
   claim every name, payment in result.payments { is_payment_to(payment, @households, name) }
   claim total_of(result.payments) == result.balance.paid_now.units
   claim @paid.units + total_of(result.payments) <= @cap.units
-  claim is_balance_of(result.balance, @cap, @households, @classes, level)
+  claim if limit is some(cash) { total_of(result.payments) <= cash.units }
+  claim is_balance_of(result.balance, @cap, @households, @classes, level, result.payments)
 
   // It warns of every excess, every percentage that has fallen and every margin that was too small.
   claim every name, household in @households {
@@ -375,25 +389,27 @@ pub fn Fund.plan_round(self) -> Round {
   claim lists_overruns(result.warnings.overruns, @households, @classes)
 
   Levels { safe, expected } = find_levels(@cap, @households, @classes)
+  payments = rounds.payments_at(@households, level_within(limit, @households, safe))
+  balance = rounds.balance_at(@cap, @households, @classes, safe, payments)
 
   // The payments are only a part of the level's cost, which the cap covers.
   proof payments_fit(@households, @classes, safe)
   Round {
     number: @rounds.size + 1,
     percentages: rounds.percentages_at(@households, @classes, safe, expected),
-    payments: rounds.payments_at(@households, safe),
-    balance: rounds.balance_at(@cap, @households, @classes, safe),
+    payments,
+    balance,
     warnings: warnings_at(@cap, @households, @classes, @rounds, safe, expected),
   }
 }
 
 // Records the planned round as paid, and returns it. The caller names the round, so that a retry
 // can't start another one.
-pub fn Fund.pay_round(edit self, number: Int) -> Round fails Refusal {
+pub fn Fund.pay_round(edit self, number: Int, limit: Money? = none) -> Round fails Refusal {
   claim fails == (number != old @rounds.size + 1)
   claim if fails { identical(self, old self) }
   claim if succeeds {
-    identical(result, (old self).plan_round()) and identical(@rounds, old @rounds + [result])
+    identical(result, (old self).plan_round(limit)) and identical(@rounds, old @rounds + [result])
   }
 
   // What's left still covers the same percentages of every estimate and allowance, with their
@@ -403,7 +419,7 @@ pub fn Fund.pay_round(edit self, number: Int) -> Round fails Refusal {
   }
 
   if number != @rounds.size + 1 { fail :wrong_round(@rounds.size + 1) }
-  round = @plan_round()
+  round = @plan_round(limit)
   @record_round(round)
   round
 }

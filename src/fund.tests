@@ -130,8 +130,8 @@ test "the cap can't drop below what has been paid" {
   expect fund.left() == 0
 }
 
-fn Fund.pay(edit self) -> Round {
-  @pay_round(@rounds.size + 1) catch e { panic("{e}") }
+fn Fund.pay(edit self, limit: Money? = none) -> Round {
+  @pay_round(@rounds.size + 1, limit) catch e { panic("{e}") }
 }
 
 fn Round.percents(self) -> List<Percent> { @percentages.map(each => each.percent) }
@@ -377,15 +377,15 @@ fn ann_and_ben(margin: Margin) -> Fund {
 }
 
 // The plan, which has to be the same if the fund is saved and loaded first.
-fn Fund.plan_either_way(self) -> Round {
+fn Fund.plan_either_way(self, limit: Money? = none) -> Round {
   loaded = Fund.from_json(@to_json())
-  expect loaded == self and loaded.plan_round() == @plan_round()
-  @plan_round()
+  expect loaded == self and loaded.plan_round(limit) == @plan_round(limit)
+  @plan_round(limit)
 }
 
-fn Fund.pay_either_way(edit self) -> Round {
-  plan = @plan_either_way()
-  expect @pay() == plan
+fn Fund.pay_either_way(edit self, limit: Money? = none) -> Round {
+  plan = @plan_either_way(limit)
+  expect @pay(limit) == plan
   plan
 }
 
@@ -524,6 +524,125 @@ test "an overrun is a warning only while its class has an estimate or allowance 
   expect fund.overruns() == [("homes", 1)]
   fund.set_margin("homes", 1)
   expect fund.overruns() == []
+}
+
+fn three_claims() -> Fund {
+  var fund = homes_fund(3000, allowance: 1000)
+  fund.assess("C1", "Ann", "homes", 1000)
+  fund.assess("C2", "Ben", "homes", 3000)
+  fund.estimate("C3", "Chen", "homes", 1000)
+  fund
+}
+
+fn Round.totals(self) -> List<Money> { @payments.map((_, payment) => payment.to_date) }
+
+test "a limit cuts the payments back, and later rounds make them up" {
+  var fund = three_claims()
+  first = fund.pay_either_way(limit: 800)
+  expect first.amounts() == [("Ann", 200), ("Ben", 600)] and first.totals() == [200, 600]
+  expect first.balance.waiting == 1200
+
+  second = fund.pay_either_way(limit: 400)
+  expect second.amounts() == [("Ann", 100), ("Ben", 300)] and second.balance.waiting == 800
+
+  third = fund.pay_either_way()
+  expect third.amounts() == [("Ann", 200), ("Ben", 600)] and third.totals() == [500, 1500]
+  expect third.balance.waiting == 0
+
+  expect Fund.from_json(fund.to_json()).rounds == [first, second, third]
+  for round in fund.rounds {
+    expect round.percents() == [50] and round.reserves() == [500, 500, 0]
+    expect round.warnings == Warnings {}
+  }
+}
+
+test "a limit that the payments fit changes nothing" {
+  var fund = three_claims()
+  round = fund.pay_either_way(limit: each(2000, 5000))
+  expect round == three_claims().plan_round()
+  expect round.amounts() == [("Ann", 500), ("Ben", 1500)] and round.balance.waiting == 0
+}
+
+test "a round with a limit of 0 pays nothing, and still counts" {
+  var fund = three_claims()
+  round = fund.pay_either_way(limit: 0)
+  expect round.amounts() == [] and round.balance.waiting == 2000
+  expect fund.plan_either_way().number == 2
+}
+
+test "a cent of the limit that can't be split evenly goes to nobody" {
+  var fund = homes_fund(3000)
+  for name in ["Ann", "Ben", "Chen"] { fund.assess(name, name, "homes", 1000) }
+  round = fund.pay_either_way(limit: 100)
+  expect round.percents() == [100] and round.balance.waiting == 2900.01
+  expect round.amounts() == [("Ann", 33.33), ("Ben", 33.33), ("Chen", 33.33)]
+}
+
+test "a limit is used to the cent if the rounded payments can reach it" {
+  var fund = homes_fund(3000)
+  fund.assess("C1", "Ann", "homes", 100)
+  fund.assess("C2", "Ben", "homes", 200)
+  expect fund.plan_round(limit: 200).amounts() == [("Ann", 66.66), ("Ben", 133.33)]
+  expect fund.plan_round(limit: 100).amounts() == [("Ann", 33.33), ("Ben", 66.67)]
+  expect fund.plan_round(limit: 0.01).amounts() == [("Ben", 0.01)]
+}
+
+test "a limit cuts the last class first" {
+  var fund = two_class_fund(2000)
+  fund.assess("C1", "Ann", "homes", 600)
+  fund.assess("C2", "Ben", "contents", 1000)
+  fund.assess("C3", "Chen", "contents", 1000)
+  plan = fund.plan_either_way(limit: 1000)
+  expect plan.percents() == [100, 70] and plan.balance.waiting == 1000
+  expect plan.amounts() == [("Ann", 600), ("Ben", 200), ("Chen", 200)]
+
+  round = fund.pay_either_way(limit: 450)
+  expect round.percents() == [100, 70] and round.balance.waiting == 1550
+  expect round.amounts() == [("Ann", 450)]
+}
+
+test "what's waiting isn't a debt, and nobody is overpaid for it" {
+  var fund = three_claims()
+  _ = fund.pay_either_way(limit: 800)
+  fund.assess("C4", "Dai", "homes", 4000)
+  round = fund.pay_either_way()
+  expect round.percents() == [30]
+  expect round.amounts() == [("Ann", 100), ("Ben", 300), ("Dai", 1200)]
+  expect round.balance.waiting == 0 and round.reserves() == [300, 300, 0]
+  expect round.warnings
+    == Warnings { fallen: [Fall { class: "homes", round: 1, percent: 50, shortfall: 2000 }] }
+}
+
+test "a limit leaves a margin's percentages and reserves as they are" {
+  var fund = three_claims()
+  fund.set_margin("homes", 100)
+  round = fund.pay_either_way(limit: 800)
+  expect round.percents() == [37.5] and round.expected() == [50]
+  expect round.amounts() == [("Ann", 200), ("Ben", 600)]
+  expect round.balance.waiting == 700 and round.reserves() == [750, 750, 0]
+}
+
+test "under a limit, whoever is behind catches up before anybody moves higher" {
+  var fund = three_claims()
+  fund.advance("A1", "Ann", 300)
+  plan = fund.plan_either_way(limit: 600)
+  expect plan.amounts() == [("Ben", 600)] and plan.warnings == Warnings {}
+
+  round = fund.pay_either_way(limit: 1300)
+  expect round.amounts() == [("Ann", 100), ("Ben", 1200)] and round.totals() == [400, 1200]
+  expect round.balance.waiting == 400
+}
+
+test "a limit can cut the largest amounts" {
+  most = Money.units(Int.max_value())
+  var fund = homes_fund(most)
+  fund.assess("C1", "Ann", "homes", most)
+  fund.assess("C2", "Ben", "homes", most)
+  expect fund.plan_either_way(limit: most) == fund.plan_round()
+
+  quarter = Money.units(Int.max_value() / 4)
+  round = fund.pay_either_way(limit: quarter * 2)
+  expect round.amounts() == [("Ann", quarter), ("Ben", quarter)]
 }
 
 fn saved_example() -> Text {

@@ -1,5 +1,6 @@
 // Finds the highest level of payout that a fund can keep up if every estimate and allowance is
-// too low by its whole margin, and the one that it can expect if they come true.
+// too low by its whole margin, the one that it can expect if they come true, and the one that a
+// round can pay within its limit.
 
 import ./amounts { Margin, Money, Name, grains_in_cent, whole }
 import ./households { Household, Level, percent_at, rate }
@@ -103,7 +104,7 @@ pub fn unreported_in_grains(classes: [Class], level: Level) -> i128 {
   total
 }
 
-// The level that a round pays, and the one that it would pay if every margin were 0.
+// The level that a round sets, and the one that it would set if every margin were 0.
 pub data Levels { safe: Level, expected: Level }
 
 // The cost only rises with the level, so the answer stays between these two.
@@ -192,6 +193,45 @@ fn both_costs(
     known + unreported_in_grains(classes, level),
     bare_known + unreported_in_grains(bare, bare_level),
   )
+}
+
+// What it takes to bring every household up to its share at this level, in cents.
+pub spec fn total_due(households: Map<Name, Household>, level: Int) -> Int {
+  households.values().sum(household => max(household.share(level) - household.paid.units, 0))
+}
+
+// The highest level, up to `safe`, whose payments fit the limit. Cutting each payment in proportion
+// would move a household that's ahead higher still, while another was behind.
+pub fn level_within(limit: Money?, households: Map<Name, Household>, safe: Level) -> Level {
+  claim is_highest_within(result, limit, households, safe)
+
+  cash = limit else return safe
+  if due_at(households, safe) <= cash { return safe }
+
+  var search = Search { affordable: 0, too_high: safe }
+  while not search.is_done() { search.narrow(due_at(households, search.middle()) <= cash) }
+
+  search.affordable
+}
+
+pub spec fn is_highest_within(
+  level: Int,
+  limit: Money?,
+  households: Map<Name, Household>,
+  safe: Int,
+) -> Bool {
+  cash = limit else return level == safe
+  level <= safe
+    and total_due(households, level) <= cash.units
+    and every higher in level + 1..=safe { total_due(households, higher) > cash.units }
+}
+
+fn due_at(households: Map<Name, Household>, level: Level) -> Money {
+  claim result.units == total_due(households, level)
+
+  var total: Money = 0
+  for _, household in households { total += household.due(level) }
+  total
 }
 
 pub proof fn bare_cost_is_expected(

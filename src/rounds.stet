@@ -178,10 +178,12 @@ pub spec fn is_balance_of(
   households: Map<Name, Household>,
   classes: [Class],
   level: Int,
+  payments: Map<Name, Payment>,
 ) -> Bool {
   all = households.values()
   balance.paid_before.units == all.sum(household => household.paid.units)
-    and balance.paid_now.units
+    and balance.paid_now.units == total_of(payments)
+    and balance.paid_now.units + balance.waiting.units
       == all.sum(household => max(household.share(level) - household.paid.units, 0))
     and balance.reserved_for_open.units
       == all.sum(household => reserve_for(household, classes, level))
@@ -189,30 +191,43 @@ pub spec fn is_balance_of(
     and cap.units
       == balance.paid_before.units
         + balance.paid_now.units
+        + balance.waiting.units
         + balance.reserved_for_open.units
         + balance.reserved_for_unreported.units
         + balance.unallocated.units
 }
 
-// The fund has to be able to afford this level.
+// The fund has to be able to afford this level, and the payments can't be more than is due at it.
 pub fn balance_at(
   cap: Money,
   households: Map<Name, Household>,
   classes: [Class],
   level: Level,
+  payments: Map<Name, Payment>,
 ) -> Balance {
-  claim is_balance_of(result, cap, households, classes, level)
+  claim is_balance_of(result, cap, households, classes, level, payments)
 
-  var paid_before: Money = 0, paid_now: Money = 0, reserved_for_open: Money = 0
+  var paid_now: Money = 0
+  for _, payment in payments { paid_now += payment.amount }
+
+  var paid_before: Money = 0, all_due: Money = 0, reserved_for_open: Money = 0
   for _, household in households {
     due = household.due(level)
     paid_before += household.paid
-    paid_now += due
+    all_due += due
     padded = Amount.units(Int(padded_in_grains(household, classes, level) / grains_in_cent))
     reserved_for_open += max(padded - household.paid - due, 0)
   }
 
   reserved_for_unreported = Amount.units(Int(unreported_in_grains(classes, level) / grains_in_cent))
-  unallocated = cap - paid_before - paid_now - reserved_for_open - reserved_for_unreported
-  Balance { paid_before, paid_now, reserved_for_open, reserved_for_unreported, unallocated }
+  unallocated = cap - paid_before - all_due - reserved_for_open - reserved_for_unreported
+  waiting = all_due - paid_now
+  Balance {
+    paid_before,
+    paid_now,
+    waiting,
+    reserved_for_open,
+    reserved_for_unreported,
+    unallocated,
+  }
 }

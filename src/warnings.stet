@@ -36,7 +36,7 @@ pub spec fn are_real(excesses: Map<Name, Money>, households: Map<Name, Household
   every name, excess in excesses { excess > 0 and households.has(name) }
 }
 
-// A fall is judged at the level that's paid. An excess is judged at the level that's expected,
+// A fall is judged at the level that's set. An excess is judged at the level that's expected,
 // since caution isn't overpayment.
 pub fn warnings_at(
   cap: Money,
