@@ -20,6 +20,7 @@ type Step =
   | advance(Person, Cents)
   | cap(Cents)
   | round
+  | limited_round(Cents)
 
 data Damage { person: Person, slot: Slot, kind: Kind, cents: Int, is_assessed: Bool }
 
@@ -134,7 +135,26 @@ fn Audit.check_overruns(self, warnings: Warnings) {
   expect warnings.overruns.map((name, _) => "{name}") == named
 }
 
-fn Audit.check_round(edit self, round: Round) {
+// What each person is paid of their due. Every cent has a place in the queue, which is the class
+// that it covers and the percentage that first earns it. Cents in the same place are cut together.
+fn Audit.cut_back(self, dues: [Int], limit: Cents?) -> List<Int> {
+  cash = limit else return copy dues
+  places = Person.all.map(person => {
+    homes = @entitled(person, [1, 0], false)
+    contents = @entitled(person, [0, 1], false)
+    first = @had(person) + 1
+    List.filled_by(dues[Int(person)], at => if first + at <= homes {
+      (0, ((first + at) * hundred_percent).ceil_div(homes))
+    } else {
+      (1, ((first + at - homes) * hundred_percent).ceil_div(contents))
+    })
+  })
+
+  first_cut = places.flat_map(each => each).sorted().get(cash) else return copy dues
+  places.map(each => each.count(place => place < first_cut))
+}
+
+fn Audit.check_round(edit self, round: Round, limit: Cents? = none) {
   rates = round.percentages.map(each => each.percent.units)
   expected_rates = round.percentages.map(each => each.expected.units)
   expect round.percentages.map(each => Int(each.margin)) == @margins
@@ -154,18 +174,21 @@ fn Audit.check_round(edit self, round: Round) {
   }
 
   paid_before = @total()
+  dues = Person.all.map(
+    person => max(@entitled(person, rates, false) / hundred_percent - @had(person), 0)
+  )
+  payments = @cut_back(dues, limit)
+  waiting = dues.sum() - payments.sum()
   var reserved = 0
-  for person in Person.all {
-    due = max(@entitled(person, rates, false) / hundred_percent - @had(person), 0)
-    if due > 0 {
-      @payouts.push(Payout { person, cents: due, is_advance: false })
-    }
+  for at, person in Person.all {
+    reserved += max(@padded(person, rates) / padded_cent - @had(person) - dues[at], 0)
+    cents = payments[at]
+    if cents > 0 { @payouts.push(Payout { person, cents, is_advance: false }) }
 
     expect round.payments.get(person.name)
         .map(payment => (payment.amount.units, payment.to_date.units))
-      == if due > 0 { (due, @had(person)) } else { none }
+      == if cents > 0 { (cents, @had(person)) } else { none }
 
-    reserved += max(@padded(person, rates) / padded_cent - @had(person), 0)
     expected = @entitled(person, expected_rates, true) / hundred_percent
     @check_excess(round.warnings, person, max(@had(person) - expected, 0))
   }
@@ -173,9 +196,10 @@ fn Audit.check_round(edit self, round: Round) {
   unreported = @padded_allowances(rates) / padded_cent
   expect round.balance.paid_before.units == paid_before
   expect round.balance.paid_now.units == @total() - paid_before
+  expect round.balance.waiting.units == waiting
   expect round.balance.reserved_for_open.units == reserved
   expect round.balance.reserved_for_unreported.units == unreported
-  expect round.balance.unallocated.units == @cap - @total() - reserved - unreported
+  expect round.balance.unallocated.units == @cap - @total() - waiting - reserved - unreported
 }
 
 fn record(edit fund: Fund, damage: Damage) {
@@ -260,6 +284,8 @@ fn audited(cap: Cents, steps: [Step]) -> Fund {
         audit.cap = cents
       }
       :round => audit.check_round(fund.pay_round(fund.rounds.size + 1))
+      :limited_round(limit) =>
+        audit.check_round(fund.pay_round(fund.rounds.size + 1, Money.units(limit)), limit)
     }
 
     expect fund.paid.units == audit.total() and audit.total() <= audit.cap
@@ -290,6 +316,19 @@ test "a history of claims that are estimated and then assessed passes an audit" 
     :round,
     :assess(person, slot, kind, assessed),
     :round,
+  ]))
+  expect Fund.from_json(fund.to_json()) == fund
+}
+
+// Random limits seldom cut anything, so these are small, and each follows an assessment.
+test "a history of rounds that are short of cash passes an audit" (
+  cap: Cents,
+  claims: List<(Person, Slot, Kind, Cents, Step, u8)>,
+) {
+  fund = audited(cap, claims.flat_map(((person, slot, kind, assessed, other, limit)) => [
+    Step.assess(person, slot, kind, assessed),
+    other,
+    :limited_round(limit),
   ]))
   expect Fund.from_json(fund.to_json()) == fund
 }
@@ -375,4 +414,31 @@ test "if nothing was too low by more than its margin, no round is ever too gener
     level = fund.level()
     expect fund.pay_round(at + 1).warnings == Warnings {}
   }
+}
+
+// A fund with a history, and new claims that its next round has to pay.
+fn with_claims(cap: Cents, steps: [Step], claims: [(Person, Kind, Cents)]) -> Fund {
+  var fund = audited(cap, steps)
+  fund.set_cap(fund.cap + Money.units(cap))
+  for at, (person, kind, cents) in claims {
+    fund.assess("new {at}", person.name, kind.name, Money.units(cents))
+  }
+
+  fund
+}
+
+test "any number of limits only delay the money" (
+  cap: Cents,
+  steps: List<Step>,
+  claims: List<(Person, Kind, Cents)>,
+  limits: List<u8>,
+) {
+  var delayed = with_claims(cap, steps, claims), prompt = copy delayed
+  _ = prompt.pay_round(prompt.rounds.size + 1)
+  for limit in limits {
+    _ = delayed.pay_round(delayed.rounds.size + 1, Money.units(limit))
+  }
+
+  _ = delayed.pay_round(delayed.rounds.size + 1)
+  expect delayed.households == prompt.households
 }
