@@ -13,8 +13,8 @@ import ./reserving { Class }
 type Command =
   | new(fund: cli.File, Terms)  // start a fund, in a new file
   | record(fund: cli.File, entries: cli.FileOrDash)  // add a CSV file's rows: all of them, or none
-  | plan(fund: cli.File, Output)  // print what the next round would pay, and change nothing
-  | pay(fund: cli.File, round: Int, Output)  // record the next round as paid, and print it
+  | plan(fund: cli.File, RoundOptions)  // print what the next round would pay, and change nothing
+  | pay(fund: cli.File, round: Int, RoundOptions)  // record the next round as paid, and print it
   | show(fund: cli.File, round: Int, Output)  // print a round that was paid
 
 data Terms {
@@ -23,12 +23,18 @@ data Terms {
   classes: List<ClassOption>,
 }
 
+data RoundOptions {
+  limit: Money?,  // the most that this round's payments may total
+  json: Bool,     // print JSON
+}
+
 data Output {
   json: Bool,  // print JSON
 }
 
 Command is cli.Cli
 Output is cli.Cli
+RoundOptions is cli.Cli { limit as "--limit AMOUNT" }
 Terms is cli.Cli { cap as "--cap AMOUNT", classes as "--class NAME=ALLOWANCE" }
 
 // The allowance has no default, since a forgotten one would let the first round empty the fund.
@@ -85,8 +91,8 @@ fn update<E>(file: cli.File, change: pure fn(edit Fund) fails E) -> Fund {
   changed else panic("an update that succeeds has run its closure")
 }
 
-fn print(report: Report, output: Output) {
-  io.write_stdout(if output.json { report.to_json() } else { report.to_text() })
+fn print(report: Report, as_json: Bool) {
+  io.write_stdout(if as_json { report.to_json() } else { report.to_text() })
 }
 
 fn record(file: cli.File, source: cli.FileOrDash) {
@@ -96,11 +102,11 @@ fn record(file: cli.File, source: cli.FileOrDash) {
 }
 
 // The round is saved before it's printed, so nobody is sent money that the fund has forgotten.
-fn pay(file: cli.File, number: Int, output: Output) {
+fn pay(file: cli.File, number: Int, options: RoundOptions) {
   claim before print(_, _) { io.update returned _ }
 
-  fund = update(file, (edit fund) => { _ = fund.pay_round(number) })
-  print(paid_round(fund, number), output) catch io.Error(e) {
+  fund = update(file, (edit fund) => { _ = fund.pay_round(number, options.limit) })
+  print(paid_round(fund, number), options.json) catch io.Error(e) {
     fail Failure.lost_report(number, "{e}")
   }
 }
@@ -117,13 +123,13 @@ fn run(command: Command) {
       io.save_new(file.path(), fund.to_json())
     }
     :record(file, source) => record(file, source)
-    :plan(file, output) => {
+    :plan(file, options) => {
       fund = load(file, io.read(file.path()))
-      print(Report { is_paid: false, round: fund.plan_round() }, output)
+      print(Report { is_paid: false, round: fund.plan_round(options.limit) }, options.json)
     }
-    :pay(file, number, output) => pay(file, number, output)
+    :pay(file, number, options) => pay(file, number, options)
     :show(file, number, output) =>
-      print(paid_round(load(file, io.read(file.path())), number), output)
+      print(paid_round(load(file, io.read(file.path())), number), output.json)
   }
 }
 

@@ -62,13 +62,17 @@ fn payment_table(round: Round) -> Text {
 }
 
 fn balance_table(balance: Balance) -> Text {
-  rows: List<List<Text>> = [
+  var rows: List<List<Text>> = [
     ["Paid before, with advances", money_text(balance.paid_before)],
     ["Paid in this round", money_text(balance.paid_now)],
     ["Reserved for open claims", money_text(balance.reserved_for_open)],
     ["Reserved for unreported losses", money_text(balance.reserved_for_unreported)],
     ["Unallocated", money_text(balance.unallocated)],
   ]
+
+  if balance.waiting > 0 {
+    rows.insert(2, ["Waiting for cash", money_text(balance.waiting)])
+  }
 
   unicode.format_table(rows, [:left, :right])
 }
