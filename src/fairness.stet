@@ -1,7 +1,7 @@
 // What a round can never do to a household or to the administrator, stated without the way that it
-// works out its percentages.
+// works out its percentages. They hold whatever the round's limit is.
 
-import ./amounts { Name, whole }
+import ./amounts { Money, Name, whole }
 import ./fund { Fund, advanced_to, paid_in, paid_to }
 import ./households { Household, Loss, rate }
 import ./reserving { cost_rises }
@@ -48,10 +48,10 @@ spec fn paid_after(fund: Fund, round: Round, name: Name) -> Int {
 
 // If a round pays one household anything, then in each class no other ends with a smaller fraction
 // of its damage covered, beyond the fraction of a cent that's rounded away.
-pub proof fn nobody_is_overtaken(fund: Fund, payee: Name, other: Name, rank: Int) {
+pub proof fn nobody_is_overtaken(fund: Fund, limit: Money?, payee: Name, other: Name, rank: Int) {
   require fund.households.has(payee) and damage_in(fund.households[payee], rank) > 0
   require fund.households.has(other)
-  claim if fund.plan_round() returns round {
+  claim if fund.plan_round(limit) returns round {
     if payment_to(round.payments, payee) > 0 {
       covered(fund.households[payee], paid_after(fund, round, payee), rank)
           * damage_in(fund.households[other], rank)
@@ -60,7 +60,7 @@ pub proof fn nobody_is_overtaken(fund: Fund, payee: Name, other: Name, rank: Int
     }
   }
 
-  if fund.plan_round() returns round and fund.level() returns level {
+  if fund.plan_round(limit) returns round and fund.payable_level(limit) returns level {
     shares_keep_order(
       fund.households[payee],
       fund.households[other],
@@ -73,10 +73,16 @@ pub proof fn nobody_is_overtaken(fund: Fund, payee: Name, other: Name, rank: Int
 }
 
 // The same for two households with claims in just one class, where money needn't be divided up.
-pub proof fn nobody_is_overtaken_in_one_class(fund: Fund, payee: Name, other: Name, rank: Int) {
+pub proof fn nobody_is_overtaken_in_one_class(
+  fund: Fund,
+  limit: Money?,
+  payee: Name,
+  other: Name,
+  rank: Int,
+) {
   require fund.households.has(payee) and is_only_in_class(fund.households[payee], rank)
   require fund.households.has(other) and is_only_in_class(fund.households[other], rank)
-  claim if fund.plan_round() returns round {
+  claim if fund.plan_round(limit) returns round {
     if payment_to(round.payments, payee) > 0 {
       paid_after(fund, round, payee) * damage(fund.households[other])
         < (paid_after(fund, round, other) + 1) * damage(fund.households[payee])
@@ -88,36 +94,44 @@ pub proof fn nobody_is_overtaken_in_one_class(fund: Fund, payee: Name, other: Na
 
   // The same goes for the other household.
   all_damage_is_in_class(fund.households[other], rank)
-  nobody_profits(fund, payee)
-  if damage(fund.households[payee]) > 0 { nobody_is_overtaken(fund, payee, other, rank) }
+  nobody_profits(fund, limit, payee)
+  if damage(fund.households[payee]) > 0 { nobody_is_overtaken(fund, limit, payee, other, rank) }
 }
 
 // A round pays nothing toward a class until everybody's damage in those ahead of it is covered.
-pub proof fn no_class_jumps_the_queue(fund: Fund, payee: Name, other: Name, rank: Int) {
+pub proof fn no_class_jumps_the_queue(
+  fund: Fund,
+  limit: Money?,
+  payee: Name,
+  other: Name,
+  rank: Int,
+) {
   require fund.households.has(payee), fund.households.has(other)
-  claim if fund.plan_round() returns round {
+  claim if fund.plan_round(limit) returns round {
     if payment_to(round.payments, payee) > 0
         and paid_after(fund, round, payee) > damage_ahead(fund.households[payee], rank) {
       paid_after(fund, round, other) >= damage_ahead(fund.households[other], rank)
     }
   }
 
-  if fund.level() returns level {
+  if fund.payable_level(limit) returns level {
     worth_around_class(fund.households[payee], level, rank)
     worth_around_class(fund.households[other], level, rank)
   }
 }
 
 // No round takes a household past its assessed damage.
-pub proof fn nobody_profits(fund: Fund, name: Name) {
+pub proof fn nobody_profits(fund: Fund, limit: Money?, name: Name) {
   require fund.households.has(name)
-  claim if fund.plan_round() returns round {
+  claim if fund.plan_round(limit) returns round {
     if payment_to(round.payments, name) > 0 {
       paid_after(fund, round, name) <= damage(fund.households[name])
     }
   }
 
-  if fund.level() returns level { worth_is_at_most_damage(fund.households[name], level) }
+  if fund.payable_level(limit) returns level {
+    worth_is_at_most_damage(fund.households[name], level)
+  }
 }
 
 // No claim counts toward two households' shares.
@@ -129,12 +143,12 @@ pub proof fn no_claim_is_shared(fund: Fund, one: Name, other: Name, reference: N
 
 // The rounds are blamed only after all that was advanced since they last paid the household, and
 // always if the excess is more than that.
-pub proof fn the_latest_money_is_blamed_first(fund: Fund, name: Name) {
+pub proof fn the_latest_money_is_blamed_first(fund: Fund, limit: Money?, name: Name) {
   require fund.households.has(name)
 
   spec advanced_since = paid_to(fund.households, name) - last_to_date(fund.rounds, name)
   claim advanced_since <= advanced_to(fund.advances, name)
-  claim if fund.plan_round() returns round {
+  claim if fund.plan_round(limit) returns round {
     if amount_for(round.warnings.overpaid, name) > 0 {
       amount_for(round.warnings.over_advanced, name) >= advanced_since
         and paid_in(fund.rounds, name) > 0
@@ -145,9 +159,9 @@ pub proof fn the_latest_money_is_blamed_first(fund: Fund, name: Name) {
 }
 
 // Neither the rounds nor the advances are blamed for more than they paid the household.
-pub proof fn blame_is_within_what_was_paid(fund: Fund, name: Name) {
+pub proof fn blame_is_within_what_was_paid(fund: Fund, limit: Money?, name: Name) {
   require fund.households.has(name)
-  claim if fund.plan_round() returns round {
+  claim if fund.plan_round(limit) returns round {
     amount_for(round.warnings.overpaid, name) <= paid_in(fund.rounds, name)
       and amount_for(round.warnings.over_advanced, name) <= advanced_to(fund.advances, name)
   }
@@ -155,9 +169,9 @@ pub proof fn blame_is_within_what_was_paid(fund: Fund, name: Name) {
 
 // If an earlier round showed a class with assessed claims at a higher percentage, there's a
 // warning.
-pub proof fn no_fall_is_missed(fund: Fund, earlier: Round, rank: Size) {
+pub proof fn no_fall_is_missed(fund: Fund, limit: Money?, earlier: Round, rank: Size) {
   require fund.rounds.has(earlier), rank < fund.classes.size
-  claim if fund.plan_round() returns round and earlier.percentages.get(rank) is some(then) {
+  claim if fund.plan_round(limit) returns round and earlier.percentages.get(rank) is some(then) {
     if then.assessed_claims > 0 and then.percent > round.percentages[rank].percent {
       any fall in round.warnings.fallen {
         fall.class == fund.classes[rank].name and fall.percent >= then.percent
@@ -165,7 +179,7 @@ pub proof fn no_fall_is_missed(fund: Fund, earlier: Round, rank: Size) {
     }
   }
 
-  if fund.plan_round() returns round and fund.level() returns level {
+  if fund.plan_round(limit) returns round and fund.level() returns level {
     ranks = fallen_ranks(fund.rounds, fund.classes.size, level)
     if precedent(earlier, rank) > rate(level, rank) {
       prove has_fallen(fund.rounds, rank, level)
@@ -178,18 +192,25 @@ pub proof fn no_fall_is_missed(fund: Fund, earlier: Round, rank: Size) {
 }
 
 // Raising the cap by a warning's shortfall brings its percentage back, and nothing less does.
-pub proof fn the_shortfall_restores(fund: Fund, topped_up: Fund, at: Size, rank: Size) {
+pub proof fn the_shortfall_restores(
+  fund: Fund,
+  limit: Money?,
+  topped_up: Fund,
+  next_limit: Money?,
+  at: Size,
+  rank: Size,
+) {
   require identical(topped_up.households, fund.households),
     identical(topped_up.classes, fund.classes)
   require rank < fund.classes.size
-  claim if fund.plan_round() returns round and topped_up.plan_round() returns next {
+  claim if fund.plan_round(limit) returns round and topped_up.plan_round(next_limit) returns next {
     if round.warnings.fallen.get(at) is some(fall) and fall.class == fund.classes[rank].name {
       (next.percentages[rank].percent >= fall.percent)
         == (fall.shortfall is some(more) and topped_up.cap.units >= fund.cap.units + more.units)
     }
   }
 
-  if fund.plan_round() returns round
+  if fund.plan_round(limit) returns round
       and fund.level() returns level
       and topped_up.level() returns raised {
     if round.warnings.fallen.get(at) is some(fall) and fall.class == fund.classes[rank].name {

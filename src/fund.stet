@@ -9,7 +9,7 @@ import ./lookalikes { lookalike_key }
 import ./overruns { lists_overruns }
 import ./refusals { Refusal }
 import ./reserving {
-  Class, Levels, expected_cost, final_cost, find_levels, is_highest_within, known_cost,
+  Class, Levels, due_rises, expected_cost, final_cost, find_levels, is_highest_within, known_cost,
   level_within, total_cost,
 }
 import ./rounds {
@@ -373,6 +373,7 @@ pub fn Fund.plan_round(self, limit: Money? = none) -> Round {
   }
 
   claim every name, payment in result.payments { is_payment_to(payment, @households, name) }
+  claim is_within_shares(result.payments, @households, level)
   claim total_of(result.payments) == result.balance.paid_now.units
   claim @paid.units + total_of(result.payments) <= @cap.units
   claim if limit is some(cash) { total_of(result.payments) <= cash.units }
@@ -389,10 +390,12 @@ pub fn Fund.plan_round(self, limit: Money? = none) -> Round {
   claim lists_overruns(result.warnings.overruns, @households, @classes)
 
   Levels { safe, expected } = find_levels(@cap, @households, @classes)
-  payments = rounds.payments_at(@households, level_within(limit, @households, safe))
+  payable = level_within(limit, @households, safe)
+  payments = rounds.payments_at(@households, payable)
   balance = rounds.balance_at(@cap, @households, @classes, safe, payments)
 
   // The payments are only a part of the level's cost, which the cap covers.
+  proof due_rises(@households, payable, safe)
   proof payments_fit(@households, @classes, safe)
   Round {
     number: @rounds.size + 1,

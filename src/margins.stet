@@ -1,6 +1,6 @@
 // What a safety margin promises, and what it can never do to a household.
 
-import ./amounts { Name, grains_in_cent, whole }
+import ./amounts { Money, Name, grains_in_cent, whole }
 import ./fund { Fund }
 import ./households { Household, Loss, rate }
 import ./reserving {
@@ -47,12 +47,12 @@ spec fn are_covered_allowances(classes: [Class], later: [Class]) -> Bool {
 // The fund is `before` once its next round is paid. In `later`, any of its open estimates and
 // allowances have turned out too low, by as much as their whole margin. It can still pay the
 // round's percentages on all of them.
-pub fn a_round_outlasts_low_estimates(before: Fund, later: Fund) -> ProofOnly<Bool> {
+pub fn a_round_outlasts_low_estimates(before: Fund, limit: Money?, later: Fund) -> ProofOnly<Bool> {
   claim succeeds and result
 
   level = before.level()
   var fund = before
-  _ = fund.pay_round(fund.rounds.size + 1)
+  _ = fund.pay_round(fund.rounds.size + 1, limit)
   proof covered_costs_no_more(fund, later, level)
   proof_only(
     if later.cap == fund.cap
@@ -86,9 +86,9 @@ spec fn is_settled(fund: Fund) -> Bool {
 
 // Once no claim is open and no allowance is left, a household is paid the same whatever the margins
 // are, so it gets what it would with none.
-pub proof fn a_settled_fund_holds_nothing_back(fund: Fund, other: Fund, name: Name) {
+pub proof fn a_settled_fund_holds_nothing_back(fund: Fund, other: Fund, limit: Money?, name: Name) {
   require differ_only_in_margins(fund, other), is_settled(fund)
-  claim if fund.plan_round() returns round and other.plan_round() returns other_round {
+  claim if fund.plan_round(limit) returns round and other.plan_round(limit) returns other_round {
     payment_to(round.payments, name) == payment_to(other_round.payments, name)
   }
 
@@ -98,23 +98,23 @@ pub proof fn a_settled_fund_holds_nothing_back(fund: Fund, other: Fund, name: Na
 }
 
 // The margins don't change whether a household is reported as above its share, or by how much.
-pub proof fn a_margin_blames_nobody(fund: Fund, other: Fund, name: Name) {
+pub proof fn a_margin_blames_nobody(fund: Fund, other: Fund, limit: Money?, name: Name) {
   require differ_only_in_margins(fund, other)
-  claim if fund.plan_round() returns round and other.plan_round() returns other_round {
+  claim if fund.plan_round(limit) returns round and other.plan_round(limit) returns other_round {
     amount_for(round.warnings.overpaid, name) == amount_for(other_round.warnings.overpaid, name)
       and amount_for(round.warnings.over_advanced, name)
         == amount_for(other_round.warnings.over_advanced, name)
   }
 
   expected_level_ignores_margins(fund, other)
-  excess_is_at_expected_level(fund, name)
-  excess_is_at_expected_level(other, name)
+  excess_is_at_expected_level(fund, limit, name)
+  excess_is_at_expected_level(other, limit, name)
 }
 
 // A margin never raises a payout, and where there are none, the payouts are what's expected.
-pub proof fn a_margin_only_holds_back(fund: Fund, rank: Size) {
+pub proof fn a_margin_only_holds_back(fund: Fund, limit: Money?, rank: Size) {
   require rank < fund.classes.size
-  claim if fund.plan_round() returns round {
+  claim if fund.plan_round(limit) returns round {
     round.percentages[rank].percent <= round.percentages[rank].expected
       and if fund.classes.all(class => class.margin == 0) {
         round.percentages[rank].percent == round.percentages[rank].expected
@@ -127,8 +127,8 @@ pub proof fn a_margin_only_holds_back(fund: Fund, rank: Size) {
   }
 }
 
-proof fn excess_is_at_expected_level(fund: Fund, name: Name) {
-  claim if fund.plan_round() returns round and fund.expected_level() returns level {
+proof fn excess_is_at_expected_level(fund: Fund, limit: Money?, name: Name) {
+  claim if fund.plan_round(limit) returns round and fund.expected_level() returns level {
     if fund.households.get(name) is some(household) {
       is_warned_of(round.warnings, name, household, fund.rounds, level)
     } else {

@@ -209,7 +209,19 @@ pub fn level_within(limit: Money?, households: Map<Name, Household>, safe: Level
   if due_at(households, safe) <= cash { return safe }
 
   var search = Search { affordable: 0, too_high: safe }
-  while not search.is_done() { search.narrow(due_at(households, search.middle()) <= cash) }
+  while not search.is_done() {
+    invariant search.affordable < search.too_high <= safe
+    invariant total_due(households, search.affordable) <= cash.units
+    invariant total_due(households, search.too_high) > cash.units
+
+    search.narrow(due_at(households, search.middle()) <= cash)
+  }
+
+  prove every higher in search.affordable + 1..=safe {
+    total_due(households, higher) > cash.units
+  } by {
+    due_rises(households, search.too_high, higher)
+  }
 
   search.affordable
 }
@@ -262,4 +274,10 @@ pub proof fn cost_rises(households: Map<Name, Household>, classes: [Class], low:
   prove every household in households.values() {
     final_cost(household, classes, low) <= final_cost(household, classes, high)
   }
+}
+
+pub proof fn due_rises(households: Map<Name, Household>, low: Int, high: Int) {
+  require low <= high
+  claim every household in households.values() { household.share(low) <= household.share(high) }
+  claim total_due(households, low) <= total_due(households, high)
 }
