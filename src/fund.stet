@@ -102,6 +102,10 @@ pub spec fn paid_to(households: Map<Name, Household>, name: Name) -> Int {
   if households.get(name) is some(household) { household.paid.units } else { 0 }
 }
 
+pub spec fn share_of(households: Map<Name, Household>, name: Name, level: Int) -> Int {
+  if households.get(name) is some(household) { household.share(level) } else { 0 }
+}
+
 spec fn loss_of(households: Map<Name, Household>, name: Name, reference: Name) -> Loss? {
   (try households.get(name)).losses.get(reference)
 }
@@ -114,6 +118,10 @@ spec fn has_same_losses(now: Map<Name, Household>, before: Map<Name, Household>)
   every name: Name, reference: Name {
     loss_of(now, name, reference) == loss_of(before, name, reference)
   }
+}
+
+spec fn has_same_shares(now: Map<Name, Household>, before: Map<Name, Household>) -> Bool {
+  every name: Name, level: Int { share_of(now, name, level) == share_of(before, name, level) }
 }
 
 spec fn adds_no_lookalike(now: Map<Name, Household>, before: Map<Name, Household>) -> Bool {
@@ -373,7 +381,10 @@ pub fn Fund.plan_round(self, limit: Money? = none) -> Round {
   }
 
   claim every name, payment in result.payments { is_payment_to(payment, @households, name) }
-  claim is_within_shares(result.payments, @households, level)
+  claim every higher: Level {
+    if higher >= level { is_within_shares(result.payments, @households, higher) }
+  }
+
   claim total_of(result.payments) == result.balance.paid_now.units
   claim @paid.units + total_of(result.payments) <= @cap.units
   claim if limit is some(cash) { total_of(result.payments) <= cash.units }
@@ -397,6 +408,12 @@ pub fn Fund.plan_round(self, limit: Money? = none) -> Round {
   // The payments are only a part of the level's cost, which the cap covers.
   proof due_rises(@households, payable, safe)
   proof payments_fit(@households, @classes, safe)
+  prove every higher: Level {
+    if higher >= safe { is_within_shares(payments, @households, higher) }
+  } by {
+    if higher >= safe { due_rises(@households, payable, higher) }
+  }
+
   Round {
     number: @rounds.size + 1,
     percentages: rounds.percentages_at(@households, @classes, safe, expected),
@@ -415,11 +432,22 @@ pub fn Fund.pay_round(edit self, number: Int, limit: Money? = none) -> Round fai
     identical(result, (old self).plan_round(limit)) and identical(@rounds, old @rounds + [result])
   }
 
+  claim if succeeds {
+    every name: Name {
+      paid_to(@households, name)
+        == paid_to(old @households, name) + payment_to(result.payments, name)
+    }
+  }
+
   // What's left still covers the same percentages of every estimate and allowance, with their
   // margins.
   claim if succeeds {
     total_cost(@households, @classes, (old self).level()) <= @cap.units * grains_in_cent
   }
+
+  // Paying changes neither the level nor anybody's share, so the next round can make up what's cut.
+  claim if @level() returns level and (old self).level() returns before { level == before }
+  claim has_same_shares(@households, old @households)
 
   if number != @rounds.size + 1 { fail :wrong_round(@rounds.size + 1) }
   round = @plan_round(limit)
@@ -443,6 +471,7 @@ fn Fund.record_round(edit self, round: Round) {
     and identical(@advances, old @advances)
   claim has_same_names(@households, old @households)
   claim has_same_losses(@households, old @households)
+  claim has_same_shares(@households, old @households)
   claim every level: Level {
     if is_within_shares(round.payments, old @households, level) {
       known_cost(@households, @classes, level) == known_cost(old @households, @classes, level)
@@ -462,6 +491,7 @@ fn credit(edit households: Map<Name, Household>, payments: Map<Name, Payment>) -
   claim result.units == total_of(payments)
   claim has_same_names(households, old households)
   claim has_same_losses(households, old households)
+  claim has_same_shares(households, old households)
   claim households.values().sum(household => household.paid.units)
     == (old households).values().sum(household => household.paid.units) + result.units
   claim every name: Name {
@@ -483,6 +513,7 @@ fn credit(edit households: Map<Name, Household>, payments: Map<Name, Payment>) -
   for name, payment in payments {
     invariant has_same_names(households, old households)
     invariant has_same_losses(households, old households)
+    invariant has_same_shares(households, old households)
     invariant every other: Name {
       if _rest.has(other) {
         identical(households.get(other), (old households).get(other))

@@ -1,0 +1,104 @@
+// What a limit on a round's payments promises, and what it can never do to a household.
+
+import ./amounts { Money, Name }
+import ./fund { Fund, paid_to, share_of }
+import ./households { Household }
+import ./reserving { Class, total_cost, total_due }
+import ./rounds { payment_to, total_of }
+
+// No more than the limit leaves the fund.
+pub fn a_round_keeps_to_its_limit(before: Fund, limit: Money) -> ProofOnly<Bool> {
+  claim succeeds and result
+
+  var fund = before
+  _ = fund.pay_round(fund.rounds.size + 1, limit)
+  proof_only(fund.paid.units <= before.paid.units + limit.units)
+}
+
+// After a round with a limit and then one with none, a household has exactly what one round with no
+// limit would have left it with.
+pub fn a_limit_only_delays(before: Fund, limit: Money, name: Name) -> ProofOnly<Bool> {
+  claim succeeds and result
+
+  level = before.level()
+  spec in_full = max(paid_to(before.households, name), share_of(before.households, name, level))
+
+  var prompt = before, delayed = before
+  _ = prompt.pay_round(prompt.rounds.size + 1)
+  prove paid_to(prompt.households, name) == in_full
+
+  _ = delayed.pay_round(delayed.rounds.size + 1, limit)
+  next_level = delayed.level()
+  prove next_level == level
+  prove paid_to(delayed.households, name) <= in_full
+
+  _ = delayed.pay_round(delayed.rounds.size + 1)
+  prove paid_to(delayed.households, name) == in_full
+  proof_only(paid_to(delayed.households, name) == paid_to(prompt.households, name))
+}
+
+pub proof fn a_limit_that_fits_changes_nothing(fund: Fund, limit: Money) {
+  claim if fund.plan_round(limit) returns round and fund.plan_round() returns uncut {
+    if total_of(uncut.payments) <= limit.units { identical(round, uncut) }
+  }
+}
+
+// A limit only moves money from the round's payments to what's waiting.
+pub proof fn a_limit_changes_only_payments(fund: Fund, limit: Money, name: Name) {
+  claim if fund.plan_round(limit) returns round and fund.plan_round() returns uncut {
+    identical(round.percentages, uncut.percentages)
+      and identical(round.warnings, uncut.warnings)
+      and round.balance.paid_before == uncut.balance.paid_before
+      and round.balance.reserved_for_open == uncut.balance.reserved_for_open
+      and round.balance.reserved_for_unreported == uncut.balance.reserved_for_unreported
+      and round.balance.unallocated == uncut.balance.unallocated
+      and round.balance.waiting.units == total_of(uncut.payments) - total_of(round.payments)
+      and uncut.balance.waiting == 0
+      and payment_to(round.payments, name) <= payment_to(uncut.payments, name)
+  }
+}
+
+// The funds have the same households, under any names and in any order. Whichever has the same
+// claims and has had the same money is paid the same.
+pub proof fn names_and_order_decide_nothing(
+  fund: Fund,
+  other: Fund,
+  limit: Money?,
+  name: Name,
+  other_name: Name,
+) {
+  require fund.cap == other.cap, identical(fund.classes, other.classes)
+  require is_permutation(fund.households.values(), other.households.values())
+  require fund.households.has(name), other.households.has(other_name)
+  require identical(fund.households[name], other.households[other_name])
+  claim if fund.plan_round(limit) returns round and other.plan_round(limit) returns other_round {
+    payment_to(round.payments, name) == payment_to(other_round.payments, other_name)
+  }
+
+  prove every level: Int {
+    total_cost(fund.households, fund.classes, level)
+        == total_cost(other.households, other.classes, level)
+      and total_due(fund.households, level) == total_due(other.households, level)
+  } by {
+    totals_ignore_order(fund.households, other.households, fund.classes, level)
+  }
+
+  if fund.level() returns level and other.level() returns other_level {
+    prove level == other_level
+    if fund.payable_level(limit) returns payable
+        and other.payable_level(limit) returns other_payable {
+      prove payable == other_payable
+    }
+  }
+}
+
+proof fn totals_ignore_order(
+  one: Map<Name, Household>,
+  other: Map<Name, Household>,
+  classes: [Class],
+  level: Int,
+) {
+  require is_permutation(one.values(), other.values())
+  claim total_cost(one, classes, level) == total_cost(other, classes, level)
+  claim total_due(one, level) == total_due(other, level)
+}
