@@ -381,6 +381,8 @@ pub fn Fund.plan_round(self, limit: Money? = none) -> Round {
   }
 
   claim every name, payment in result.payments { is_payment_to(payment, @households, name) }
+
+  // The payments add nothing to what this level or a higher one costs.
   claim every higher: Level {
     if higher >= level { is_within_shares(result.payments, @households, higher) }
   }
@@ -405,8 +407,10 @@ pub fn Fund.plan_round(self, limit: Money? = none) -> Round {
   payments = rounds.payments_at(@households, payable)
   balance = rounds.balance_at(@cap, @households, @classes, safe, payments)
 
-  // The payments are only a part of the level's cost, which the cap covers.
+  // A limit only lowers the payments.
   proof due_rises(@households, payable, safe)
+
+  // Even in full, they're only a part of the level's cost, which the cap covers.
   proof payments_fit(@households, @classes, safe)
   prove every higher: Level {
     if higher >= safe { is_within_shares(payments, @households, higher) }
