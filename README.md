@@ -7,7 +7,8 @@ Each round finds the highest percentage that the fund could pay on every assesse
 estimate and the allowance for unreported losses, counting money already paid as gone. It then pays
 each household what it lacks of that percentage of its assessed claims, after its advances. If
 estimates were too low, the percentage falls, only those below it are paid, and the round warns. A
-[safety margin](#safety-margins) holds money back against that.
+[safety margin](#safety-margins) holds money back against that, and a [limit](#limits) keeps a round
+within the cash that has arrived.
 
 Classes of claim are listed in order of priority, and each has a percentage, allowance and margin.
 [NOTES.md](NOTES.md) has the choices that were made where [SPEC.md](SPEC.md) is silent.
@@ -132,6 +133,51 @@ estimate or allowance above 0. It can't tell you that an allowance is too low.
 A fund that was saved before there were margins loads with margins of 0, and its assessed claims
 count as never estimated. Once it's saved again, an older `quakefund` refuses it.
 
+### Limits
+
+If the cash arrives in instalments, leave the cap as it was promised, and give `plan` and `pay` a
+`--limit`. It's the most that this round's payments may total, and it may be 0.
+
+```sh
+quakefund new promised.json --cap 3000 --class homes=1000
+quakefund record promised.json - <<END
+kind,reference,household,class,amount
+assessment,C1,Ann,homes,1000
+assessment,C2,Ben,homes,3000
+estimate,C3,Chen,homes,1000
+END
+quakefund pay promised.json 1 --limit 800
+```
+```text
+Round 1
+
+Class  Payout  Assessed claims
+homes     50%                2
+
+Household  Payment  Paid to date
+Ann         200.00        200.00
+Ben         600.00        600.00
+
+Paid before, with advances          0.00
+Paid in this round                800.00
+Waiting for cash                1,200.00
+Reserved for open claims          500.00
+Reserved for unreported losses    500.00
+Unallocated                         0.00
+```
+
+The round sets 50%, as it would with no limit, and has the same reserves and warnings. But it pays
+only up to the highest percentage whose payments fit, which is 20% here. So the last class is cut
+first, and within a class, those who are furthest behind are paid first. That percentage has six
+decimal places and shares are whole cents, so a little of the limit may go unused.
+
+`Waiting for cash` is what was cut. It's printed if it's above 0, and JSON always has `waiting`.
+**It isn't a debt.** The next round works out the shares afresh, and has no limit unless you give it
+one. If nothing has changed, `quakefund pay promised.json 2` pays Ann 300.00 and Ben 900.00.
+
+A round that was saved before there were limits has nothing waiting. Once a fund with a paid round
+is saved again, an older `quakefund` refuses it.
+
 ### Household names
 
 Use household numbers for names if you can, since an advance that's recorded under one name doesn't
@@ -168,9 +214,9 @@ fn main() {
 }
 ```
 
-It also has `set_cap`, `set_allowance`, `set_margin`, `plan_round`, `to_json` and `from_json`. Save
-the fund before you send a round's payments. A round's fields are in src/rounds.stet and
-src/warnings.stet.
+It also has `set_cap`, `set_allowance`, `set_margin`, `plan_round`, `to_json` and `from_json`. For a
+limit, write `plan_round(limit: 800)` or `pay_round(1, limit: 800)`. Save the fund before you send a
+round's payments. A round's fields are in src/rounds.stet and src/warnings.stet.
 
 ## What's proved
 
@@ -199,13 +245,14 @@ Claims
   was given.
 
 Rounds
-- A round brings each household that's below its share exactly up to it, at the percentages that it
-  announces, and pays the others nothing. It takes nobody past their assessed damage.
+- A round with no limit brings each household that's below its share exactly up to it, at the
+  percentages that it announces, and pays the others nothing.
+- No round takes anybody past their assessed damage.
 - If a round pays a household, then in each of its classes no other is left with a smaller fraction
   of its assessed damage covered, to within a cent. A household's money counts toward its classes
   in order of priority, and its claims in one class count together.
 - A round pays nothing toward a class until all assessed damage in those ahead of it is covered.
-- After a round, the fund can still pay those percentages on every estimate and allowance with its
+- After a round, the fund can still pay its percentages on every estimate and allowance with its
   margin, and it couldn't have covered a higher one.
 - A round's counts of assessed claims, totals to date and reserves are right, and its balance adds
   up to the cap.
@@ -221,6 +268,17 @@ Margins
   much.
 - A round gives each class's margin, and the highest percentages that the fund could afford with no
   margins. No payout is above those, and with no margins they're the payouts.
+
+Limits
+- A round never pays more than its limit.
+- If nothing else changes, a round with a limit and then one with none leave each household with
+  exactly what one round with no limit would have.
+- If the payments fit, the limit changes nothing. Otherwise households are brought up to the highest
+  percentages, to six decimal places, whose payments fit. Nobody gets more than with no limit.
+- A round's percentages, reserves, unallocated money and warnings are those that it would have had
+  with no limit, and what's waiting is exactly what was cut.
+- Renaming or reordering the households changes nobody's payment.
+- The rules under Rounds, Margins and Warnings hold with any limit, except where they say otherwise.
 
 Warnings
 - Every cent that a household has above its share at the expected percentages, with its open claims
@@ -246,14 +304,15 @@ Warnings
   what a round reserved.
 - A loaded fund knows only what's in the file, so never edit it or go back to an older copy. Loading
   refuses some contradictions, but if a round or an advance is missing, its money may be paid again.
-  It also believes a claim's last estimate, a round's percentages, counts and reserves, and any
-  total to date that advances could explain. An edit to those changes reports and warnings, though
-  not payments.
+  It also believes a claim's last estimate, a round's percentages, counts, reserves and what was
+  waiting, and any total to date that advances could explain. An edit to those changes reports and
+  warnings, though not payments.
 
 ## What's only tested
 
 - That CSV rows and options reach the fund as they were given, and that a fund loads as it was
-  saved, even from before there were margins.
+  saved, even from before there were margins or limits.
+- That several limited rounds in a row only delay the money, as one does.
 - That a file's rows are all recorded, each with its whole amount, or none is.
 - Which names look alike, and that a refusal gives the existing spelling.
 - That no round is too generous as long as no estimate or allowance was too low by more than its
@@ -265,5 +324,6 @@ Warnings
 
 Generated histories are audited against a plain model, which checks the claims after every step and
 each round's payments, balance and warnings. test/large.sh pays 100,000 households, and finds a
-lookalike among 200,000. test/margin.sh takes 20,000 through estimates that are 30% low. With a
-million households and two million claims, a round took about 7 seconds and 1.8 GB.
+lookalike among 200,000. test/margin.sh takes 20,000 through estimates that are 30% low, and
+test/limit.sh pays 20,000 in instalments. With a million households and two million claims, a round
+took about 7 seconds and 1.8 GB, and a limit added about a second.
