@@ -220,18 +220,18 @@ round's payments. A round's fields are in src/rounds.stet and src/warnings.stet.
 
 ## What's proved
 
-These hold for every fund, including one that's loaded from a file, on the claims and the earlier
-rounds that it holds.
+These hold for every fund in memory, including one that was loaded from a file. A household's share
+is its assessed damage at a round's percentages, rounded down to the cent.
 
 Money
 - Advances and the payments of all rounds never add up to more than the cap.
-- A household is charged with exactly its advances and payments, and that total never goes down.
+- What a household has had is exactly its advances and payments, and that total never goes down.
 - No call changes or withdraws a recorded advance or a paid round.
-- A fund never counts less as paid than one of its rounds did.
+- The fund's total paid is never below what an earlier round's balance shows as paid.
 
 Households
-- No call adds a household whose name looks like another's, and a name is refused only if it would.
-  Loading keeps any lookalikes that the file has. Which names look alike is only tested.
+- A new household's name is refused exactly when it looks like one that the fund has. Loading keeps
+  any lookalikes that the file has. Which names look alike is only tested.
 
 Claims
 - A claim's reference belongs to one household only.
@@ -247,27 +247,29 @@ Claims
 Rounds
 - A round with no limit brings each household that's below its share exactly up to it, at the
   percentages that it announces, and pays the others nothing.
-- No round takes anybody past their assessed damage.
-- If a round pays a household, then in each of its classes no other is left with a smaller fraction
-  of its assessed damage covered, to within a cent. A household's money counts toward its classes
-  in order of priority, and its claims in one class count together.
+- No round takes a household past its assessed damage, as it stands at the time.
+- A household that a round pays doesn't end up ahead of another in a class that they share: the
+  other has at least the same percentage of its assessed damage there, to within a cent. A
+  household's money counts toward its classes in order of priority, and its claims in one class
+  count together.
 - A round pays nothing toward a class until all assessed damage in those ahead of it is covered.
-- After a round, the fund can still pay its percentages on every estimate and allowance with its
-  margin, and it couldn't have covered a higher one.
+- A round sets the highest percentages that the cap can cover, counting the money already paid and
+  every estimate and allowance with its margin. The cap still covers them once the round is paid.
 - A round's counts of assessed claims, totals to date and reserves are right, and its balance adds
   up to the cap.
 - `pay` prints a round only after its save has succeeded.
 
 Margins
-- If, after a round, any open estimates and allowances rise by up to their whole margin, whether or
-  not those claims are then assessed, the fund can still pay the round's percentages on all of them.
-  An allowance that turns into new claims is only tested.
-- Once no claim is open and no allowance is left, each household is paid the same whatever the
-  margins are.
+- If open estimates and allowances turn out too low by up to their whole margin, and nothing else
+  changes, the cap still covers the last round's percentages on them. An allowance that turns into
+  new claims is only tested. **The next round may still set less, and warn of a fall,** since an
+  estimate or allowance that you revise upward gets its whole margin again.
+- Once no claim is open and no allowance is left, the next round pays the same whatever the margins
+  are. What earlier rounds paid may still have depended on them.
 - The margins never change whether the next round reports a household as above its share, or by how
   much.
-- A round gives each class's margin, and the highest percentages that the fund could afford with no
-  margins. No payout is above those, and with no margins they're the payouts.
+- A round reports each class's margin and expected percentage, which is the highest that the cap
+  could cover with no margins. No payout is above it, and with no margins the two are equal.
 
 Limits
 - A round never pays more than its limit.
@@ -278,35 +280,38 @@ Limits
 - A round's percentages, reserves, unallocated money and warnings are those that it would have had
   with no limit, and what's waiting is exactly what was cut.
 - Renaming or reordering the households changes nobody's payment.
-- The rules under Rounds, Margins and Warnings hold with any limit, except where they say otherwise.
+- The rules under Rounds, Margins and Warnings hold with any limit, unless they say "with no limit".
+  There, a round's percentages are those that it sets, even if its limit lets it pay nothing.
 
 Warnings
-- Every cent that a household has above its share at the expected percentages, with its open claims
-  as estimated, is in the round's warnings, and no more. The rounds are blamed for the part of their
-  payments that lies above that share, and advances for the rest. Neither is blamed for more than it
-  paid the household.
-- A class has an overrun exactly when [Safety margins](#safety-margins) says, with that number.
-  The order of the overruns is only tested.
+- A round reports exactly what each household has had above its expected share. That's its share at
+  the expected percentages, with its open claims counted as estimated. So a high estimate can hide
+  an overpayment on another of its claims.
+- That excess is the last money that the household had, and is put down to the rounds or advances
+  that paid it. Neither is blamed for more than it paid the household.
+- The warning that a class has been assessed above its estimates comes exactly when
+  [Safety margins](#safety-margins) says, with that number. The order of these is only tested.
 - A class is reported as fallen exactly when it's below a percentage that an earlier round set
   while the class had assessed damage. The warning has the highest such percentage, and the first
   round that set it.
-- Raising the cap by a shortfall brings that percentage back, and raising it by less doesn't.
+- If nothing else changes, raising the cap by what that warning says is needed brings the percentage
+  back, and raising it by less doesn't.
 
 ### Where the proofs stop
 
-- They're about calls that return. That sums don't overflow, that no line of a balance is negative,
-  and that every claim and earlier round fits the fund's classes are checked at run time.
-- They're about a `Fund` in memory and the `Round` that it returns, and not the CSV, the JSON or the
-  printed text.
+- They don't rule out a panic. The program checks as it runs that sums don't overflow, that no line
+  of a balance is negative, and that every claim and earlier round fits the fund's classes.
+- They don't cover the CSV, the options, the saved file or the printed reports. The command loads
+  and saves the fund between rounds, so even its promise to keep within the cap relies on saving and
+  loading, which are only tested.
 - A household is its name, exactly as it's spelled. An advance doesn't count toward its share if
   it's under a spelling that doesn't look alike, or under a lookalike that the file already had.
 - The rules on who is ahead bind the rounds. An advance is limited only by the cap, and can spend
   what a round reserved.
-- A loaded fund knows only what's in the file, so never edit it or go back to an older copy. Loading
-  refuses some contradictions, but if a round or an advance is missing, its money may be paid again.
-  It also believes a claim's last estimate, a round's percentages, counts, reserves and what was
-  waiting, and any total to date that advances could explain. An edit to those changes reports and
-  warnings, though not payments.
+- A loaded fund knows only what's in the file, so never edit it, and never pay from an older or a
+  second copy, even a hard link. Loading refuses some contradictions, and believes the rest. If a
+  round or an advance is missing, its money may be paid again. Other edits can change payments,
+  reports and warnings.
 
 ## What's only tested
 
@@ -317,7 +322,8 @@ Warnings
 - Which names look alike, and that a refusal gives the existing spelling.
 - That no round is too generous as long as no estimate or allowance was too low by more than its
   margin, in a fund with no advances, a fixed cap and fixed margins. A later advance, a lower cap or
-  a reassessment can make one so, and a higher margin can make a percentage fall.
+  a reassessment can make one so. Raising a margin, an estimate or an allowance can make a
+  percentage fall.
 - That a round can be planned without a panic, on generated histories and with the largest amounts.
 - The printed reports, and that `pay` and `show` print the round that was asked for.
 - That two commands at once, a crash or a failing disk leave the old fund or the new one.
