@@ -188,6 +188,51 @@ test "a fund that was saved with lookalikes keeps them apart, and takes no more"
   })
 }
 
+fn with_homes_fund(cap: Money, scene: fn()) {
+  scenarios.run(main, autostart: false, () => {
+    expect run_command("new fund --cap {cap} --class homes=0") == CommandResult {}
+    scene()
+  })
+}
+
+fn reference_looks_like(kind: Str, reference: Str) -> Text {
+  "line 2: a new {kind}'s reference can't look like \"{reference}\", which the fund already has"
+}
+
+test "a claim isn't paid twice because its reference was typed another way" with scenarios {
+  row =
+    "{each("estimate", "assessment")},{each("c1", "C1\u{200b}")},{each("Ann", "Ben")},homes,1000"
+  with_homes_fund(900, () => {
+    expect_recorded("{header}assessment,C1,Ann,homes,1000\nassessment,C2,Ben,homes,1000\n")
+    expect_refused("{header}{row}\n", reference_looks_like("claim", "C1"))
+    expect planned() == "homes 45%, Ann 450.00, Ben 450.00"
+    expect_recorded("{header}assessment,C-1,Ann,homes,1000\n")
+  })
+}
+
+test "an advance's reference may look like a claim's, but not like another advance's"
+    with scenarios {
+  with_homes_fund(900, () => {
+    expect_recorded("{header}assessment,C1,Ann,homes,1000\nadvance,c1,Ann,,10\n")
+    expect_refused("{header}advance,C1,Ann,,10\n", reference_looks_like("advance", "c1"))
+  })
+}
+
+test "a fund that was saved with lookalike references takes each exact spelling" with scenarios {
+  saved = `{"cap":900.00,"classes":[{"name":"homes","allowance":0.00,"margin":0}],`
+    + `"claims":{"Ann":{"C1":{"class":"homes","status":"assessed","amount":1000.00},`
+    + `"c1":{"class":"homes","status":"assessed","amount":1000.00}},`
+    + `"Ben":{"C2":{"class":"homes","status":"assessed","amount":1000.00}}},`
+    + `"advances":{},"rounds":[]}`
+  with_homes_fund(900, () => {
+    write_file("fund", saved)
+    expect planned() == "homes 30%, Ann 600.00, Ben 300.00"
+    expect_recorded("{header}assessment,c1,Ann,homes,0\nassessment,C1,Ann,homes,1000\n")
+    expect planned() == "homes 45%, Ann 450.00, Ben 450.00"
+    expect_refused("{header}estimate,c1\u{200b},Ann,homes,1\n", reference_looks_like("claim", "C1"))
+  })
+}
+
 test "a header with a column of notes is refused" with scenarios {
   rows = each(
     "assessment,C1,Ann,homes,1,500\n",
