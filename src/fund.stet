@@ -74,6 +74,9 @@ pub type Fund {
   claim every key, name in @spellings { @households.has(name) and lookalike_key(name) == key }
   // No call adds a household whose name looks like another's.
   claim every pub method { adds_no_lookalike(@households, old @households) }
+  // Nor a claim whose reference looks like another claim's, nor such an advance.
+  claim every pub method { adds_no_lookalike(@claimants, old @claimants) }
+  claim every pub method { adds_no_lookalike(@advances, old @advances) }
   // Only recording a claim changes any claim.
   claim every pub method except [estimate, assess] { has_same_losses(@households, old @households) }
   // Once a claim is recorded, it stays with its household and in its class.
@@ -124,7 +127,7 @@ spec fn has_same_shares(now: Map<Name, Household>, before: Map<Name, Household>)
   every name: Name, level: Int { share_of(now, name, level) == share_of(before, name, level) }
 }
 
-spec fn adds_no_lookalike(now: Map<Name, Household>, before: Map<Name, Household>) -> Bool {
+spec fn adds_no_lookalike<T>(now: Map<Name, T>, before: Map<Name, T>) -> Bool {
   every name: Name, other: Name {
     if now.has(name) and not before.has(name) and now.has(other) and other != name {
       lookalike_key(name) != lookalike_key(other)
