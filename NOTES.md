@@ -23,6 +23,8 @@ None.
 13. A round never pays more than its limit.
 14. A limit only delays my money: if nothing else changes, a next round with no limit leaves me with
     exactly what I'd have had without it.
+15. No claim or advance counts twice because its reference was newly entered in a way that looks the
+    same.
 
 ## Other rules
 - Classes are an order of priority: a class gets nothing until those ahead of it are covered in
@@ -59,9 +61,10 @@ None.
 - A paid round keeps what was waiting for cash, and not its limit.
 - Names and references can't be empty, or have a control character or a space at either end. A mark
   that changes the direction of text counts as a control character.
-- If a saved fund has several households that a new name looks like, the refusal gives the first.
+- If a saved fund has several spellings that a new name or reference looks like, the refusal gives
+  the first in the file.
 - Spaces around a CSV cell are dropped, in the header too. A space outside a cell's quotes is refused.
-- A claim's reference is unique in the fund.
+- A claim's reference is unique among the fund's claims, and an advance's among its advances.
 - A saved fund is refused if a round in it has a payment of 0, has a total to date that doesn't fit
   the household's payments and advances, or counts more as already paid than the file can account for.
 - An assessed claim can't go back to an estimate. Further damage is a new claim.

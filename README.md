@@ -178,7 +178,7 @@ one. If nothing has changed, `quakefund pay promised.json 2` pays Ann 300.00 and
 A round that was saved before there were limits has nothing waiting. Once a fund with a paid round
 is saved again, an older `quakefund` refuses it.
 
-### Household names
+### Names and references
 
 Use household numbers for names if you can, since an advance that's recorded under one name doesn't
 count toward the share of another.
@@ -192,8 +192,14 @@ give the existing spelling. Names look alike if they differ only in any mix of:
   dropped.
 
 Nothing else counts, so "Tane" and "Tāne" are two households, as are "AnnLee" and "Ann Lee". Names
-are kept as typed, and references and classes are compared exactly. If a fund was saved with
-lookalikes, they stay separate households, and each exact spelling is accepted.
+are kept as typed, and classes are compared exactly.
+
+By the same rule, a new claim is refused if its reference looks like that of any claim in the fund,
+and a new advance if its reference looks like another advance's. So `c1` is refused beside `C1`, but
+**`C-1` and `C1` are two claims,** and both are paid. An advance may have a claim's reference.
+
+If a fund was saved with lookalike names or references, they stay separate, and each exact spelling
+is accepted.
 
 ## The library
 
@@ -235,11 +241,13 @@ Households
 
 Claims
 - A claim's reference belongs to one household only.
+- No call adds a claim whose reference looks like another claim's, or an advance whose reference
+  looks like another advance's. Loading keeps any that the file has.
 - No call changes a recorded claim's household or class.
 - `estimate` and `assess` record the claim as it was given, and leave every other claim and all the
-  money as they were. They refuse only an unknown class, a new lookalike name, another household's
-  reference, another class for a known reference, or an estimate for an assessed claim, and then
-  change nothing. No other call changes a claim.
+  money as they were. They refuse only an unknown class, a new lookalike name or reference, another
+  household's reference, another class for a known reference, or an estimate for an assessed claim,
+  and then change nothing. No other call changes a claim.
 - An assessed claim keeps the last estimate that it had, if any, however often it's reassessed.
 - The cap, the allowances and the margins change only when they're set, and then to the amount that
   was given.
@@ -319,7 +327,7 @@ Warnings
   saved, even from before there were margins or limits.
 - That several limited rounds in a row only delay the money, as one does.
 - That a file's rows are all recorded, each with its whole amount, or none is.
-- Which names look alike, and that a refusal gives the existing spelling.
+- Which names and references look alike, and that a refusal gives the existing spelling.
 - That no round is too generous as long as no estimate or allowance was too low by more than its
   margin, in a fund with no advances, a fixed cap and fixed margins. A later advance, a lower cap or
   a reassessment can make one so. Raising a margin, an estimate or an allowance can make a

@@ -28,7 +28,10 @@ pub type Fund {
   pub readonly rounds: List<Round> = [],
   pub readonly paid: Money = 0,
   claimants: Map<Name, Name> = Map(),  // The household that each claim belongs to.
-  spellings: Map<Text, Name> = Map(),  // The first household with each `lookalike_key`.
+  // The first household, claim and advance with each `lookalike_key`.
+  household_spellings: Map<Text, Name> = Map(),
+  claim_spellings: Map<Text, Name> = Map(),
+  advance_spellings: Map<Text, Name> = Map(),
 }
   // What has been paid out never exceeds the cap.
   claim @paid <= @cap
@@ -69,9 +72,9 @@ pub type Fund {
   claim every name: Name, reference: Name {
     (loss_of(@households, name, reference) is not none) == (@claimants.get(reference) == name)
   }
-  // `spellings` finds a household exactly when one has that key.
-  claim every name, _ in @households { @spellings.has(lookalike_key(name)) }
-  claim every key, name in @spellings { @households.has(name) and lookalike_key(name) == key }
+  claim is_index_of(@household_spellings, @households)
+  claim is_index_of(@claim_spellings, @claimants)
+  claim is_index_of(@advance_spellings, @advances)
   // No call adds a household whose name looks like another's.
   claim every pub method { adds_no_lookalike(@households, old @households) }
   // Nor a claim whose reference looks like another claim's, nor such an advance.
@@ -125,6 +128,17 @@ spec fn has_same_losses(now: Map<Name, Household>, before: Map<Name, Household>)
 
 spec fn has_same_shares(now: Map<Name, Household>, before: Map<Name, Household>) -> Bool {
   every name: Name, level: Int { share_of(now, name, level) == share_of(before, name, level) }
+}
+
+// The spellings have a key exactly when one of the names does, and give such a name.
+spec fn is_index_of<T>(spellings: Map<Text, Name>, named: Map<Name, T>) -> Bool {
+  (every name, _ in named { spellings.has(lookalike_key(name)) })
+    and every key, name in spellings { named.has(name) and lookalike_key(name) == key }
+}
+
+// The name is exactly a known one, or else looks like none of them.
+spec fn admits<T>(known: Map<Name, T>, name: Name) -> Bool {
+  known.has(name) or every other, _ in known { lookalike_key(other) != lookalike_key(name) }
 }
 
 spec fn adds_no_lookalike<T>(now: Map<Name, T>, before: Map<Name, T>) -> Bool {
@@ -217,7 +231,9 @@ pub fn Fund.estimate(edit self, reference: Name, household: Name, class: Name, a
     }
   }
 
-  @record_loss(reference, household, Loss { rank: @rank_of(class), status: :open, amount })
+  rank = @rank_of(class)
+  @check_claim_spelling(reference)
+  @record_loss(reference, household, Loss { rank, status: :open, amount })
 }
 
 // Records a claim's assessment, which replaces its estimate or its earlier assessment, if it has
@@ -239,6 +255,7 @@ pub fn Fund.assess(edit self, reference: Name, household: Name, class: Name, amo
   }
 
   rank = @rank_of(class)
+  @check_claim_spelling(reference)
   last_estimate = if @households.get(household)?.losses.get(reference) is some(earlier) {
     if earlier.status is :open { earlier.amount } else { earlier.last_estimate }
   } else {
@@ -256,14 +273,9 @@ spec fn Fund.last_estimate_of(self, household: Name, reference: Name) -> Money? 
 // The class is known, and neither the name nor the reference is in the way.
 spec fn Fund.accepts(self, reference: Name, household: Name, class: Name, status: Status) -> Bool {
   @classes.find_where(each => each.name == class) is some(rank)
-    and @admits(household)
+    and admits(@households, household)
+    and admits(@claimants, reference)
     and @is_free_for(reference, household, rank, status)
-}
-
-// The name is exactly a known household's, or else looks like none of them.
-spec fn Fund.admits(self, name: Name) -> Bool {
-  @households.has(name)
-    or every other, _ in @households { lookalike_key(other) != lookalike_key(name) }
 }
 
 // No other household has the reference, its class is the same, and no assessment is being undone.
@@ -307,13 +319,26 @@ pub fn Fund.advance(edit self, reference: Name, household: Name, amount: Money) 
   spec is_new = not (old @advances).has(reference)
 
   claim if is_new {
-    fails == (amount > old @cap - old @paid or not (old self).admits(household))
+    succeeds
+      == (amount <= old @cap - old @paid
+        and admits(old @households, household)
+        and admits(old @advances, reference))
   }
 
   claim if succeeds { @advances.get(reference) == Advance { household, amount } }
   claim if fails or not is_new { identical(self, old self) }
   claim if succeeds and is_new { @paid == old @paid + amount }
 
+  if not @advances.has(reference)
+      and @advance_spellings.get(lookalike_key(reference)) is some(existing) {
+    fail :lookalike_advance(existing)
+  }
+
+  @record_advance(reference, household, amount)
+}
+
+// This takes a lookalike reference, since an older file may have some.
+fn Fund.record_advance(edit self, reference: Name, household: Name, amount: Money) fails Refusal {
   advance = Advance { household, amount }
   if @advances.get(reference) is some(earlier) {
     if earlier != advance { fail :different_advance(reference) }
@@ -322,6 +347,7 @@ pub fn Fund.advance(edit self, reference: Name, household: Name, amount: Money) 
 
   if amount > @left() { fail :not_enough_left(@left()) }
   @admit(household)
+  _ = @advance_spellings.get_or_insert(lookalike_key(reference), reference)
   @advances[reference] = advance
   @households[household].paid += amount
   @paid += amount
@@ -588,18 +614,30 @@ fn Fund.admit(edit self, name: Name) fails Refusal {
 
   // Under a second spelling, a household's share would miss its advances.
   key = lookalike_key(name)
-  if @spellings.get(key) is some(existing) { fail :lookalike(existing) }
-  @spellings[key] = name
+  if @household_spellings.get(key) is some(existing) { fail :lookalike(existing) }
+  @household_spellings[key] = name
   @households[name] = Household {}
 }
 
+// Under a second spelling, a claim would be paid twice.
+fn Fund.check_claim_spelling(self, reference: Name) fails Refusal {
+  claim succeeds == admits(@claimants, reference)
+
+  if @claimants.has(reference) { return }
+  if @claim_spellings.get(lookalike_key(reference)) is some(existing) {
+    fail :lookalike_claim(existing)
+  }
+}
+
+// This takes a lookalike reference, since an older file may have some.
 fn Fund.record_loss(edit self, reference: Name, household: Name, loss: Loss) fails Refusal {
   claim succeeds
-    == ((old self).admits(household)
+    == (admits(old @households, household)
       and (old self).is_free_for(reference, household, loss.rank, loss.status))
   claim if fails { identical(self, old self) }
   claim if succeeds { @has_recorded(old self, reference, household, loss) }
   claim adds_no_lookalike(@households, old @households)
+  claim if admits(old @claimants, reference) { adds_no_lookalike(@claimants, old @claimants) }
 
   // A claim that could move would be paid twice, once to each household.
   if @claimants.get(reference) is some(owner) and owner != household {
@@ -615,6 +653,7 @@ fn Fund.record_loss(edit self, reference: Name, household: Name, loss: Loss) fai
   }
 
   @admit(household)
+  _ = @claim_spellings.get_or_insert(lookalike_key(reference), reference)
   @claimants[reference] = household
   @households[household].losses[reference] = loss
 }

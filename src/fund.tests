@@ -88,11 +88,51 @@ test "an entry that's refused doesn't take its spelling" {
   expect fund.households.keys() == ["bob", "Ann"]
 }
 
-test "references and classes are compared exactly" {
+test "a reference that looks like a known claim's is refused, and changes nothing" {
+  reference: Name = each("c1", "C1\u{200b}")
+  household: Name = each("Ann", "Ben", "Chen")
+  var fund = homes_fund(900)
+  if each(false, true) { fund.estimate("C1", "Ann", "homes", 1000) }
+  fund.assess("C1", "Ann", "homes", 1000)
+  fund.assess("C2", "Ben", "homes", 1000)
+
+  before = fund
+  expect fund.estimate(reference, household, "homes", 1000) fails :lookalike_claim("C1")
+  expect fund.assess(reference, household, "homes", 1000) fails :lookalike_claim("C1")
+  expect fund == before
+  expect fund.plan_either_way().amounts() == [("Ann", 450), ("Ben", 450)]
+
+  fund.assess("C-1", household, "homes", 1000)
+  fund.advance("c1", household, 10)
+  advanced = fund
+  expect fund.advance("C1", household, each(10, 900)) fails :lookalike_advance("c1")
+  expect fund == advanced
+}
+
+test "an entry that's refused doesn't take its reference's spelling" {
   var fund = homes_fund(100)
-  fund.assess("c1", "ann", "homes", 10)
-  fund.assess("C1", "ann", "homes", 10)
-  expect fund.households["ann"].losses.keys() == ["c1", "C1"]
+  fund.advance("a0", "Ann", 10)
+  expect fund.advance("a1", "Ann", 91) fails :not_enough_left(_)
+  expect fund.advance("a1", "ann", 10) fails :lookalike(_)
+  expect fund.assess("c1", "ann", "homes", 10) fails :lookalike(_)
+  expect fund.estimate("c1", "Ann", "boats", 10) fails :unknown_class(_)
+  fund.advance("A1", "Ann", 10)
+  fund.assess("C1", "Ann", "homes", 10)
+}
+
+test "a saved fund keeps advances with lookalike references apart, and takes no more" {
+  var saved = homes_fund(100)
+  saved.advance("A1", "Ann", 10)
+  saved.advance("A2", "Ben", 20)
+  var fund = Fund.from_json(saved.to_json().replace("A2", "a1"))
+  fund.advance("A1", "Ann", 10)
+  fund.advance("a1", "Ben", 20)
+  expect fund.advance("a1\u{200b}", "Ben", 20) fails :lookalike_advance("A1")
+  expect fund.paid == 30 and Fund.from_json(fund.to_json()) == fund
+}
+
+test "classes are compared exactly" {
+  var fund = homes_fund(100)
   expect fund.assess("c2", "ann", "Homes", 10) fails :unknown_class("Homes")
 }
 

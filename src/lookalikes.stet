@@ -1,4 +1,4 @@
-// Which household names a reader would take for the same one.
+// Which names or references a reader would take for the same one.
 
 import unicode
 

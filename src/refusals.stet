@@ -8,6 +8,8 @@ pub type Refusal =
   | unknown_class(class: Name)
   | cap_below_paid(paid: Money)
   | lookalike(existing: Name)
+  | lookalike_claim(existing: Name)
+  | lookalike_advance(existing: Name)
   | other_claimant(reference: Name, household: Name)
   | other_class(reference: Name, class: Name)
   | already_assessed(reference: Name)
@@ -25,6 +27,10 @@ pub Refusal is Shown {
       :cap_below_paid(paid) => "the cap can't be less than the {paid} that has been paid"
       :lookalike(existing) =>
         "a new household's name can't look like \"{existing}\", which the fund already has"
+      :lookalike_claim(existing) =>
+        "a new claim's reference can't look like \"{existing}\", which the fund already has"
+      :lookalike_advance(existing) =>
+        "a new advance's reference can't look like \"{existing}\", which the fund already has"
       :other_claimant(reference, household) => "claim {reference} belongs to household {household}"
       :other_class(reference, class) => "claim {reference} belongs to class {class}"
       :already_assessed(reference) =>

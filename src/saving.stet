@@ -57,7 +57,7 @@ pub fn Fund.from_json(text: [u8]) -> Fund fails json.Error | Refusal {
 
   for reference, advance in saved.advances {
     fund.restore_household(advance.household)
-    fund.advance(reference, advance.household, advance.amount)
+    fund.record_advance(reference, advance.household, advance.amount)
   }
 
   for round in saved.rounds { fund.restore_round(round) }
@@ -68,7 +68,7 @@ pub fn Fund.from_json(text: [u8]) -> Fund fails json.Error | Refusal {
 // a lookalike, since an older file may have some.
 fn Fund.restore_household(edit self, name: Name) {
   if @households.has(name) { return }
-  _ = @spellings.get_or_insert(lookalike_key(name), name)
+  _ = @household_spellings.get_or_insert(lookalike_key(name), name)
   @households[name] = Household {}
 }
 
