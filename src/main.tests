@@ -233,6 +233,55 @@ test "a fund that was saved with lookalike references takes each exact spelling"
   })
 }
 
+test "a file in which two rows have the same kind and reference is refused" with scenarios {
+  (kind, reference, class, first, second) = each(
+    ("assessment", "C1", "homes", 900, 100),
+    ("assessment", "C1", "homes", 900, 900),
+    ("estimate", "C1", "homes", 900, 100),
+    ("advance", "A1", "", 10, 10),
+    ("advance", "A1", "", 10, 20),
+  )
+  row = "{kind},{reference},Ann,{class}"
+  with_homes_fund(
+    1000,
+    () => expect_refused(
+      "{header}{row},{first}\nassessment,C2,Ben,homes,500\n{row},{second}\n",
+      "line 4: {kind} {reference} is also on line 2",
+    ),
+  )
+}
+
+test "one file may estimate and then assess a claim, and a later one may revise it" with scenarios {
+  input = """
+    kind,reference,household,class,amount
+    estimate,C1,Ann,homes,900
+    assessment,C2,Ben,homes,500
+    assessment,C1,Ann,homes,100
+    """
+  with_homes_fund(1000, () => {
+    expect_recorded(input)
+    expect planned() == "homes 100%, Ann 100.00, Ben 500.00"
+    expect_recorded("{header}assessment,C1,Ann,homes,200\n")
+    expect planned() == "homes 100%, Ann 200.00, Ben 500.00"
+  })
+}
+
+test "a later file may repeat an advance" with scenarios {
+  with_homes_fund(1000, () => {
+    for _ in 0..2 { expect_recorded("{header}advance,A1,Ann,,10\n") }
+    expect saved_fund().paid == 10
+  })
+}
+
+test "a file's last allowance, margin and cap win" with scenarios {
+  with_homes_fund(1000, () => {
+    rows =
+      [9, 5].map(amount => "allowance,,,homes,{amount}\nmargin,,,homes,{amount}\ncap,,,,{amount}\n")
+    expect_recorded("{header}{rows.join("")}")
+    expect saved_fund() == Fund.new(5, [Class { name: "homes", allowance: 5, margin: 5 }])
+  })
+}
+
 test "a header with a column of notes is refused" with scenarios {
   rows = each(
     "assessment,C1,Ann,homes,1,500\n",
