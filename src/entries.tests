@@ -94,6 +94,52 @@ test "a file is refused, or every row is recorded with its whole amount, whateve
     == rows.map(row => row.dollars * 100)
 }
 
+// There are few kinds and references, so that rows often meet.
+type Recorded = estimate | assessment | advance
+type Reference = roof | chimney | wall
+
+data Item { kind: Recorded, reference: Reference, cents: u16 }
+
+// The later row would replace the earlier one, or be taken for a retry of it.
+fn Item.clashes_with(self, later: Item) -> Bool {
+  @reference == later.reference
+    and (@kind == later.kind or (@kind is :assessment and later.kind is :estimate))
+}
+
+fn items_in(fund: Fund) -> List<(Text, Text, Int)> {
+  var items: List<(Text, Text, Int)> =
+    fund.advances.map((reference, advance) => ("advance", "{reference}", advance.amount.units))
+  for _, household in fund.households {
+    for reference, loss in household.losses {
+      items.push(
+        (if loss.status is :open { "estimate" } else { "assessment" }, reference, loss.amount.units)
+      )
+      if loss.last_estimate is some(amount) { items.push(("estimate", reference, amount.units)) }
+    }
+  }
+
+  items
+}
+
+test "every row of a file can be found in the fund, unless two clash and it's refused" (
+  items: List<Item>,
+) {
+  var text = "kind,reference,household,class,amount\n"
+  for item in items {
+    class = if item.kind is :advance { "" } else { "homes" }
+    text.add("{item.kind},{item.reference},Ann,{class},{Money.units(item.cents)}\n")
+  }
+
+  var fund = new_fund()
+  record_all(edit fund, text) catch BadEntry(bad) {
+    expect items[..bad.line - 2].any(earlier => earlier.clashes_with(items[bad.line - 2]))
+    return
+  }
+
+  expect items_in(fund).sorted()
+    == items.map(item => ("{item.kind}", "{item.reference}", Int(item.cents))).sorted()
+}
+
 test "the first extra column is named, wherever it is" {
   header = line_with(["kind", "reference", "household", "class"], ", Amount ", each(0..=4), 0)
   var fund = new_fund()
