@@ -36,7 +36,8 @@ None.
   a household ahead of its class, or spend what a round reserved. Rounds warn of any above a share.
 - A recorded advance can't be corrected or withdrawn, even if it was mistyped. Nor can a paid round.
 - A new claim doesn't lower the allowance. Until the administrator does, it's reserved twice.
-- The last row wins, for a claim's amount, an allowance, a margin or the cap.
+- A file that has several faults is refused for its first bad row, and a repeat is bad on its second
+  line.
 - If `--limit` or `--cap` is given twice, the last one counts.
 - A percentage has six decimal places and is rounded down. A household's share is rounded down to
   the cent once, over all its claims. What rounding leaves stays in the fund.

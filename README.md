@@ -64,13 +64,17 @@ allowed, but a row that has more than spaces in one is refused.
 |-|-|-|
 | `estimate` | reference, household, class | Opens a claim, or revises its estimate |
 | `assessment` | reference, household, class | Assesses or reassesses a claim. 0 rejects it |
-| `advance` | reference, household | Records an advance. The same row again changes nothing |
+| `advance` | reference, household | Records an advance. The same row in a later file changes nothing |
 | `allowance` | class | Replaces the allowance. Lower it as losses are reported |
 | `margin` | class | Replaces the margin, a whole percentage from 0 to 1000. It's 0 at first |
 | `cap` | none | Replaces the cap, which can't go below what has been paid |
 
 A claim's household and class are fixed, even if it stands at 0. To move a claim, assess it at 0 and
 use a new reference.
+
+A file is refused if two of its rows have the same kind and reference, whatever their amounts, so
+give the roof and the chimney a reference each, or add them up. One file may estimate a claim and
+then assess it, and may repeat an allowance, a margin or the cap.
 
 **The last row wins, so recording an old file again brings back its figures.** Without a warning, it
 can undo any later change to those claims' amounts, those allowances and margins, and the cap.

@@ -32,6 +32,7 @@ pub fn record_all(edit fund: Fund, text: Str) fails BadEntry | csv.ParseError | 
   rows.rename_columns(name => name.trim())
   check_header(rows.names)
 
+  var lines = Map<(Kind, Name), Size>()
   while rows.next() {
     if has_nameless_value(rows) {
       fail BadEntry {
@@ -41,6 +42,16 @@ pub fn record_all(edit fund: Fund, text: Str) fails BadEntry | csv.ParseError | 
     }
 
     entry = rows.decode<Entry>(csv.RecordOptions { trim_cells: true })
+
+    // The fund would take the second row for a revision or a retry, and count only one of them.
+    if entry.reference is some(reference)
+        and lines.put((entry.kind, reference), rows.line) is some(earlier) {
+      fail BadEntry {
+        line: rows.line,
+        reason: "{entry.kind} {reference} is also on line {earlier}",
+      }
+    }
+
     record(edit fund, entry) catch e {
       fail BadEntry {
         line: rows.line,

@@ -314,20 +314,22 @@ test "a claim for contents doesn't wipe out the claim for the home" with scenari
     ("estimate", 1000, "estimate"),
     ("assessment", 0, "assessment"),
   )
-  input = "{header}{first},C1,Ann,homes,{amount}\n{second},C1,Ann,contents,100\n"
-    + "assessment,C2,Ben,homes,1000\n"
-  with_empty_fund(() => expect_refused(input, "line 3: claim C1 belongs to class homes"))
+  input = "{header}{second},C1,Ann,contents,100\nassessment,C2,Ben,homes,1000\n"
+  with_empty_fund(() => {
+    expect_recorded("{header}{first},C1,Ann,homes,{amount}\n")
+    expect_refused(input, "line 2: claim C1 belongs to class homes")
+  })
 }
 
 test "a claim is moved by assessing it at 0 and using a new reference" with scenarios {
   input = """
     kind,reference,household,class,amount
-    assessment,C1,Ann,homes,1000
     assessment,C1,Ann,homes,0
     assessment,C3,Ann,contents,1000
     assessment,C2,Ben,homes,600
     """
   with_empty_fund(() => {
+    expect_recorded("{header}assessment,C1,Ann,homes,1000\n")
     expect_recorded(input)
     expect planned() == "homes 100%, contents 40%, Ann 400.00, Ben 600.00"
   })
