@@ -851,3 +851,35 @@ test "`show` takes no limit" with scenarios {
     expect run_command("show fund 1 --limit 800").exit_code == 2
   })
 }
+
+const too_many_places = "an amount can't have more than two digits after its point"
+
+test "a row's amount can't have more than two digits after its point" with scenarios {
+  row = each(
+    "assessment,C1,Ann,homes,1.500",
+    "estimate,C1,Ann,homes, 0.000 ",
+    "advance,A1,Ann,,\"1.500\"",
+    "allowance,,,homes,250.000",
+    "margin,,,homes,50.000",
+    "cap,,,,1.0000",
+  )
+  with_homes_fund(1000, () => {
+    expect_refused("{header}advance,A0,Ben,,0.5\n{row}\n", "line 3: {too_many_places}")
+  })
+}
+
+test "an option's amount can't have more than two digits after its point" with scenarios {
+  command = each(
+    "new other --cap 1.000 --class homes=0",
+    "new other --cap 1000 --class homes=250.000",
+    "plan fund --limit 1.500",
+    "pay fund 1 --limit 1.500",
+    "pay fund 1 --limit 1.500e3",
+  )
+  with_three_claims(() => {
+    before = read_file("fund")
+    result = run_command(command)
+    expect result.exit_code == 2 and result.stdout == ""
+    expect read_file("fund") == before and read_file("other") is none
+  })
+}
