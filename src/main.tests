@@ -883,3 +883,51 @@ test "an option's amount can't have more than two digits after its point" with s
     expect read_file("fund") == before and read_file("other") is none
   })
 }
+
+// Everywhere that an amount can be typed.
+table Field  | command: Str                        | row: Str {
+  cap_option | "new other --cap # --class homes=0" | ""
+  class      | "new other --cap 0 --class homes=#" | ""
+  limit      | "pay fund 1 --limit #"              | ""
+  estimate   | "record fund -"                     | "estimate,C2,Ben,homes,#"
+  assessment | "record fund -"                     | "assessment,C2,Ben,homes,#"
+  advance    | "record fund -"                     | "advance,A1,Ben,,#"
+  allowance  | "record fund -"                     | "allowance,,,homes,#"
+  margin     | "record fund -"                     | "margin,,,homes,#"
+  cap        | "record fund -"                     | "cap,,,,#"
+}
+
+fn Field.recorded_cents(self) -> Int {
+  fund = Fund.from_json(read_file("other") else read_file("fund") else "")
+  match self {
+    :cap_option | :cap => fund.cap.units
+    :class | :allowance => fund.classes[0].allowance.units
+    :limit | :advance => fund.paid.units
+    :estimate | :assessment => fund.households["Ben"].losses["C2"].amount.units
+    :margin => fund.classes[0].margin * 100
+  }
+}
+
+// Zeros are what a reader may pass over, so half of the digits are 0.
+type Digit = Int where 0 <= it <= 1
+type Fraction = List<Digit> where it.size <= 6
+
+test "wherever it's typed, an amount is read as it's written, or refused for its places" (
+  field: Field,
+  dollars: u8,
+  digits: Fraction,
+) with scenarios {
+  fraction = digits.map(digit => "{digit * 5}").join("")
+  typed = if fraction.is_empty() { "{dollars}" } else { "{dollars}.{fraction}" }
+  with_homes_fund(1000, () => {
+    expect_recorded("{header}assessment,C1,Ann,homes,1000\n")
+    input = "{header}{field.row.replace("#", typed)}\n"
+    result = run_command(field.command.replace("#", typed), input: input)
+    if digits.size > 2 or (field is :margin and digits.has(1)) {
+      expect result.exit_code == if field.row.is_empty() { 2 } else { 1 }
+    } else {
+      expect result.exit_code == 0
+      expect "{dollars}{fraction.pad_end(2, '0')}".to_int() == field.recorded_cents()
+    }
+  })
+}
