@@ -38,7 +38,7 @@ None.
 - A new claim doesn't lower the allowance. Until the administrator does, it's reserved twice.
 - A file that has several faults is refused for its first bad row, and a repeat is bad on its second
   line.
-- If `--limit` or `--cap` is given twice, the last one counts.
+- If `--limit` or `--cap` is given twice, the last one counts, and the other isn't checked.
 - A percentage has six decimal places and is rounded down. A household's share is rounded down to
   the cent once, over all its claims. What rounding leaves stays in the fund.
 - A margin is added with nothing rounded. The two reserves include it, and are rounded down to the
@@ -71,5 +71,7 @@ None.
 - An assessed claim can't go back to an estimate. Further damage is a new claim.
 - Rounds are paid in order, by number, and a round with no payments still counts.
 - An amount can't be negative, and one with a fraction of a cent is refused and not rounded.
+- An option's amount may have an exponent, as in `1.2E+2`, and a row's may not. `1.500e3` is refused
+  for its three digits after the point.
 - In a nameless CSV column, a tab counts as a space, and a line break or an invisible character
   doesn't.

@@ -69,6 +69,9 @@ allowed, but a row that has more than spaces in one is refused.
 | `margin` | class | Replaces the margin, a whole percentage from 0 to 1000. It's 0 at first |
 | `cap` | none | Replaces the cap, which can't go below what has been paid |
 
+An amount, in a row or an option, has no separator between its thousands and at most two digits
+after its point. So `250.000` is refused, and isn't read as 250.00.
+
 A claim's household and class are fixed, even if it stands at 0. To move a claim, assess it at 0 and
 use a new reference.
 

@@ -5,6 +5,16 @@ import unicode
 pub type Amount = Decimal(2)
 pub type Money = Amount where it >= 0
 
+// Whether a typed amount has more than two digits after its point. `Amount.read` lets zeros through
+// there, but 250.000 may well mean a quarter of a million.
+pub fn has_extra_places(text: Str) -> Bool {
+  (_, some(fraction)) = text.cut('.') else return false
+  fraction.size > 2 and fraction.bytes[..3].all(byte => byte.is_digit())
+}
+
+expect has_extra_places(each("1.500", ".000", "1.500e3"))
+expect not has_extra_places(each("1500", "1.", "1.5", "1.50", "1.5e3", "1.50E+10"))
+
 pub type Millionths = Decimal(6)
 pub type Percent = Millionths where 0 <= it <= 100
 

@@ -2,7 +2,7 @@
 
 import csv
 import unicode
-import ./amounts { Margin, Money, Name }
+import ./amounts { Margin, Money, Name, has_extra_places }
 import ./fund { Fund }
 import ./refusals { Refusal }
 
@@ -42,6 +42,12 @@ pub fn record_all(edit fund: Fund, text: Str) fails BadEntry | csv.ParseError | 
     }
 
     entry = rows.decode<Entry>(csv.RecordOptions { trim_cells: true })
+    if has_extra_places(rows.get("amount") else panic("the header has been checked")) {
+      fail BadEntry {
+        line: rows.line,
+        reason: "an amount can't have more than two digits after its point",
+      }
+    }
 
     // The fund would take the second row for a revision or a retry, and count only one of them.
     if entry.reference is some(reference)

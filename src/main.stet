@@ -3,7 +3,7 @@
 import cli
 import io
 import system
-import ./amounts { Amount, Money, Name }
+import ./amounts { Amount, Money, Name, has_extra_places }
 import ./entries
 import ./fund { Fund }
 import ./report { Report }
@@ -18,14 +18,14 @@ type Command =
   | show(fund: cli.File, round: Int, Output)  // print a round that was paid
 
 data Terms {
-  cap: Money,  // the most that the fund may ever pay
+  cap: MoneyOption,  // the most that the fund may ever pay (at least 0)
   // a class and its allowance for unreported losses, in order of priority
   classes: List<ClassOption>,
 }
 
 data RoundOptions {
-  limit: Money?,  // the most that this round's payments may total
-  json: Bool,     // print JSON
+  limit: MoneyOption?,  // the most that this round's payments may total (at least 0)
+  json: Bool,           // print JSON
 }
 
 data Output {
@@ -36,6 +36,19 @@ Command is cli.Cli
 Output is cli.Cli
 RoundOptions is cli.Cli { limit as "--limit AMOUNT" }
 Terms is cli.Cli { cap as "--cap AMOUNT", classes as "--class NAME=ALLOWANCE" }
+
+data MoneyOption { amount: Money }
+
+MoneyOption is Shown, FromText {
+  misfit = "must be a number that's at least 0, with at most two digits after its point"
+
+  fn text(self) -> Text { @amount.text() }
+
+  fn read(text: Str) -> MoneyOption? {
+    if has_extra_places(text) { return none }
+    MoneyOption { amount: try Money.of(try Amount.read(text)) }
+  }
+}
 
 // The allowance has no default, since a forgotten one would let the first round empty the fund.
 data ClassOption { class: Class }
@@ -48,7 +61,7 @@ ClassOption is Shown, FromText {
     ClassOption {
       class: Class {
         name: try Name.of(name),
-        allowance: try Money.of(try Amount.read(try allowance)),
+        allowance: (try MoneyOption.read(try allowance)).amount,
       },
     }
   }
@@ -105,7 +118,7 @@ fn record(file: cli.File, source: cli.FileOrDash) {
 fn pay(file: cli.File, number: Int, options: RoundOptions) {
   claim before print(_, _) { io.update returned _ }
 
-  fund = update(file, (edit fund) => { _ = fund.pay_round(number, options.limit) })
+  fund = update(file, (edit fund) => { _ = fund.pay_round(number, options.limit?.amount) })
   print(paid_round(fund, number), options.json) catch io.Error(e) {
     fail Failure.lost_report(number, "{e}")
   }
@@ -119,13 +132,13 @@ fn paid_round(fund: Fund, number: Int) -> Report {
 fn run(command: Command) {
   match command {
     :new(file, terms) => {
-      fund = Fund.new(terms.cap, terms.classes.map(each => each.class))
+      fund = Fund.new(terms.cap.amount, terms.classes.map(each => each.class))
       io.save_new(file.path(), fund.to_json())
     }
     :record(file, source) => record(file, source)
     :plan(file, options) => {
       fund = load(file, io.read(file.path()))
-      print(Report { is_paid: false, round: fund.plan_round(options.limit) }, options.json)
+      print(Report { is_paid: false, round: fund.plan_round(options.limit?.amount) }, options.json)
     }
     :pay(file, number, options) => pay(file, number, options)
     :show(file, number, output) =>
