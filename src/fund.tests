@@ -685,6 +685,90 @@ test "a limit can cut the largest amounts" {
   expect round.amounts() == [("Ann", quarter), ("Ben", quarter)]
 }
 
+// The round leaves 0.02, since each share is rounded down.
+fn paid_out_but_for_rounding() -> Fund {
+  var fund = homes_fund(100_000)
+  fund.assess("C1", "Ann", "homes", 200_000)
+  fund.assess("C2", "Ben", "homes", 100_000)
+  fund.assess("C3", "Chen", "homes", 50)
+  first = fund.pay_either_way()
+  expect first.percents() == [33.327778] and first.balance.unallocated == 0.02
+  fund
+}
+
+test "a fund that's closed at what it has paid keeps its percentage" {
+  var fund = paid_out_but_for_rounding()
+  fund.set_cap(99_999.98)
+  for _ in 2..=3 {
+    round = fund.pay_either_way()
+    expect round.percents() == [33.327778] and round.expected() == [33.327778]
+    expect round.amounts() == [] and round.warnings == Warnings {}
+    expect round.balance.unallocated == 0
+  }
+}
+
+test "a late claim needs only its rounded share to keep the percentage" {
+  var fund = paid_out_but_for_rounding()
+  fund.assess("C4", "Dai", "homes", 30)
+  fall = Fall { class: "homes", round: 1, percent: 33.327778, shortfall: 9.97 }
+  plan = fund.plan_either_way()
+  expect plan.percents() == [0.066666] and plan.amounts() == [("Dai", 0.01)]
+  expect plan.warnings.fallen == [fall]
+
+  fund.set_cap(100_009.97)
+  enough = fund.plan_either_way()
+  expect enough.percents() == [33.327778] and enough.amounts() == [("Dai", 9.99)]
+  expect enough.warnings == Warnings {}
+
+  fund.set_cap(100_009.96)
+  short = fund.plan_either_way()
+  expect short.percents() == [33.266666]
+  expect short.warnings.fallen == [Fall { ..fall, shortfall: 0.01 }]
+}
+
+test "while any class has an allowance, a percentage is costed with nothing rounded" {
+  var fund = two_class_fund(100)
+  for name in ["Ann", "Ben", "Chen"] { fund.assess(name, name, "homes", 100) }
+  expect fund.pay_either_way().percents() == [33.333333, 0]
+  fund.set_cap(99.99)
+  expect fund.plan_either_way().percents() == [33.333333, 0]
+
+  fund.set_allowance("contents", 0.01)
+  plan = fund.plan_either_way()
+  expect plan.percents() == [33.33, 0] and plan.expected() == [33.33, 0]
+  expect plan.warnings.fallen
+    == [Fall { class: "homes", round: 1, percent: 33.333333, shortfall: 0.01 }]
+}
+
+test "a class keeps its 100% though a later class falls" {
+  var fund = two_class_fund(150)
+  fund.assess("C1", "Ann", "homes", 100)
+  fund.assess("C2", "Ben", "contents", 100)
+  expect fund.pay_either_way(limit: 0).percents() == [100, 50]
+
+  // With its margin, this needs a cent and a half.
+  fund.estimate("C3", "Chen", "homes", 0.01)
+  fund.set_margin("homes", 50)
+  fund.set_cap(100.01)
+  plan = fund.plan_either_way()
+  expect plan.percents() == [100, 0] and plan.reserves() == [0.01, 0, 0]
+  expect plan.warnings.fallen == [Fall { class: "contents", round: 1, percent: 50, shortfall: 50 }]
+}
+
+test "a margin can lower a payout while the expected percentage is kept" {
+  var fund = homes_fund(100)
+  fund.assess("C1", "Ann", "homes", 200)
+  fund.estimate("C2", "Ben", "homes", 100)
+  expect fund.pay_either_way().reserves() == [33.33, 0, 0.01]
+  fund.set_cap(99.99)
+  fund.set_margin("homes", 100)
+  plan = fund.plan_either_way()
+  expect plan.percents() == [16.665] and plan.expected() == [33.333333]
+  expect plan.warnings == Warnings {
+    fallen: [Fall { class: "homes", round: 1, percent: 33.333333, shortfall: 33.33 }],
+  }
+}
+
 fn saved_example() -> Text {
   var fund = homes_fund(100, allowance: 50)
   fund.assess("c1", "ann", "homes", 150)
