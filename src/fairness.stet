@@ -5,7 +5,7 @@ import ./amounts { Money, Name, whole }
 import ./fund { Fund, advanced_to, paid_in, paid_to }
 import ./households { Household, Loss, rate }
 import ./reserving { cost_rises }
-import ./rounds { Round, last_to_date, payment_to }
+import ./rounds { Round, last_to_date, payment_to, reserve_for }
 import ./warnings { amount_for, fallen_ranks, has_fallen, precedent }
 
 spec fn assessed_cents(loss: Loss) -> Int {
@@ -188,6 +188,23 @@ pub proof fn no_fall_is_missed(fund: Fund, limit: Money?, earlier: Round, rank: 
         prove round.warnings.fallen[at].percent.units >= precedent(earlier, rank)
       }
     }
+  }
+}
+
+// Once every allowance is 0, a class keeps any percentage that an earlier round set for it, if the
+// cap covers the money paid, the payments due and the reserves that a balance would show there.
+pub proof fn no_fall_is_needless(fund: Fund, limit: Money?, earlier: Round, rank: Size) {
+  require fund.rounds.has(earlier), rank < fund.classes.size, rank < earlier.percentages.size
+  require every class in fund.classes { class.allowance == 0 }
+
+  spec then = earlier.percentages[rank].percent
+  spec level = rank * whole + then.units
+  spec needed = fund.households.values().sum(
+    household => max(household.paid.units, household.share(level))
+      + reserve_for(household, fund.classes, level)
+  )
+  claim if fund.plan_round(limit) returns round {
+    if needed <= fund.cap.units { round.percentages[rank].percent >= then }
   }
 }
 

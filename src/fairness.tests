@@ -10,6 +10,7 @@ type Person = ann | bob | cy
 type Kind = homes | contents
 type Slot = first | second
 type Cents = Int where 0 <= it <= 5000
+type Spare = Int where 0 <= it <= 2
 
 type Step =
   | estimate(Person, Slot, Kind, Cents)
@@ -19,6 +20,7 @@ type Step =
   | margin(Kind, Margin)
   | advance(Person, Cents)
   | cap(Cents)
+  | give_back(keep: Spare)
   | round
   | limited_round(Cents)
 
@@ -39,6 +41,8 @@ data Audit {
   estimates: Map<Text, Int> = Map(),  // The last for each reference.
   payouts: List<Payout> = [],
   precedents: List<Precedent> = [],
+  set_rates: List<List<Int>> = [],  // Each percentage that a round set, with those ahead of it.
+  unallocated: Int = 0,             // By the last round.
   rounds: Int = 0,
 }
 
@@ -72,6 +76,11 @@ fn Audit.padded_allowances(self, rates: [Int]) -> Int {
 const padded_cent = 100 * hundred_percent
 
 fn Audit.can_afford(self, rates: [Int], extra: Int = 0) -> Bool {
+  if @allowances == [0, 0] and @set_rates.any(set => set == rates) {
+    return Person.all.sum(person => max(@had(person), @padded(person, rates) / padded_cent))
+      <= @cap + extra
+  }
+
   known = Person.all.sum(person => max(@had(person) * padded_cent, @padded(person, rates)))
   known + @padded_allowances(rates) <= (@cap + extra) * padded_cent
 }
@@ -79,6 +88,7 @@ fn Audit.can_afford(self, rates: [Int], extra: Int = 0) -> Bool {
 fn Audit.check_highest(self, rates: [Int]) {
   expect rates[0] == hundred_percent or rates[1] == 0
   expect @can_afford(rates)
+  expect not @set_rates.any(set => set[..] > rates and @can_afford(set))
   if rates[0] < hundred_percent {
     expect not @can_afford([rates[0] + 1, 0])
   } else if rates[1] < hundred_percent {
@@ -173,6 +183,9 @@ fn Audit.check_round(edit self, round: Round, limit: Cents? = none) {
     }
   }
 
+  @set_rates.push([rates[0], 0])
+  @set_rates.push(rates)
+
   paid_before = @total()
   dues = Person.all.map(
     person => max(@entitled(person, rates, false) / hundred_percent - @had(person), 0)
@@ -199,7 +212,8 @@ fn Audit.check_round(edit self, round: Round, limit: Cents? = none) {
   expect round.balance.waiting.units == waiting
   expect round.balance.reserved_for_open.units == reserved
   expect round.balance.reserved_for_unreported.units == unreported
-  expect round.balance.unallocated.units == @cap - @total() - waiting - reserved - unreported
+  @unallocated = @cap - @total() - waiting - reserved - unreported
+  expect round.balance.unallocated.units == @unallocated
 }
 
 fn record(edit fund: Fund, damage: Damage) {
@@ -283,6 +297,10 @@ fn audited(cap: Cents, steps: [Step]) -> Fund {
         fund.set_cap(Money.units(cents))
         audit.cap = cents
       }
+      :give_back(keep) => {
+        audit.cap = max(audit.cap - audit.unallocated + keep, audit.total())
+        fund.set_cap(Money.units(audit.cap))
+      }
       :round => audit.check_round(fund.pay_round(fund.rounds.size + 1))
       :limited_round(limit) =>
         audit.check_round(fund.pay_round(fund.rounds.size + 1, Money.units(limit)), limit)
@@ -331,6 +349,19 @@ test "a history of rounds that are short of cash passes an audit" (
     :limited_round(limit),
   ]))
   expect Fund.from_json(fund.to_json()) == fund
+}
+
+// A random cap is seldom within rounding of what a percentage needs, so these are cut down to that.
+test "a history in which unallocated money is given back passes an audit" (
+  cap: Cents,
+  claims: List<(Person, Slot, Kind, Cents)>,
+  changes: List<(Spare, Step)>,
+) {
+  assessments = claims.map(((person, slot, kind, cents)) => Step.assess(person, slot, kind, cents))
+  _ = audited(
+    cap,
+    assessments + changes.flat_map(((keep, other)) => [Step.round, :give_back(keep), other]),
+  )
 }
 
 test "a fund loads as it was saved" (cap: Cents, steps: List<Step>) {
