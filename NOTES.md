@@ -10,7 +10,8 @@ None.
 4. No round moves anybody to a higher percentage while my assessed claim of the same class is
    behind, however late I claimed.
 5. A round leaves enough to pay its percentages even if every open estimate and allowance is too low
-   by its whole margin, and it sets the highest percentages that do.
+   by its whole margin, and it sets the highest percentages that do. Their cost is counted with
+   nothing rounded, except as rule 16 says.
 6. When earlier rounds have paid somebody more than the fund can now match, with every margin at 0,
    the administrator is told.
 7. My claim counts toward my share and nobody else's, and recording another claim never changes it.
@@ -25,6 +26,9 @@ None.
     exactly what I'd have had without it.
 15. No claim or advance counts twice because its reference was newly entered in a way that looks the
     same.
+16. Once every allowance is 0, a class doesn't fall below a percentage that an earlier round set for
+    it, if the cap covers the money paid, the payments due and the reserves at that percentage,
+    rounded as the balance rounds them.
 
 ## Other rules
 - Classes are an order of priority: a class gets nothing until those ahead of it are covered in
@@ -52,7 +56,10 @@ None.
   that it had, and each cent of it is blamed on the round or the advance that paid it.
 - A fallen percentage is a payout that's below the highest that an earlier round set while the class
   had assessed damage, and names the first round that set it. Its shortfall includes the margins,
-  and is rounded up to the cent. Warnings repeat in each round for as long as they're true.
+  and while there's an allowance it's rounded up to the cent. Warnings repeat in each round for as
+  long as they're true.
+- Rule 16 keeps any percentage that a round set, even while the class had no assessed damage. An
+  expected percentage is kept at those same payouts, and not at what an earlier round only expected.
 - A round sets its percentages even if its limit lets it pay nothing, so a later one can fall from
   them.
 - Overruns are the first warnings, in order of priority, and each is given in full, however large it

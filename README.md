@@ -88,6 +88,15 @@ so set a margin if they may be low. The command moves no money: send the payment
 It exits with 0 even if there are warnings, 1 for a refusal or a failure, and 2 for a bad command
 line.
 
+### Rounding
+
+Shares are rounded down to the cent, so a round usually leaves a little unallocated. A new
+percentage has to fit the cap with nothing rounded. But once every allowance is 0, a class keeps a
+percentage that an earlier round set, so long as the cap covers the money paid, the payments due and
+the reserves as the balance rounds them. So you can close a fund at what it has paid, or pay a small
+late claim from what's unallocated, with no fall. What a fall "now needs" is then counted that way,
+and so are the expected percentages, without margins.
+
 ### Safety margins
 
 A round counts each open estimate and allowance as larger by its class's margin, and pays the
@@ -269,16 +278,20 @@ Rounds
   count together.
 - A round pays nothing toward a class until all assessed damage in those ahead of it is covered.
 - A round sets the highest percentages that the cap can cover, counting the money already paid and
-  every estimate and allowance with its margin. The cap still covers them once the round is paid.
+  every estimate and allowance with its margin, as [Rounding](#rounding) says. The cap still covers
+  them once the round is paid.
+- Once every allowance is 0, no class is below a percentage that an earlier round set for it, if the
+  lines of a balance at that percentage would fit the cap.
 - A round's counts of assessed claims, totals to date and reserves are right, and its balance adds
   up to the cap.
 - `pay` prints a round only after its save has succeeded.
 
 Margins
 - If open estimates and allowances turn out too low by up to their whole margin, and nothing else
-  changes, the cap still covers the last round's percentages on them. An allowance that turns into
-  new claims is only tested. **The next round may still set less, and warn of a fall,** since an
-  estimate or allowance that you revise upward gets its whole margin again.
+  changes, the cap still covers the last round's percentages on them. If that round kept an earlier
+  percentage, this counts on each share being rounded down. An allowance that turns into new claims
+  is only tested. **The next round may still set less, and warn of a fall,** since an estimate or
+  allowance that you revise upward gets its whole margin again.
 - Once no claim is open and no allowance is left, the next round pays the same whatever the margins
   are. What earlier rounds paid may still have depended on them.
 - The margins never change whether the next round reports a household as above its share, or by how
@@ -345,6 +358,7 @@ Warnings
 
 Generated histories are audited against a plain model, which checks the claims after every step and
 each round's payments, balance and warnings. test/large.sh pays 100,000 households, and finds a
-lookalike among 200,000. test/margin.sh takes 20,000 through estimates that are 30% low, and
-test/limit.sh pays 20,000 in instalments. With a million households and two million claims, a round
-took about 7 seconds and 1.8 GB, and a limit added up to a second.
+lookalike among 200,000. test/margin.sh takes 20,000 through estimates that are 30% low,
+test/limit.sh pays 20,000 in instalments, and test/late.sh adds a late claim once 20,000 are paid.
+With a million households and two million claims, a round took about 7 seconds and 1.8 GB, and a
+limit added up to a second.

@@ -3,6 +3,7 @@
 import ./amounts { Money, Name }
 import ./fund { Fund, paid_to, share_of }
 import ./households { Household }
+import ./levels { has_set, may_keep, needed, rounded_cost }
 import ./reserving { Class, total_cost, total_due }
 import ./rounds { payment_to, total_of }
 
@@ -58,8 +59,8 @@ pub proof fn a_limit_changes_only_payments(fund: Fund, limit: Money, name: Name)
   }
 }
 
-// The funds have the same households, under any names and in any order. Whichever has the same
-// claims and has had the same money is paid the same.
+// The funds have the same households, under any names and in any order, and their rounds set the
+// same percentages. Whichever has the same claims and has had the same money is paid the same.
 pub proof fn names_and_order_decide_nothing(
   fund: Fund,
   other: Fund,
@@ -69,6 +70,11 @@ pub proof fn names_and_order_decide_nothing(
 ) {
   require fund.cap == other.cap, identical(fund.classes, other.classes)
   require is_permutation(fund.households.values(), other.households.values())
+  require fund.rounds.size == other.rounds.size
+  require every at, round in fund.rounds {
+    identical(round.percentages, other.rounds[at].percentages)
+  }
+
   require fund.households.has(name), other.households.has(other_name)
   require identical(fund.households[name], other.households[other_name])
   claim if fund.plan_round(limit) returns round and other.plan_round(limit) returns other_round {
@@ -76,11 +82,16 @@ pub proof fn names_and_order_decide_nothing(
   }
 
   prove every level: Int {
-    total_cost(fund.households, fund.classes, level)
-        == total_cost(other.households, other.classes, level)
+    needed(fund.households, fund.classes, fund.rounds, level)
+        == needed(other.households, other.classes, other.rounds, level)
       and total_due(fund.households, level) == total_due(other.households, level)
   } by {
     totals_ignore_order(fund.households, other.households, fund.classes, level)
+    prove every at, round in fund.rounds {
+      has_set(round, level) == has_set(other.rounds[at], level)
+    }
+
+    prove may_keep(fund.classes, fund.rounds, level) == may_keep(other.classes, other.rounds, level)
   }
 
   if fund.level() returns level and other.level() returns other_level {
@@ -100,5 +111,6 @@ proof fn totals_ignore_order(
 ) {
   require is_permutation(one.values(), other.values())
   claim total_cost(one, classes, level) == total_cost(other, classes, level)
+  claim rounded_cost(one, classes, level) == rounded_cost(other, classes, level)
   claim total_due(one, level) == total_due(other, level)
 }

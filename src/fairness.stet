@@ -1,10 +1,11 @@
 // What a round can never do to a household or to the administrator, stated without the way that it
 // works out its percentages. They hold whatever the round's limit is.
 
-import ./amounts { Money, Name, whole }
+import ./amounts { Money, Name, grains_in_cent, whole }
 import ./fund { Fund, advanced_to, paid_in, paid_to }
 import ./households { Household, Loss, rate }
-import ./reserving { cost_rises }
+import ./levels { has_set, may_keep, rounded_cost, rounded_cost_rises, rounding_only_saves }
+import ./reserving { cost_rises, final_cost }
 import ./rounds { Round, last_to_date, payment_to, reserve_for }
 import ./warnings { amount_for, fallen_ranks, has_fallen, precedent }
 
@@ -206,6 +207,17 @@ pub proof fn no_fall_is_needless(fund: Fund, limit: Money?, earlier: Round, rank
   claim if fund.plan_round(limit) returns round {
     if needed <= fund.cap.units { round.percentages[rank].percent >= then }
   }
+
+  prove every household in fund.households.values() {
+    max(household.paid.units, household.share(level)) + reserve_for(household, fund.classes, level)
+      == final_cost(household, fund.classes, level) / grains_in_cent
+  }
+
+  prove needed == rounded_cost(fund.households, fund.classes, level)
+  if then > 0 {
+    prove has_set(earlier, level)
+    prove may_keep(fund.classes, fund.rounds, level)
+  }
 }
 
 // Raising the cap by a warning's shortfall brings its percentage back, and nothing less does.
@@ -218,7 +230,8 @@ pub proof fn the_shortfall_restores(
   rank: Size,
 ) {
   require identical(topped_up.households, fund.households),
-    identical(topped_up.classes, fund.classes)
+    identical(topped_up.classes, fund.classes),
+    identical(topped_up.rounds, fund.rounds)
   require rank < fund.classes.size
   claim if fund.plan_round(limit) returns round and topped_up.plan_round(next_limit) returns next {
     if round.warnings.fallen.get(at) is some(fall) and fall.class == fund.classes[rank].name {
@@ -233,7 +246,12 @@ pub proof fn the_shortfall_restores(
     if round.warnings.fallen.get(at) is some(fall) and fall.class == fund.classes[rank].name {
       prove fallen_ranks(fund.rounds, fund.classes.size, level)[at] == rank
       restored = rank * whole + fall.percent.units
-      if restored <= raised { cost_rises(fund.households, fund.classes, restored, raised) }
+      prove has_set(fund.rounds[fall.round - 1], restored)
+      if restored <= raised {
+        cost_rises(fund.households, fund.classes, restored, raised)
+        rounded_cost_rises(fund.households, fund.classes, restored, raised)
+        rounding_only_saves(fund.households, fund.classes, raised)
+      }
     }
   }
 }

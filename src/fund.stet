@@ -5,6 +5,10 @@ part saving
 import json { Json }
 import ./amounts { Margin, Money, Name, grains_in_cent, whole }
 import ./households { Household, Level, Loss, Status, rate }
+import ./levels {
+  choose_levels, costs_the_same, is_expected_level, is_safe_level, needed, paying_keeps_the_level,
+  rounded_cost, rounding_only_saves,
+}
 import ./lookalikes { lookalike_key }
 import ./overruns { lists_overruns }
 import ./refusals { Refusal }
@@ -355,25 +359,16 @@ fn Fund.record_advance(edit self, reference: Name, household: Name, amount: Mone
 
 // The level that the next round would set.
 pub fn Fund.level(self) -> Level {
-  // The fund can bring everybody up to this level, and to no higher one.
-  claim result <= @classes.size * whole
-  claim total_cost(@households, @classes, result) <= @cap.units * grains_in_cent
-  claim every higher in result + 1..=@classes.size * whole {
-    total_cost(@households, @classes, higher) > @cap.units * grains_in_cent
-  }
+  claim is_safe_level(result, @cap, @households, @classes, @rounds)
 
-  find_levels(@cap, @households, @classes).safe
+  choose_levels(@cap, @households, @classes, @rounds).safe
 }
 
 // The level that the next round would set if every margin were 0.
 pub fn Fund.expected_level(self) -> Level {
-  claim result <= @classes.size * whole
-  claim expected_cost(@households, @classes, result) <= @cap.units * whole
-  claim every higher in result + 1..=@classes.size * whole {
-    expected_cost(@households, @classes, higher) > @cap.units * whole
-  }
+  claim is_expected_level(result, @cap, @households, @classes, @rounds)
 
-  find_levels(@cap, @households, @classes).expected
+  choose_levels(@cap, @households, @classes, @rounds).expected
 }
 
 // The level that the next round would bring households up to, with this limit.
@@ -431,7 +426,7 @@ pub fn Fund.plan_round(self, limit: Money? = none) -> Round {
   claim lists_falls(result.warnings.fallen, @cap, @households, @classes, @rounds, level)
   claim lists_overruns(result.warnings.overruns, @households, @classes)
 
-  Levels { safe, expected } = find_levels(@cap, @households, @classes)
+  Levels { safe, expected } = choose_levels(@cap, @households, @classes, @rounds)
   payable = level_within(limit, @households, safe)
   payments = rounds.payments_at(@households, payable)
   balance = rounds.balance_at(@cap, @households, @classes, safe, payments)
@@ -441,6 +436,7 @@ pub fn Fund.plan_round(self, limit: Money? = none) -> Round {
 
   // Even in full, they're only a part of the level's cost, which the cap covers.
   proof payments_fit(@households, @classes, safe)
+  proof rounding_only_saves(@households, @classes, safe)
   prove every higher: Level {
     if higher >= safe { is_within_shares(payments, @households, higher) }
   } by {
@@ -475,7 +471,7 @@ pub fn Fund.pay_round(edit self, number: Int, limit: Money? = none) -> Round fai
   // What's left still covers the same percentages of every estimate and allowance, with their
   // margins.
   claim if succeeds {
-    total_cost(@households, @classes, (old self).level()) <= @cap.units * grains_in_cent
+    needed(@households, @classes, old @rounds, (old self).level()) <= @cap.units * grains_in_cent
   }
 
   // Paying changes neither the level nor anybody's share, so the next round can make up what's cut.
@@ -485,6 +481,15 @@ pub fn Fund.pay_round(edit self, number: Int, limit: Money? = none) -> Round fai
   if number != @rounds.size + 1 { fail :wrong_round(@rounds.size + 1) }
   round = @plan_round(limit)
   @record_round(round)
+  proof paying_keeps_the_level(
+    (old self).level(),
+    @cap,
+    old @households,
+    @households,
+    @classes,
+    old @rounds,
+    round,
+  )
   round
 }
 
@@ -507,7 +512,7 @@ fn Fund.record_round(edit self, round: Round) {
   claim has_same_shares(@households, old @households)
   claim every level: Level {
     if is_within_shares(round.payments, old @households, level) {
-      known_cost(@households, @classes, level) == known_cost(old @households, @classes, level)
+      costs_the_same(@households, old @households, @classes, level)
     }
   }
 
@@ -538,7 +543,7 @@ fn credit(edit households: Map<Name, Household>, payments: Map<Name, Payment>) -
 
   claim every classes: List<Class>, level: Level {
     if is_within_shares(payments, old households, level) {
-      known_cost(households, classes, level) == known_cost(old households, classes, level)
+      costs_the_same(households, old households, classes, level)
     }
   }
 
@@ -567,7 +572,7 @@ fn credit(edit households: Map<Name, Household>, payments: Map<Name, Payment>) -
 
     invariant every classes: List<Class>, level: Level {
       if is_within_shares(payments, old households, level) {
-        known_cost(households, classes, level) == known_cost(old households, classes, level)
+        costs_the_same(households, old households, classes, level)
       }
     }
 
@@ -593,14 +598,13 @@ spec fn is_within_shares(
 }
 
 proof fn payments_fit(households: Map<Name, Household>, classes: [Class], level: Int) {
-  claim (
-    households.values().sum(household => household.paid.units)
+  claim households.values().sum(household => household.paid.units)
       + households.values().sum(household => max(household.share(level) - household.paid.units, 0))
-  ) * grains_in_cent <= total_cost(households, classes, level)
+    <= rounded_cost(households, classes, level)
 
   prove every household in households.values() {
-    max(household.paid.units, household.share(level)) * grains_in_cent
-      <= final_cost(household, classes, level)
+    max(household.paid.units, household.share(level))
+      <= final_cost(household, classes, level) / grains_in_cent
   }
 }
 

@@ -363,16 +363,18 @@ test "a fall is measured from the highest percentage, and names the first round 
   expect round.warnings.fallen == [Fall { class: "homes", round: 2, percent: 60, shortfall: 108 }]
 }
 
-test "a shortfall is rounded up, so that adding it to the cap restores the percentage" {
-  var fund = homes_fund(100)
+test "a shortfall restores the percentage, and is rounded up while there's an allowance" {
+  (allowance, shortfall): (Money, Money) = each((0.01, 25.01), (0, 25))
+  var fund = two_class_fund(100)
+  fund.set_allowance("contents", allowance)
   fund.assess("c1", "ann", "homes", 400)
-  expect fund.pay().percents() == [25]
+  expect fund.pay().percents() == [25, 0]
   fund.assess("c2", "bob", "homes", 100.01)
-  expect fund.plan_round().warnings.fallen[0].shortfall == 25.01
+  expect fund.plan_round().warnings.fallen[0].shortfall == shortfall
 
-  fund.set_cap(125)
+  fund.set_cap(99.99 + shortfall)
   expect fund.plan_round().percents()[0] < 25
-  fund.set_cap(125.01)
+  fund.set_cap(100 + shortfall)
   expect fund.plan_round().percents()[0] >= 25
 }
 

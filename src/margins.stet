@@ -3,6 +3,10 @@
 import ./amounts { Money, Name, grains_in_cent, whole }
 import ./fund { Fund }
 import ./households { Household, Loss, rate }
+import ./levels {
+  has_no_allowance, may_keep, needed, needed_to_expect, rounded_bare_cost_is_expected, rounded_cost,
+  rounded_expected_cost,
+}
 import ./reserving {
   Class, bare_cost_is_expected, expected_cost, final_cost, margin_at, margin_worth, padded_worth,
   total_cost,
@@ -46,7 +50,7 @@ spec fn are_covered_allowances(classes: [Class], later: [Class]) -> Bool {
 
 // The fund is `before` once its next round is paid. In `later`, any of its open estimates and
 // allowances have turned out too low, by as much as their whole margin. It can still pay the
-// round's percentages on all of them.
+// round's percentages on all of them. Rounding is counted on only if they were set before.
 pub fn a_round_outlasts_low_estimates(before: Fund, limit: Money?, later: Fund) -> ProofOnly<Bool> {
   claim succeeds and result
 
@@ -62,7 +66,12 @@ pub fn a_round_outlasts_low_estimates(before: Fund, limit: Money?, later: Fund) 
           fund.classes,
         )
         and are_covered_allowances(fund.classes, later.classes) {
-      expected_cost(later.households, later.classes, level) <= later.cap.units * whole
+      if may_keep(before.classes, before.rounds, level) {
+        has_no_allowance(later.classes)
+          and rounded_expected_cost(later.households, level) <= later.cap.units
+      } else {
+        expected_cost(later.households, later.classes, level) <= later.cap.units * whole
+      }
     }
   )
 }
@@ -140,11 +149,14 @@ proof fn excess_is_at_expected_level(fund: Fund, limit: Money?, name: Name) {
 
 proof fn margins_only_add(households: Map<Name, Household>, classes: [Class], level: Int) {
   claim total_cost(households, classes, level) >= expected_cost(households, classes, level) * 100
+  claim rounded_cost(households, classes, level) >= rounded_expected_cost(households, level)
   claim if classes.all(class => class.margin == 0) {
     total_cost(households, classes, level) == expected_cost(households, classes, level) * 100
+      and rounded_cost(households, classes, level) == rounded_expected_cost(households, level)
   }
 
   if classes.all(class => class.margin == 0) {
+    rounded_bare_cost_is_expected(households, classes, level)
     bare_cost_is_expected(households, classes, classes, level)
   }
 }
@@ -155,8 +167,12 @@ proof fn expected_level_ignores_margins(fund: Fund, other: Fund) {
     level == other_level
   }
 
+  prove has_no_allowance(fund.classes) == has_no_allowance(other.classes)
   prove every level: Int {
-    expected_cost(fund.households, fund.classes, level)
+    needed_to_expect(fund.households, fund.classes, fund.rounds, level)
+      == needed_to_expect(other.households, other.classes, other.rounds, level)
+  } by {
+    prove expected_cost(fund.households, fund.classes, level)
       == expected_cost(other.households, other.classes, level)
   }
 }
@@ -168,12 +184,17 @@ proof fn settled_pays_what_it_expects(fund: Fund) {
   }
 
   prove every level: Int {
-    total_cost(fund.households, fund.classes, level)
-      == expected_cost(fund.households, fund.classes, level) * 100
+    needed(fund.households, fund.classes, fund.rounds, level)
+      == needed_to_expect(fund.households, fund.classes, fund.rounds, level) * 100
   } by {
     prove every household in fund.households.values() {
       margin_worth(household, fund.classes, level) == 0
     }
+
+    prove total_cost(fund.households, fund.classes, level)
+      == expected_cost(fund.households, fund.classes, level) * 100
+    prove rounded_cost(fund.households, fund.classes, level)
+      == rounded_expected_cost(fund.households, level)
   }
 }
 
@@ -181,7 +202,9 @@ proof fn covered_costs_no_more(fund: Fund, later: Fund, level: Int) {
   claim if are_covered_households(fund.households.values(), later.households.values(), fund.classes)
       and are_covered_allowances(fund.classes, later.classes) {
     expected_cost(later.households, later.classes, level) * 100
-      <= total_cost(fund.households, fund.classes, level)
+        <= total_cost(fund.households, fund.classes, level)
+      and rounded_expected_cost(later.households, level)
+        <= rounded_cost(fund.households, fund.classes, level)
   }
 
   if are_covered_households(fund.households.values(), later.households.values(), fund.classes)
@@ -212,6 +235,12 @@ proof fn households_cost_no_more(
       household.worth(level, :assessed) + household.worth(level, :open),
     )
   ) * 100 <= households.sum(household => final_cost(household, classes, level))
+  claim later.sum(
+    household => max(
+      household.paid.units,
+      (household.worth(level, :assessed) + household.worth(level, :open)) / whole,
+    )
+  ) <= households.sum(household => final_cost(household, classes, level) / grains_in_cent)
 
   if households.size > 0 {
     last = households.size - 1

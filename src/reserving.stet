@@ -8,6 +8,10 @@ import ./households { Household, Level, percent_at, rate }
 // A class of claims, with the allowance for its losses that nobody has reported yet.
 pub data Class { name: Name, allowance: Money, margin: Margin = 0 }
 
+pub fn without_margins(classes: [Class]) -> List<Class> {
+  classes.map(class => Class { ..class, margin: 0 })
+}
+
 pub spec fn margin_at(classes: [Class], rank: Int) -> Int {
   if classes.get(rank) is some(class) { class.margin } else { 0 }
 }
@@ -68,7 +72,7 @@ pub fn cost_in_grains(households: Map<Name, Household>, classes: [Class], level:
   known + unreported_in_grains(classes, level)
 }
 
-fn final_in_grains(household: Household, classes: [Class], level: Level) -> i128 {
+pub fn final_in_grains(household: Household, classes: [Class], level: Level) -> i128 {
   claim result == final_cost(household, classes, level)
 
   max(in_grains(household.paid), padded_in_grains(household, classes, level))
@@ -130,6 +134,7 @@ spec fn Search.is_sound(
       or total_cost(households, classes, @too_high) > cap.units * grains_in_cent)
 }
 
+// The highest levels that the cap covers with nothing rounded.
 pub fn find_levels(cap: Money, households: Map<Name, Household>, classes: [Class]) -> Levels {
   proved require households.values().sum(household => household.paid.units) <= cap.units
 
@@ -149,7 +154,7 @@ pub fn find_levels(cap: Money, households: Map<Name, Household>, classes: [Class
     expected_cost(households, classes, higher) > cap.units * whole
   }
 
-  bare = classes.map(class => Class { ..class, margin: 0 })
+  bare = without_margins(classes)
   proof level_zero_costs_what_was_paid(households, classes)
   var safe = Search { affordable: 0, too_high: classes.size * whole + 1 }, expected = copy safe
   while not (safe.is_done() and expected.is_done()) {

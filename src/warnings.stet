@@ -3,8 +3,9 @@
 
 import ./amounts { Amount, Money, Name, Percent, grains_in_cent, whole }
 import ./households { Household, Level, percent_at, rate }
+import ./levels { needed_again, needed_again_in_grains }
 import ./overruns { Overrun, has_distinct_names, lists_overruns, overruns_in }
-import ./reserving { Class, cost_in_grains, total_cost }
+import ./reserving { Class }
 import ./rounds { Round, is_numbered, paid_above }
 
 pub data Warnings {
@@ -119,7 +120,7 @@ fn falls_at(
 
     (round, percent) = highest_percent(earlier, rank) else continue
     if percent <= percent_at(level, rank) { continue }
-    cost = cost_in_grains(households, classes, rank * whole + percent.units)
+    cost = needed_again_in_grains(households, classes, rank * whole + percent.units)
     cents = Int.of((cost + grains_in_cent - 1) / grains_in_cent - cap.units)
     fallen.push(Fall {
       class: class.name,
@@ -192,7 +193,7 @@ pub spec fn is_fall_of(
     and is_shortfall(
       fall.shortfall,
       cap,
-      total_cost(households, classes, rank * whole + fall.percent.units),
+      needed_again(households, classes, rank * whole + fall.percent.units),
     )
 }
 

@@ -1,0 +1,308 @@
+// Chooses a round's levels. A new percentage has to fit the cap with nothing rounded. But shares
+// are rounded down, so one that a round has already set may be kept for a little less.
+
+import ./amounts { Money, Name, grains_in_cent, whole }
+import ./households { Household, Level, rate }
+import ./reserving {
+  Class, Levels, cost_in_grains, expected_cost, final_cost, final_in_grains, find_levels,
+  known_cost, margin_worth, total_cost, without_margins,
+}
+import ./rounds { Round }
+
+// The round set the percentage that this level gives the last class that it reaches.
+pub spec fn has_set(round: Round, level: Int) -> Bool {
+  rank = (level - 1) / whole
+  level > 0 and round.percentages.get(rank)?.percent.units == level - rank * whole
+}
+
+// Until then, rounding can't be counted on, since an allowance may turn into any number of claims.
+pub fn has_no_allowance(classes: [Class]) -> Bool {
+  claim result == every class in classes { class.allowance == 0 }
+
+  classes.all(class => class.allowance == 0)
+}
+
+pub spec fn may_keep(classes: [Class], earlier: [Round], level: Int) -> Bool {
+  has_no_allowance(classes) and any round in earlier { has_set(round, level) }
+}
+
+// The money paid, the payments due and the reserves for open claims, in cents, rounded as a balance
+// rounds them.
+pub spec fn rounded_cost(households: Map<Name, Household>, classes: [Class], level: Int) -> Int {
+  households.values().sum(household => final_cost(household, classes, level) / grains_in_cent)
+}
+
+// The same without the margins.
+pub spec fn rounded_expected_cost(households: Map<Name, Household>, level: Int) -> Int {
+  households.values().sum(
+    household => max(
+      household.paid.units,
+      (household.worth(level, :assessed) + household.worth(level, :open)) / whole,
+    )
+  )
+}
+
+// What the cap has to be, in grains, for a round to set this level.
+pub spec fn needed(
+  households: Map<Name, Household>,
+  classes: [Class],
+  earlier: [Round],
+  level: Int,
+) -> Int {
+  if may_keep(classes, earlier, level) {
+    rounded_cost(households, classes, level) * grains_in_cent
+  } else {
+    total_cost(households, classes, level)
+  }
+}
+
+// What it has to be, in parts, for a round to expect this level.
+pub spec fn needed_to_expect(
+  households: Map<Name, Household>,
+  classes: [Class],
+  earlier: [Round],
+  level: Int,
+) -> Int {
+  if may_keep(classes, earlier, level) {
+    rounded_expected_cost(households, level) * whole
+  } else {
+    expected_cost(households, classes, level)
+  }
+}
+
+// The cap covers this level, and no higher one.
+pub spec fn is_safe_level(
+  level: Int,
+  cap: Money,
+  households: Map<Name, Household>,
+  classes: [Class],
+  earlier: [Round],
+) -> Bool {
+  level <= classes.size * whole
+    and needed(households, classes, earlier, level) <= cap.units * grains_in_cent
+    and every higher in level + 1..=classes.size * whole {
+      needed(households, classes, earlier, higher) > cap.units * grains_in_cent
+    }
+}
+
+// The same without the margins.
+pub spec fn is_expected_level(
+  level: Int,
+  cap: Money,
+  households: Map<Name, Household>,
+  classes: [Class],
+  earlier: [Round],
+) -> Bool {
+  level <= classes.size * whole
+    and needed_to_expect(households, classes, earlier, level) <= cap.units * whole
+    and every higher in level + 1..=classes.size * whole {
+      needed_to_expect(households, classes, earlier, higher) > cap.units * whole
+    }
+}
+
+pub fn choose_levels(
+  cap: Money,
+  households: Map<Name, Household>,
+  classes: [Class],
+  earlier: [Round],
+) -> Levels {
+  proved require households.values().sum(household => household.paid.units) <= cap.units
+
+  claim is_safe_level(result.safe, cap, households, classes, earlier)
+  claim is_expected_level(result.expected, cap, households, classes, earlier)
+
+  found = find_levels(cap, households, classes)
+  keepable = keepable_levels(classes, earlier)
+  bare = without_margins(classes)
+  safe = highest_kept(found.safe, keepable, cap, households, classes)
+  expected = highest_kept(found.expected, keepable, cap, households, bare)
+
+  proof rounding_only_saves(households, classes, safe)
+  proof expected_rounding_only_saves(households, classes, expected)
+  prove every level: Int {
+    rounded_cost(households, bare, level) == rounded_expected_cost(households, level)
+  } by {
+    rounded_bare_cost_is_expected(households, bare, level)
+  }
+
+  Levels { safe, expected }
+}
+
+// What the cap has to be, in grains, to get back to a level that a round has set.
+pub spec fn needed_again(households: Map<Name, Household>, classes: [Class], level: Int) -> Int {
+  if has_no_allowance(classes) {
+    rounded_cost(households, classes, level) * grains_in_cent
+  } else {
+    total_cost(households, classes, level)
+  }
+}
+
+pub fn needed_again_in_grains(
+  households: Map<Name, Household>,
+  classes: [Class],
+  level: Level,
+) -> i128 {
+  claim result == needed_again(households, classes, level)
+
+  if has_no_allowance(classes) {
+    rounded_in_cents(households, classes, level) * grains_in_cent
+  } else {
+    cost_in_grains(households, classes, level)
+  }
+}
+
+// From the lowest to the highest.
+fn keepable_levels(classes: [Class], earlier: [Round]) -> List<Level> {
+  claim result.is_sorted()
+  claim every level: Level {
+    result.has(level) == (level <= classes.size * whole and may_keep(classes, earlier, level))
+  }
+
+  var levels = List<Level>()
+  if not has_no_allowance(classes) { return levels }
+  for at, round in earlier {
+    invariant every level: Level {
+      levels.has(level)
+        == (level <= classes.size * whole and may_keep(classes, earlier[..at], level))
+    }
+
+    for rank in 0..classes.size {
+      invariant every level: Level {
+        levels.has(level)
+          == ((level <= classes.size * whole and may_keep(classes, earlier[..at], level))
+            or (level <= rank * whole and has_set(round, level)))
+      }
+
+      steps = round.percentages[rank].percent.units
+      if steps > 0 { levels.push(rank * whole + steps) }
+    }
+  }
+
+  levels.sorted()
+}
+
+// The highest of these levels that the cap covers once it's rounded, if that's above `found`.
+fn highest_kept(
+  found: Level,
+  keepable: [Level],
+  cap: Money,
+  households: Map<Name, Household>,
+  classes: [Class],
+) -> Level {
+  proved require keepable.is_sorted()
+  claim result == found
+    or (result > found
+      and keepable.has(result)
+      and rounded_cost(households, classes, result) <= cap.units)
+  claim every level in keepable {
+    level <= result or rounded_cost(households, classes, level) > cap.units
+  }
+
+  var kept = found
+  for level in keepable {
+    if level <= kept { continue }
+    if rounded_in_cents(households, classes, level) > cap.units {
+      prove every higher in keepable {
+        higher < level or rounded_cost(households, classes, higher) > cap.units
+      } by {
+        if higher >= level { rounded_cost_rises(households, classes, level, higher) }
+      }
+
+      break
+    }
+
+    kept = level
+  }
+
+  kept
+}
+
+fn rounded_in_cents(households: Map<Name, Household>, classes: [Class], level: Level) -> i128 {
+  claim result == rounded_cost(households, classes, level)
+
+  var total: i128 = 0
+  for _, household in households {
+    total += final_in_grains(household, classes, level) / grains_in_cent
+  }
+
+  total
+}
+
+pub spec fn costs_the_same(
+  now: Map<Name, Household>,
+  before: Map<Name, Household>,
+  classes: [Class],
+  level: Int,
+) -> Bool {
+  known_cost(now, classes, level) == known_cost(before, classes, level)
+    and rounded_cost(now, classes, level) == rounded_cost(before, classes, level)
+}
+
+// A round sets no level above its own, and its payments add nothing to the cost of one that high.
+pub proof fn paying_keeps_the_level(
+  level: Level,
+  cap: Money,
+  before: Map<Name, Household>,
+  after: Map<Name, Household>,
+  classes: [Class],
+  earlier: [Round],
+  round: Round,
+) {
+  require is_safe_level(level, cap, before, classes, earlier)
+  require every rank, shown in round.percentages { shown.percent.units == rate(level, rank) }
+  require every higher: Level {
+    if higher >= level { costs_the_same(after, before, classes, higher) }
+  }
+
+  claim every next: Level {
+    if is_safe_level(next, cap, after, classes, earlier + [round]) { next == level }
+  } by {
+    rounding_only_saves(before, classes, level)
+    prove costs_the_same(after, before, classes, level)
+    prove needed(after, classes, earlier + [round], level) <= cap.units * grains_in_cent
+    if next > level {
+      prove not has_set(round, next)
+      prove may_keep(classes, earlier + [round], next) == may_keep(classes, earlier, next)
+      prove costs_the_same(after, before, classes, next)
+    }
+  }
+}
+
+pub proof fn rounding_only_saves(households: Map<Name, Household>, classes: [Class], level: Int) {
+  claim rounded_cost(households, classes, level) * grains_in_cent
+    <= total_cost(households, classes, level)
+}
+
+pub proof fn expected_rounding_only_saves(
+  households: Map<Name, Household>,
+  classes: [Class],
+  level: Int,
+) {
+  claim rounded_expected_cost(households, level) * whole
+    <= expected_cost(households, classes, level)
+}
+
+pub proof fn rounded_bare_cost_is_expected(
+  households: Map<Name, Household>,
+  bare: [Class],
+  level: Int,
+) {
+  require every class in bare { class.margin == 0 }
+  claim rounded_cost(households, bare, level) == rounded_expected_cost(households, level)
+
+  prove every household in households.values() { margin_worth(household, bare, level) == 0 }
+}
+
+pub proof fn rounded_cost_rises(
+  households: Map<Name, Household>,
+  classes: [Class],
+  low: Int,
+  high: Int,
+) {
+  require low <= high
+  claim rounded_cost(households, classes, low) <= rounded_cost(households, classes, high)
+
+  prove every household in households.values() {
+    final_cost(household, classes, low) <= final_cost(household, classes, high)
+  }
+}
