@@ -771,6 +771,44 @@ test "a margin can lower a payout while the expected percentage is kept" {
   }
 }
 
+test "a late claim on an empty fund puts others above their shares only by what it lacks" {
+  var fund = homes_fund(1000)
+  fund.assess("C1", "Ann", "homes", 1000)
+  fund.assess("C2", "Ben", "homes", 1000)
+  _ = fund.pay_either_way()
+  fund.assess("C3", "Chen", "homes", 10)
+  plan = fund.plan_either_way()
+  expect plan.percents() == [0] and plan.amounts() == []
+  expect plan.warnings == Warnings {
+    fallen: [Fall { class: "homes", round: 1, percent: 50, shortfall: 5 }],
+    overpaid: Map.of_pairs([("Ann", 2.49), ("Ben", 2.49)]),
+  }
+}
+
+test "an even split can leave a small household with exactly its share" {
+  var fund = paid_out_but_for_rounding()
+  fund.assess("C4", "Dai", "homes", 30)
+  expect fund.plan_either_way().warnings == Warnings {
+    fallen: [Fall { class: "homes", round: 1, percent: 33.327778, shortfall: 9.97 }],
+    overpaid: Map.of_pairs([("Ann", 6.66), ("Ben", 3.33)]),
+  }
+}
+
+test "a round isn't blamed when an advance spends what it reserved" {
+  var fund = homes_fund(1000)
+  fund.assess("C1", "Ann", "homes", 1000)
+  fund.estimate("C2", "Ben", "homes", 1000)
+  expect fund.pay_either_way().amounts() == [("Ann", 500)]
+  fund.advance("A1", "Ann", 500)
+  fund.assess("C2", "Ben", "homes", 1000)
+  plan = fund.plan_either_way()
+  expect plan.percents() == [0]
+  expect plan.warnings == Warnings {
+    fallen: [Fall { class: "homes", round: 1, percent: 50, shortfall: 500 }],
+    over_advanced: Map.of_pairs([("Ann", 500)]),
+  }
+}
+
 fn saved_example() -> Text {
   var fund = homes_fund(100, allowance: 50)
   fund.assess("c1", "ann", "homes", 150)

@@ -30,3 +30,8 @@ plan_with_late_claim 1000
 grep -q '^homes  *10\.812% ' plan
 grep -q '^Late  *108\.12  *108\.12$' plan
 grep -qx 'Warning: round 1 set homes at 29.938625%, which now needs 191.26 more.' plan
+
+# An even split would have given most households a few cents less.
+awk '/^Warning: earlier rounds put / { gsub(/[,.]/, "", $6); count++; cents += $6 }
+  END { printf "%d %.0f\n", count, cents }' plan > excess
+test "$(cat excess)" = '16690 30067'
