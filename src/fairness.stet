@@ -142,6 +142,24 @@ pub proof fn no_claim_is_shared(fund: Fund, one: Name, other: Name, reference: N
   claim one == other
 }
 
+// Take any percentages that the cap would cover if nothing had been paid. A household is never
+// reported for money that they would have given it.
+pub proof fn an_even_share_is_never_blamed(fund: Fund, limit: Money?, name: Name, level: Int) {
+  require fund.households.has(name), level <= fund.classes.size * whole
+  require fund.households.values()
+        .sum(each => each.worth(level, :assessed) + each.worth(level, :open))
+      + range_list(0, fund.classes.size)
+        .sum(rank => fund.classes[rank].allowance.units * rate(level, rank))
+    <= fund.cap.units * whole
+
+  spec household = fund.households[name]
+  spec even_share = (household.worth(level, :assessed) + household.worth(level, :open)) / whole
+  claim if fund.plan_round(limit) returns round {
+    amount_for(round.warnings.overpaid, name) + amount_for(round.warnings.over_advanced, name)
+      <= max(household.paid.units - even_share, 0)
+  }
+}
+
 // The rounds are blamed only after all that was advanced since they last paid the household, and
 // always if the excess is more than that.
 pub proof fn the_latest_money_is_blamed_first(fund: Fund, limit: Money?, name: Name) {

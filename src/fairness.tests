@@ -96,6 +96,26 @@ fn Audit.check_highest(self, rates: [Int]) {
   }
 }
 
+// What each class in turn would get if nothing had been paid.
+fn Audit.even_rates(self) -> List<Int> {
+  var rates = List<Int>(), left = @cap
+  for rank, kind in Kind.all {
+    damage = @allowances[rank] + @damages.filter(each => each.kind == kind).sum(each => each.cents)
+    rates.push(
+      if damage <= left {
+        hundred_percent
+      } else if left <= 0 {
+        0
+      } else {
+        left * hundred_percent / damage
+      }
+    )
+    left -= damage
+  }
+
+  rates
+}
+
 // The latest money is the first to be blamed.
 fn Audit.check_excess(self, warnings: Warnings, person: Person, excess: Int) {
   var by_advances = 0, by_rounds = 0
@@ -202,8 +222,8 @@ fn Audit.check_round(edit self, round: Round, limit: Cents? = none) {
         .map(payment => (payment.amount.units, payment.to_date.units))
       == if cents > 0 { (cents, @had(person)) } else { none }
 
-    expected = @entitled(person, expected_rates, true) / hundred_percent
-    @check_excess(round.warnings, person, max(@had(person) - expected, 0))
+    fair = max(@entitled(person, @even_rates(), true), @entitled(person, expected_rates, true))
+    @check_excess(round.warnings, person, max(@had(person) - fair / hundred_percent, 0))
   }
 
   unreported = @padded_allowances(rates) / padded_cent
