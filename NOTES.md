@@ -12,8 +12,9 @@ None.
 5. A round leaves enough to pay its percentages even if every open estimate and allowance is too low
    by its whole margin, and it sets the highest percentages that do. Their cost is counted with
    nothing rounded, except as rule 16 says.
-6. When earlier rounds have paid somebody more than the fund can now match, with every margin at 0,
-   the administrator is told.
+6. I'm reported as above my share only for money that an even split wouldn't have given me, and the
+   administrator is told of all such money, unless rule 16 keeps an expected percentage that covers
+   it.
 7. My claim counts toward my share and nobody else's, and recording another claim never changes it.
 8. My advance never misses my share because my name was newly entered in a way that looks the same.
 9. A file's rows are all recorded, each with its whole amount, or none is.
@@ -51,9 +52,9 @@ None.
   takes the highest whose payments fit. So those who are furthest behind are paid first, as rule 4
   needs. Those percentages and the shares are rounded as usual, and what that leaves of the limit
   goes to nobody, since only a name or a place in the list could break a tie.
-- A household is reported as overpaid only when it's above the share that it would have at the
-  expected percentages, if its open claims were assessed as estimated. The excess is the last money
-  that it had, and each cent of it is blamed on the round or the advance that paid it.
+- The even split's percentages have six decimal places too, and a share of it is rounded down to the
+  cent. An excess is the last money that the household had, and each cent of it is blamed on the
+  round or the advance that paid it.
 - A fallen percentage is a payout that's below the highest that an earlier round set while the class
   had assessed damage, and names the first round that set it. Its shortfall includes the margins,
   and while there's an allowance it's rounded up to the cent. Warnings repeat in each round for as

@@ -53,8 +53,13 @@ Reserved for unreported losses    0.00
 Unallocated                       0.00
 
 Warning: round 1 set homes at 40%, which now needs 600.00 more.
-Warning: earlier rounds put Aroha 200.00 above its share.
+Warning: earlier rounds put Aroha 150.00 above its share.
 ```
+
+An excess is measured against the **even split**: the highest percentages that the cap would cover
+if nothing had been paid, counting every claim and allowance with no margin. That's 25% here, or
+250.00 for Aroha. If [rounding](#rounding) keeps the expected percentages higher, they're used
+instead. A paid round keeps the warnings that it was paid with.
 
 `record` takes a CSV file, or `-` for standard input, and records all of its rows or none. The
 header has the five columns above, in any order, and may name no others. A column with no name is
@@ -130,8 +135,8 @@ Unallocated                       0.00
 
 Everybody can still have 30% if Ben's claim and the unreported losses come to 1500 each. What turns
 out not to be needed is paid in later rounds. `Expected` is what the round would set if every margin
-were 0, and whether a household is above its share is judged by that. The two columns are printed
-if any class has a margin, and JSON always has `margin` and `expected`.
+were 0. The two columns are printed if any class has a margin, and JSON always has `margin` and
+`expected`. A margin never puts a household above its share.
 
 **A margin doesn't cover a claim that's reassessed upward,** since assessed claims get none.
 
@@ -312,9 +317,11 @@ Limits
   There, a round's percentages are those that it sets, even if its limit lets it pay nothing.
 
 Warnings
-- A round reports exactly what each household has had above its expected share. That's its share at
-  the expected percentages, with its open claims counted as estimated. So a high estimate can hide
-  an overpayment on another of its claims.
+- A round reports exactly what each household has had above its share of the even split, or of the
+  expected percentages if they're higher. Its open claims count as estimated, so a high estimate can
+  hide an overpayment on another of its claims.
+- No household is reported for money that it would have had at any percentages, to six decimal
+  places, that the cap could cover if nothing had been paid.
 - That excess is the last money that the household had, and is put down to the rounds or advances
   that paid it. Neither is blamed for more than it paid the household.
 - The warning that a class has been assessed above its estimates comes exactly when

@@ -6,7 +6,7 @@ import ./fund { Fund, advanced_to, paid_in, paid_to }
 import ./households { Household, Loss, rate }
 import ./levels { has_set, may_keep, rounded_cost, rounded_cost_rises, rounding_only_saves }
 import ./reserving { cost_rises, final_cost }
-import ./rounds { Round, last_to_date, payment_to, reserve_for }
+import ./rounds { Round, last_to_date, paid_above, payment_to, reserve_for }
 import ./warnings { amount_for, fallen_ranks, has_fallen, precedent }
 
 spec fn assessed_cents(loss: Loss) -> Int {
@@ -158,6 +158,12 @@ pub proof fn an_even_share_is_never_blamed(fund: Fund, limit: Money?, name: Name
     amount_for(round.warnings.overpaid, name) + amount_for(round.warnings.over_advanced, name)
       <= max(household.paid.units - even_share, 0)
   }
+
+  if fund.even_level() returns even and fund.expected_level() returns expected {
+    prove level <= even
+    prove household.worth(level, :assessed) <= household.worth(max(even, expected), :assessed)
+    prove household.worth(level, :open) <= household.worth(max(even, expected), :open)
+  }
 }
 
 // The rounds are blamed only after all that was advanced since they last paid the household, and
@@ -183,6 +189,10 @@ pub proof fn blame_is_within_what_was_paid(fund: Fund, limit: Money?, name: Name
   claim if fund.plan_round(limit) returns round {
     amount_for(round.warnings.overpaid, name) <= paid_in(fund.rounds, name)
       and amount_for(round.warnings.over_advanced, name) <= advanced_to(fund.advances, name)
+  }
+
+  prove every share: Int {
+    paid_above(fund.rounds, name, share) <= paid_in(fund.rounds, name)
   }
 }
 

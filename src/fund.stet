@@ -13,8 +13,8 @@ import ./lookalikes { lookalike_key }
 import ./overruns { lists_overruns }
 import ./refusals { Refusal }
 import ./reserving {
-  Class, Levels, due_rises, expected_cost, final_cost, find_levels, is_highest_within, known_cost,
-  level_within, total_cost,
+  Class, Levels, due_rises, final_cost, find_even_level, is_even_level, is_highest_within,
+  level_within,
 }
 import ./rounds {
   Payment, Round, assessed_in, is_balance_of, is_numbered, is_payment_to, last_to_date, paid_above,
@@ -371,6 +371,13 @@ pub fn Fund.expected_level(self) -> Level {
   choose_levels(@cap, @households, @classes, @rounds).expected
 }
 
+// The highest level that the cap would cover if nothing had been paid, and every margin were 0.
+pub fn Fund.even_level(self) -> Level {
+  claim is_even_level(result, @cap, @households, @classes)
+
+  find_even_level(@cap, @households, @classes)
+}
+
 // The level that the next round would bring households up to, with this limit.
 pub fn Fund.payable_level(self, limit: Money?) -> Level {
   claim is_highest_within(result, limit, @households, @level())
@@ -383,6 +390,7 @@ pub fn Fund.payable_level(self, limit: Money?) -> Level {
 pub fn Fund.plan_round(self, limit: Money? = none) -> Round {
   spec level = @level()
   spec expected_level = @expected_level()
+  spec even_level = @even_level()
   spec payable_level = @payable_level(limit)
 
   claim result.number == @rounds.size + 1
@@ -418,7 +426,7 @@ pub fn Fund.plan_round(self, limit: Money? = none) -> Round {
 
   // It warns of every excess, every percentage that has fallen and every margin that was too small.
   claim every name, household in @households {
-    is_warned_of(result.warnings, name, household, @rounds, expected_level)
+    is_warned_of(result.warnings, name, household, @rounds, max(even_level, expected_level))
   }
 
   claim are_real(result.warnings.overpaid, @households)
@@ -430,6 +438,9 @@ pub fn Fund.plan_round(self, limit: Money? = none) -> Round {
   payable = level_within(limit, @households, safe)
   payments = rounds.payments_at(@households, payable)
   balance = rounds.balance_at(@cap, @households, @classes, safe, payments)
+
+  // The expected level is the higher only where rounding has kept it.
+  fair = max(@even_level(), expected)
 
   // A limit only lowers the payments.
   proof due_rises(@households, payable, safe)
@@ -448,7 +459,7 @@ pub fn Fund.plan_round(self, limit: Money? = none) -> Round {
     percentages: rounds.percentages_at(@households, @classes, safe, expected),
     payments,
     balance,
-    warnings: warnings_at(@cap, @households, @classes, @rounds, safe, expected),
+    warnings: warnings_at(@cap, @households, @classes, @rounds, safe, fair),
   }
 }
 

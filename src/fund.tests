@@ -265,7 +265,7 @@ test "a round warns when an earlier one was too generous, until the fund catches
   fund.set_allowance("homes", 0)
   expected = Warnings {
     fallen: [Fall { class: "homes", round: 1, percent: 50, shortfall: 500 }],
-    overpaid: Map.of_pairs([("ann", 250)]),
+    overpaid: Map.of_pairs([("ann", 166.67)]),
   }
 
   expect fund.pay().warnings == expected
@@ -485,7 +485,7 @@ test "a margin doesn't justify an advance" {
   plan = fund.plan_either_way()
   expect plan.percents() == [24] and plan.expected() == [30]
   expect plan.amounts() == [("Ann", 240)] and plan.reserves() == [0, 360, 0]
-  expect plan.warnings == Warnings { over_advanced: Map.of_pairs([("Ben", 300)]) }
+  expect plan.warnings == Warnings { over_advanced: Map.of_pairs([("Ben", 200)]) }
 }
 
 test "a class's margin comes before later classes, and assessed claims get none" {

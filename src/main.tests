@@ -391,7 +391,7 @@ const second_round = """
   Unallocated                       0.00
 
   Warning: round 1 set homes at 40%, which now needs 600.00 more.
-  Warning: earlier rounds put Aroha 200.00 above its share.
+  Warning: earlier rounds put Aroha 142.50 above its share.
   Warning: advances put Dev 30.00 above its share.
   """
 
@@ -720,7 +720,7 @@ test "overruns come before other warnings, in order of priority" with scenarios 
       "Warning: homes has been assessed 10% above its estimates, and its margin is 0%.",
       "Warning: contents has been assessed 200% above its estimates, and its margin is 25%.",
       "Warning: round 1 set homes at 100%, which now needs 300.00 more.",
-      "Warning: earlier rounds put Ann 25.00 above its share.",
+      "Warning: earlier rounds put Ann 23.08 above its share.",
     ]
 
     expect_overruns("plan fund", `{"homes":10,"contents":200}`)

@@ -8,8 +8,8 @@ import ./levels {
   rounded_expected_cost,
 }
 import ./reserving {
-  Class, bare_cost_is_expected, expected_cost, final_cost, margin_at, margin_worth, padded_worth,
-  total_cost,
+  Class, bare_cost_is_expected, even_cost, expected_cost, final_cost, margin_at, margin_worth,
+  padded_worth, total_cost,
 }
 import ./rounds { payment_to }
 import ./warnings { amount_for, is_warned_of }
@@ -116,8 +116,9 @@ pub proof fn a_margin_blames_nobody(fund: Fund, other: Fund, limit: Money?, name
   }
 
   expected_level_ignores_margins(fund, other)
-  excess_is_at_expected_level(fund, limit, name)
-  excess_is_at_expected_level(other, limit, name)
+  even_level_ignores_margins(fund, other)
+  excess_is_at_fair_level(fund, limit, name)
+  excess_is_at_fair_level(other, limit, name)
 }
 
 // A margin never raises a payout, and where there are none, the payouts are what's expected.
@@ -136,10 +137,12 @@ pub proof fn a_margin_only_holds_back(fund: Fund, limit: Money?, rank: Size) {
   }
 }
 
-proof fn excess_is_at_expected_level(fund: Fund, limit: Money?, name: Name) {
-  claim if fund.plan_round(limit) returns round and fund.expected_level() returns level {
+proof fn excess_is_at_fair_level(fund: Fund, limit: Money?, name: Name) {
+  claim if fund.plan_round(limit) returns round
+      and fund.even_level() returns even
+      and fund.expected_level() returns expected {
     if fund.households.get(name) is some(household) {
-      is_warned_of(round.warnings, name, household, fund.rounds, level)
+      is_warned_of(round.warnings, name, household, fund.rounds, max(even, expected))
     } else {
       amount_for(round.warnings.overpaid, name) == 0
         and amount_for(round.warnings.over_advanced, name) == 0
@@ -174,6 +177,18 @@ proof fn expected_level_ignores_margins(fund: Fund, other: Fund) {
   } by {
     prove expected_cost(fund.households, fund.classes, level)
       == expected_cost(other.households, other.classes, level)
+  }
+}
+
+proof fn even_level_ignores_margins(fund: Fund, other: Fund) {
+  require differ_only_in_margins(fund, other)
+  claim if fund.even_level() returns level and other.even_level() returns other_level {
+    level == other_level
+  }
+
+  prove every level: Int {
+    even_cost(fund.households, fund.classes, level)
+      == even_cost(other.households, other.classes, level)
   }
 }
 

@@ -1,5 +1,5 @@
-// Finds where earlier payments were more than the fund can now match, or a margin looks too small.
-// Nothing is taken back, so these are only for the administrator to know.
+// Finds where a percentage has fallen, somebody has had more than an even split, or a margin looks
+// too small. Nothing is taken back, so these are only for the administrator to know.
 
 import ./amounts { Amount, Money, Name, Percent, grains_in_cent, whole }
 import ./households { Household, Level, percent_at, rate }
@@ -13,7 +13,7 @@ pub data Warnings {
   overruns: Map<Name, Overrun> = Map(),
   // The classes whose percentage is below one that an earlier round set.
   fallen: List<Fall> = [],
-  // What earlier rounds paid each household above the share that it can now expect.
+  // What earlier rounds paid each household above its share of an even split.
   overpaid: Map<Name, Money> = Map(),
   // What its advances did.
   over_advanced: Map<Name, Money> = Map(),
@@ -37,15 +37,15 @@ pub spec fn are_real(excesses: Map<Name, Money>, households: Map<Name, Household
   every name, excess in excesses { excess > 0 and households.has(name) }
 }
 
-// A fall is judged at the level that's set. An excess is judged at the level that's expected,
-// since caution isn't overpayment.
+// A fall is judged at the level that's set. An excess is judged at the fair one, since neither
+// caution nor an empty fund makes a payment too large.
 pub fn warnings_at(
   cap: Money,
   households: Map<Name, Household>,
   classes: [Class],
   earlier: [Round],
   level: Level,
-  expected: Level,
+  fair: Level,
 ) -> Warnings {
   proved require is_numbered(earlier), has_distinct_names(classes)
   proved require every name, household in households {
@@ -54,9 +54,7 @@ pub fn warnings_at(
     }
   }
 
-  claim every name, household in households {
-    is_warned_of(result, name, household, earlier, expected)
-  }
+  claim every name, household in households { is_warned_of(result, name, household, earlier, fair) }
 
   claim are_real(result.overpaid, households) and are_real(result.over_advanced, households)
   claim lists_falls(result.fallen, cap, households, classes, earlier, level)
@@ -69,10 +67,10 @@ pub fn warnings_at(
     invariant every other, _ in over_advanced { not _rest.has(other) }
     invariant every other, done in households {
       _rest.has(other)
-        or is_warned_of(Warnings { overpaid, over_advanced }, other, done, earlier, expected)
+        or is_warned_of(Warnings { overpaid, over_advanced }, other, done, earlier, fair)
     }
 
-    share = household.expected_share(expected)
+    share = household.expected_share(fair)
     if household.paid <= share { continue }
     by_rounds = excess_from_rounds(earlier, name, share)
     by_advances = household.paid - share - by_rounds
@@ -133,7 +131,7 @@ fn falls_at(
   fallen
 }
 
-// Every cent that the household has above its expected share is reported, and no more.
+// Every cent that the household has above its share at this level is reported, and no more.
 pub spec fn is_warned_of(
   warnings: Warnings,
   name: Name,
