@@ -367,5 +367,5 @@ Generated histories are audited against a plain model, which checks the claims a
 each round's payments, balance and warnings. test/large.sh pays 100,000 households, and finds a
 lookalike among 200,000. test/margin.sh takes 20,000 through estimates that are 30% low,
 test/limit.sh pays 20,000 in instalments, and test/late.sh adds a late claim once 20,000 are paid.
-With a million households and two million claims, a round took about 7 seconds and 1.8 GB, and a
+With a million households and two million claims, a round took about 5 seconds and 1.9 GB, and a
 limit added up to a second.

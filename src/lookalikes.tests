@@ -50,6 +50,11 @@ test "an edit changes the key exactly when it changes the words that a reader se
   expect (key_of(one) == key_of(other)) == (words_seen(one) == words_seen(other))
 }
 
+test "a name in ASCII has the key that it would have with an invisible character" {
+  name = "A{Char(u8(each(0..128)))}z"
+  expect lookalike_key(name) == lookalike_key("{name}\u{200b}")
+}
+
 expect lookalike_key("Strauß") == lookalike_key("STRAUSS")
 expect lookalike_key("Tane") != lookalike_key("Tāne")
 expect lookalike_key("O'Neil") != lookalike_key("O\u{2019}Neil")
