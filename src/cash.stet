@@ -3,7 +3,7 @@
 import ./amounts { Money, Name }
 import ./fund { Fund, paid_to, share_of }
 import ./households { Household }
-import ./levels { has_set, may_keep, needed, rounded_cost }
+import ./levels { may_keep, needed, rounded_cost }
 import ./reserving { Class, total_cost, total_due }
 import ./rounds { payment_to, total_of }
 
@@ -26,7 +26,6 @@ pub fn a_limit_only_delays(before: Fund, limit: Money, name: Name) -> ProofOnly<
 
   var prompt = before, delayed = before
   _ = prompt.pay_round(prompt.rounds.size + 1)
-  prove paid_to(prompt.households, name) == in_full
 
   _ = delayed.pay_round(delayed.rounds.size + 1, limit)
   next_level = delayed.level()
@@ -87,10 +86,6 @@ pub proof fn names_and_order_decide_nothing(
       and total_due(fund.households, level) == total_due(other.households, level)
   } by {
     totals_ignore_order(fund.households, other.households, fund.classes, level)
-    prove every at, round in fund.rounds {
-      has_set(round, level) == has_set(other.rounds[at], level)
-    }
-
     prove may_keep(fund.classes, fund.rounds, level) == may_keep(other.classes, other.rounds, level)
   }
 

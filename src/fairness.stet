@@ -1,11 +1,11 @@
 // What a round can never do to a household or to the administrator, stated without the way that it
 // works out its percentages. They hold whatever the round's limit is.
 
-import ./amounts { Money, Name, grains_in_cent, whole }
+import ./amounts { Money, Name, whole }
 import ./fund { Fund, advanced_to, paid_in, paid_to }
 import ./households { Household, Loss, rate }
 import ./levels { has_set, may_keep, rounded_cost, rounded_cost_rises, rounding_only_saves }
-import ./reserving { cost_rises, final_cost }
+import ./reserving { cost_rises }
 import ./rounds { Round, last_to_date, paid_above, payment_to, reserve_for }
 import ./warnings { amount_for, fallen_ranks, has_fallen, precedent }
 
@@ -236,16 +236,8 @@ pub proof fn no_fall_is_needless(fund: Fund, limit: Money?, earlier: Round, rank
     if needed <= fund.cap.units { round.percentages[rank].percent >= then }
   }
 
-  prove every household in fund.households.values() {
-    max(household.paid.units, household.share(level)) + reserve_for(household, fund.classes, level)
-      == final_cost(household, fund.classes, level) / grains_in_cent
-  }
-
   prove needed == rounded_cost(fund.households, fund.classes, level)
-  if then > 0 {
-    prove has_set(earlier, level)
-    prove may_keep(fund.classes, fund.rounds, level)
-  }
+  if then > 0 { prove may_keep(fund.classes, fund.rounds, level) }
 }
 
 // Raising the cap by a warning's shortfall brings its percentage back, and nothing less does.

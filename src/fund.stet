@@ -3,7 +3,7 @@
 part saving
 
 import json { Json }
-import ./amounts { Margin, Money, Name, grains_in_cent, whole }
+import ./amounts { Margin, Money, Name, grains_in_cent }
 import ./households { Household, Level, Loss, Status, rate }
 import ./levels {
   choose_levels, costs_the_same, is_expected_level, is_safe_level, needed, paying_keeps_the_level,
@@ -13,8 +13,7 @@ import ./lookalikes { lookalike_key }
 import ./overruns { lists_overruns }
 import ./refusals { Refusal }
 import ./reserving {
-  Class, Levels, due_rises, final_cost, find_even_level, is_even_level, is_highest_within,
-  level_within,
+  Class, Levels, due_rises, find_even_level, is_even_level, is_highest_within, level_within,
 }
 import ./rounds {
   Payment, Round, assessed_in, is_balance_of, is_numbered, is_payment_to, last_to_date, paid_above,
@@ -447,6 +446,8 @@ pub fn Fund.plan_round(self, limit: Money? = none) -> Round {
 
   // Even in full, they're only a part of the level's cost, which the cap covers.
   proof payments_fit(@households, @classes, safe)
+
+  // The cap covers the rounded cost whenever it covers the exact one.
   proof rounding_only_saves(@households, @classes, safe)
   prove every higher: Level {
     if higher >= safe { is_within_shares(payments, @households, higher) }
@@ -612,11 +613,6 @@ proof fn payments_fit(households: Map<Name, Household>, classes: [Class], level:
   claim households.values().sum(household => household.paid.units)
       + households.values().sum(household => max(household.share(level) - household.paid.units, 0))
     <= rounded_cost(households, classes, level)
-
-  prove every household in households.values() {
-    max(household.paid.units, household.share(level))
-      <= final_cost(household, classes, level) / grains_in_cent
-  }
 }
 
 fn Fund.rank_of(self, class: Name) -> Size fails Refusal {

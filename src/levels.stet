@@ -15,7 +15,7 @@ pub spec fn has_set(round: Round, level: Int) -> Bool {
   level > 0 and round.percentages.get(rank)?.percent.units == level - rank * whole
 }
 
-// Until then, rounding can't be counted on, since an allowance may turn into any number of claims.
+// Rounding can't be counted on while there's an allowance, which may turn into any claims.
 pub fn has_no_allowance(classes: [Class]) -> Bool {
   claim result == every class in classes { class.allowance == 0 }
 
@@ -118,7 +118,6 @@ pub fn choose_levels(
   expected = highest_kept(found.expected, keepable, cap, households, bare)
 
   proof rounding_only_saves(households, classes, safe)
-  proof expected_rounding_only_saves(households, classes, expected)
   prove every level: Int {
     rounded_cost(households, bare, level) == rounded_expected_cost(households, level)
   } by {
@@ -161,11 +160,6 @@ fn keepable_levels(classes: [Class], earlier: [Round]) -> List<Level> {
   var levels = List<Level>()
   if not has_no_allowance(classes) { return levels }
   for at, round in earlier {
-    invariant every level: Level {
-      levels.has(level)
-        == (level <= classes.size * whole and may_keep(classes, earlier[..at], level))
-    }
-
     for rank in 0..classes.size {
       invariant every level: Level {
         levels.has(level)
@@ -258,28 +252,12 @@ pub proof fn paying_keeps_the_level(
     if is_safe_level(next, cap, after, classes, earlier + [round]) { next == level }
   } by {
     rounding_only_saves(before, classes, level)
-    prove costs_the_same(after, before, classes, level)
-    prove needed(after, classes, earlier + [round], level) <= cap.units * grains_in_cent
-    if next > level {
-      prove not has_set(round, next)
-      prove may_keep(classes, earlier + [round], next) == may_keep(classes, earlier, next)
-      prove costs_the_same(after, before, classes, next)
-    }
   }
 }
 
 pub proof fn rounding_only_saves(households: Map<Name, Household>, classes: [Class], level: Int) {
   claim rounded_cost(households, classes, level) * grains_in_cent
     <= total_cost(households, classes, level)
-}
-
-pub proof fn expected_rounding_only_saves(
-  households: Map<Name, Household>,
-  classes: [Class],
-  level: Int,
-) {
-  claim rounded_expected_cost(households, level) * whole
-    <= expected_cost(households, classes, level)
 }
 
 pub proof fn rounded_bare_cost_is_expected(
