@@ -1,7 +1,10 @@
 # Notes
 
 ## Open questions about the spec
-None.
+- Does rule 16 keep a percentage that was set while the class had no assessed damage? For now it
+  does, though a fall from one isn't warned of.
+- Should an expected percentage also be kept at what an earlier round only expected? For now it's
+  kept only at earlier payouts, so that it's still what the round would set with no margins.
 
 ## Rules that must always hold
 1. Advances and payments together never exceed the fund, to the cent.
@@ -59,8 +62,6 @@ None.
   had assessed damage, and names the first round that set it. Its shortfall includes the margins,
   and while there's an allowance it's rounded up to the cent. Warnings repeat in each round for as
   long as they're true.
-- Rule 16 keeps any percentage that a round set, even while the class had no assessed damage. An
-  expected percentage is kept at those same payouts, and not at what an earlier round only expected.
 - A round sets its percentages even if its limit lets it pay nothing, so a later one can fall from
   them.
 - Overruns are the first warnings, in order of priority, and each is given in full, however large it

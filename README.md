@@ -98,9 +98,9 @@ line.
 Shares are rounded down to the cent, so a round usually leaves a little unallocated. A new
 percentage has to fit the cap with nothing rounded. But once every allowance is 0, a class keeps a
 percentage that an earlier round set, so long as the cap covers the money paid, the payments due and
-the reserves as the balance rounds them. So you can close a fund at what it has paid, or pay a small
-late claim from what's unallocated, with no fall. What a fall "now needs" is then counted that way,
-and so are the expected percentages, without margins.
+the reserves as the balance rounds them. So you can lower the cap by what's unallocated, or pay a
+small late claim from it, with no fall. What a fall "now needs" is then counted that way, and so are
+the expected percentages, without margins.
 
 ### Safety margins
 
@@ -136,7 +136,7 @@ Unallocated                       0.00
 Everybody can still have 30% if Ben's claim and the unreported losses come to 1500 each. What turns
 out not to be needed is paid in later rounds. `Expected` is what the round would set if every margin
 were 0. The two columns are printed if any class has a margin, and JSON always has `margin` and
-`expected`. A margin never puts a household above its share.
+`expected`. Whether a household is above its share is judged without the margins.
 
 **A margin doesn't cover a claim that's reassessed upward,** since assessed claims get none.
 
@@ -341,6 +341,8 @@ Warnings
   loading, which are only tested.
 - A household is its name, exactly as it's spelled. An advance doesn't count toward its share if
   it's under a spelling that doesn't look alike, or under a lookalike that the file already had.
+- A claim or an advance is its reference, exactly as it's spelled. It counts twice if it's also
+  under a reference that doesn't look alike, or under a lookalike that the file already had.
 - The rules on who is ahead bind the rounds. An advance is limited only by the cap, and can spend
   what a round reserved.
 - A loaded fund knows only what's in the file, so never edit it, and never pay from an older or a
@@ -353,7 +355,8 @@ Warnings
 - That CSV rows and options reach the fund as they were given, and that a fund loads as it was
   saved, even from before there were margins or limits.
 - That several limited rounds in a row only delay the money, as one does.
-- That a file's rows are all recorded, each with its whole amount, or none is.
+- That a file's rows are all recorded, each with its whole amount, or none is. That includes
+  refusing a repeated reference, and an amount with more than two digits after its point.
 - Which names and references look alike, and that a refusal gives the existing spelling.
 - That no round is too generous as long as no estimate or allowance was too low by more than its
   margin, in a fund with no advances, a fixed cap and fixed margins. A later advance, a lower cap or
