@@ -1,38 +1,27 @@
 # Notes
 
-## Open questions about the spec
-- Does rule 16 keep a percentage that was set while the class had no assessed damage? For now it
-  does, though a fall from one isn't warned of.
-- Should an expected percentage also be kept at what an earlier round only expected? For now it's
-  kept only at earlier payouts, so that it's still what the round would set with no margins.
-
 ## Rules that must always hold
 1. Advances and payments together never exceed the fund, to the cent.
 2. My advances count toward my share: a round pays me only what I still lack.
 3. Money that I've been paid is never demanded back.
 4. No round moves anybody to a higher percentage while my assessed claim of the same class is
    behind, however late I claimed.
-5. A round leaves enough to pay its percentages even if every open estimate and allowance is too low
-   by its whole margin, and it sets the highest percentages that do. Their cost is counted with
-   nothing rounded, except as rule 16 says.
+5. A round sets the highest percentages that it could still pay if every open estimate and allowance
+   were too low by its whole margin. Their cost is counted with nothing rounded, with one exception.
+   Once every allowance is 0, a class doesn't fall below a percentage that an earlier round set for
+   it, if the cap covers the money paid, the payments due and the reserves at that percentage,
+   rounded as the balance rounds them.
 6. I'm reported as above my share only for money that an even split wouldn't have given me, and the
-   administrator is told of all such money, unless rule 16 keeps an expected percentage that covers
-   it.
-7. My claim counts toward my share and nobody else's, and recording another claim never changes it.
-8. My advance never misses my share because my name was newly entered in a way that looks the same.
+   administrator is told of all such money, unless rule 5 keeps an expected percentage that covers
+   it. Setting a margin never changes whether, or by how much, the next round reports me.
+7. My claim counts toward my share and nobody else's. Recording another claim never changes it, and
+   nothing changes its household or its class.
+8. No advance misses my share, and no claim or advance counts twice, because a name or a reference
+   was newly entered in a way that looks the same.
 9. A file's rows are all recorded, each with its whole amount, or none is.
-10. Once my claim is recorded, nothing changes its household or its class.
-11. Once no claim is open and no allowance is left, a margin holds back none of my money.
-12. Setting a margin never changes whether, or by how much, the next round reports me as above my
-    share.
-13. A round never pays more than its limit.
-14. A limit only delays my money: if nothing else changes, a next round with no limit leaves me with
-    exactly what I'd have had without it.
-15. No claim or advance counts twice because its reference was newly entered in a way that looks the
-    same.
-16. Once every allowance is 0, a class doesn't fall below a percentage that an earlier round set for
-    it, if the cap covers the money paid, the payments due and the reserves at that percentage,
-    rounded as the balance rounds them.
+10. Once no claim is open and no allowance is left, a margin holds back none of my money.
+11. A round never pays more than its limit, and a limit only delays my money: if nothing else
+    changes, a next round with no limit leaves me with exactly what I'd have had without it.
 
 ## Other rules
 - Classes are an order of priority: a class gets nothing until those ahead of it are covered in
@@ -49,6 +38,9 @@
 - If `--limit` or `--cap` is given twice, the last one counts, and the other isn't checked.
 - A percentage has six decimal places and is rounded down. A household's share is rounded down to
   the cent once, over all its claims. What rounding leaves stays in the fund.
+- Rule 5 keeps any percentage that a round set, even while the class had no assessed damage. It
+  doesn't keep one that a round only expected. The expected percentages are kept at the same
+  earlier payouts, and costed without the margins.
 - A margin is added with nothing rounded. The two reserves include it, and are rounded down to the
   cent: the one for open claims once for each household, and the other once in all.
 - A round that's over its limit pays as if its percentages were lower, the last class's first, and
@@ -74,7 +66,6 @@
 - If a saved fund has several spellings that a new name or reference looks like, the refusal gives
   the first in the file.
 - Spaces around a CSV cell are dropped, in the header too. A space outside a cell's quotes is refused.
-- A claim's reference is unique among the fund's claims, and an advance's among its advances.
 - A saved fund is refused if a round in it has a payment of 0, has a total to date that doesn't fit
   the household's payments and advances, or counts more as already paid than the file can account for.
 - An assessed claim can't go back to an estimate. Further damage is a new claim.
