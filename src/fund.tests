@@ -886,3 +886,58 @@ test "a damaged file is refused, or gives a fund that can plan a round" (positio
   fund = Fund.from_json(text) catch _ { return }
   expect fund.plan_round().balance.paid_now <= fund.left()
 }
+
+test "a percentage that was set with no assessed damage is kept" {
+  (cap, percent, each_gets): (Money, Percent, Money) = each((99.99, 33.333333, 33.33), (90, 30, 30))
+  var fund = homes_fund(100)
+  for name in ["Ann", "Ben", "Chen"] { fund.estimate(name, name, "homes", 100) }
+  first = fund.pay_either_way()
+  expect first.percents() == [33.333333] and first.amounts() == []
+
+  for name in ["Ann", "Ben", "Chen"] { fund.assess(name, name, "homes", 100) }
+  fund.set_cap(cap)
+  plan = fund.plan_either_way()
+  expect plan.percents() == [percent] and plan.warnings == Warnings {}
+  expect plan.amounts() == [("Ann", each_gets), ("Ben", each_gets), ("Chen", each_gets)]
+}
+
+test "a percentage that was only expected isn't kept" {
+  var fund = homes_fund(100)
+  fund.set_margin("homes", 100)
+  fund.assess("C1", "Ann", "homes", 200)
+  fund.estimate("C2", "Ben", "homes", 100)
+  first = fund.pay_either_way()
+  expect first.percents() == [25] and first.expected() == [33.333333]
+  expect first.amounts() == [("Ann", 50)]
+
+  fund.set_cap(99.99)
+  plan = fund.plan_either_way()
+  expect plan.percents() == [24.995] and plan.expected() == [33.33]
+  expect plan.warnings
+    == Warnings { fallen: [Fall { class: "homes", round: 1, percent: 25, shortfall: 0.01 }] }
+}
+
+test "a paid claim that's moved to another household is paid again" {
+  var fund = homes_fund(1000)
+  fund.assess("C1", "Anne", "homes", 1000)
+  fund.assess("C2", "Ben", "homes", 1000)
+  expect fund.pay_either_way(limit: 400).amounts() == [("Anne", 200), ("Ben", 200)]
+
+  fund.assess("C1", "Anne", "homes", 0)
+  fund.assess("C3", "Ann", "homes", 1000)
+  plan = fund.plan_either_way()
+  expect plan.percents() == [40] and plan.amounts() == [("Ben", 200), ("Ann", 400)]
+  expect plan.warnings == Warnings {
+    fallen: [Fall { class: "homes", round: 1, percent: 50, shortfall: 200 }],
+    overpaid: Map.of_pairs([("Anne", 200)]),
+  }
+}
+
+test "a limited round keeps no cash for an earlier class's reserve" {
+  var fund = two_class_fund(2000)
+  fund.estimate("C1", "Ann", "homes", 1000)
+  fund.assess("C2", "Ben", "contents", 1000)
+  round = fund.pay_either_way(limit: 1000)
+  expect round.percents() == [100, 100] and round.amounts() == [("Ben", 1000)]
+  expect round.reserves() == [1000, 0, 0] and round.balance.waiting == 0
+}

@@ -966,3 +966,69 @@ test "wherever it's typed, an amount is read as it's written, or refused for its
     }
   })
 }
+
+test "a row with several faults is refused for its household's name last" with scenarios {
+  (row, message) = each(
+    ("assessment,c1,ann,boats,1", "line 2: the fund has no class boats"),
+    ("assessment,c1,ann,homes,1", reference_looks_like("claim", "C1")),
+    ("assessment,C1,ann,homes,1", "line 2: claim C1 belongs to household Ann"),
+    ("advance,a1,ann,,91", reference_looks_like("advance", "A1")),
+    ("advance,A2,ann,,91", "line 2: the fund has only 90.00 left"),
+    ("advance,A2,ann,,90", looks_like(2, "Ann")),
+  )
+  with_homes_fund(100, () => {
+    expect_recorded("{header}assessment,C1,Ann,homes,100\nadvance,A1,Ann,,10\n")
+    expect_refused("{header}{row}\n", message)
+  })
+}
+
+test "a file with several faults is refused for the first" with scenarios {
+  good = "assessment,C1,Ann,homes,1\n"
+  (rows, message) = each(
+    ("assessment,C2,Ben,boats,1\n{good}", "line 3: the fund has no class boats"),
+    ("assessment,C1,Ann,boats,1.500\n", "line 3: {too_many_places}"),
+    ("assessment,C1,Ann,boats,1.50\n", "line 3: assessment C1 is also on line 2"),
+  )
+  with_homes_fund(1000, () => expect_refused("{header}{good}{rows}", message))
+}
+
+test "an option's amount may have an exponent, and a row's may not" with scenarios {
+  with_homes_fund(1000, () => {
+    expect run_command("new other --cap 1.2E+2 --class homes=0") == CommandResult {}
+    expect Fund.from_json(read_file("other") else "").cap == 120
+    expect_refused(
+      "{header}cap,,,,1.2E+2\n",
+      "amount: must be a number with at most 2 decimal places, on line 2",
+    )
+  })
+}
+
+test "the last cap wins, and an earlier one isn't checked" with scenarios {
+  with_homes_fund(1000, () => {
+    expect run_command("new other --cap 1.000 --cap 5 --class homes=0") == CommandResult {}
+    expect Fund.from_json(read_file("other") else "").cap == 5
+  })
+}
+
+test "a file that isn't UTF-8 is refused" with scenarios {
+  with_homes_fund(1000, () => {
+    before = read_file("fund")
+    write_file("latin", concat([
+      "{header}assessment,C1,Ann,homes,1\nassessment,C2,Ren",
+      [0xe9],
+      ",homes,1\n",
+    ]))
+    expect run_command("record fund latin") == refused("latin: not UTF-8")
+    expect read_file("fund") == before
+  })
+}
+
+test "a name can't have a mark that changes the direction of text" with scenarios {
+  with_homes_fund(
+    1000,
+    () => expect_refused(
+      "{header}assessment,C1,A\u{202e}nn,homes,1\n",
+      "household: must not be empty, have a space at either end, or have a control character, on line 2",
+    ),
+  )
+}
