@@ -3,8 +3,8 @@
 import ./amounts { Money, Name }
 import ./fund { Fund, paid_to, share_of }
 import ./households { Household }
-import ./levels { may_keep, needed, rounded_cost }
-import ./reserving { Class, total_cost, total_due }
+import ./levels { grains_to_set, may_keep, rounded_cents }
+import ./reserving { Class, due_cents, exact_grains }
 import ./rounds { payment_to, total_of }
 
 // No more than the limit leaves the fund.
@@ -81,9 +81,9 @@ pub proof fn names_and_order_decide_nothing(
   }
 
   prove every level: Int {
-    needed(fund.households, fund.classes, fund.rounds, level)
-        == needed(other.households, other.classes, other.rounds, level)
-      and total_due(fund.households, level) == total_due(other.households, level)
+    grains_to_set(fund.households, fund.classes, fund.rounds, level)
+        == grains_to_set(other.households, other.classes, other.rounds, level)
+      and due_cents(fund.households, level) == due_cents(other.households, level)
   } by {
     totals_ignore_order(fund.households, other.households, fund.classes, level)
     prove may_keep(fund.classes, fund.rounds, level) == may_keep(other.classes, other.rounds, level)
@@ -105,7 +105,7 @@ proof fn totals_ignore_order(
   level: Int,
 ) {
   require is_permutation(one.values(), other.values())
-  claim total_cost(one, classes, level) == total_cost(other, classes, level)
-  claim rounded_cost(one, classes, level) == rounded_cost(other, classes, level)
-  claim total_due(one, level) == total_due(other, level)
+  claim exact_grains(one, classes, level) == exact_grains(other, classes, level)
+  claim rounded_cents(one, classes, level) == rounded_cents(other, classes, level)
+  claim due_cents(one, level) == due_cents(other, level)
 }

@@ -4,8 +4,8 @@
 import ./amounts { Money, Name, whole }
 import ./fund { Fund, advanced_to, paid_in, paid_to }
 import ./households { Household, Loss, rate }
-import ./levels { has_set, may_keep, rounded_cost, rounded_cost_rises, rounding_only_saves }
-import ./reserving { cost_rises }
+import ./levels { has_set, may_keep, rounded_cents, rounded_cost_rises, rounding_only_saves }
+import ./reserving { exact_cost_rises }
 import ./rounds { Round, last_to_date, paid_above, payment_to, reserve_for }
 import ./warnings { amount_for, fallen_ranks, has_fallen, precedent }
 
@@ -228,15 +228,15 @@ pub proof fn no_fall_is_needless(fund: Fund, limit: Money?, earlier: Round, rank
 
   spec then = earlier.percentages[rank].percent
   spec level = rank * whole + then.units
-  spec needed = fund.households.values().sum(
+  spec balance_cents = fund.households.values().sum(
     household => max(household.paid.units, household.share(level))
       + reserve_for(household, fund.classes, level)
   )
   claim if fund.plan_round(limit) returns round {
-    if needed <= fund.cap.units { round.percentages[rank].percent >= then }
+    if balance_cents <= fund.cap.units { round.percentages[rank].percent >= then }
   }
 
-  prove needed == rounded_cost(fund.households, fund.classes, level)
+  prove balance_cents == rounded_cents(fund.households, fund.classes, level)
   if then > 0 { prove may_keep(fund.classes, fund.rounds, level) }
 }
 
@@ -268,7 +268,7 @@ pub proof fn the_shortfall_restores(
       restored = rank * whole + fall.percent.units
       prove has_set(fund.rounds[fall.round - 1], restored)
       if restored <= raised {
-        cost_rises(fund.households, fund.classes, restored, raised)
+        exact_cost_rises(fund.households, fund.classes, restored, raised)
         rounded_cost_rises(fund.households, fund.classes, restored, raised)
         rounding_only_saves(fund.households, fund.classes, raised)
       }

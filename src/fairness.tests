@@ -1,6 +1,6 @@
 // Runs whole histories through a fund, and audits each round from a plain list of what happened.
 
-import ./amounts { Margin, Money }
+import ./amounts { Margin }
 import ./households { Status }
 import ./reserving { Class }
 import ./warnings { Fall, Warnings }

@@ -6,8 +6,8 @@ import json { Json }
 import ./amounts { Margin, Money, Name, grains_in_cent }
 import ./households { Household, Level, Loss, Status, rate }
 import ./levels {
-  choose_levels, costs_the_same, is_expected_level, is_safe_level, needed, paying_keeps_the_level,
-  rounded_cost, rounding_only_saves,
+  choose_levels, costs_the_same, grains_to_set, is_expected_level, is_safe_level,
+  paying_keeps_the_level, rounded_cents, rounding_only_saves,
 }
 import ./lookalikes { lookalike_key }
 import ./overruns { lists_overruns }
@@ -483,7 +483,8 @@ pub fn Fund.pay_round(edit self, number: Int, limit: Money? = none) -> Round fai
   // What's left still covers the same percentages of every estimate and allowance, with their
   // margins.
   claim if succeeds {
-    needed(@households, @classes, old @rounds, (old self).level()) <= @cap.units * grains_in_cent
+    grains_to_set(@households, @classes, old @rounds, (old self).level())
+      <= @cap.units * grains_in_cent
   }
 
   // Paying changes neither the level nor anybody's share, so the next round can make up what's cut.
@@ -612,7 +613,7 @@ spec fn is_within_shares(
 proof fn payments_fit(households: Map<Name, Household>, classes: [Class], level: Int) {
   claim households.values().sum(household => household.paid.units)
       + households.values().sum(household => max(household.share(level) - household.paid.units, 0))
-    <= rounded_cost(households, classes, level)
+    <= rounded_cents(households, classes, level)
 }
 
 fn Fund.rank_of(self, class: Name) -> Size fails Refusal {

@@ -4,8 +4,8 @@
 import ./amounts { Money, Name, grains_in_cent, whole }
 import ./households { Household, Level, rate }
 import ./reserving {
-  Class, Levels, cost_in_grains, expected_cost, final_cost, final_in_grains, find_levels,
-  known_cost, margin_worth, total_cost, without_margins,
+  Class, Levels, count_exact_grains, count_final_grains, exact_grains, expected_parts, final_grains,
+  find_levels, known_grains, margin_grains, without_margins,
 }
 import ./rounds { Round }
 
@@ -28,12 +28,12 @@ pub spec fn may_keep(classes: [Class], earlier: [Round], level: Int) -> Bool {
 
 // The money paid, the payments due and the reserves for open claims, in cents, rounded as a balance
 // rounds them.
-pub spec fn rounded_cost(households: Map<Name, Household>, classes: [Class], level: Int) -> Int {
-  households.values().sum(household => final_cost(household, classes, level) / grains_in_cent)
+pub spec fn rounded_cents(households: Map<Name, Household>, classes: [Class], level: Int) -> Int {
+  households.values().sum(household => final_grains(household, classes, level) / grains_in_cent)
 }
 
 // The same without the margins.
-pub spec fn rounded_expected_cost(households: Map<Name, Household>, level: Int) -> Int {
+pub spec fn rounded_expected_cents(households: Map<Name, Household>, level: Int) -> Int {
   households.values().sum(
     household => max(
       household.paid.units,
@@ -43,30 +43,30 @@ pub spec fn rounded_expected_cost(households: Map<Name, Household>, level: Int) 
 }
 
 // What the cap has to be, in grains, for a round to set this level.
-pub spec fn needed(
+pub spec fn grains_to_set(
   households: Map<Name, Household>,
   classes: [Class],
   earlier: [Round],
   level: Int,
 ) -> Int {
   if may_keep(classes, earlier, level) {
-    rounded_cost(households, classes, level) * grains_in_cent
+    rounded_cents(households, classes, level) * grains_in_cent
   } else {
-    total_cost(households, classes, level)
+    exact_grains(households, classes, level)
   }
 }
 
 // What it has to be, in parts, for a round to expect this level.
-pub spec fn needed_to_expect(
+pub spec fn parts_to_expect(
   households: Map<Name, Household>,
   classes: [Class],
   earlier: [Round],
   level: Int,
 ) -> Int {
   if may_keep(classes, earlier, level) {
-    rounded_expected_cost(households, level) * whole
+    rounded_expected_cents(households, level) * whole
   } else {
-    expected_cost(households, classes, level)
+    expected_parts(households, classes, level)
   }
 }
 
@@ -79,9 +79,9 @@ pub spec fn is_safe_level(
   earlier: [Round],
 ) -> Bool {
   level <= classes.size * whole
-    and needed(households, classes, earlier, level) <= cap.units * grains_in_cent
+    and grains_to_set(households, classes, earlier, level) <= cap.units * grains_in_cent
     and every higher in level + 1..=classes.size * whole {
-      needed(households, classes, earlier, higher) > cap.units * grains_in_cent
+      grains_to_set(households, classes, earlier, higher) > cap.units * grains_in_cent
     }
 }
 
@@ -94,9 +94,9 @@ pub spec fn is_expected_level(
   earlier: [Round],
 ) -> Bool {
   level <= classes.size * whole
-    and needed_to_expect(households, classes, earlier, level) <= cap.units * whole
+    and parts_to_expect(households, classes, earlier, level) <= cap.units * whole
     and every higher in level + 1..=classes.size * whole {
-      needed_to_expect(households, classes, earlier, higher) > cap.units * whole
+      parts_to_expect(households, classes, earlier, higher) > cap.units * whole
     }
 }
 
@@ -119,7 +119,7 @@ pub fn choose_levels(
 
   proof rounding_only_saves(households, classes, safe)
   prove every level: Int {
-    rounded_cost(households, bare, level) == rounded_expected_cost(households, level)
+    rounded_cents(households, bare, level) == rounded_expected_cents(households, level)
   } by {
     rounded_bare_cost_is_expected(households, bare, level)
   }
@@ -128,25 +128,29 @@ pub fn choose_levels(
 }
 
 // What the cap has to be, in grains, to get back to a level that a round has set.
-pub spec fn needed_again(households: Map<Name, Household>, classes: [Class], level: Int) -> Int {
+pub spec fn grains_to_restore(
+  households: Map<Name, Household>,
+  classes: [Class],
+  level: Int,
+) -> Int {
   if has_no_allowance(classes) {
-    rounded_cost(households, classes, level) * grains_in_cent
+    rounded_cents(households, classes, level) * grains_in_cent
   } else {
-    total_cost(households, classes, level)
+    exact_grains(households, classes, level)
   }
 }
 
-pub fn needed_again_in_grains(
+pub fn count_grains_to_restore(
   households: Map<Name, Household>,
   classes: [Class],
   level: Level,
 ) -> i128 {
-  claim result == needed_again(households, classes, level)
+  claim result == grains_to_restore(households, classes, level)
 
   if has_no_allowance(classes) {
-    rounded_in_cents(households, classes, level) * grains_in_cent
+    count_rounded_cents(households, classes, level) * grains_in_cent
   } else {
-    cost_in_grains(households, classes, level)
+    count_exact_grains(households, classes, level)
   }
 }
 
@@ -187,17 +191,17 @@ fn highest_kept(
   claim result == found
     or (result > found
       and keepable.has(result)
-      and rounded_cost(households, classes, result) <= cap.units)
+      and rounded_cents(households, classes, result) <= cap.units)
   claim every level in keepable {
-    level <= result or rounded_cost(households, classes, level) > cap.units
+    level <= result or rounded_cents(households, classes, level) > cap.units
   }
 
   var kept = found
   for level in keepable {
     if level <= kept { continue }
-    if rounded_in_cents(households, classes, level) > cap.units {
+    if count_rounded_cents(households, classes, level) > cap.units {
       prove every higher in keepable {
-        higher < level or rounded_cost(households, classes, higher) > cap.units
+        higher < level or rounded_cents(households, classes, higher) > cap.units
       } by {
         if higher >= level { rounded_cost_rises(households, classes, level, higher) }
       }
@@ -211,12 +215,12 @@ fn highest_kept(
   kept
 }
 
-fn rounded_in_cents(households: Map<Name, Household>, classes: [Class], level: Level) -> i128 {
-  claim result == rounded_cost(households, classes, level)
+fn count_rounded_cents(households: Map<Name, Household>, classes: [Class], level: Level) -> i128 {
+  claim result == rounded_cents(households, classes, level)
 
   var total: i128 = 0
   for _, household in households {
-    total += final_in_grains(household, classes, level) / grains_in_cent
+    total += count_final_grains(household, classes, level) / grains_in_cent
   }
 
   total
@@ -228,8 +232,8 @@ pub spec fn costs_the_same(
   classes: [Class],
   level: Int,
 ) -> Bool {
-  known_cost(now, classes, level) == known_cost(before, classes, level)
-    and rounded_cost(now, classes, level) == rounded_cost(before, classes, level)
+  known_grains(now, classes, level) == known_grains(before, classes, level)
+    and rounded_cents(now, classes, level) == rounded_cents(before, classes, level)
 }
 
 // A round sets no level above its own, and its payments add nothing to the cost of one that high.
@@ -256,8 +260,8 @@ pub proof fn paying_keeps_the_level(
 }
 
 pub proof fn rounding_only_saves(households: Map<Name, Household>, classes: [Class], level: Int) {
-  claim rounded_cost(households, classes, level) * grains_in_cent
-    <= total_cost(households, classes, level)
+  claim rounded_cents(households, classes, level) * grains_in_cent
+    <= exact_grains(households, classes, level)
 }
 
 pub proof fn rounded_bare_cost_is_expected(
@@ -266,9 +270,9 @@ pub proof fn rounded_bare_cost_is_expected(
   level: Int,
 ) {
   require every class in bare { class.margin == 0 }
-  claim rounded_cost(households, bare, level) == rounded_expected_cost(households, level)
+  claim rounded_cents(households, bare, level) == rounded_expected_cents(households, level)
 
-  prove every household in households.values() { margin_worth(household, bare, level) == 0 }
+  prove every household in households.values() { margin_grains(household, bare, level) == 0 }
 }
 
 pub proof fn rounded_cost_rises(
@@ -278,9 +282,9 @@ pub proof fn rounded_cost_rises(
   high: Int,
 ) {
   require low <= high
-  claim rounded_cost(households, classes, low) <= rounded_cost(households, classes, high)
+  claim rounded_cents(households, classes, low) <= rounded_cents(households, classes, high)
 
   prove every household in households.values() {
-    final_cost(household, classes, low) <= final_cost(household, classes, high)
+    final_grains(household, classes, low) <= final_grains(household, classes, high)
   }
 }

@@ -4,12 +4,12 @@ import ./amounts { Money, Name, grains_in_cent, whole }
 import ./fund { Fund }
 import ./households { Household, Loss, rate }
 import ./levels {
-  has_no_allowance, may_keep, needed, needed_to_expect, rounded_bare_cost_is_expected, rounded_cost,
-  rounded_expected_cost,
+  grains_to_set, has_no_allowance, may_keep, parts_to_expect, rounded_bare_cost_is_expected,
+  rounded_cents, rounded_expected_cents,
 }
 import ./reserving {
-  Class, bare_cost_is_expected, even_cost, expected_cost, final_cost, margin_at, margin_worth,
-  padded_worth, total_cost,
+  Class, bare_cost_is_expected, even_parts, exact_grains, expected_parts, final_grains, margin_at,
+  margin_grains, padded_grains,
 }
 import ./rounds { payment_to }
 import ./warnings { amount_for, is_warned_of }
@@ -68,9 +68,9 @@ pub fn a_round_outlasts_low_estimates(before: Fund, limit: Money?, later: Fund) 
         and are_covered_allowances(fund.classes, later.classes) {
       if may_keep(before.classes, before.rounds, level) {
         has_no_allowance(later.classes)
-          and rounded_expected_cost(later.households, level) <= later.cap.units
+          and rounded_expected_cents(later.households, level) <= later.cap.units
       } else {
-        expected_cost(later.households, later.classes, level) <= later.cap.units * whole
+        expected_parts(later.households, later.classes, level) <= later.cap.units * whole
       }
     }
   )
@@ -151,11 +151,11 @@ proof fn excess_is_at_fair_level(fund: Fund, limit: Money?, name: Name) {
 }
 
 proof fn margins_only_add(households: Map<Name, Household>, classes: [Class], level: Int) {
-  claim total_cost(households, classes, level) >= expected_cost(households, classes, level) * 100
-  claim rounded_cost(households, classes, level) >= rounded_expected_cost(households, level)
+  claim exact_grains(households, classes, level) >= expected_parts(households, classes, level) * 100
+  claim rounded_cents(households, classes, level) >= rounded_expected_cents(households, level)
   claim if classes.all(class => class.margin == 0) {
-    total_cost(households, classes, level) == expected_cost(households, classes, level) * 100
-      and rounded_cost(households, classes, level) == rounded_expected_cost(households, level)
+    exact_grains(households, classes, level) == expected_parts(households, classes, level) * 100
+      and rounded_cents(households, classes, level) == rounded_expected_cents(households, level)
   }
 
   if classes.all(class => class.margin == 0) {
@@ -172,11 +172,11 @@ proof fn expected_level_ignores_margins(fund: Fund, other: Fund) {
 
   prove has_no_allowance(fund.classes) == has_no_allowance(other.classes)
   prove every level: Int {
-    needed_to_expect(fund.households, fund.classes, fund.rounds, level)
-      == needed_to_expect(other.households, other.classes, other.rounds, level)
+    parts_to_expect(fund.households, fund.classes, fund.rounds, level)
+      == parts_to_expect(other.households, other.classes, other.rounds, level)
   } by {
-    prove expected_cost(fund.households, fund.classes, level)
-      == expected_cost(other.households, other.classes, level)
+    prove expected_parts(fund.households, fund.classes, level)
+      == expected_parts(other.households, other.classes, level)
   }
 }
 
@@ -187,8 +187,8 @@ proof fn even_level_ignores_margins(fund: Fund, other: Fund) {
   }
 
   prove every level: Int {
-    even_cost(fund.households, fund.classes, level)
-      == even_cost(other.households, other.classes, level)
+    even_parts(fund.households, fund.classes, level)
+      == even_parts(other.households, other.classes, level)
   }
 }
 
@@ -199,27 +199,27 @@ proof fn settled_pays_what_it_expects(fund: Fund) {
   }
 
   prove every level: Int {
-    needed(fund.households, fund.classes, fund.rounds, level)
-      == needed_to_expect(fund.households, fund.classes, fund.rounds, level) * 100
+    grains_to_set(fund.households, fund.classes, fund.rounds, level)
+      == parts_to_expect(fund.households, fund.classes, fund.rounds, level) * 100
   } by {
     prove every household in fund.households.values() {
-      margin_worth(household, fund.classes, level) == 0
+      margin_grains(household, fund.classes, level) == 0
     }
 
-    prove total_cost(fund.households, fund.classes, level)
-      == expected_cost(fund.households, fund.classes, level) * 100
-    prove rounded_cost(fund.households, fund.classes, level)
-      == rounded_expected_cost(fund.households, level)
+    prove exact_grains(fund.households, fund.classes, level)
+      == expected_parts(fund.households, fund.classes, level) * 100
+    prove rounded_cents(fund.households, fund.classes, level)
+      == rounded_expected_cents(fund.households, level)
   }
 }
 
 proof fn covered_costs_no_more(fund: Fund, later: Fund, level: Int) {
   claim if are_covered_households(fund.households.values(), later.households.values(), fund.classes)
       and are_covered_allowances(fund.classes, later.classes) {
-    expected_cost(later.households, later.classes, level) * 100
-        <= total_cost(fund.households, fund.classes, level)
-      and rounded_expected_cost(later.households, level)
-        <= rounded_cost(fund.households, fund.classes, level)
+    expected_parts(later.households, later.classes, level) * 100
+        <= exact_grains(fund.households, fund.classes, level)
+      and rounded_expected_cents(later.households, level)
+        <= rounded_cents(fund.households, fund.classes, level)
   }
 
   if are_covered_households(fund.households.values(), later.households.values(), fund.classes)
@@ -249,13 +249,13 @@ proof fn households_cost_no_more(
       household.paid.units * whole,
       household.worth(level, :assessed) + household.worth(level, :open),
     )
-  ) * 100 <= households.sum(household => final_cost(household, classes, level))
+  ) * 100 <= households.sum(household => final_grains(household, classes, level))
   claim later.sum(
     household => max(
       household.paid.units,
       (household.worth(level, :assessed) + household.worth(level, :open)) / whole,
     )
-  ) <= households.sum(household => final_cost(household, classes, level) / grains_in_cent)
+  ) <= households.sum(household => final_grains(household, classes, level) / grains_in_cent)
 
   if households.size > 0 {
     last = households.size - 1
@@ -267,7 +267,7 @@ proof fn households_cost_no_more(
       level,
     )
     prove (later[last].worth(level, :assessed) + later[last].worth(level, :open)) * 100
-      <= padded_worth(households[last], classes, level)
+      <= padded_grains(households[last], classes, level)
   }
 }
 

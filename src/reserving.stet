@@ -17,7 +17,7 @@ pub spec fn margin_at(classes: [Class], rank: Int) -> Int {
 }
 
 // What the margins add to the worth of a household's open claims, in grains.
-pub spec fn margin_worth(household: Household, classes: [Class], level: Int) -> Int {
+pub spec fn margin_grains(household: Household, classes: [Class], level: Int) -> Int {
   claim result >= 0
 
   household.losses.values().sum(loss => if loss.status == :open {
@@ -28,34 +28,34 @@ pub spec fn margin_worth(household: Household, classes: [Class], level: Int) -> 
 }
 
 // What all of a household's claims are worth with the margins, in grains.
-pub spec fn padded_worth(household: Household, classes: [Class], level: Int) -> Int {
+pub spec fn padded_grains(household: Household, classes: [Class], level: Int) -> Int {
   (household.worth(level, :assessed) + household.worth(level, :open)) * 100
-    + margin_worth(household, classes, level)
+    + margin_grains(household, classes, level)
 }
 
 // What a household may have cost in the end, in grains. Money that it has above its share isn't
 // coming back, so it can't be counted on for anybody else.
-pub spec fn final_cost(household: Household, classes: [Class], level: Int) -> Int {
-  max(household.paid.units * grains_in_cent, padded_worth(household, classes, level))
+pub spec fn final_grains(household: Household, classes: [Class], level: Int) -> Int {
+  max(household.paid.units * grains_in_cent, padded_grains(household, classes, level))
 }
 
-pub spec fn known_cost(households: Map<Name, Household>, classes: [Class], level: Int) -> Int {
-  households.values().sum(household => final_cost(household, classes, level))
+pub spec fn known_grains(households: Map<Name, Household>, classes: [Class], level: Int) -> Int {
+  households.values().sum(household => final_grains(household, classes, level))
 }
 
-pub spec fn unreported_cost(classes: [Class], level: Int) -> Int {
+pub spec fn unreported_grains(classes: [Class], level: Int) -> Int {
   range_list(0, classes.size)
     .sum(rank => classes[rank].allowance.units * (100 + classes[rank].margin) * rate(level, rank))
 }
 
 // What the fund has to hold, in grains, to bring everybody up to this level. Nothing is rounded, so
 // that it doesn't matter how the allowance is later split into claims.
-pub spec fn total_cost(households: Map<Name, Household>, classes: [Class], level: Int) -> Int {
-  known_cost(households, classes, level) + unreported_cost(classes, level)
+pub spec fn exact_grains(households: Map<Name, Household>, classes: [Class], level: Int) -> Int {
+  known_grains(households, classes, level) + unreported_grains(classes, level)
 }
 
 // What it has to hold, in parts, if every estimate and allowance comes true.
-pub spec fn expected_cost(households: Map<Name, Household>, classes: [Class], level: Int) -> Int {
+pub spec fn expected_parts(households: Map<Name, Household>, classes: [Class], level: Int) -> Int {
   households.values().sum(
     household => max(
       household.paid.units * whole,
@@ -64,18 +64,22 @@ pub spec fn expected_cost(households: Map<Name, Household>, classes: [Class], le
   ) + range_list(0, classes.size).sum(rank => classes[rank].allowance.units * rate(level, rank))
 }
 
-pub fn cost_in_grains(households: Map<Name, Household>, classes: [Class], level: Level) -> i128 {
-  claim result == total_cost(households, classes, level)
+pub fn count_exact_grains(
+  households: Map<Name, Household>,
+  classes: [Class],
+  level: Level,
+) -> i128 {
+  claim result == exact_grains(households, classes, level)
 
   var known: i128 = 0
-  for _, household in households { known += final_in_grains(household, classes, level) }
-  known + unreported_in_grains(classes, level)
+  for _, household in households { known += count_final_grains(household, classes, level) }
+  known + count_unreported_grains(classes, level)
 }
 
-pub fn final_in_grains(household: Household, classes: [Class], level: Level) -> i128 {
-  claim result == final_cost(household, classes, level)
+pub fn count_final_grains(household: Household, classes: [Class], level: Level) -> i128 {
+  claim result == final_grains(household, classes, level)
 
-  max(in_grains(household.paid), padded_in_grains(household, classes, level))
+  max(in_grains(household.paid), count_padded_grains(household, classes, level))
 }
 
 fn in_grains(amount: Money) -> i128 {
@@ -84,8 +88,8 @@ fn in_grains(amount: Money) -> i128 {
   i128(amount.units) * grains_in_cent
 }
 
-pub fn padded_in_grains(household: Household, classes: [Class], level: Level) -> i128 {
-  claim result == padded_worth(household, classes, level)
+pub fn count_padded_grains(household: Household, classes: [Class], level: Level) -> i128 {
+  claim result == padded_grains(household, classes, level)
 
   var total: i128 = 0
   for _, loss in household.losses {
@@ -97,8 +101,8 @@ pub fn padded_in_grains(household: Household, classes: [Class], level: Level) ->
   total
 }
 
-pub fn unreported_in_grains(classes: [Class], level: Level) -> i128 {
-  claim result == unreported_cost(classes, level)
+pub fn count_unreported_grains(classes: [Class], level: Level) -> i128 {
+  claim result == unreported_grains(classes, level)
 
   var total: i128 = 0
   for rank, class in classes {
@@ -129,9 +133,9 @@ spec fn Search.is_sound(
   classes: [Class],
 ) -> Bool {
   @affordable < @too_high <= classes.size * whole + 1
-    and total_cost(households, classes, @affordable) <= cap.units * grains_in_cent
+    and exact_grains(households, classes, @affordable) <= cap.units * grains_in_cent
     and (@too_high > classes.size * whole
-      or total_cost(households, classes, @too_high) > cap.units * grains_in_cent)
+      or exact_grains(households, classes, @too_high) > cap.units * grains_in_cent)
 }
 
 // The highest levels that the cap covers with nothing rounded.
@@ -140,18 +144,18 @@ pub fn find_levels(cap: Money, households: Map<Name, Household>, classes: [Class
 
   // The fund can afford this level, and can't afford any higher one.
   claim result.safe <= classes.size * whole
-  claim total_cost(households, classes, result.safe) <= cap.units * grains_in_cent
+  claim exact_grains(households, classes, result.safe) <= cap.units * grains_in_cent
   claim every higher in result.safe + 1..=classes.size * whole {
-    total_cost(households, classes, higher) > cap.units * grains_in_cent
+    exact_grains(households, classes, higher) > cap.units * grains_in_cent
   } by {
-    cost_rises(households, classes, result.safe + 1, higher)
+    exact_cost_rises(households, classes, result.safe + 1, higher)
   }
 
   // The same goes for the expected level, without the margins.
   claim result.expected <= classes.size * whole
-  claim expected_cost(households, classes, result.expected) <= cap.units * whole
+  claim expected_parts(households, classes, result.expected) <= cap.units * whole
   claim every higher in result.expected + 1..=classes.size * whole {
-    expected_cost(households, classes, higher) > cap.units * whole
+    expected_parts(households, classes, higher) > cap.units * whole
   }
 
   bare = without_margins(classes)
@@ -161,16 +165,17 @@ pub fn find_levels(cap: Money, households: Map<Name, Household>, classes: [Class
     invariant safe.is_sound(cap, households, classes)
     invariant expected.is_sound(cap, households, bare)
 
-    (cost, bare_cost) = both_costs(households, classes, safe.middle(), bare, expected.middle())
+    (cost, bare_cost) =
+      count_exact_grains_twice(households, classes, safe.middle(), bare, expected.middle())
     safe.narrow(cost <= in_grains(cap))
     expected.narrow(bare_cost <= in_grains(cap))
   }
 
   proof bare_cost_is_expected(households, classes, bare, expected.affordable)
   prove every higher in expected.affordable + 1..=classes.size * whole {
-    expected_cost(households, classes, higher) > cap.units * whole
+    expected_parts(households, classes, higher) > cap.units * whole
   } by {
-    cost_rises(households, bare, expected.affordable + 1, higher)
+    exact_cost_rises(households, bare, expected.affordable + 1, higher)
     bare_cost_is_expected(households, classes, bare, higher)
   }
 
@@ -178,30 +183,30 @@ pub fn find_levels(cap: Money, households: Map<Name, Household>, classes: [Class
 }
 
 // Most of a search's time goes on fetching the households, so the two searches share each pass.
-fn both_costs(
+fn count_exact_grains_twice(
   households: Map<Name, Household>,
   classes: [Class],
   level: Level,
   bare: [Class],
   bare_level: Level,
 ) -> (i128, i128) {
-  claim result.0 == total_cost(households, classes, level)
-  claim result.1 == total_cost(households, bare, bare_level)
+  claim result.0 == exact_grains(households, classes, level)
+  claim result.1 == exact_grains(households, bare, bare_level)
 
   var known: i128 = 0, bare_known: i128 = 0
   for _, household in households {
-    known += final_in_grains(household, classes, level)
-    bare_known += final_in_grains(household, bare, bare_level)
+    known += count_final_grains(household, classes, level)
+    bare_known += count_final_grains(household, bare, bare_level)
   }
 
   (
-    known + unreported_in_grains(classes, level),
-    bare_known + unreported_in_grains(bare, bare_level),
+    known + count_unreported_grains(classes, level),
+    bare_known + count_unreported_grains(bare, bare_level),
   )
 }
 
 // What the fund would have to hold, in parts, if nothing had been paid and there were no margins.
-pub spec fn even_cost(households: Map<Name, Household>, classes: [Class], level: Int) -> Int {
+pub spec fn even_parts(households: Map<Name, Household>, classes: [Class], level: Int) -> Int {
   households.values()
       .sum(household => household.worth(level, :assessed) + household.worth(level, :open))
     + range_list(0, classes.size).sum(rank => classes[rank].allowance.units * rate(level, rank))
@@ -215,9 +220,9 @@ pub spec fn is_even_level(
   classes: [Class],
 ) -> Bool {
   level <= classes.size * whole
-    and even_cost(households, classes, level) <= cap.units * whole
+    and even_parts(households, classes, level) <= cap.units * whole
     and every higher in level + 1..=classes.size * whole {
-      even_cost(households, classes, higher) > cap.units * whole
+      even_parts(households, classes, higher) > cap.units * whole
     }
 }
 
@@ -228,15 +233,15 @@ pub fn find_even_level(cap: Money, households: Map<Name, Household>, classes: [C
   var search = Search { affordable: 0, too_high: classes.size * whole + 1 }
   while not search.is_done() {
     invariant search.affordable < search.too_high <= classes.size * whole + 1
-    invariant even_cost(households, classes, search.affordable) <= cap.units * whole
+    invariant even_parts(households, classes, search.affordable) <= cap.units * whole
     invariant search.too_high > classes.size * whole
-      or even_cost(households, classes, search.too_high) > cap.units * whole
+      or even_parts(households, classes, search.too_high) > cap.units * whole
 
-    search.narrow(damages_in_parts(damages, search.middle()) <= i128(cap.units) * whole)
+    search.narrow(count_damages_parts(damages, search.middle()) <= i128(cap.units) * whole)
   }
 
   prove every higher in search.affordable + 1..=classes.size * whole {
-    even_cost(households, classes, higher) > cap.units * whole
+    even_parts(households, classes, higher) > cap.units * whole
   } by {
     even_cost_rises(households, classes, search.too_high, higher)
   }
@@ -245,12 +250,12 @@ pub fn find_even_level(cap: Money, households: Map<Name, Household>, classes: [C
 }
 
 // What each class's damage is worth at this level, in parts.
-spec fn damages_worth(damages: [i128], level: Int) -> Int {
+spec fn damages_parts(damages: [i128], level: Int) -> Int {
   range_list(0, damages.size).sum(rank => damages[rank] * rate(level, rank))
 }
 
-fn damages_in_parts(damages: [i128], level: Level) -> i128 {
-  claim result == damages_worth(damages, level)
+fn count_damages_parts(damages: [i128], level: Level) -> i128 {
+  claim result == damages_parts(damages, level)
 
   var total: i128 = 0
   for rank, damage in damages { total += damage * percent_at(level, rank).units }
@@ -260,15 +265,15 @@ fn damages_in_parts(damages: [i128], level: Level) -> i128 {
 // Each class's claims and allowance, in cents.
 fn damage_by_rank(households: Map<Name, Household>, classes: [Class]) -> List<i128> {
   claim every level: Int {
-    damages_worth(result, level) == even_cost(households, classes, level)
+    damages_parts(result, level) == even_parts(households, classes, level)
   }
 
   var damages = classes.map(class => i128(class.allowance.units))
   for _, household in households {
     invariant every level: Int {
-      damages_worth(damages, level) + _rest.entry_list()
+      damages_parts(damages, level) + _rest.entry_list()
           .sum(each => each.value.worth(level, :assessed) + each.value.worth(level, :open))
-        == even_cost(households, classes, level)
+        == even_parts(households, classes, level)
     }
 
     add_losses(edit damages, household)
@@ -279,17 +284,17 @@ fn damage_by_rank(households: Map<Name, Household>, classes: [Class]) -> List<i1
 
 fn add_losses(edit damages: List<i128>, household: Household) {
   claim every level: Int {
-    damages_worth(damages, level)
-      == damages_worth(old damages, level)
+    damages_parts(damages, level)
+      == damages_parts(old damages, level)
         + household.worth(level, :assessed)
         + household.worth(level, :open)
   }
 
   for _, loss in household.losses {
     invariant every level: Int {
-      damages_worth(damages, level)
+      damages_parts(damages, level)
           + _rest.entry_list().sum(each => each.value.amount.units * rate(level, each.value.rank))
-        == damages_worth(old damages, level)
+        == damages_parts(old damages, level)
           + household.worth(level, :assessed)
           + household.worth(level, :open)
     }
@@ -297,8 +302,8 @@ fn add_losses(edit damages: List<i128>, household: Household) {
     spec before = damages
     damages[loss.rank] += loss.amount.units
     prove every level: Int {
-      damages_worth(damages, level)
-        == damages_worth(before, level) + loss.amount.units * rate(level, loss.rank)
+      damages_parts(damages, level)
+        == damages_parts(before, level) + loss.amount.units * rate(level, loss.rank)
     } by {
       one_damage_rises(before, damages, loss.rank, loss.amount.units, level)
     }
@@ -311,8 +316,8 @@ proof fn one_damage_rises(before: [i128], after: [i128], rank: Size, cents: Int,
     after[at] == was + if at == rank { cents } else { 0 }
   }
 
-  claim damages_worth(after, level)
-    == damages_worth(before, level) + if rank < before.size { cents * rate(level, rank) } else { 0 }
+  claim damages_parts(after, level)
+    == damages_parts(before, level) + if rank < before.size { cents * rate(level, rank) } else { 0 }
 
   if before.size > 0 {
     last = before.size - 1
@@ -321,7 +326,7 @@ proof fn one_damage_rises(before: [i128], after: [i128], rank: Size, cents: Int,
 }
 
 // What it takes to bring every household up to its share at this level, in cents.
-pub spec fn total_due(households: Map<Name, Household>, level: Int) -> Int {
+pub spec fn due_cents(households: Map<Name, Household>, level: Int) -> Int {
   households.values().sum(household => max(household.share(level) - household.paid.units, 0))
 }
 
@@ -336,14 +341,14 @@ pub fn level_within(limit: Money?, households: Map<Name, Household>, safe: Level
   var search = Search { affordable: 0, too_high: safe }
   while not search.is_done() {
     invariant search.affordable < search.too_high <= safe
-    invariant total_due(households, search.affordable) <= cash.units
-    invariant total_due(households, search.too_high) > cash.units
+    invariant due_cents(households, search.affordable) <= cash.units
+    invariant due_cents(households, search.too_high) > cash.units
 
     search.narrow(due_at(households, search.middle()) <= cash)
   }
 
   prove every higher in search.affordable + 1..=safe {
-    total_due(households, higher) > cash.units
+    due_cents(households, higher) > cash.units
   } by {
     due_rises(households, search.too_high, higher)
   }
@@ -359,12 +364,12 @@ pub spec fn is_highest_within(
 ) -> Bool {
   cash = limit else return level == safe
   level <= safe
-    and total_due(households, level) <= cash.units
-    and every higher in level + 1..=safe { total_due(households, higher) > cash.units }
+    and due_cents(households, level) <= cash.units
+    and every higher in level + 1..=safe { due_cents(households, higher) > cash.units }
 }
 
 fn due_at(households: Map<Name, Household>, level: Level) -> Money {
-  claim result.units == total_due(households, level)
+  claim result.units == due_cents(households, level)
 
   var total: Money = 0
   for _, household in households { total += household.due(level) }
@@ -382,28 +387,33 @@ pub proof fn bare_cost_is_expected(
     class.margin == 0 and class.allowance == classes[rank].allowance
   }
 
-  claim total_cost(households, bare, level) == expected_cost(households, classes, level) * 100
+  claim exact_grains(households, bare, level) == expected_parts(households, classes, level) * 100
 
-  prove every household in households.values() { margin_worth(household, bare, level) == 0 }
+  prove every household in households.values() { margin_grains(household, bare, level) == 0 }
 }
 
 proof fn level_zero_costs_what_was_paid(households: Map<Name, Household>, classes: [Class]) {
-  claim total_cost(households, classes, 0)
+  claim exact_grains(households, classes, 0)
     == households.values().sum(household => household.paid.units) * grains_in_cent
 }
 
-pub proof fn cost_rises(households: Map<Name, Household>, classes: [Class], low: Int, high: Int) {
+pub proof fn exact_cost_rises(
+  households: Map<Name, Household>,
+  classes: [Class],
+  low: Int,
+  high: Int,
+) {
   require low <= high
-  claim total_cost(households, classes, low) <= total_cost(households, classes, high)
+  claim exact_grains(households, classes, low) <= exact_grains(households, classes, high)
 
   prove every household in households.values() {
-    final_cost(household, classes, low) <= final_cost(household, classes, high)
+    final_grains(household, classes, low) <= final_grains(household, classes, high)
   }
 }
 
 proof fn even_cost_rises(households: Map<Name, Household>, classes: [Class], low: Int, high: Int) {
   require low <= high
-  claim even_cost(households, classes, low) <= even_cost(households, classes, high)
+  claim even_parts(households, classes, low) <= even_parts(households, classes, high)
 
   prove every household in households.values() {
     household.worth(low, :assessed) + household.worth(low, :open)
@@ -414,5 +424,5 @@ proof fn even_cost_rises(households: Map<Name, Household>, classes: [Class], low
 pub proof fn due_rises(households: Map<Name, Household>, low: Int, high: Int) {
   require low <= high
   claim every household in households.values() { household.share(low) <= household.share(high) }
-  claim total_due(households, low) <= total_due(households, high)
+  claim due_cents(households, low) <= due_cents(households, high)
 }

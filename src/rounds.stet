@@ -3,7 +3,9 @@
 import json { Json }
 import ./amounts { Amount, Margin, Money, Name, Percent, grains_in_cent }
 import ./households { Household, Level, percent_at, rate }
-import ./reserving { Class, padded_in_grains, padded_worth, unreported_cost, unreported_in_grains }
+import ./reserving {
+  Class, count_padded_grains, count_unreported_grains, padded_grains, unreported_grains,
+}
 import ./warnings { Warnings }
 
 pub data Round {
@@ -167,7 +169,7 @@ pub fn payments_at(households: Map<Name, Household>, level: Level) -> Map<Name, 
 // What the household's open claims and their margins would add to all that it has after a round,
 // in cents.
 pub spec fn reserve_for(household: Household, classes: [Class], level: Int) -> Int {
-  padded = padded_worth(household, classes, level) / grains_in_cent
+  padded = padded_grains(household, classes, level) / grains_in_cent
   max(padded - max(household.paid.units, household.share(level)), 0)
 }
 
@@ -187,7 +189,7 @@ pub spec fn is_balance_of(
       == all.sum(household => max(household.share(level) - household.paid.units, 0))
     and balance.reserved_for_open.units
       == all.sum(household => reserve_for(household, classes, level))
-    and balance.reserved_for_unreported.units == unreported_cost(classes, level) / grains_in_cent
+    and balance.reserved_for_unreported.units == unreported_grains(classes, level) / grains_in_cent
     and cap.units
       == balance.paid_before.units
         + balance.paid_now.units
@@ -215,11 +217,12 @@ pub fn balance_at(
     due = household.due(level)
     paid_before += household.paid
     all_due += due
-    padded = Amount.units(Int(padded_in_grains(household, classes, level) / grains_in_cent))
+    padded = Amount.units(Int(count_padded_grains(household, classes, level) / grains_in_cent))
     reserved_for_open += max(padded - household.paid - due, 0)
   }
 
-  reserved_for_unreported = Amount.units(Int(unreported_in_grains(classes, level) / grains_in_cent))
+  reserved_for_unreported =
+    Amount.units(Int(count_unreported_grains(classes, level) / grains_in_cent))
   unallocated = cap - paid_before - all_due - reserved_for_open - reserved_for_unreported
   waiting = all_due - paid_now
   Balance {

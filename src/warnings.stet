@@ -3,7 +3,7 @@
 
 import ./amounts { Amount, Money, Name, Percent, grains_in_cent, whole }
 import ./households { Household, Level, percent_at, rate }
-import ./levels { needed_again, needed_again_in_grains }
+import ./levels { count_grains_to_restore, grains_to_restore }
 import ./overruns { Overrun, has_distinct_names, lists_overruns, overruns_in }
 import ./reserving { Class }
 import ./rounds { Round, is_numbered, paid_above }
@@ -118,7 +118,7 @@ fn falls_at(
 
     (round, percent) = highest_percent(earlier, rank) else continue
     if percent <= percent_at(level, rank) { continue }
-    cost = needed_again_in_grains(households, classes, rank * whole + percent.units)
+    cost = count_grains_to_restore(households, classes, rank * whole + percent.units)
     cents = Int.of((cost + grains_in_cent - 1) / grains_in_cent - cap.units)
     fallen.push(Fall {
       class: class.name,
@@ -191,7 +191,7 @@ pub spec fn is_fall_of(
     and is_shortfall(
       fall.shortfall,
       cap,
-      needed_again(households, classes, rank * whole + fall.percent.units),
+      grains_to_restore(households, classes, rank * whole + fall.percent.units),
     )
 }
 
