@@ -4,7 +4,8 @@ import ./amounts { Money, Name }
 import ./fund { Fund, paid_to, share_of }
 import ./households { Household }
 import ./levels { grains_to_set, may_keep, rounded_cents }
-import ./reserving { Class, due_cents, exact_grains }
+import ./levels/payable { due_cents }
+import ./reserving { Class, exact_grains }
 import ./rounds { payment_to, total_of }
 
 // No more than the limit leaves the fund.

@@ -9,12 +9,12 @@ import ./levels {
   choose_levels, costs_the_same, grains_to_set, is_expected_level, is_safe_level,
   paying_keeps_the_level, rounded_cents, rounding_only_saves,
 }
+import ./levels/even { find_even_level, is_even_level }
+import ./levels/payable { due_rises, find_payable_level, is_payable_level }
 import ./lookalikes { lookalike_key }
 import ./overruns { lists_overruns }
 import ./refusals { Refusal }
-import ./reserving {
-  Class, Levels, due_rises, find_even_level, is_even_level, is_highest_within, level_within,
-}
+import ./reserving { Class, Levels }
 import ./rounds {
   Payment, Round, assessed_in, is_balance_of, is_numbered, is_payment_to, last_to_date, paid_above,
   payment_to, total_of,
@@ -379,9 +379,9 @@ pub fn Fund.even_level(self) -> Level {
 
 // The level that the next round would bring households up to, with this limit.
 pub fn Fund.payable_level(self, limit: Money?) -> Level {
-  claim is_highest_within(result, limit, @households, @level())
+  claim is_payable_level(result, limit, @households, @level())
 
-  level_within(limit, @households, @level())
+  find_payable_level(limit, @households, @level())
 }
 
 // What the next round would pay, as things stand. The limit is the most that its payments may
@@ -434,7 +434,7 @@ pub fn Fund.plan_round(self, limit: Money? = none) -> Round {
   claim lists_overruns(result.warnings.overruns, @households, @classes)
 
   Levels { safe, expected } = choose_levels(@cap, @households, @classes, @rounds)
-  payable = level_within(limit, @households, safe)
+  payable = find_payable_level(limit, @households, safe)
   payments = rounds.payments_at(@households, payable)
   balance = rounds.balance_at(@cap, @households, @classes, safe, payments)
 

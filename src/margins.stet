@@ -7,8 +7,9 @@ import ./levels {
   grains_to_set, has_no_allowance, may_keep, parts_to_expect, rounded_bare_cost_is_expected,
   rounded_cents, rounded_expected_cents,
 }
+import ./levels/even { even_parts }
 import ./reserving {
-  Class, bare_cost_is_expected, even_parts, exact_grains, expected_parts, final_grains, margin_at,
+  Class, bare_cost_is_expected, exact_grains, expected_parts, final_grains, margin_at,
   margin_grains, padded_grains,
 }
 import ./rounds { payment_to }

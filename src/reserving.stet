@@ -1,9 +1,9 @@
 // Finds the highest level of payout that a fund can keep up if every estimate and allowance is
-// too low by its whole margin, the one that it can expect if they come true, the one that an even
-// split would reach, and the one that a round can pay within its limit.
+// too low by its whole margin, and the one that it can expect if they come true.
 
 import ./amounts { Margin, Money, Name, grains_in_cent, whole }
 import ./households { Household, Level, percent_at, rate }
+import ./levels/search { Search }
 
 // A class of claims, with the allowance for its losses that nobody has reported yet.
 pub data Class { name: Name, allowance: Money, margin: Margin = 0 }
@@ -115,27 +115,16 @@ pub fn count_unreported_grains(classes: [Class], level: Level) -> i128 {
 // The level that a round sets, and the one that it would set if every margin were 0.
 pub data Levels { safe: Level, expected: Level }
 
-// The cost only rises with the level, so the answer stays between these two.
-data Search { affordable: Level, too_high: Level }
-
-fn Search.is_done(self) -> Bool { @too_high - @affordable <= 1 }
-
-fn Search.middle(self) -> Level { @affordable + (@too_high - @affordable) / 2 }
-
-fn Search.narrow(edit self, can_afford_middle: Bool) {
-  if can_afford_middle { @affordable = @middle() } else { @too_high = @middle() }
-}
-
-spec fn Search.is_sound(
-  self,
+spec fn brackets_the_cap(
+  search: Search,
   cap: Money,
   households: Map<Name, Household>,
   classes: [Class],
 ) -> Bool {
-  @affordable < @too_high <= classes.size * whole + 1
-    and exact_grains(households, classes, @affordable) <= cap.units * grains_in_cent
-    and (@too_high > classes.size * whole
-      or exact_grains(households, classes, @too_high) > cap.units * grains_in_cent)
+  search.affordable < search.too_high <= classes.size * whole + 1
+    and exact_grains(households, classes, search.affordable) <= cap.units * grains_in_cent
+    and (search.too_high > classes.size * whole
+      or exact_grains(households, classes, search.too_high) > cap.units * grains_in_cent)
 }
 
 // The highest levels that the cap covers with nothing rounded.
@@ -162,8 +151,8 @@ pub fn find_levels(cap: Money, households: Map<Name, Household>, classes: [Class
   proof level_zero_costs_what_was_paid(households, classes)
   var safe = Search { affordable: 0, too_high: classes.size * whole + 1 }, expected = copy safe
   while not (safe.is_done() and expected.is_done()) {
-    invariant safe.is_sound(cap, households, classes)
-    invariant expected.is_sound(cap, households, bare)
+    invariant brackets_the_cap(safe, cap, households, classes)
+    invariant brackets_the_cap(expected, cap, households, bare)
 
     (cost, bare_cost) =
       count_exact_grains_twice(households, classes, safe.middle(), bare, expected.middle())
@@ -205,177 +194,6 @@ fn count_exact_grains_twice(
   )
 }
 
-// What the fund would have to hold, in parts, if nothing had been paid and there were no margins.
-pub spec fn even_parts(households: Map<Name, Household>, classes: [Class], level: Int) -> Int {
-  households.values()
-      .sum(household => household.worth(level, :assessed) + household.worth(level, :open))
-    + range_list(0, classes.size).sum(rank => classes[rank].allowance.units * rate(level, rank))
-}
-
-// The cap would cover this level if nothing had been paid, and no higher one.
-pub spec fn is_even_level(
-  level: Int,
-  cap: Money,
-  households: Map<Name, Household>,
-  classes: [Class],
-) -> Bool {
-  level <= classes.size * whole
-    and even_parts(households, classes, level) <= cap.units * whole
-    and every higher in level + 1..=classes.size * whole {
-      even_parts(households, classes, higher) > cap.units * whole
-    }
-}
-
-pub fn find_even_level(cap: Money, households: Map<Name, Household>, classes: [Class]) -> Level {
-  claim is_even_level(result, cap, households, classes)
-
-  damages = damage_by_rank(households, classes)
-  var search = Search { affordable: 0, too_high: classes.size * whole + 1 }
-  while not search.is_done() {
-    invariant search.affordable < search.too_high <= classes.size * whole + 1
-    invariant even_parts(households, classes, search.affordable) <= cap.units * whole
-    invariant search.too_high > classes.size * whole
-      or even_parts(households, classes, search.too_high) > cap.units * whole
-
-    search.narrow(count_damages_parts(damages, search.middle()) <= i128(cap.units) * whole)
-  }
-
-  prove every higher in search.affordable + 1..=classes.size * whole {
-    even_parts(households, classes, higher) > cap.units * whole
-  } by {
-    even_cost_rises(households, classes, search.too_high, higher)
-  }
-
-  search.affordable
-}
-
-// What each class's damage is worth at this level, in parts.
-spec fn damages_parts(damages: [i128], level: Int) -> Int {
-  range_list(0, damages.size).sum(rank => damages[rank] * rate(level, rank))
-}
-
-fn count_damages_parts(damages: [i128], level: Level) -> i128 {
-  claim result == damages_parts(damages, level)
-
-  var total: i128 = 0
-  for rank, damage in damages { total += damage * percent_at(level, rank).units }
-  total
-}
-
-// Each class's claims and allowance, in cents.
-fn damage_by_rank(households: Map<Name, Household>, classes: [Class]) -> List<i128> {
-  claim every level: Int {
-    damages_parts(result, level) == even_parts(households, classes, level)
-  }
-
-  var damages = classes.map(class => i128(class.allowance.units))
-  for _, household in households {
-    invariant every level: Int {
-      damages_parts(damages, level) + _rest.entry_list()
-          .sum(each => each.value.worth(level, :assessed) + each.value.worth(level, :open))
-        == even_parts(households, classes, level)
-    }
-
-    add_losses(edit damages, household)
-  }
-
-  damages
-}
-
-fn add_losses(edit damages: List<i128>, household: Household) {
-  claim every level: Int {
-    damages_parts(damages, level)
-      == damages_parts(old damages, level)
-        + household.worth(level, :assessed)
-        + household.worth(level, :open)
-  }
-
-  for _, loss in household.losses {
-    invariant every level: Int {
-      damages_parts(damages, level)
-          + _rest.entry_list().sum(each => each.value.amount.units * rate(level, each.value.rank))
-        == damages_parts(old damages, level)
-          + household.worth(level, :assessed)
-          + household.worth(level, :open)
-    }
-
-    spec before = damages
-    damages[loss.rank] += loss.amount.units
-    prove every level: Int {
-      damages_parts(damages, level)
-        == damages_parts(before, level) + loss.amount.units * rate(level, loss.rank)
-    } by {
-      one_damage_rises(before, damages, loss.rank, loss.amount.units, level)
-    }
-  }
-}
-
-proof fn one_damage_rises(before: [i128], after: [i128], rank: Size, cents: Int, level: Int) {
-  require after.size == before.size
-  require every at, was in before {
-    after[at] == was + if at == rank { cents } else { 0 }
-  }
-
-  claim damages_parts(after, level)
-    == damages_parts(before, level) + if rank < before.size { cents * rate(level, rank) } else { 0 }
-
-  if before.size > 0 {
-    last = before.size - 1
-    one_damage_rises(before[..last], after[..last], rank, cents, level)
-  }
-}
-
-// What it takes to bring every household up to its share at this level, in cents.
-pub spec fn due_cents(households: Map<Name, Household>, level: Int) -> Int {
-  households.values().sum(household => max(household.share(level) - household.paid.units, 0))
-}
-
-// The highest level, up to `safe`, whose payments fit the limit. Cutting each payment in proportion
-// would move a household that's ahead higher still, while another was behind.
-pub fn level_within(limit: Money?, households: Map<Name, Household>, safe: Level) -> Level {
-  claim is_highest_within(result, limit, households, safe)
-
-  cash = limit else return safe
-  if due_at(households, safe) <= cash { return safe }
-
-  var search = Search { affordable: 0, too_high: safe }
-  while not search.is_done() {
-    invariant search.affordable < search.too_high <= safe
-    invariant due_cents(households, search.affordable) <= cash.units
-    invariant due_cents(households, search.too_high) > cash.units
-
-    search.narrow(due_at(households, search.middle()) <= cash)
-  }
-
-  prove every higher in search.affordable + 1..=safe {
-    due_cents(households, higher) > cash.units
-  } by {
-    due_rises(households, search.too_high, higher)
-  }
-
-  search.affordable
-}
-
-pub spec fn is_highest_within(
-  level: Int,
-  limit: Money?,
-  households: Map<Name, Household>,
-  safe: Int,
-) -> Bool {
-  cash = limit else return level == safe
-  level <= safe
-    and due_cents(households, level) <= cash.units
-    and every higher in level + 1..=safe { due_cents(households, higher) > cash.units }
-}
-
-fn due_at(households: Map<Name, Household>, level: Level) -> Money {
-  claim result.units == due_cents(households, level)
-
-  var total: Money = 0
-  for _, household in households { total += household.due(level) }
-  total
-}
-
 pub proof fn bare_cost_is_expected(
   households: Map<Name, Household>,
   classes: [Class],
@@ -409,20 +227,4 @@ pub proof fn exact_cost_rises(
   prove every household in households.values() {
     final_grains(household, classes, low) <= final_grains(household, classes, high)
   }
-}
-
-proof fn even_cost_rises(households: Map<Name, Household>, classes: [Class], low: Int, high: Int) {
-  require low <= high
-  claim even_parts(households, classes, low) <= even_parts(households, classes, high)
-
-  prove every household in households.values() {
-    household.worth(low, :assessed) + household.worth(low, :open)
-      <= household.worth(high, :assessed) + household.worth(high, :open)
-  }
-}
-
-pub proof fn due_rises(households: Map<Name, Household>, low: Int, high: Int) {
-  require low <= high
-  claim every household in households.values() { household.share(low) <= household.share(high) }
-  claim due_cents(households, low) <= due_cents(households, high)
 }
