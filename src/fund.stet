@@ -6,15 +6,15 @@ import json { Json }
 import ./amounts { Margin, Money, Name, grains_in_cent }
 import ./households { Household, Level, Loss, Status, rate }
 import ./levels {
-  choose_levels, costs_the_same, grains_to_set, is_expected_level, is_safe_level,
-  paying_keeps_the_level, rounded_cents, rounding_only_saves,
+  Levels, choose_levels, grains_to_set, is_expected_level, is_safe_level, paying_keeps_the_level,
 }
+import ./levels/costs { costs_the_same, rounded_cents, rounding_only_saves }
 import ./levels/even { find_even_level, is_even_level }
 import ./levels/payable { due_rises, find_payable_level, is_payable_level }
 import ./lookalikes { lookalike_key }
 import ./overruns { lists_overruns }
 import ./refusals { Refusal }
-import ./reserving { Class, Levels }
+import ./reserving { Class }
 import ./rounds {
   Payment, Round, assessed_in, is_balance_of, is_numbered, is_payment_to, last_to_date, paid_above,
   payment_to, total_of,

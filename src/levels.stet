@@ -3,10 +3,13 @@
 
 import ./amounts { Money, Name, grains_in_cent, whole }
 import ./households { Household, Level, rate }
-import ./reserving {
-  Class, Levels, count_exact_grains, count_final_grains, exact_grains, expected_parts, final_grains,
-  find_levels, known_grains, margin_grains, without_margins,
+import ./levels/costs {
+  costs_the_same, count_exact_grains, count_rounded_cents, exact_grains, expected_parts,
+  rounded_bare_cost_is_expected, rounded_cents, rounded_cost_rises, rounded_expected_cents,
+  rounding_only_saves,
 }
+import ./levels/exact { find_exact_levels }
+import ./reserving { Class, without_margins }
 import ./rounds { Round }
 
 // The round set the percentage that this level gives the last class that it reaches.
@@ -24,22 +27,6 @@ pub fn has_no_allowance(classes: [Class]) -> Bool {
 
 pub spec fn may_keep(classes: [Class], earlier: [Round], level: Int) -> Bool {
   has_no_allowance(classes) and any round in earlier { has_set(round, level) }
-}
-
-// The money paid, the payments due and the reserves for open claims, in cents, rounded as a balance
-// rounds them.
-pub spec fn rounded_cents(households: Map<Name, Household>, classes: [Class], level: Int) -> Int {
-  households.values().sum(household => final_grains(household, classes, level) / grains_in_cent)
-}
-
-// The same without the margins.
-pub spec fn rounded_expected_cents(households: Map<Name, Household>, level: Int) -> Int {
-  households.values().sum(
-    household => max(
-      household.paid.units,
-      (household.worth(level, :assessed) + household.worth(level, :open)) / whole,
-    )
-  )
 }
 
 // What the cap has to be, in grains, for a round to set this level.
@@ -100,6 +87,9 @@ pub spec fn is_expected_level(
     }
 }
 
+// The level that a round sets, and the one that it would set if every margin were 0.
+pub data Levels { safe: Level, expected: Level }
+
 pub fn choose_levels(
   cap: Money,
   households: Map<Name, Household>,
@@ -111,11 +101,11 @@ pub fn choose_levels(
   claim is_safe_level(result.safe, cap, households, classes, earlier)
   claim is_expected_level(result.expected, cap, households, classes, earlier)
 
-  found = find_levels(cap, households, classes)
+  exact = find_exact_levels(cap, households, classes)
   keepable = keepable_levels(classes, earlier)
   bare = without_margins(classes)
-  safe = highest_kept(found.safe, keepable, cap, households, classes)
-  expected = highest_kept(found.expected, keepable, cap, households, bare)
+  safe = highest_kept(exact.padded, keepable, cap, households, classes)
+  expected = highest_kept(exact.bare, keepable, cap, households, bare)
 
   proof rounding_only_saves(households, classes, safe)
   prove every level: Int {
@@ -215,27 +205,6 @@ fn highest_kept(
   kept
 }
 
-fn count_rounded_cents(households: Map<Name, Household>, classes: [Class], level: Level) -> i128 {
-  claim result == rounded_cents(households, classes, level)
-
-  var total: i128 = 0
-  for _, household in households {
-    total += count_final_grains(household, classes, level) / grains_in_cent
-  }
-
-  total
-}
-
-pub spec fn costs_the_same(
-  now: Map<Name, Household>,
-  before: Map<Name, Household>,
-  classes: [Class],
-  level: Int,
-) -> Bool {
-  known_grains(now, classes, level) == known_grains(before, classes, level)
-    and rounded_cents(now, classes, level) == rounded_cents(before, classes, level)
-}
-
 // A round sets no level above its own, and its payments add nothing to the cost of one that high.
 pub proof fn paying_keeps_the_level(
   level: Level,
@@ -256,35 +225,5 @@ pub proof fn paying_keeps_the_level(
     if is_safe_level(next, cap, after, classes, earlier + [round]) { next == level }
   } by {
     rounding_only_saves(before, classes, level)
-  }
-}
-
-pub proof fn rounding_only_saves(households: Map<Name, Household>, classes: [Class], level: Int) {
-  claim rounded_cents(households, classes, level) * grains_in_cent
-    <= exact_grains(households, classes, level)
-}
-
-pub proof fn rounded_bare_cost_is_expected(
-  households: Map<Name, Household>,
-  bare: [Class],
-  level: Int,
-) {
-  require every class in bare { class.margin == 0 }
-  claim rounded_cents(households, bare, level) == rounded_expected_cents(households, level)
-
-  prove every household in households.values() { margin_grains(household, bare, level) == 0 }
-}
-
-pub proof fn rounded_cost_rises(
-  households: Map<Name, Household>,
-  classes: [Class],
-  low: Int,
-  high: Int,
-) {
-  require low <= high
-  claim rounded_cents(households, classes, low) <= rounded_cents(households, classes, high)
-
-  prove every household in households.values() {
-    final_grains(household, classes, low) <= final_grains(household, classes, high)
   }
 }

@@ -1,5 +1,6 @@
-import ./amounts { Percent }
-import ./households { Loss, Status }
+import ../amounts { Money, Name, Percent }
+import ../households { Household, Loss, Status, percent_at }
+import ../reserving { Class }
 
 // Each row is a household with one claim: its class, its status, its amount and what it was paid.
 fn percents(
@@ -15,7 +16,7 @@ fn percents(
   }
 
   classes = allowances.map(allowance => Class { name: "any", allowance })
-  level = find_levels(cap, all, classes).safe
+  level = find_exact_levels(cap, all, classes).padded
   List.filled_by(classes.size, rank => percent_at(level, rank))
 }
 
