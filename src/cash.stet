@@ -3,8 +3,8 @@
 import ./amounts { Money, Name }
 import ./fund { Fund, paid_to, share_of }
 import ./households { Household }
-import ./levels { grains_to_set, may_keep }
 import ./levels/costs { exact_grains, rounded_cents }
+import ./levels/keeping { grains_to_set, may_keep }
 import ./levels/payable { due_cents }
 import ./reserving { Class }
 import ./rounds { payment_to, total_of }

@@ -4,8 +4,8 @@
 import ./amounts { Money, Name, whole }
 import ./fund { Fund, advanced_to, paid_in, paid_to }
 import ./households { Household, Loss, rate }
-import ./levels { has_set, may_keep }
 import ./levels/costs { exact_cost_rises, rounded_cents, rounded_cost_rises, rounding_only_saves }
+import ./levels/keeping { has_set, may_keep }
 import ./rounds { Round, last_to_date, paid_above, payment_to, reserve_for }
 import ./warnings { amount_for, fallen_ranks, has_fallen, precedent }
 

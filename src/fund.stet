@@ -5,12 +5,13 @@ part saving
 import json { Json }
 import ./amounts { Margin, Money, Name, grains_in_cent }
 import ./households { Household, Level, Loss, Status, rate }
-import ./levels {
-  Levels, choose_levels, grains_to_set, is_expected_level, is_safe_level, paying_keeps_the_level,
-}
 import ./levels/costs { costs_the_same, rounded_cents, rounding_only_saves }
 import ./levels/even { find_even_level, is_even_level }
+import ./levels/keeping { grains_to_set }
 import ./levels/payable { due_rises, find_payable_level, is_payable_level }
+import ./levels/safe {
+  SafeAndExpected, find_safe_and_expected, is_expected_level, is_safe_level, paying_keeps_the_level,
+}
 import ./lookalikes { lookalike_key }
 import ./overruns { lists_overruns }
 import ./refusals { Refusal }
@@ -360,14 +361,14 @@ fn Fund.record_advance(edit self, reference: Name, household: Name, amount: Mone
 pub fn Fund.level(self) -> Level {
   claim is_safe_level(result, @cap, @households, @classes, @rounds)
 
-  choose_levels(@cap, @households, @classes, @rounds).safe
+  find_safe_and_expected(@cap, @households, @classes, @rounds).safe
 }
 
 // The level that the next round would set if every margin were 0.
 pub fn Fund.expected_level(self) -> Level {
   claim is_expected_level(result, @cap, @households, @classes, @rounds)
 
-  choose_levels(@cap, @households, @classes, @rounds).expected
+  find_safe_and_expected(@cap, @households, @classes, @rounds).expected
 }
 
 // The highest level that the cap would cover if nothing had been paid, and every margin were 0.
@@ -433,7 +434,7 @@ pub fn Fund.plan_round(self, limit: Money? = none) -> Round {
   claim lists_falls(result.warnings.fallen, @cap, @households, @classes, @rounds, level)
   claim lists_overruns(result.warnings.overruns, @households, @classes)
 
-  Levels { safe, expected } = choose_levels(@cap, @households, @classes, @rounds)
+  SafeAndExpected { safe, expected } = find_safe_and_expected(@cap, @households, @classes, @rounds)
   payable = find_payable_level(limit, @households, safe)
   payments = rounds.payments_at(@households, payable)
   balance = rounds.balance_at(@cap, @households, @classes, safe, payments)

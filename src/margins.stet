@@ -3,12 +3,12 @@
 import ./amounts { Money, Name, grains_in_cent, whole }
 import ./fund { Fund }
 import ./households { Household, Loss, rate }
-import ./levels { grains_to_set, has_no_allowance, may_keep, parts_to_expect }
 import ./levels/costs {
   bare_cost_is_expected, exact_grains, expected_parts, final_grains, rounded_bare_cost_is_expected,
   rounded_cents, rounded_expected_cents,
 }
 import ./levels/even { even_parts }
+import ./levels/keeping { grains_to_set, has_no_allowance, may_keep, parts_to_expect }
 import ./reserving { Class, margin_at, margin_grains, padded_grains }
 import ./rounds { payment_to }
 import ./warnings { amount_for, is_warned_of }

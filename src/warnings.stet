@@ -3,7 +3,7 @@
 
 import ./amounts { Amount, Money, Name, Percent, grains_in_cent, whole }
 import ./households { Household, Level, percent_at, rate }
-import ./levels { count_grains_to_restore, grains_to_restore }
+import ./levels/keeping { count_grains_to_restore, grains_to_restore }
 import ./overruns { Overrun, has_distinct_names, lists_overruns, overruns_in }
 import ./reserving { Class }
 import ./rounds { Round, is_numbered, paid_above }

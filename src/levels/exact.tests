@@ -1,6 +1,5 @@
-import ../amounts { Money, Name, Percent }
-import ../households { Household, Loss, Status, percent_at }
-import ../reserving { Class }
+import ../amounts { Percent }
+import ../households { Loss, Status, percent_at }
 
 // Each row is a household with one claim: its class, its status, its amount and what it was paid.
 fn percents(

@@ -1,16 +1,15 @@
-// Chooses a round's levels. A new percentage has to fit the cap with nothing rounded. But shares
-// are rounded down, so one that a round has already set may be kept for a little less.
+// When a round may keep a level that an earlier one set. A new level has to fit the cap with
+// nothing rounded. But shares are rounded down, so one that has been set may be kept for a little
+// less.
 
-import ./amounts { Money, Name, grains_in_cent, whole }
-import ./households { Household, Level, rate }
-import ./levels/costs {
-  costs_the_same, count_exact_grains, count_rounded_cents, exact_grains, expected_parts,
-  rounded_bare_cost_is_expected, rounded_cents, rounded_cost_rises, rounded_expected_cents,
-  rounding_only_saves,
+import ../amounts { Money, Name, grains_in_cent, whole }
+import ../households { Household, Level }
+import ../reserving { Class }
+import ../rounds { Round }
+import ./costs {
+  count_exact_grains, count_rounded_cents, exact_grains, expected_parts, rounded_cents,
+  rounded_cost_rises, rounded_expected_cents,
 }
-import ./levels/exact { find_exact_levels }
-import ./reserving { Class, without_margins }
-import ./rounds { Round }
 
 // The round set the percentage that this level gives the last class that it reaches.
 pub spec fn has_set(round: Round, level: Int) -> Bool {
@@ -57,66 +56,6 @@ pub spec fn parts_to_expect(
   }
 }
 
-// The cap covers this level, and no higher one.
-pub spec fn is_safe_level(
-  level: Int,
-  cap: Money,
-  households: Map<Name, Household>,
-  classes: [Class],
-  earlier: [Round],
-) -> Bool {
-  level <= classes.size * whole
-    and grains_to_set(households, classes, earlier, level) <= cap.units * grains_in_cent
-    and every higher in level + 1..=classes.size * whole {
-      grains_to_set(households, classes, earlier, higher) > cap.units * grains_in_cent
-    }
-}
-
-// The same without the margins.
-pub spec fn is_expected_level(
-  level: Int,
-  cap: Money,
-  households: Map<Name, Household>,
-  classes: [Class],
-  earlier: [Round],
-) -> Bool {
-  level <= classes.size * whole
-    and parts_to_expect(households, classes, earlier, level) <= cap.units * whole
-    and every higher in level + 1..=classes.size * whole {
-      parts_to_expect(households, classes, earlier, higher) > cap.units * whole
-    }
-}
-
-// The level that a round sets, and the one that it would set if every margin were 0.
-pub data Levels { safe: Level, expected: Level }
-
-pub fn choose_levels(
-  cap: Money,
-  households: Map<Name, Household>,
-  classes: [Class],
-  earlier: [Round],
-) -> Levels {
-  proved require households.values().sum(household => household.paid.units) <= cap.units
-
-  claim is_safe_level(result.safe, cap, households, classes, earlier)
-  claim is_expected_level(result.expected, cap, households, classes, earlier)
-
-  exact = find_exact_levels(cap, households, classes)
-  keepable = keepable_levels(classes, earlier)
-  bare = without_margins(classes)
-  safe = highest_kept(exact.padded, keepable, cap, households, classes)
-  expected = highest_kept(exact.bare, keepable, cap, households, bare)
-
-  proof rounding_only_saves(households, classes, safe)
-  prove every level: Int {
-    rounded_cents(households, bare, level) == rounded_expected_cents(households, level)
-  } by {
-    rounded_bare_cost_is_expected(households, bare, level)
-  }
-
-  Levels { safe, expected }
-}
-
 // What the cap has to be, in grains, to get back to a level that a round has set.
 pub spec fn grains_to_restore(
   households: Map<Name, Household>,
@@ -144,8 +83,8 @@ pub fn count_grains_to_restore(
   }
 }
 
-// From the lowest to the highest.
-fn keepable_levels(classes: [Class], earlier: [Round]) -> List<Level> {
+// The levels that may be kept, from the lowest to the highest.
+pub fn keepable_levels(classes: [Class], earlier: [Round]) -> List<Level> {
   claim result.is_sorted()
   claim every level: Level {
     result.has(level) == (level <= classes.size * whole and may_keep(classes, earlier, level))
@@ -170,7 +109,7 @@ fn keepable_levels(classes: [Class], earlier: [Round]) -> List<Level> {
 }
 
 // The highest of these levels that the cap covers once it's rounded, if that's above `found`.
-fn highest_kept(
+pub fn highest_kept(
   found: Level,
   keepable: [Level],
   cap: Money,
@@ -203,27 +142,4 @@ fn highest_kept(
   }
 
   kept
-}
-
-// A round sets no level above its own, and its payments add nothing to the cost of one that high.
-pub proof fn paying_keeps_the_level(
-  level: Level,
-  cap: Money,
-  before: Map<Name, Household>,
-  after: Map<Name, Household>,
-  classes: [Class],
-  earlier: [Round],
-  round: Round,
-) {
-  require is_safe_level(level, cap, before, classes, earlier)
-  require every rank, shown in round.percentages { shown.percent.units == rate(level, rank) }
-  require every higher: Level {
-    if higher >= level { costs_the_same(after, before, classes, higher) }
-  }
-
-  claim every next: Level {
-    if is_safe_level(next, cap, after, classes, earlier + [round]) { next == level }
-  } by {
-    rounding_only_saves(before, classes, level)
-  }
 }
