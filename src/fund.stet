@@ -5,12 +5,13 @@ part saving
 import json { Json }
 import ./amounts { Margin, Money, Name, grains_in_cent }
 import ./households { Household, Level, Loss, Status, rate }
+import ./levels { Levels, find_levels }
 import ./levels/costs { costs_the_same, rounded_cents, rounding_only_saves }
 import ./levels/even { find_even_level, is_even_level }
 import ./levels/keeping { grains_to_set }
 import ./levels/payable { due_rises, find_payable_level, is_payable_level }
 import ./levels/safe {
-  SafeAndExpected, find_safe_and_expected, is_expected_level, is_safe_level, paying_keeps_the_level,
+  find_safe_and_expected, is_expected_level, is_safe_level, paying_keeps_the_level,
 }
 import ./lookalikes { lookalike_key }
 import ./overruns { lists_overruns }
@@ -434,13 +435,10 @@ pub fn Fund.plan_round(self, limit: Money? = none) -> Round {
   claim lists_falls(result.warnings.fallen, @cap, @households, @classes, @rounds, level)
   claim lists_overruns(result.warnings.overruns, @households, @classes)
 
-  SafeAndExpected { safe, expected } = find_safe_and_expected(@cap, @households, @classes, @rounds)
-  payable = find_payable_level(limit, @households, safe)
+  Levels { safe, expected, fair, payable, .. } =
+    find_levels(@cap, @households, @classes, @rounds, limit)
   payments = rounds.payments_at(@households, payable)
   balance = rounds.balance_at(@cap, @households, @classes, safe, payments)
-
-  // The expected level is the higher only where rounding has kept it.
-  fair = max(@even_level(), expected)
 
   // A limit only lowers the payments.
   proof due_rises(@households, payable, safe)

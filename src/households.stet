@@ -71,8 +71,8 @@ pub fn Household.due(self, level: Level) -> Money {
   max(share - @paid, 0)
 }
 
-// What the household's share will be if its open claims are assessed as they were estimated.
-pub fn Household.expected_share(self, level: Level) -> Money {
+// The household's share at this level, counting its open claims as they're estimated.
+pub fn Household.share_with_estimates(self, level: Level) -> Money {
   claim result.units == (@worth(level, :assessed) + @worth(level, :open)) / whole
 
   Amount.units(Int((@parts(level, :assessed) + @parts(level, :open)) / whole))

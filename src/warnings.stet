@@ -37,14 +37,13 @@ pub spec fn are_real(excesses: Map<Name, Money>, households: Map<Name, Household
   every name, excess in excesses { excess > 0 and households.has(name) }
 }
 
-// A fall is judged at the level that's set. An excess is judged at the fair one, since neither
-// caution nor an empty fund makes a payment too large.
+// A fall is judged at the safe level, and an excess at the fair one.
 pub fn warnings_at(
   cap: Money,
   households: Map<Name, Household>,
   classes: [Class],
   earlier: [Round],
-  level: Level,
+  safe: Level,
   fair: Level,
 ) -> Warnings {
   proved require is_numbered(earlier), has_distinct_names(classes)
@@ -57,7 +56,7 @@ pub fn warnings_at(
   claim every name, household in households { is_warned_of(result, name, household, earlier, fair) }
 
   claim are_real(result.overpaid, households) and are_real(result.over_advanced, households)
-  claim lists_falls(result.fallen, cap, households, classes, earlier, level)
+  claim lists_falls(result.fallen, cap, households, classes, earlier, safe)
   claim lists_overruns(result.overruns, households, classes)
 
   var overpaid = Map<Name, Money>(), over_advanced = Map<Name, Money>()
@@ -70,7 +69,7 @@ pub fn warnings_at(
         or is_warned_of(Warnings { overpaid, over_advanced }, other, done, earlier, fair)
     }
 
-    share = household.expected_share(fair)
+    share = household.share_with_estimates(fair)
     if household.paid <= share { continue }
     by_rounds = excess_from_rounds(earlier, name, share)
     by_advances = household.paid - share - by_rounds
@@ -80,7 +79,7 @@ pub fn warnings_at(
 
   Warnings {
     overruns: overruns_in(households, classes),
-    fallen: falls_at(cap, households, classes, earlier, level),
+    fallen: falls_at(cap, households, classes, earlier, safe),
     overpaid,
     over_advanced,
   }
