@@ -13,7 +13,7 @@ import ./levels/payable { due_rises, find_payable_level, is_payable_level }
 import ./levels/safe {
   find_safe_and_expected, is_expected_level, is_safe_level, paying_keeps_the_level,
 }
-import ./lookalikes { lookalike_key }
+import ./lookalikes { Origin, Spellings, adds_no_lookalike, is_unambiguous }
 import ./overruns { lists_overruns }
 import ./refusals { Refusal }
 import ./reserving { Class }
@@ -33,10 +33,9 @@ pub type Fund {
   pub readonly rounds: List<Round> = [],
   pub readonly paid: Money = 0,
   claimants: Map<Name, Name> = Map(),  // The household that each claim belongs to.
-  // The first household, claim and advance with each `lookalike_key`.
-  household_spellings: Map<Text, Name> = Map(),
-  claim_spellings: Map<Text, Name> = Map(),
-  advance_spellings: Map<Text, Name> = Map(),
+  household_spellings: Spellings = Spellings.new(:household),
+  claim_spellings: Spellings = Spellings.new(:claim),
+  advance_spellings: Spellings = Spellings.new(:advance),
 }
   // What has been paid out never exceeds the cap.
   claim @paid <= @cap
@@ -77,9 +76,9 @@ pub type Fund {
   claim every name: Name, reference: Name {
     (loss_of(@households, name, reference) is not none) == (@claimants.get(reference) == name)
   }
-  claim is_index_of(@household_spellings, @households)
-  claim is_index_of(@claim_spellings, @claimants)
-  claim is_index_of(@advance_spellings, @advances)
+  claim @household_spellings.is_index_of(@households)
+  claim @claim_spellings.is_index_of(@claimants)
+  claim @advance_spellings.is_index_of(@advances)
   // No call adds a household whose name looks like another's.
   claim every pub method { adds_no_lookalike(@households, old @households) }
   // Nor a claim whose reference looks like another claim's, nor such an advance.
@@ -133,25 +132,6 @@ spec fn has_same_losses(now: Map<Name, Household>, before: Map<Name, Household>)
 
 spec fn has_same_shares(now: Map<Name, Household>, before: Map<Name, Household>) -> Bool {
   every name: Name, level: Int { share_of(now, name, level) == share_of(before, name, level) }
-}
-
-// The spellings have a key exactly when one of the names does, and give such a name.
-spec fn is_index_of<T>(spellings: Map<Text, Name>, named: Map<Name, T>) -> Bool {
-  (every name, _ in named { spellings.has(lookalike_key(name)) })
-    and every key, name in spellings { named.has(name) and lookalike_key(name) == key }
-}
-
-// The name is exactly a known one, or else looks like none of them.
-spec fn admits<T>(known: Map<Name, T>, name: Name) -> Bool {
-  known.has(name) or every other, _ in known { lookalike_key(other) != lookalike_key(name) }
-}
-
-spec fn adds_no_lookalike<T>(now: Map<Name, T>, before: Map<Name, T>) -> Bool {
-  every name: Name, other: Name {
-    if now.has(name) and not before.has(name) and now.has(other) and other != name {
-      lookalike_key(name) != lookalike_key(other)
-    }
-  }
 }
 
 spec fn raised_to(households: Map<Name, Household>, name: Name) -> Int {
@@ -226,7 +206,7 @@ pub fn Fund.set_margin(edit self, class: Name, margin: Margin) fails Refusal {
 // Opens a claim that hasn't been assessed yet, or revises its estimate.
 pub fn Fund.estimate(edit self, reference: Name, household: Name, class: Name, amount: Money)
     fails Refusal {
-  claim succeeds == (old self).accepts(reference, household, class, :open)
+  claim succeeds == (old self).can_record(reference, household, class, :open)
   claim if fails {
     identical(self, old self)
   } else {
@@ -237,15 +217,14 @@ pub fn Fund.estimate(edit self, reference: Name, household: Name, class: Name, a
   }
 
   rank = @rank_of(class)
-  @check_claim_spelling(reference)
-  @record_loss(reference, household, Loss { rank, status: :open, amount })
+  @record_claim(reference, household, Loss { rank, status: :open, amount }, :entered)
 }
 
 // Records a claim's assessment, which replaces its estimate or its earlier assessment, if it has
 // one. The last estimate is kept beside it. To reject a claim, assess it at 0.
 pub fn Fund.assess(edit self, reference: Name, household: Name, class: Name, amount: Money)
     fails Refusal {
-  claim succeeds == (old self).accepts(reference, household, class, :assessed)
+  claim succeeds == (old self).can_record(reference, household, class, :assessed)
   claim if fails {
     identical(self, old self)
   } else {
@@ -260,14 +239,14 @@ pub fn Fund.assess(edit self, reference: Name, household: Name, class: Name, amo
   }
 
   rank = @rank_of(class)
-  @check_claim_spelling(reference)
   last_estimate = if @households.get(household)?.losses.get(reference) is some(earlier) {
     if earlier.status is :open { earlier.amount } else { earlier.last_estimate }
   } else {
     none
   }
 
-  @record_loss(reference, household, Loss { rank, status: :assessed, amount, last_estimate })
+  loss = Loss { rank, status: :assessed, amount, last_estimate }
+  @record_claim(reference, household, loss, :entered)
 }
 
 spec fn Fund.last_estimate_of(self, household: Name, reference: Name) -> Money? {
@@ -276,10 +255,16 @@ spec fn Fund.last_estimate_of(self, household: Name, reference: Name) -> Money? 
 }
 
 // The class is known, and neither the name nor the reference is in the way.
-spec fn Fund.accepts(self, reference: Name, household: Name, class: Name, status: Status) -> Bool {
+spec fn Fund.can_record(
+  self,
+  reference: Name,
+  household: Name,
+  class: Name,
+  status: Status,
+) -> Bool {
   @classes.find_where(each => each.name == class) is some(rank)
-    and admits(@households, household)
-    and admits(@claimants, reference)
+    and is_unambiguous(@households, household)
+    and is_unambiguous(@claimants, reference)
     and @is_free_for(reference, household, rank, status)
 }
 
@@ -326,36 +311,15 @@ pub fn Fund.advance(edit self, reference: Name, household: Name, amount: Money) 
   claim if is_new {
     succeeds
       == (amount <= old @cap - old @paid
-        and admits(old @households, household)
-        and admits(old @advances, reference))
+        and is_unambiguous(old @households, household)
+        and is_unambiguous(old @advances, reference))
   }
 
   claim if succeeds { @advances.get(reference) == Advance { household, amount } }
   claim if fails or not is_new { identical(self, old self) }
   claim if succeeds and is_new { @paid == old @paid + amount }
 
-  if not @advances.has(reference)
-      and @advance_spellings.get(lookalike_key(reference)) is some(existing) {
-    fail :lookalike_advance(existing)
-  }
-
-  @record_advance(reference, household, amount)
-}
-
-// This takes a lookalike reference, since an older file may have some.
-fn Fund.record_advance(edit self, reference: Name, household: Name, amount: Money) fails Refusal {
-  advance = Advance { household, amount }
-  if @advances.get(reference) is some(earlier) {
-    if earlier != advance { fail :different_advance(reference) }
-    return
-  }
-
-  if amount > @left() { fail :not_enough_left(@left()) }
-  @admit(household)
-  _ = @advance_spellings.get_or_insert(lookalike_key(reference), reference)
-  @advances[reference] = advance
-  @households[household].paid += amount
-  @paid += amount
+  @record_advance(reference, Advance { household, amount }, :entered)
 }
 
 // The level that the next round would set.
@@ -619,52 +583,83 @@ fn Fund.rank_of(self, class: Name) -> Size fails Refusal {
   @classes.find_where(each => each.name == class) else fail :unknown_class(class)
 }
 
-// Adds the household if it's new. Call it after any other check, since a refusal changes nothing.
-fn Fund.admit(edit self, name: Name) fails Refusal {
-  if @households.has(name) { return }
-
-  // Under a second spelling, a household's share would miss its advances.
-  key = lookalike_key(name)
-  if @household_spellings.get(key) is some(existing) { fail :lookalike(existing) }
-  @household_spellings[key] = name
-  @households[name] = Household {}
-}
-
-// Under a second spelling, a claim would be paid twice.
-fn Fund.check_claim_spelling(self, reference: Name) fails Refusal {
-  claim succeeds == admits(@claimants, reference)
-
-  if @claimants.has(reference) { return }
-  if @claim_spellings.get(lookalike_key(reference)) is some(existing) {
-    fail :lookalike_claim(existing)
+fn Fund.record_claim(edit self, reference: Name, household: Name, loss: Loss, origin: Origin)
+    fails Refusal {
+  claim if origin is :entered {
+    succeeds
+      == (is_unambiguous(old @households, household)
+        and is_unambiguous(old @claimants, reference)
+        and (old self).is_free_for(reference, household, loss.rank, loss.status))
   }
-}
 
-// This takes a lookalike reference, since an older file may have some.
-fn Fund.record_loss(edit self, reference: Name, household: Name, loss: Loss) fails Refusal {
-  claim succeeds
-    == (admits(old @households, household)
-      and (old self).is_free_for(reference, household, loss.rank, loss.status))
   claim if fails { identical(self, old self) }
   claim if succeeds { @has_recorded(old self, reference, household, loss) }
-  claim adds_no_lookalike(@households, old @households)
-  claim if admits(old @claimants, reference) { adds_no_lookalike(@claimants, old @claimants) }
-
-  // A claim that could move would be paid twice, once to each household.
-  if @claimants.get(reference) is some(owner) and owner != household {
-    fail :other_claimant(reference, owner)
+  claim if origin is :entered {
+    adds_no_lookalike(@households, old @households)
+      and adds_no_lookalike(@claimants, old @claimants)
   }
 
-  if @households.get(household)?.losses.get(reference) is some(earlier) {
-    // A claim for contents would otherwise wipe out the claim for the home.
-    if loss.rank != earlier.rank { fail :other_class(reference, @classes[earlier.rank].name) }
-
-    // A stale estimate would otherwise stop the payments on an assessed claim.
-    if loss.status is :open and earlier.status is :assessed { fail :already_assessed(reference) }
+  if @claim_spellings.check(@claimants, reference, origin) is some(spelling) {
+    @record_household(household, origin)
+    @claim_spellings.add(spelling)
+    @claimants[reference] = household
+  } else {
+    @check_revision(reference, household, loss)
   }
 
-  @admit(household)
-  _ = @claim_spellings.get_or_insert(lookalike_key(reference), reference)
-  @claimants[reference] = household
   @households[household].losses[reference] = loss
+}
+
+// The reference is a known claim's.
+fn Fund.check_revision(self, reference: Name, household: Name, loss: Loss) fails Refusal {
+  // A claim that could move would be paid twice, once to each household.
+  owner = @claimants[reference]
+  if owner != household { fail :other_claimant(reference, owner) }
+
+  // A claim for contents would otherwise wipe out the claim for the home.
+  earlier = @households[household].losses[reference]
+  if loss.rank != earlier.rank { fail :other_class(reference, @classes[earlier.rank].name) }
+
+  // A stale estimate would otherwise stop the payments on an assessed claim.
+  if loss.status is :open and earlier.status is :assessed { fail :already_assessed(reference) }
+}
+
+fn Fund.record_advance(edit self, reference: Name, advance: Advance, origin: Origin) fails Refusal {
+  if @advance_spellings.check(@advances, reference, origin) is some(spelling) {
+    if advance.amount > @left() { fail :not_enough_left(@left()) }
+    @record_household(advance.household, origin)
+    @advance_spellings.add(spelling)
+    @advances[reference] = advance
+    @households[advance.household].paid += advance.amount
+    @paid += advance.amount
+  } else if @advances[reference] != advance {
+    fail :different_advance(reference)
+  }
+}
+
+// Call this after every other check and before any change, since a refusal changes nothing.
+fn Fund.record_household(edit self, name: Name, origin: Origin) fails Refusal {
+  claim succeeds == (origin is :loaded or is_unambiguous(old @households, name))
+  claim if fails or (old @households).has(name) {
+    identical(self, old self)
+  } else {
+    identical(self, Fund {
+      ..old self,
+      households: @households,
+      household_spellings: @household_spellings,
+    })
+  }
+
+  claim every other: Name {
+    if succeeds and other == name and not (old @households).has(name) {
+      identical(@households.get(other), Household {})
+    } else {
+      identical(@households.get(other), (old @households).get(other))
+    }
+  }
+
+  if @household_spellings.check(@households, name, origin) is some(spelling) {
+    @household_spellings.add(spelling)
+    @households[name] = Household {}
+  }
 }

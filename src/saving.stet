@@ -42,7 +42,8 @@ pub fn Fund.from_json(text: [u8]) -> Fund fails json.Error | Refusal {
   saved = json.decode_saved<SavedFund>(text)
   var fund = Fund.new(saved.cap, saved.classes)
   for household, claims in saved.claims {
-    fund.restore_household(household)
+    // This keeps a household that has only advances in its place in the order.
+    fund.record_household(household, :loaded)
     for reference, each in claims {
       loss = Loss {
         rank: fund.rank_of(each.class),
@@ -51,25 +52,13 @@ pub fn Fund.from_json(text: [u8]) -> Fund fails json.Error | Refusal {
         last_estimate: each.last_estimate,
       }
 
-      fund.record_loss(reference, household, loss)
+      fund.record_claim(reference, household, loss, :loaded)
     }
   }
 
-  for reference, advance in saved.advances {
-    fund.restore_household(advance.household)
-    fund.record_advance(reference, advance.household, advance.amount)
-  }
-
+  for reference, advance in saved.advances { fund.record_advance(reference, advance, :loaded) }
   for round in saved.rounds { fund.restore_round(round) }
   fund
-}
-
-// This keeps a household that has only advances in its place in the order. Unlike `admit`, it takes
-// a lookalike, since an older file may have some.
-fn Fund.restore_household(edit self, name: Name) {
-  if @households.has(name) { return }
-  _ = @household_spellings.get_or_insert(lookalike_key(name), name)
-  @households[name] = Household {}
 }
 
 fn Fund.restore_round(edit self, round: Round) fails Refusal {
