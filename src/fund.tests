@@ -1,14 +1,10 @@
 import ./amounts { Percent }
 import ./rounds { Percentage }
+import ./tests/helpers {
+  ann_and_ben, expected_percents, homes_fund, pay, pay_either_way, payments, percents,
+  plan_either_way, reserves, three_claims, totals_to_date, two_class_fund,
+}
 import ./warnings { Fall, Warnings }
-
-fn homes_fund(cap: Money, allowance: Money = 0) -> Fund {
-  Fund.new(cap, [Class { name: "homes", allowance }])
-}
-
-fn two_class_fund(cap: Money) -> Fund {
-  Fund.new(cap, [Class { name: "homes", allowance: 0 }, Class { name: "contents", allowance: 0 }])
-}
 
 test "a fund needs classes, each named once" {
   homes = Class { name: "homes", allowance: 0 }
@@ -100,7 +96,7 @@ test "a reference that looks like a known claim's is refused, and changes nothin
   expect fund.estimate(reference, household, "homes", 1000) fails :lookalike_claim("C1")
   expect fund.assess(reference, household, "homes", 1000) fails :lookalike_claim("C1")
   expect fund == before
-  expect fund.plan_either_way().amounts() == [("Ann", 450), ("Ben", 450)]
+  expect payments(plan_either_way(fund)) == [("Ann", 450), ("Ben", 450)]
 
   fund.assess("C-1", household, "homes", 1000)
   fund.advance("c1", household, 10)
@@ -170,25 +166,13 @@ test "the cap can't drop below what has been paid" {
   expect fund.left() == 0
 }
 
-fn Fund.pay(edit self, limit: Money? = none) -> Round {
-  @pay_round(@rounds.size + 1, limit) catch e { panic("{e}") }
-}
-
-fn Round.percents(self) -> List<Percent> { @percentages.map(each => each.percent) }
-
-fn Round.expected(self) -> List<Percent> { @percentages.map(each => each.expected) }
-
-fn Round.amounts(self) -> List<(Name, Money)> {
-  @payments.map((name, payment) => (name, payment.amount))
-}
-
 test "early and late claimants end at the same percentage" {
   var fund = homes_fund(1000, allowance: 1000)
   fund.assess("c1", "ann", "homes", 1000)
   fund.estimate("c2", "bob", "homes", 500)
   fund.advance("a1", "ann", 100)
-  first = fund.pay()
-  expect first.percents() == [40]
+  first = pay(edit fund)
+  expect percents(first) == [40]
   expect first.payments["ann"] == Payment { amount: 300, to_date: 400 }
   expect first.balance == rounds.Balance {
     paid_before: 100,
@@ -201,53 +185,53 @@ test "early and late claimants end at the same percentage" {
   fund.assess("c2", "bob", "homes", 400)
   fund.assess("c3", "cy", "homes", 600)
   fund.set_allowance("homes", 0)
-  second = fund.pay()
-  expect second.percents() == [50]
-  expect second.amounts() == [("ann", 100), ("bob", 200), ("cy", 300)]
+  second = pay(edit fund)
+  expect percents(second) == [50]
+  expect payments(second) == [("ann", 100), ("bob", 200), ("cy", 300)]
   expect fund.left() == 0
 }
 
 test "when the fund can't match an earlier round, only those behind are paid" {
   var fund = homes_fund(1000, allowance: 1000)
   fund.assess("c1", "ann", "homes", 1000)
-  expect fund.pay().amounts() == [("ann", 500)]
+  expect payments(pay(edit fund)) == [("ann", 500)]
 
   fund.assess("c2", "bob", "homes", 1500)
   fund.assess("c3", "cy", "homes", 500)
   fund.set_allowance("homes", 0)
-  expect fund.pay().amounts() == [("bob", 375), ("cy", 125)]
+  expect payments(pay(edit fund)) == [("bob", 375), ("cy", 125)]
 
   // New money goes to them first.
   fund.set_cap(1400)
-  expect fund.pay().amounts() == [("bob", 300), ("cy", 100)]
+  expect payments(pay(edit fund)) == [("bob", 300), ("cy", 100)]
   fund.set_cap(1800)
-  expect fund.pay().amounts() == [("ann", 100), ("bob", 225), ("cy", 75)]
+  expect payments(pay(edit fund)) == [("ann", 100), ("bob", 225), ("cy", 75)]
 }
 
 test "households with claims in both classes catch up in homes first, and then in contents" {
   var fund = two_class_fund(150)
   fund.assess("c1", "ann", "homes", 100)
   fund.assess("c2", "ann", "contents", 100)
-  expect fund.pay().amounts() == [("ann", 150)]
+  expect payments(pay(edit fund)) == [("ann", 150)]
 
   fund.assess("c3", "bob", "homes", 200)
   fund.assess("c4", "bob", "contents", 40)
   fund.assess("c5", "cy", "contents", 60)
   fund.set_cap(350)
-  expect fund.pay().amounts() == [("bob", 200)]
+  expect payments(pay(edit fund)) == [("bob", 200)]
   fund.set_cap(400)
-  expect fund.pay().amounts() == [("bob", 20), ("cy", 30)]
+  expect payments(pay(edit fund)) == [("bob", 20), ("cy", 30)]
   fund.set_cap(420)
-  expect fund.pay().amounts() == [("ann", 10), ("bob", 4), ("cy", 6)]
+  expect payments(pay(edit fund)) == [("ann", 10), ("bob", 4), ("cy", 6)]
 }
 
 test "a cent that can't be split evenly stays in the fund" {
   var fund = homes_fund(100)
   for name in ["ann", "bob", "cy"] { fund.assess(name, name, "homes", 100) }
-  round = fund.pay()
-  expect round.amounts() == [("ann", 33.33), ("bob", 33.33), ("cy", 33.33)]
+  round = pay(edit fund)
+  expect payments(round) == [("ann", 33.33), ("bob", 33.33), ("cy", 33.33)]
   expect round.balance.unallocated == 0.01
-  expect fund.pay().amounts() == []
+  expect payments(pay(edit fund)) == []
 }
 
 test "a round can't be paid twice or out of turn" {
@@ -259,7 +243,7 @@ test "a round can't be paid twice or out of turn" {
 test "a round warns when an earlier one was too generous, until the fund catches up" {
   var fund = homes_fund(1000, allowance: 1000)
   fund.assess("c1", "ann", "homes", 1000)
-  expect fund.pay().warnings == Warnings {}
+  expect pay(edit fund).warnings == Warnings {}
 
   fund.assess("c2", "bob", "homes", 2000)
   fund.set_allowance("homes", 0)
@@ -268,29 +252,29 @@ test "a round warns when an earlier one was too generous, until the fund catches
     overpaid: Map.of_pairs([("ann", 166.67)]),
   }
 
-  expect fund.pay().warnings == expected
-  expect fund.pay().warnings == expected
+  expect pay(edit fund).warnings == expected
+  expect pay(edit fund).warnings == expected
 
   fund.set_cap(1499.99)
   expect fund.plan_round().warnings.fallen[0].shortfall == 0.01
   fund.set_cap(1500)
-  expect fund.pay().warnings == Warnings {}
+  expect pay(edit fund).warnings == Warnings {}
 }
 
 test "a lower assessment is a warning even if the percentage holds" {
   var fund = homes_fund(1000)
   fund.assess("c1", "ann", "homes", 300)
-  _ = fund.pay()
+  _ = pay(edit fund)
   fund.assess("c1", "ann", "homes", 200)
-  round = fund.pay()
-  expect round.amounts() == []
+  round = pay(edit fund)
+  expect payments(round) == []
   expect round.warnings == Warnings { overpaid: Map.of_pairs([("ann", 100)]) }
 }
 
 test "a round isn't blamed for an advance, and an estimate can justify one" {
   var fund = homes_fund(1000)
   fund.assess("c1", "ann", "homes", 300)
-  _ = fund.pay()
+  _ = pay(edit fund)
   fund.advance("a1", "ann", 50)
   fund.advance("a2", "bob", 70)
   expect fund.plan_round().warnings
@@ -308,7 +292,7 @@ test "a round isn't blamed for an advance that came before it" {
   var fund = homes_fund(1000)
   fund.advance("a1", "ann", 100)
   fund.assess("c1", "ann", "homes", 101)
-  expect fund.pay().amounts() == [("ann", 1)]
+  expect payments(pay(edit fund)) == [("ann", 1)]
 
   fund.assess("c1", "ann", "homes", 0)
   expect fund.plan_round().warnings == Warnings {
@@ -321,10 +305,10 @@ test "an excess is split among the advances and payments that it's made of" {
   var fund = homes_fund(1000)
   fund.advance("a1", "ann", 100)
   fund.assess("c1", "ann", "homes", 150)
-  expect fund.pay().amounts() == [("ann", 50)]
+  expect payments(pay(edit fund)) == [("ann", 50)]
   fund.advance("a2", "ann", 40)
   fund.assess("c1", "ann", "homes", 250)
-  expect fund.pay().amounts() == [("ann", 60)]
+  expect payments(pay(edit fund)) == [("ann", 60)]
 
   fund.assess("c1", "ann", "homes", 120)
   expect fund.plan_round().warnings == Warnings {
@@ -335,31 +319,31 @@ test "an excess is split among the advances and payments that it's made of" {
 
 test "a percentage that was set before any assessment wasn't too generous" {
   var fund = homes_fund(100)
-  expect fund.pay().percents() == [100]
+  expect percents(pay(edit fund)) == [100]
   fund.assess("c1", "ann", "homes", 400)
-  expect fund.pay().warnings == Warnings {}
+  expect pay(edit fund).warnings == Warnings {}
 }
 
 test "a class whose claims were all rejected sets no percentage to fall from" {
   var fund = homes_fund(100)
   fund.assess("c1", "ann", "homes", 0)
-  expect fund.pay().percentages
+  expect pay(edit fund).percentages
     == [Percentage { class: "homes", percent: 100, assessed_claims: 0, margin: 0, expected: 100 }]
   fund.assess("c2", "bob", "homes", 400)
-  expect fund.pay().warnings == Warnings {}
+  expect pay(edit fund).warnings == Warnings {}
 }
 
 test "a fall is measured from the highest percentage, and names the first round that set it" {
   var fund = homes_fund(600, allowance: 1400)
   fund.assess("c1", "ann", "homes", 100)
-  expect fund.pay().percents() == [40]
+  expect percents(pay(edit fund)) == [40]
   fund.set_allowance("homes", 900)
-  expect fund.pay().percents() == [60]
-  expect fund.pay().percents() == [60]
+  expect percents(pay(edit fund)) == [60]
+  expect percents(pay(edit fund)) == [60]
 
   fund.set_allowance("homes", 1080)
-  round = fund.pay()
-  expect round.percents() == [50]
+  round = pay(edit fund)
+  expect percents(round) == [50]
   expect round.warnings.fallen == [Fall { class: "homes", round: 2, percent: 60, shortfall: 108 }]
 }
 
@@ -368,105 +352,79 @@ test "a shortfall restores the percentage, and is rounded up while there's an al
   var fund = two_class_fund(100)
   fund.set_allowance("contents", allowance)
   fund.assess("c1", "ann", "homes", 400)
-  expect fund.pay().percents() == [25, 0]
+  expect percents(pay(edit fund)) == [25, 0]
   fund.assess("c2", "bob", "homes", 100.01)
   expect fund.plan_round().warnings.fallen[0].shortfall == shortfall
 
   fund.set_cap(99.99 + shortfall)
-  expect fund.plan_round().percents()[0] < 25
+  expect percents(fund.plan_round())[0] < 25
   fund.set_cap(100 + shortfall)
-  expect fund.plan_round().percents()[0] >= 25
+  expect percents(fund.plan_round())[0] >= 25
 }
 
 test "each class has its own fall, and a later one's shortfall covers those ahead of it" {
   var fund = two_class_fund(150)
   fund.assess("c1", "ann", "homes", 100)
-  expect fund.pay().percents() == [100, 100]
+  expect percents(pay(edit fund)) == [100, 100]
   fund.assess("c2", "ann", "contents", 100)
-  second = fund.pay()
-  expect second.percents() == [100, 50] and second.warnings == Warnings {}
+  second = pay(edit fund)
+  expect percents(second) == [100, 50] and second.warnings == Warnings {}
 
   fund.assess("c3", "bob", "homes", 20)
   contents = Fall { class: "contents", round: 2, percent: 50, shortfall: 20 }
-  expect fund.plan_round().percents() == [0, 0]
+  expect percents(fund.plan_round()) == [0, 0]
   expect fund.plan_round().warnings.fallen
     == [Fall { class: "homes", round: 1, percent: 100, shortfall: 20 }, contents]
 
   fund.set_cap(200)
   fund.assess("c4", "cy", "contents", 100)
-  expect fund.plan_round().percents() == [100, 30]
+  expect percents(fund.plan_round()) == [100, 30]
   expect fund.plan_round().warnings.fallen == [contents]
 }
 
 test "a shortfall that's too large for an amount doesn't stop the round" {
   var fund = homes_fund(100)
   fund.assess("c1", "ann", "homes", 10)
-  _ = fund.pay()
+  _ = pay(edit fund)
   for name in ["bob", "cy"] {
     fund.assess(name, name, "homes", Money.units(Int.max_value()))
   }
 
-  expect fund.pay().warnings.fallen
+  expect pay(edit fund).warnings.fallen
     == [Fall { class: "homes", round: 1, percent: 100, shortfall: none }]
-}
-
-fn ann_and_ben(margin: Margin) -> Fund {
-  var fund = homes_fund(1200, allowance: 1000)
-  fund.assess("C1", "Ann", "homes", 1000)
-  fund.estimate("C2", "Ben", "homes", 1000)
-  fund.set_margin("homes", margin)
-  fund
-}
-
-// The plan, which has to be the same if the fund is saved and loaded first.
-fn Fund.plan_either_way(self, limit: Money? = none) -> Round {
-  loaded = Fund.from_json(@to_json())
-  expect loaded == self and loaded.plan_round(limit) == @plan_round(limit)
-  @plan_round(limit)
-}
-
-fn Fund.pay_either_way(edit self, limit: Money? = none) -> Round {
-  plan = @plan_either_way(limit)
-  expect @pay(limit) == plan
-  plan
-}
-
-// For open claims, for unreported losses, and what's unallocated.
-fn Round.reserves(self) -> List<Money> {
-  [@balance.reserved_for_open, @balance.reserved_for_unreported, @balance.unallocated]
 }
 
 test "a margin holds the percentage when estimates turn out too low by all of it" {
   var fund = ann_and_ben(50)
-  first = fund.pay_either_way()
-  expect first.percents() == [30] and first.expected() == [40]
-  expect first.amounts() == [("Ann", 300)] and first.reserves() == [450, 450, 0]
+  first = pay_either_way(edit fund)
+  expect percents(first) == [30] and expected_percents(first) == [40]
+  expect payments(first) == [("Ann", 300)] and reserves(first) == [450, 450, 0]
 
   fund.assess("C2", "Ben", "homes", 1500)
   fund.assess("C3", "Chen", "homes", 1500)
   fund.set_allowance("homes", 0)
-  second = fund.pay_either_way()
-  expect second.percents() == [30] and second.expected() == [30]
-  expect second.amounts() == [("Ben", 450), ("Chen", 450)] and second.warnings == Warnings {}
+  second = pay_either_way(edit fund)
+  expect percents(second) == [30] and expected_percents(second) == [30]
+  expect payments(second) == [("Ben", 450), ("Chen", 450)] and second.warnings == Warnings {}
 }
 
 test "a margin that wasn't needed is paid out" {
   var fund = ann_and_ben(50)
-  _ = fund.pay_either_way()
+  _ = pay_either_way(edit fund)
   fund.assess("C2", "Ben", "homes", 1000)
   fund.set_allowance("homes", 0)
-  second = fund.pay_either_way()
-  expect second.percents() == [60]
-  expect second.amounts() == [("Ann", 300), ("Ben", 600)]
+  second = pay_either_way(edit fund)
+  expect percents(second) == [60]
+  expect payments(second) == [("Ann", 300), ("Ben", 600)]
 }
 
 test "a new margin can make a percentage fall, but puts nobody above their share" {
-  var fund = ann_and_ben(0)
-  expect fund.pay_either_way().amounts() == [("Ann", 400)]
+  var fund = ann_and_ben()
+  expect payments(pay_either_way(edit fund)) == [("Ann", 400)]
   fund.set_margin("homes", 50)
-  plan = fund.plan_either_way()
-  expect plan.percents() == [26.666666] and plan.expected() == [40]
-  expect plan.amounts() == [] and plan.reserves() == [399.99, 399.99, 0.02]
+  plan = plan_either_way(fund)
+  expect percents(plan) == [26.666666] and expected_percents(plan) == [40]
+  expect payments(plan) == [] and reserves(plan) == [399.99, 399.99, 0.02]
   expect plan.warnings
     == Warnings { fallen: [Fall { class: "homes", round: 1, percent: 40, shortfall: 400 }] }
 }
@@ -474,17 +432,17 @@ test "a new margin can make a percentage fall, but puts nobody above their share
 test "an advance that's within the expected share isn't a warning" {
   var fund = ann_and_ben(50)
   fund.advance("A1", "Ann", 350)
-  plan = fund.plan_either_way()
-  expect plan.percents() == [28.333333] and plan.expected() == [40]
-  expect plan.amounts() == [] and plan.warnings == Warnings {}
+  plan = plan_either_way(fund)
+  expect percents(plan) == [28.333333] and expected_percents(plan) == [40]
+  expect payments(plan) == [] and plan.warnings == Warnings {}
 }
 
 test "a margin doesn't justify an advance" {
   var fund = ann_and_ben(50)
   fund.advance("A1", "Ben", 600)
-  plan = fund.plan_either_way()
-  expect plan.percents() == [24] and plan.expected() == [30]
-  expect plan.amounts() == [("Ann", 240)] and plan.reserves() == [0, 360, 0]
+  plan = plan_either_way(fund)
+  expect percents(plan) == [24] and expected_percents(plan) == [30]
+  expect payments(plan) == [("Ann", 240)] and reserves(plan) == [0, 360, 0]
   expect plan.warnings == Warnings { over_advanced: Map.of_pairs([("Ben", 200)]) }
 }
 
@@ -495,14 +453,14 @@ test "a class's margin comes before later classes, and assessed claims get none"
   fund.assess("C3", "Chen", "contents", 1000)
   fund.set_margin("homes", 25)
   fund.set_margin("contents", 1000)
-  plan = fund.plan_either_way()
-  expect plan.percents() == [100, 10] and plan.expected() == [100, 20]
-  expect plan.amounts() == [("Ann", 600), ("Chen", 100)] and plan.reserves() == [500, 0, 0]
+  plan = plan_either_way(fund)
+  expect percents(plan) == [100, 10] and expected_percents(plan) == [100, 20]
+  expect payments(plan) == [("Ann", 600), ("Chen", 100)] and reserves(plan) == [500, 0, 0]
 
   fund.set_margin("homes", 100)
-  cautious = fund.plan_either_way()
-  expect cautious.percents() == [85.714285, 0] and cautious.expected() == [100, 20]
-  expect cautious.amounts() == [("Ann", 514.28)]
+  cautious = plan_either_way(fund)
+  expect percents(cautious) == [85.714285, 0] and expected_percents(cautious) == [100, 20]
+  expect payments(cautious) == [("Ann", 514.28)]
 }
 
 test "a margin of half a cent isn't rounded" {
@@ -511,9 +469,9 @@ test "a margin of half a cent isn't rounded" {
   fund.assess("C1", "Ann", "homes", 1.97)
   fund.estimate("C2", "Ben", "homes", 0.01)
   fund.estimate("C3", "Chen", "homes", 0.01)
-  plan = fund.plan_either_way()
-  expect plan.percents() == [50] and plan.expected() == [50.251256]
-  expect plan.amounts() == [("Ann", 0.98)]
+  plan = plan_either_way(fund)
+  expect percents(plan) == [50] and expected_percents(plan) == [50.251256]
+  expect payments(plan) == [("Ann", 0.98)]
 }
 
 test "the largest margin can be held on the largest amounts" {
@@ -521,10 +479,10 @@ test "the largest margin can be held on the largest amounts" {
   var fund = homes_fund(most, allowance: most)
   fund.assess("C1", "Ann", "homes", most)
   fund.estimate("C2", "Ben", "homes", most)
-  expect fund.pay_either_way().percents() == [33.333333]
+  expect percents(pay_either_way(edit fund)) == [33.333333]
   fund.set_margin("homes", 1000)
-  round = fund.pay_either_way()
-  expect round.percents() == [3.030303] and round.expected() == [33.333333]
+  round = pay_either_way(edit fund)
+  expect percents(round) == [3.030303] and expected_percents(round) == [33.333333]
   expect round.warnings
     == Warnings { fallen: [Fall { class: "homes", round: 1, percent: 33.333333, shortfall: none }] }
 }
@@ -568,65 +526,55 @@ test "an overrun is a warning only while its class has an estimate or allowance 
   expect fund.overruns() == []
 }
 
-fn three_claims() -> Fund {
-  var fund = homes_fund(3000, allowance: 1000)
-  fund.assess("C1", "Ann", "homes", 1000)
-  fund.assess("C2", "Ben", "homes", 3000)
-  fund.estimate("C3", "Chen", "homes", 1000)
-  fund
-}
-
-fn Round.totals(self) -> List<Money> { @payments.map((_, payment) => payment.to_date) }
-
 test "a limit cuts the payments back, and later rounds make them up" {
   var fund = three_claims()
-  first = fund.pay_either_way(limit: 800)
-  expect first.amounts() == [("Ann", 200), ("Ben", 600)] and first.totals() == [200, 600]
+  first = pay_either_way(edit fund, limit: 800)
+  expect payments(first) == [("Ann", 200), ("Ben", 600)] and totals_to_date(first) == [200, 600]
   expect first.balance.waiting == 1200
 
-  second = fund.pay_either_way(limit: 400)
-  expect second.amounts() == [("Ann", 100), ("Ben", 300)] and second.balance.waiting == 800
+  second = pay_either_way(edit fund, limit: 400)
+  expect payments(second) == [("Ann", 100), ("Ben", 300)] and second.balance.waiting == 800
 
-  third = fund.pay_either_way()
-  expect third.amounts() == [("Ann", 200), ("Ben", 600)] and third.totals() == [500, 1500]
+  third = pay_either_way(edit fund)
+  expect payments(third) == [("Ann", 200), ("Ben", 600)] and totals_to_date(third) == [500, 1500]
   expect third.balance.waiting == 0
 
   expect Fund.from_json(fund.to_json()).rounds == [first, second, third]
   for round in fund.rounds {
-    expect round.percents() == [50] and round.reserves() == [500, 500, 0]
+    expect percents(round) == [50] and reserves(round) == [500, 500, 0]
     expect round.warnings == Warnings {}
   }
 }
 
 test "a limit that the payments fit changes nothing" {
   var fund = three_claims()
-  round = fund.pay_either_way(limit: each(2000, 5000))
+  round = pay_either_way(edit fund, limit: each(2000, 5000))
   expect round == three_claims().plan_round()
-  expect round.amounts() == [("Ann", 500), ("Ben", 1500)] and round.balance.waiting == 0
+  expect payments(round) == [("Ann", 500), ("Ben", 1500)] and round.balance.waiting == 0
 }
 
 test "a round with a limit of 0 pays nothing, and still counts" {
   var fund = three_claims()
-  round = fund.pay_either_way(limit: 0)
-  expect round.amounts() == [] and round.balance.waiting == 2000
-  expect fund.plan_either_way().number == 2
+  round = pay_either_way(edit fund, limit: 0)
+  expect payments(round) == [] and round.balance.waiting == 2000
+  expect plan_either_way(fund).number == 2
 }
 
 test "a cent of the limit that can't be split evenly goes to nobody" {
   var fund = homes_fund(3000)
   for name in ["Ann", "Ben", "Chen"] { fund.assess(name, name, "homes", 1000) }
-  round = fund.pay_either_way(limit: 100)
-  expect round.percents() == [100] and round.balance.waiting == 2900.01
-  expect round.amounts() == [("Ann", 33.33), ("Ben", 33.33), ("Chen", 33.33)]
+  round = pay_either_way(edit fund, limit: 100)
+  expect percents(round) == [100] and round.balance.waiting == 2900.01
+  expect payments(round) == [("Ann", 33.33), ("Ben", 33.33), ("Chen", 33.33)]
 }
 
 test "a limit is used to the cent if the rounded payments can reach it" {
   var fund = homes_fund(3000)
   fund.assess("C1", "Ann", "homes", 100)
   fund.assess("C2", "Ben", "homes", 200)
-  expect fund.plan_round(limit: 200).amounts() == [("Ann", 66.66), ("Ben", 133.33)]
-  expect fund.plan_round(limit: 100).amounts() == [("Ann", 33.33), ("Ben", 66.67)]
-  expect fund.plan_round(limit: 0.01).amounts() == [("Ben", 0.01)]
+  expect payments(fund.plan_round(limit: 200)) == [("Ann", 66.66), ("Ben", 133.33)]
+  expect payments(fund.plan_round(limit: 100)) == [("Ann", 33.33), ("Ben", 66.67)]
+  expect payments(fund.plan_round(limit: 0.01)) == [("Ben", 0.01)]
 }
 
 test "a limit cuts the last class first" {
@@ -634,23 +582,23 @@ test "a limit cuts the last class first" {
   fund.assess("C1", "Ann", "homes", 600)
   fund.assess("C2", "Ben", "contents", 1000)
   fund.assess("C3", "Chen", "contents", 1000)
-  plan = fund.plan_either_way(limit: 1000)
-  expect plan.percents() == [100, 70] and plan.balance.waiting == 1000
-  expect plan.amounts() == [("Ann", 600), ("Ben", 200), ("Chen", 200)]
+  plan = plan_either_way(fund, limit: 1000)
+  expect percents(plan) == [100, 70] and plan.balance.waiting == 1000
+  expect payments(plan) == [("Ann", 600), ("Ben", 200), ("Chen", 200)]
 
-  round = fund.pay_either_way(limit: 450)
-  expect round.percents() == [100, 70] and round.balance.waiting == 1550
-  expect round.amounts() == [("Ann", 450)]
+  round = pay_either_way(edit fund, limit: 450)
+  expect percents(round) == [100, 70] and round.balance.waiting == 1550
+  expect payments(round) == [("Ann", 450)]
 }
 
 test "what's waiting isn't a debt, and nobody is overpaid for it" {
   var fund = three_claims()
-  _ = fund.pay_either_way(limit: 800)
+  _ = pay_either_way(edit fund, limit: 800)
   fund.assess("C4", "Dai", "homes", 4000)
-  round = fund.pay_either_way()
-  expect round.percents() == [30]
-  expect round.amounts() == [("Ann", 100), ("Ben", 300), ("Dai", 1200)]
-  expect round.balance.waiting == 0 and round.reserves() == [300, 300, 0]
+  round = pay_either_way(edit fund)
+  expect percents(round) == [30]
+  expect payments(round) == [("Ann", 100), ("Ben", 300), ("Dai", 1200)]
+  expect round.balance.waiting == 0 and reserves(round) == [300, 300, 0]
   expect round.warnings
     == Warnings { fallen: [Fall { class: "homes", round: 1, percent: 50, shortfall: 2000 }] }
 }
@@ -658,20 +606,20 @@ test "what's waiting isn't a debt, and nobody is overpaid for it" {
 test "a limit leaves a margin's percentages and reserves as they are" {
   var fund = three_claims()
   fund.set_margin("homes", 100)
-  round = fund.pay_either_way(limit: 800)
-  expect round.percents() == [37.5] and round.expected() == [50]
-  expect round.amounts() == [("Ann", 200), ("Ben", 600)]
-  expect round.balance.waiting == 700 and round.reserves() == [750, 750, 0]
+  round = pay_either_way(edit fund, limit: 800)
+  expect percents(round) == [37.5] and expected_percents(round) == [50]
+  expect payments(round) == [("Ann", 200), ("Ben", 600)]
+  expect round.balance.waiting == 700 and reserves(round) == [750, 750, 0]
 }
 
 test "under a limit, whoever is behind catches up before anybody moves higher" {
   var fund = three_claims()
   fund.advance("A1", "Ann", 300)
-  plan = fund.plan_either_way(limit: 600)
-  expect plan.amounts() == [("Ben", 600)] and plan.warnings == Warnings {}
+  plan = plan_either_way(fund, limit: 600)
+  expect payments(plan) == [("Ben", 600)] and plan.warnings == Warnings {}
 
-  round = fund.pay_either_way(limit: 1300)
-  expect round.amounts() == [("Ann", 100), ("Ben", 1200)] and round.totals() == [400, 1200]
+  round = pay_either_way(edit fund, limit: 1300)
+  expect payments(round) == [("Ann", 100), ("Ben", 1200)] and totals_to_date(round) == [400, 1200]
   expect round.balance.waiting == 400
 }
 
@@ -680,11 +628,11 @@ test "a limit can cut the largest amounts" {
   var fund = homes_fund(most)
   fund.assess("C1", "Ann", "homes", most)
   fund.assess("C2", "Ben", "homes", most)
-  expect fund.plan_either_way(limit: most) == fund.plan_round()
+  expect plan_either_way(fund, limit: most) == fund.plan_round()
 
   quarter = Money.units(Int.max_value() / 4)
-  round = fund.pay_either_way(limit: quarter * 2)
-  expect round.amounts() == [("Ann", quarter), ("Ben", quarter)]
+  round = pay_either_way(edit fund, limit: quarter * 2)
+  expect payments(round) == [("Ann", quarter), ("Ben", quarter)]
 }
 
 // The round leaves 0.02, since each share is rounded down.
@@ -693,8 +641,8 @@ fn paid_out_but_for_rounding() -> Fund {
   fund.assess("C1", "Ann", "homes", 200_000)
   fund.assess("C2", "Ben", "homes", 100_000)
   fund.assess("C3", "Chen", "homes", 50)
-  first = fund.pay_either_way()
-  expect first.percents() == [33.327778] and first.balance.unallocated == 0.02
+  first = pay_either_way(edit fund)
+  expect percents(first) == [33.327778] and first.balance.unallocated == 0.02
   fund
 }
 
@@ -702,9 +650,9 @@ test "a fund that's closed at what it has paid keeps its percentage" {
   var fund = paid_out_but_for_rounding()
   fund.set_cap(99_999.98)
   for _ in 2..=3 {
-    round = fund.pay_either_way()
-    expect round.percents() == [33.327778] and round.expected() == [33.327778]
-    expect round.amounts() == [] and round.warnings == Warnings {}
+    round = pay_either_way(edit fund)
+    expect percents(round) == [33.327778] and expected_percents(round) == [33.327778]
+    expect payments(round) == [] and round.warnings == Warnings {}
     expect round.balance.unallocated == 0
   }
 }
@@ -713,31 +661,31 @@ test "a late claim needs only its rounded share to keep the percentage" {
   var fund = paid_out_but_for_rounding()
   fund.assess("C4", "Dai", "homes", 30)
   fall = Fall { class: "homes", round: 1, percent: 33.327778, shortfall: 9.97 }
-  plan = fund.plan_either_way()
-  expect plan.percents() == [0.066666] and plan.amounts() == [("Dai", 0.01)]
+  plan = plan_either_way(fund)
+  expect percents(plan) == [0.066666] and payments(plan) == [("Dai", 0.01)]
   expect plan.warnings.fallen == [fall]
 
   fund.set_cap(100_009.97)
-  enough = fund.plan_either_way()
-  expect enough.percents() == [33.327778] and enough.amounts() == [("Dai", 9.99)]
+  enough = plan_either_way(fund)
+  expect percents(enough) == [33.327778] and payments(enough) == [("Dai", 9.99)]
   expect enough.warnings == Warnings {}
 
   fund.set_cap(100_009.96)
-  short = fund.plan_either_way()
-  expect short.percents() == [33.266666]
+  short = plan_either_way(fund)
+  expect percents(short) == [33.266666]
   expect short.warnings.fallen == [Fall { ..fall, shortfall: 0.01 }]
 }
 
 test "while any class has an allowance, a percentage is costed with nothing rounded" {
   var fund = two_class_fund(100)
   for name in ["Ann", "Ben", "Chen"] { fund.assess(name, name, "homes", 100) }
-  expect fund.pay_either_way().percents() == [33.333333, 0]
+  expect percents(pay_either_way(edit fund)) == [33.333333, 0]
   fund.set_cap(99.99)
-  expect fund.plan_either_way().percents() == [33.333333, 0]
+  expect percents(plan_either_way(fund)) == [33.333333, 0]
 
   fund.set_allowance("contents", 0.01)
-  plan = fund.plan_either_way()
-  expect plan.percents() == [33.33, 0] and plan.expected() == [33.33, 0]
+  plan = plan_either_way(fund)
+  expect percents(plan) == [33.33, 0] and expected_percents(plan) == [33.33, 0]
   expect plan.warnings.fallen
     == [Fall { class: "homes", round: 1, percent: 33.333333, shortfall: 0.01 }]
 }
@@ -746,14 +694,14 @@ test "a class keeps its 100% though a later class falls" {
   var fund = two_class_fund(150)
   fund.assess("C1", "Ann", "homes", 100)
   fund.assess("C2", "Ben", "contents", 100)
-  expect fund.pay_either_way(limit: 0).percents() == [100, 50]
+  expect percents(pay_either_way(edit fund, limit: 0)) == [100, 50]
 
   // With its margin, this needs a cent and a half.
   fund.estimate("C3", "Chen", "homes", 0.01)
   fund.set_margin("homes", 50)
   fund.set_cap(100.01)
-  plan = fund.plan_either_way()
-  expect plan.percents() == [100, 0] and plan.reserves() == [0.01, 0, 0]
+  plan = plan_either_way(fund)
+  expect percents(plan) == [100, 0] and reserves(plan) == [0.01, 0, 0]
   expect plan.warnings.fallen == [Fall { class: "contents", round: 1, percent: 50, shortfall: 50 }]
 }
 
@@ -761,11 +709,11 @@ test "a margin can lower a payout while the expected percentage is kept" {
   var fund = homes_fund(100)
   fund.assess("C1", "Ann", "homes", 200)
   fund.estimate("C2", "Ben", "homes", 100)
-  expect fund.pay_either_way().reserves() == [33.33, 0, 0.01]
+  expect reserves(pay_either_way(edit fund)) == [33.33, 0, 0.01]
   fund.set_cap(99.99)
   fund.set_margin("homes", 100)
-  plan = fund.plan_either_way()
-  expect plan.percents() == [16.665] and plan.expected() == [33.333333]
+  plan = plan_either_way(fund)
+  expect percents(plan) == [16.665] and expected_percents(plan) == [33.333333]
   expect plan.warnings == Warnings {
     fallen: [Fall { class: "homes", round: 1, percent: 33.333333, shortfall: 33.33 }],
   }
@@ -775,10 +723,10 @@ test "a late claim on an empty fund puts others above their shares only by what 
   var fund = homes_fund(1000)
   fund.assess("C1", "Ann", "homes", 1000)
   fund.assess("C2", "Ben", "homes", 1000)
-  _ = fund.pay_either_way()
+  _ = pay_either_way(edit fund)
   fund.assess("C3", "Chen", "homes", 10)
-  plan = fund.plan_either_way()
-  expect plan.percents() == [0] and plan.amounts() == []
+  plan = plan_either_way(fund)
+  expect percents(plan) == [0] and payments(plan) == []
   expect plan.warnings == Warnings {
     fallen: [Fall { class: "homes", round: 1, percent: 50, shortfall: 5 }],
     overpaid: Map.of_pairs([("Ann", 2.49), ("Ben", 2.49)]),
@@ -788,7 +736,7 @@ test "a late claim on an empty fund puts others above their shares only by what 
 test "an even split can leave a small household with exactly its share" {
   var fund = paid_out_but_for_rounding()
   fund.assess("C4", "Dai", "homes", 30)
-  expect fund.plan_either_way().warnings == Warnings {
+  expect plan_either_way(fund).warnings == Warnings {
     fallen: [Fall { class: "homes", round: 1, percent: 33.327778, shortfall: 9.97 }],
     overpaid: Map.of_pairs([("Ann", 6.66), ("Ben", 3.33)]),
   }
@@ -798,11 +746,11 @@ test "a round isn't blamed when an advance spends what it reserved" {
   var fund = homes_fund(1000)
   fund.assess("C1", "Ann", "homes", 1000)
   fund.estimate("C2", "Ben", "homes", 1000)
-  expect fund.pay_either_way().amounts() == [("Ann", 500)]
+  expect payments(pay_either_way(edit fund)) == [("Ann", 500)]
   fund.advance("A1", "Ann", 500)
   fund.assess("C2", "Ben", "homes", 1000)
-  plan = fund.plan_either_way()
-  expect plan.percents() == [0]
+  plan = plan_either_way(fund)
+  expect percents(plan) == [0]
   expect plan.warnings == Warnings {
     fallen: [Fall { class: "homes", round: 1, percent: 50, shortfall: 500 }],
     over_advanced: Map.of_pairs([("Ann", 500)]),
@@ -833,7 +781,7 @@ test "a saved fund that has lost an advance which a round counted is refused" {
   var fund = homes_fund(1000)
   fund.advance("a1", "bob", 400)
   fund.assess("c1", "ann", "homes", 2000)
-  expect fund.pay().amounts() == [("ann", 600)]
+  expect payments(pay(edit fund)) == [("ann", 600)]
 
   damaged = fund.to_json().replace(`"a1":{"household":"bob","amount":400.00}`, "")
   expect Fund.from_json(damaged) fails Refusal.damaged_round(1)
@@ -863,10 +811,10 @@ test "a saved fund is refused if a household's totals to date don't follow its p
   fund.advance("a1", "ann", 10)
   fund.advance("a2", "bob", 0.01)
   fund.set_cap(100.01)
-  _ = fund.pay()
+  _ = pay(edit fund)
   fund.set_allowance("homes", 0)
   fund.set_cap(120.01)
-  _ = fund.pay()
+  _ = pay(edit fund)
 
   (from, to, number) = each(
     (`"to_date":75.00`, `"to_date":64.99`, 1),
@@ -891,14 +839,14 @@ test "a percentage that was set with no assessed damage is kept" {
   (cap, percent, each_gets): (Money, Percent, Money) = each((99.99, 33.333333, 33.33), (90, 30, 30))
   var fund = homes_fund(100)
   for name in ["Ann", "Ben", "Chen"] { fund.estimate(name, name, "homes", 100) }
-  first = fund.pay_either_way()
-  expect first.percents() == [33.333333] and first.amounts() == []
+  first = pay_either_way(edit fund)
+  expect percents(first) == [33.333333] and payments(first) == []
 
   for name in ["Ann", "Ben", "Chen"] { fund.assess(name, name, "homes", 100) }
   fund.set_cap(cap)
-  plan = fund.plan_either_way()
-  expect plan.percents() == [percent] and plan.warnings == Warnings {}
-  expect plan.amounts() == [("Ann", each_gets), ("Ben", each_gets), ("Chen", each_gets)]
+  plan = plan_either_way(fund)
+  expect percents(plan) == [percent] and plan.warnings == Warnings {}
+  expect payments(plan) == [("Ann", each_gets), ("Ben", each_gets), ("Chen", each_gets)]
 }
 
 test "a percentage that was only expected isn't kept" {
@@ -906,13 +854,13 @@ test "a percentage that was only expected isn't kept" {
   fund.set_margin("homes", 100)
   fund.assess("C1", "Ann", "homes", 200)
   fund.estimate("C2", "Ben", "homes", 100)
-  first = fund.pay_either_way()
-  expect first.percents() == [25] and first.expected() == [33.333333]
-  expect first.amounts() == [("Ann", 50)]
+  first = pay_either_way(edit fund)
+  expect percents(first) == [25] and expected_percents(first) == [33.333333]
+  expect payments(first) == [("Ann", 50)]
 
   fund.set_cap(99.99)
-  plan = fund.plan_either_way()
-  expect plan.percents() == [24.995] and plan.expected() == [33.33]
+  plan = plan_either_way(fund)
+  expect percents(plan) == [24.995] and expected_percents(plan) == [33.33]
   expect plan.warnings
     == Warnings { fallen: [Fall { class: "homes", round: 1, percent: 25, shortfall: 0.01 }] }
 }
@@ -921,12 +869,12 @@ test "a paid claim that's moved to another household is paid again" {
   var fund = homes_fund(1000)
   fund.assess("C1", "Anne", "homes", 1000)
   fund.assess("C2", "Ben", "homes", 1000)
-  expect fund.pay_either_way(limit: 400).amounts() == [("Anne", 200), ("Ben", 200)]
+  expect payments(pay_either_way(edit fund, limit: 400)) == [("Anne", 200), ("Ben", 200)]
 
   fund.assess("C1", "Anne", "homes", 0)
   fund.assess("C3", "Ann", "homes", 1000)
-  plan = fund.plan_either_way()
-  expect plan.percents() == [40] and plan.amounts() == [("Ben", 200), ("Ann", 400)]
+  plan = plan_either_way(fund)
+  expect percents(plan) == [40] and payments(plan) == [("Ben", 200), ("Ann", 400)]
   expect plan.warnings == Warnings {
     fallen: [Fall { class: "homes", round: 1, percent: 50, shortfall: 200 }],
     overpaid: Map.of_pairs([("Anne", 200)]),
@@ -937,7 +885,7 @@ test "a limited round keeps no cash for an earlier class's reserve" {
   var fund = two_class_fund(2000)
   fund.estimate("C1", "Ann", "homes", 1000)
   fund.assess("C2", "Ben", "contents", 1000)
-  round = fund.pay_either_way(limit: 1000)
-  expect round.percents() == [100, 100] and round.amounts() == [("Ben", 1000)]
-  expect round.reserves() == [1000, 0, 0] and round.balance.waiting == 0
+  round = pay_either_way(edit fund, limit: 1000)
+  expect percents(round) == [100, 100] and payments(round) == [("Ben", 1000)]
+  expect reserves(round) == [1000, 0, 0] and round.balance.waiting == 0
 }

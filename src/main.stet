@@ -146,7 +146,8 @@ fn run(command: Command) {
   }
 }
 
-fn main() -> u8 {
+// This is pub so that the tests in tests/ can run it.
+pub fn main() -> u8 {
   command = cli.read<Command>("quakefund") catch e { return cli.report(e) }
   run(command) catch e {
     return io.report(1, "quakefund: {system.unquoted_line("{e}")}")

@@ -5,35 +5,10 @@ import server/scenarios {
   CommandResult, check_all_or_nothing, check_concurrent, read_file, run_command, start_command,
   write_file,
 }
-
-const header = "kind,reference,household,class,amount\n"
-
-const january = """
-  kind,reference,household,class,amount
-  advance,A-1,Aroha,,100
-  assessment,C-1,Aroha,homes,1000
-  estimate,C-2,Ben,homes,500
-  """
-
-const march = """
-  kind,reference,household,class,amount
-  assessment,C-2,Ben,homes,1500
-  assessment,C-3,Chen,homes,1500
-  advance,A-2,Dev,,30
-  allowance,,,homes,0
-  cap,,,,1030
-  """
-
-fn with_fund(scene: fn()) {
-  scenarios.run(main, autostart: false, files: [("january", january), ("march", march)], () => {
-    expect run_command("new fund --cap 1000 --class homes=1000") == CommandResult {}
-    expect run_command("record fund january") == CommandResult {}
-    scene()
-  })
-}
-
-fn refused(message: Str) -> CommandResult {
-  CommandResult { exit_code: 1, stderr: "quakefund: {message}\n" }
+import ./tests/helpers {
+  ann_and_ben, aroha_and_ben, expect_bad_command_line, expect_recorded, expect_refused, header,
+  homes_fund, json_part, march, planned, printed, refused, run_without_change, saved_fund,
+  three_claims, two_class_fund, warnings_of, with_fund,
 }
 
 test "each kind of row reaches the fund" with scenarios {
@@ -45,11 +20,10 @@ test "each kind of row reaches the fund" with scenarios {
   expected.assess("C-2", "Ben", "homes", 1500)
   expected.assess("C-3", "Chen", "homes", 1500)
   expected.estimate("C-4", "Chen", "homes", 0.5)
-  with_fund(() => {
-    expect run_command("record fund march") == CommandResult {}
-    expect run_command("record fund -", input: "{header}estimate, C-4, Chen , homes, 0.5\r\n")
-      == CommandResult {}
-    expect Fund.from_json(read_file("fund") else "") == expected
+  with_fund(aroha_and_ben(), () => {
+    expect_recorded(march)
+    expect_recorded("{header}estimate, C-4, Chen , homes, 0.5\r\n")
+    expect saved_fund() == expected
   })
 }
 
@@ -86,52 +60,14 @@ test "one bad row keeps the whole file out" with scenarios {
       "kind: must be one of the allowed values (estimate, assessment, advance, allowance, margin, cap), on line 3",
     ),
   )
-  with_fund(() => {
-    before = read_file("fund")
-    expect run_command("record fund -", input: "{header}advance,A-8,Ben,,10\n{row}\n")
-      == refused(message)
-    expect read_file("fund") == before
-  })
+  with_fund(aroha_and_ben(), () => expect_refused("{header}advance,A-8,Ben,,10\n{row}\n", message))
 }
 
 test "an amount that's split at a comma is refused, though the header has room for it"
     with scenarios {
-  with_fund(() => {
-    before = read_file("fund")
-    input = "kind,reference,household,class,amount,\nassessment,C-2,Ben,homes,1,500\n"
-    expect run_command("record fund -", input: input)
-      == refused("line 2: a column with no name has a value, perhaps from a comma in an amount")
-    expect read_file("fund") == before
-  })
-}
-
-fn with_empty_fund(scene: fn()) {
-  scenarios.run(main, autostart: false, () => {
-    expect run_command("new fund --cap 1000 --class homes=0 --class contents=0") == CommandResult {}
-    scene()
-  })
-}
-
-fn expect_recorded(input: Str) {
-  expect run_command("record fund -", input: input) == CommandResult {}
-}
-
-fn expect_refused(input: Str, message: Str) {
-  before = read_file("fund")
-  expect run_command("record fund -", input: input) == refused(message)
-  expect read_file("fund") == before
-}
-
-// The percentages and then the payments that `plan` prints, as in "homes 50%, Ann 500.00".
-fn planned() -> Text {
-  plan = run_command("plan fund")
-  expect plan.exit_code == 0
-  var rows = List<Text>()
-  for section in plan.stdout.split_text("\n\n").list()[1..3] {
-    for line in section.lines()[1..] { rows.push(line.words().list()[..2].join(" ")) }
-  }
-
-  rows.join(", ")
+  input = "kind,reference,household,class,amount,\nassessment,C-2,Ben,homes,1,500\n"
+  message = "line 2: a column with no name has a value, perhaps from a comma in an amount"
+  with_fund(aroha_and_ben(), () => expect_refused(input, message))
 }
 
 fn looks_like(line: Int, household: Str) -> Text {
@@ -142,7 +78,7 @@ test "an advance isn't paid again because an accent was typed another way" with 
   (spelling, other) = each(("Ta\u{304}ne", "T\u{101}ne"), ("T\u{101}ne", "Ta\u{304}ne"))
   start = "{header}advance,A1,{spelling},,200\n"
   ben = "assessment,C2,Ben,homes,1000\n"
-  with_empty_fund(() => {
+  with_fund(two_class_fund(1000), () => {
     expect_refused("{start}assessment,C1,{other},homes,1000\n{ben}", looks_like(3, spelling))
     expect_recorded("{start}assessment,C1,{spelling},homes,1000\n{ben}")
     expect planned() == "homes 50%, contents 0%, {spelling} 300.00, Ben 500.00"
@@ -151,7 +87,7 @@ test "an advance isn't paid again because an accent was typed another way" with 
 
 test "no kind of row adds a household whose name looks like another's" with scenarios {
   name = each("ann lee", "Ann  Lee", "Ann\u{a0}Lee", "Ann Lee\u{200b}", "ANN LEE \u{200b}")
-  with_empty_fund(() => {
+  with_fund(two_class_fund(1000), () => {
     expect_recorded("{header}advance,A1,Ann Lee,,10\n")
     expect_refused("{header}estimate,C1,{name},homes,10\n", looks_like(2, "Ann Lee"))
     expect_refused("{header}assessment,C1,{name},homes,10\n", looks_like(2, "Ann Lee"))
@@ -161,14 +97,13 @@ test "no kind of row adds a household whose name looks like another's" with scen
 
 test "names that differ by a letter, an accent or a missing space are separate" with scenarios {
   (kind, class) = each(("estimate", "homes"), ("assessment", "homes"), ("advance", ""))
-  with_empty_fund(() => {
+  with_fund(two_class_fund(1000), () => {
     expect_recorded("{header}advance,A1,Ann Lee,,10\n")
     for at, name in ["Anne Lee", "AnnLee", "Änn Lee"] {
       expect_recorded("{header}{kind},R{at},{name},{class},10\n")
     }
 
-    expect Fund.from_json(read_file("fund") else "").households.keys()
-      == ["Ann Lee", "Anne Lee", "AnnLee", "Änn Lee"]
+    expect saved_fund().households.keys() == ["Ann Lee", "Anne Lee", "AnnLee", "Änn Lee"]
   })
 }
 
@@ -178,20 +113,13 @@ test "a fund that was saved with lookalikes keeps them apart, and takes no more"
     + `"claims":{"ann":{},"Ann":{"C1":{"class":"homes","status":"assessed","amount":1000.00}},`
     + `"Ben":{"C2":{"class":"homes","status":"assessed","amount":1000.00}}},`
     + `"advances":{"A1":{"household":"ann","amount":200.00}},"rounds":[]}`
-  with_empty_fund(() => {
+  with_fund(two_class_fund(1000), () => {
     write_file("fund", saved)
     expect planned() == "homes 40%, contents 0%, Ann 400.00, Ben 400.00"
     expect_recorded("{header}advance,A2,ann,,10\n")
     expect_recorded("{header}advance,A3,Ann,,10\n")
     expect planned() == "homes 39.5%, contents 0%, Ann 385.00, Ben 395.00"
     expect_refused("{header}advance,A4,ANN,,10\n", looks_like(2, "ann"))
-  })
-}
-
-fn with_homes_fund(cap: Money, scene: fn()) {
-  scenarios.run(main, autostart: false, () => {
-    expect run_command("new fund --cap {cap} --class homes=0") == CommandResult {}
-    scene()
   })
 }
 
@@ -202,7 +130,7 @@ fn reference_looks_like(kind: Str, reference: Str) -> Text {
 test "a claim isn't paid twice because its reference was typed another way" with scenarios {
   row =
     "{each("estimate", "assessment")},{each("c1", "C1\u{200b}")},{each("Ann", "Ben")},homes,1000"
-  with_homes_fund(900, () => {
+  with_fund(homes_fund(900), () => {
     expect_recorded("{header}assessment,C1,Ann,homes,1000\nassessment,C2,Ben,homes,1000\n")
     expect_refused("{header}{row}\n", reference_looks_like("claim", "C1"))
     expect planned() == "homes 45%, Ann 450.00, Ben 450.00"
@@ -212,7 +140,7 @@ test "a claim isn't paid twice because its reference was typed another way" with
 
 test "an advance's reference may look like a claim's, but not like another advance's"
     with scenarios {
-  with_homes_fund(900, () => {
+  with_fund(homes_fund(900), () => {
     expect_recorded("{header}assessment,C1,Ann,homes,1000\nadvance,c1,Ann,,10\n")
     expect_refused("{header}advance,C1,Ann,,10\n", reference_looks_like("advance", "c1"))
   })
@@ -224,7 +152,7 @@ test "a fund that was saved with lookalike references takes each exact spelling"
     + `"c1":{"class":"homes","status":"assessed","amount":1000.00}},`
     + `"Ben":{"C2":{"class":"homes","status":"assessed","amount":1000.00}}},`
     + `"advances":{},"rounds":[]}`
-  with_homes_fund(900, () => {
+  with_fund(homes_fund(900), () => {
     write_file("fund", saved)
     expect planned() == "homes 30%, Ann 600.00, Ben 300.00"
     expect_recorded("{header}assessment,c1,Ann,homes,0\nassessment,C1,Ann,homes,1000\n")
@@ -242,8 +170,8 @@ test "a file in which two rows have the same kind and reference is refused" with
     ("advance", "A1", "", 10, 20),
   )
   row = "{kind},{reference},Ann,{class}"
-  with_homes_fund(
-    1000,
+  with_fund(
+    homes_fund(1000),
     () => expect_refused(
       "{header}{row},{first}\nassessment,C2,Ben,homes,500\n{row},{second}\n",
       "line 4: {kind} {reference} is also on line 2",
@@ -258,7 +186,7 @@ test "one file may estimate and then assess a claim, and a later one may revise 
     assessment,C2,Ben,homes,500
     assessment,C1,Ann,homes,100
     """
-  with_homes_fund(1000, () => {
+  with_fund(homes_fund(1000), () => {
     expect_recorded(input)
     expect planned() == "homes 100%, Ann 100.00, Ben 500.00"
     expect_recorded("{header}assessment,C1,Ann,homes,200\n")
@@ -267,14 +195,14 @@ test "one file may estimate and then assess a claim, and a later one may revise 
 }
 
 test "a later file may repeat an advance" with scenarios {
-  with_homes_fund(1000, () => {
+  with_fund(homes_fund(1000), () => {
     for _ in 0..2 { expect_recorded("{header}advance,A1,Ann,,10\n") }
     expect saved_fund().paid == 10
   })
 }
 
 test "a file's last allowance, margin and cap win" with scenarios {
-  with_homes_fund(1000, () => {
+  with_fund(homes_fund(1000), () => {
     rows =
       [9, 5].map(amount => "allowance,,,homes,{amount}\nmargin,,,homes,{amount}\ncap,,,,{amount}\n")
     expect_recorded("{header}{rows.join("")}")
@@ -288,16 +216,17 @@ test "a header with a column of notes is refused" with scenarios {
     "assessment,C1,Ann,homes,1000,\"\nassessment,C2,Ben,homes,1000,\"\n",
     "",
   )
-  with_empty_fund(
+  with_fund(
+    two_class_fund(1000),
     () => expect_refused(
       "kind,reference,household,class,amount,note\n{rows}",
       `line 1: the column "note" isn't one of kind,reference,household,class,amount`,
-    )
+    ),
   )
 }
 
 test "columns may come in any order, and those with no name have to be empty" with scenarios {
-  with_empty_fund(() => {
+  with_fund(two_class_fund(1000), () => {
     expect_refused(
       ",{header}7,assessment,C1,Ann,homes,1500\n",
       "line 2: a column with no name has a value, perhaps from a comma in an amount",
@@ -315,7 +244,7 @@ test "a claim for contents doesn't wipe out the claim for the home" with scenari
     ("assessment", 0, "assessment"),
   )
   input = "{header}{second},C1,Ann,contents,100\nassessment,C2,Ben,homes,1000\n"
-  with_empty_fund(() => {
+  with_fund(two_class_fund(1000), () => {
     expect_recorded("{header}{first},C1,Ann,homes,{amount}\n")
     expect_refused(input, "line 2: claim C1 belongs to class homes")
   })
@@ -328,7 +257,7 @@ test "a claim is moved by assessing it at 0 and using a new reference" with scen
     assessment,C3,Ann,contents,1000
     assessment,C2,Ben,homes,600
     """
-  with_empty_fund(() => {
+  with_fund(two_class_fund(1000), () => {
     expect_recorded("{header}assessment,C1,Ann,homes,1000\n")
     expect_recorded(input)
     expect planned() == "homes 100%, contents 40%, Ann 400.00, Ben 600.00"
@@ -337,15 +266,15 @@ test "a claim is moved by assessing it at 0 and using a new reference" with scen
 
 test "a file with no header is refused" with scenarios {
   input = each("", "advance,A-8,Ben,,10\n")
-  with_fund(() => {
-    expect run_command("record fund -", input: input)
-      == refused("line 1: the header needs the columns kind,reference,household,class,amount")
-  })
+  message = "line 1: the header needs the columns kind,reference,household,class,amount"
+  with_fund(aroha_and_ben(), () => expect_refused(input, message))
 }
 
 test "a fund is never overwritten, made by accident or read from something else" with scenarios {
-  with_fund(() => {
-    expect run_command("new fund --cap 5 --class homes=0") == refused(`"fund": it already exists`)
+  with_fund(aroha_and_ben(), () => {
+    write_file("march", march)
+    expect run_without_change("new fund --cap 5 --class homes=0")
+      == refused(`"fund": it already exists`)
     expect run_command("record other march") == refused(`"other": no such file or folder`)
     expect run_command("record march fund")
       == refused("march: not a sound fund: must be JSON, but has a syntax error at byte 0")
@@ -354,10 +283,10 @@ test "a fund is never overwritten, made by accident or read from something else"
 }
 
 test "a fund needs a cap, a class and an allowance" with scenarios {
-  with_fund(() => {
+  with_fund(aroha_and_ben(), () => {
     expect run_command("new other --cap 5") == refused("a fund needs at least one class")
     for options in ["--class homes=0", "--cap 5 --class homes", "--cap 5 --class homes=-1"] {
-      expect run_command("new other {options}").exit_code == 2
+      expect_bad_command_line("new other {options}")
     }
   })
 }
@@ -395,19 +324,15 @@ const second_round = """
   Warning: advances put Dev 30.00 above its share.
   """
 
-fn printed(title: Str, body: Str) -> CommandResult {
-  CommandResult { stdout: "{title}\n\n{body}\n" }
-}
-
 test "a round is planned, paid once, and shown later as it was paid" with scenarios {
-  with_fund(() => {
+  with_fund(aroha_and_ben(), () => {
     expect run_command("plan fund") == printed("Plan for round 1 (not paid)", first_round)
     expect run_command("show fund 1") == refused("round 1 hasn't been paid")
     expect run_command("pay fund 1") == printed("Round 1", first_round)
     expect run_command("pay fund 1") == refused("the next round to pay is 2")
     expect run_command("plan fund").stdout.contains("No payments.")
 
-    expect run_command("record fund march") == CommandResult {}
+    expect_recorded(march)
     expect run_command("pay fund 2") == printed("Round 2", second_round)
     expect run_command("show fund 1") == printed("Round 1", first_round)
     expect run_command("show fund 2") == printed("Round 2", second_round)
@@ -438,7 +363,7 @@ const saved_before_even_split = `{"cap":1000.00,`
 
 test "an excess is measured against the even split, but a paid round keeps its own" with scenarios {
   rows = "assessment,C-2,Ben,homes,1500\nassessment,C-3,Chen,homes,1500\nallowance,,,homes,0\n"
-  with_fund(() => {
+  with_fund(aroha_and_ben(), () => {
     expect run_command("pay fund 1").exit_code == 0
     expect_recorded("{header}{rows}")
     now = run_command("pay fund 2").stdout
@@ -449,23 +374,21 @@ test "an excess is measured against the even split, but a paid round keeps its o
   })
 }
 
-fn warnings_after(rows: Str) -> List<Text> {
-  expect run_command("record two -", input: "{header}{rows}") == CommandResult {}
-  warnings_of("plan two")
-}
-
 test "each class's fall is printed, in the order of the --class options" with scenarios {
   most = Money.units(Int.max_value())
-  with_fund(() => {
-    expect run_command("new two --cap 150 --class homes=0 --class contents=0") == CommandResult {}
-    expect warnings_after("assessment,C-1,Aroha,homes,100\nassessment,C-2,Ben,contents,100\n") == []
-    expect run_command("pay two 1").exit_code == 0
-    expect warnings_after("estimate,C-3,Chen,homes,20\n").first_items(2) == [
+  with_fund(two_class_fund(150), () => {
+    expect_recorded("{header}assessment,C-1,Aroha,homes,100\nassessment,C-2,Ben,contents,100\n")
+    expect warnings_of("plan fund") == []
+    expect run_command("pay fund 1").exit_code == 0
+
+    expect_recorded("{header}estimate,C-3,Chen,homes,20\n")
+    expect warnings_of("plan fund").first_items(2) == [
       "Warning: round 1 set homes at 100%, which now needs 20.00 more.",
       "Warning: round 1 set contents at 50%, which now needs 20.00 more.",
     ]
 
-    expect warnings_after("allowance,,,homes,{most}\n").first_items(2) == [
+    expect_recorded("{header}allowance,,,homes,{most}\n")
+    expect warnings_of("plan fund").first_items(2) == [
       "Warning: round 1 set homes at 100%, which no cap can now cover.",
       "Warning: round 1 set contents at 50%, which no cap can now cover.",
     ]
@@ -473,7 +396,7 @@ test "each class's fall is printed, in the order of the --class options" with sc
 }
 
 test "JSON says whether the round was paid" with scenarios {
-  with_fund(() => {
+  with_fund(aroha_and_ben(), () => {
     plan = run_command("plan fund --json").stdout
     paid = run_command("pay fund 1 --json").stdout
     expect paid == plan.replace(`"is_paid": false`, `"is_paid": true`) and paid != plan
@@ -483,7 +406,7 @@ test "JSON says whether the round was paid" with scenarios {
 }
 
 test "a round whose report was lost can be shown" with scenarios {
-  with_fund(() => {
+  with_fund(aroha_and_ben(), () => {
     process = start_command("pay fund 1")
     process.close_output()
     expect process.wait_for_exit(1m) == 1
@@ -501,28 +424,23 @@ table Concurrent | arguments: Str {
 test "two commands at once act as if one ran after the other" with scenarios {
   first = each(Concurrent.all)
   second = each(Concurrent.all)
-  with_fund(() => check_concurrent(first.arguments, second.arguments))
+  with_fund(aroha_and_ben(), () => {
+    write_file("march", march)
+    check_concurrent(first.arguments, second.arguments)
+  })
 }
 
 test "whatever fails, the fund is the old one or the new one" with scenarios {
   command = each("record fund march", "pay fund 1", "pay fund 1 --limit 100")
-  with_fund(() => check_all_or_nothing(command, reads: ["plan fund", "show fund 1"]))
-}
-
-// Ann is assessed at 1000 and Ben estimated at 1000, with 1000 more allowed for and a cap of 1200.
-fn with_ann_and_ben(scene: fn()) {
-  scenarios.run(main, autostart: false, () => {
-    expect run_command("new fund --cap 1200 --class homes=1000") == CommandResult {}
-    expect_recorded("{header}assessment,C1,Ann,homes,1000\nestimate,C2,Ben,homes,1000\n")
-    scene()
+  with_fund(aroha_and_ben(), () => {
+    write_file("march", march)
+    check_all_or_nothing(command, reads: ["plan fund", "show fund 1"])
   })
 }
 
-fn saved_fund() -> Fund { Fund.from_json(read_file("fund") else "") }
-
 test "a margin row replaces the margin, and leaves the estimates and the allowance" with scenarios {
   (typed, margin) = each(("0", 0), ("50.00", 50), ("1000", 1000))
-  with_ann_and_ben(() => {
+  with_fund(ann_and_ben(), () => {
     before = saved_fund()
     expect before.classes[0].margin == 0
     expect_recorded("{header}margin,,,homes,7\n")
@@ -546,7 +464,7 @@ test "a bad margin row keeps the whole file out" with scenarios {
     ("margin,C1,,homes,50", bad_cells),
     ("margin,,Ann,homes,50", bad_cells),
   )
-  with_ann_and_ben(() => expect_refused("{header}margin,,,homes,10\n{row}\n", message))
+  with_fund(ann_and_ben(), () => expect_refused("{header}margin,,,homes,10\n{row}\n", message))
 }
 
 const cautious_round = """
@@ -564,7 +482,7 @@ const cautious_round = """
   """
 
 test "a paid round keeps its margin and what it expected" with scenarios {
-  with_ann_and_ben(() => {
+  with_fund(ann_and_ben(), () => {
     expect_recorded("{header}margin,,,homes,50\n")
     expect run_command("pay fund 1") == printed("Round 1", cautious_round)
     expect_recorded("{header}assessment,C2,Ben,homes,1000\nallowance,,,homes,0\n")
@@ -576,7 +494,7 @@ test "a paid round keeps its margin and what it expected" with scenarios {
 }
 
 test "one class's margin adds the columns for all of them" with scenarios {
-  with_empty_fund(() => {
+  with_fund(two_class_fund(1000), () => {
     expect_recorded("{header}estimate,C1,Ann,contents,1000\nmargin,,,contents,1000\n")
     expect run_command("plan fund").stdout.lines()[2..5] == [
       "Class        Payout  Assessed claims  Margin  Expected",
@@ -586,20 +504,9 @@ test "one class's margin adds the columns for all of them" with scenarios {
   })
 }
 
-// The part of a round's JSON with this name, without its spaces.
-fn json_part(command: Str, name: Str) -> Text {
-  json.parse(run_command("{command} --json").stdout)
-    .at("round")
-    .at(name)
-    .json()
-    .words()
-    .list()
-    .join("")
-}
-
 test "JSON always has the margin and the expected percentage" with scenarios {
   (margin, percent) = each((0, "40.000000"), (50, "30.000000"))
-  with_ann_and_ben(() => {
+  with_fund(ann_and_ben(), () => {
     expect_recorded("{header}margin,,,homes,{margin}\n")
     expect json_part("pay fund 1", "percentages")
       == `[{"class":"homes","percent":`
@@ -653,7 +560,7 @@ const plan_after_new_margin = """
 
 test "a round that was saved before margins is like one that had none" with scenarios {
   is_old = each(false, true)
-  with_ann_and_ben(() => {
+  with_fund(ann_and_ben(), () => {
     expect run_command("pay fund 1") == printed("Round 1", round_without_margin)
     expect Fund.from_json(saved_before_margins) == saved_fund()
     if is_old { write_file("fund", saved_before_margins) }
@@ -664,19 +571,13 @@ test "a round that was saved before margins is like one that had none" with scen
   })
 }
 
-fn warnings_of(command: Str) -> List<Text> {
-  report = run_command(command)
-  expect report.exit_code == 0
-  report.stdout.lines().filter(line => line.starts_with("Warning")).map(line => "{line}")
-}
-
 fn expect_overruns(command: Str, overruns: Str) {
   expect json_part(command, "warnings").starts_with(`{"overruns":` + overruns + ",")
 }
 
 test "a round warns once assessments pass their estimates by more than the margin" with scenarios {
   warning = "Warning: homes has been assessed 51% above its estimates, and its margin is 50%."
-  with_ann_and_ben(() => {
+  with_fund(ann_and_ben(), () => {
     for row in [
       "margin,,,homes,50",
       "estimate,C2,Ben,homes,500",
@@ -712,7 +613,7 @@ test "overruns come before other warnings, in order of priority" with scenarios 
     allowance,,,contents,100
     margin,,,contents,25
     """
-  with_empty_fund(() => {
+  with_fund(two_class_fund(1000), () => {
     expect_recorded("{header}assessment,C1,Ann,homes,100\n")
     expect run_command("pay fund 1").exit_code == 0
     expect_recorded(input)
@@ -729,7 +630,7 @@ test "overruns come before other warnings, in order of priority" with scenarios 
 
 test "an overrun that's too large for an Int is printed and saved in full" with scenarios {
   most = Money.units(Int.max_value())
-  with_ann_and_ben(() => {
+  with_fund(ann_and_ben(), () => {
     expect_recorded("{header}estimate,C2,Ben,homes,0.01\nassessment,C2,Ben,homes,{most}\n")
     expect warnings_of("pay fund 1")[0].contains(" 922337203685477580600% above")
     expect_overruns("show fund 1", `{"homes":922337203685477580600}`)
@@ -737,24 +638,13 @@ test "an overrun that's too large for an Int is printed and saved in full" with 
 }
 
 test "of the claims that were saved before margins, only open ones have estimates" with scenarios {
-  with_ann_and_ben(() => {
+  with_fund(ann_and_ben(), () => {
     write_file("fund", saved_before_margins)
     expect_overruns("show fund 1", `{}`)
     expect_recorded("{header}assessment,C1,Ann,homes,5000\n")
     expect_overruns("plan fund", `{}`)
     expect_recorded("{header}assessment,C2,Ben,homes,1200\n")
     expect_overruns("plan fund", `{"homes":20}`)
-  })
-}
-
-// Ann and Ben are assessed at 1000 and 3000, and Chen estimated at 1000, with 1000 more allowed for
-// and a cap of 3000.
-fn with_three_claims(scene: fn()) {
-  scenarios.run(main, autostart: false, () => {
-    expect run_command("new fund --cap 3000 --class homes=1000") == CommandResult {}
-    expect_recorded("{header}assessment,C1,Ann,homes,1000\nassessment,C2,Ben,homes,3000\n")
-    expect_recorded("{header}estimate,C3,Chen,homes,1000\n")
-    scene()
   })
 }
 
@@ -791,7 +681,7 @@ const uncut_balance = `{"paid_before":0.00,"paid_now":2000.00,"waiting":0.00,`
   + `"reserved_for_open":500.00,"reserved_for_unreported":500.00,"unallocated":0.00}`
 
 test "a round that was saved before limits has nothing waiting" with scenarios {
-  with_three_claims(() => {
+  with_fund(three_claims(), () => {
     expect run_command("pay fund 1") == printed("Round 1", uncut_round)
     expect Fund.from_json(saved_before_limits) == saved_fund()
 
@@ -818,10 +708,9 @@ const cut_round = """
   """
 
 test "a limit holds for one round, which keeps what was waiting" with scenarios {
-  with_three_claims(() => {
-    before = read_file("fund")
-    expect run_command("plan fund --limit 800") == printed("Plan for round 1 (not paid)", cut_round)
-    expect read_file("fund") == before
+  with_fund(three_claims(), () => {
+    expect run_without_change("plan fund --limit 800")
+      == printed("Plan for round 1 (not paid)", cut_round)
     expect run_command("pay fund 1 --limit 800") == printed("Round 1", cut_round)
 
     expect json_part("pay fund 2 --limit=400.00", "balance")
@@ -836,7 +725,7 @@ test "a limit holds for one round, which keeps what was waiting" with scenarios 
 
 test "a round that fits its limit is printed like one with none" with scenarios {
   options = each("", " --limit 2000", " --limit 5000")
-  with_three_claims(() => {
+  with_fund(three_claims(), () => {
     expect json_part("plan fund{options}", "balance") == uncut_balance
     expect run_command("pay fund 1{options}") == printed("Round 1", uncut_round)
   })
@@ -857,7 +746,7 @@ const round_without_cash = """
   """
 
 test "a limit may be 0" with scenarios {
-  with_three_claims(() => {
+  with_fund(three_claims(), () => {
     expect run_command("pay fund 1 --limit 0") == printed("Round 1", round_without_cash)
     expect run_command("plan fund") == printed("Plan for round 2 (not paid)", uncut_round)
   })
@@ -866,24 +755,20 @@ test "a limit may be 0" with scenarios {
 test "a limit that isn't an amount is a bad command line" with scenarios {
   command = each("plan fund", "pay fund 1")
   limit = each(" -1", " 0.001", " abc", " 1,000", " 92233720368547758.08", "", "=")
-  with_three_claims(() => {
-    before = read_file("fund")
-    result = run_command("{command} --limit{limit}")
-    expect result.exit_code == 2 and result.stdout == ""
-    expect read_file("fund") == before
-  })
+  with_fund(three_claims(), () => expect_bad_command_line("{command} --limit{limit}"))
 }
 
-test "the last limit wins, as the last cap does" with scenarios {
-  with_three_claims(() => {
-    expect run_command("pay fund 1 --limit 1 --limit 800") == printed("Round 1", cut_round)
+test "the last limit wins, and an earlier one isn't checked" with scenarios {
+  first = each("1", "1.000")
+  with_fund(three_claims(), () => {
+    expect run_command("pay fund 1 --limit {first} --limit 800") == printed("Round 1", cut_round)
   })
 }
 
 test "`show` takes no limit" with scenarios {
-  with_three_claims(() => {
+  with_fund(three_claims(), () => {
     expect run_command("pay fund 1").exit_code == 0
-    expect run_command("show fund 1 --limit 800").exit_code == 2
+    expect_bad_command_line("show fund 1 --limit 800")
   })
 }
 
@@ -898,7 +783,7 @@ test "a row's amount can't have more than two digits after its point" with scena
     "margin,,,homes,50.000",
     "cap,,,,1.0000",
   )
-  with_homes_fund(1000, () => {
+  with_fund(homes_fund(1000), () => {
     expect_refused("{header}advance,A0,Ben,,0.5\n{row}\n", "line 3: {too_many_places}")
   })
 }
@@ -911,11 +796,9 @@ test "an option's amount can't have more than two digits after its point" with s
     "pay fund 1 --limit 1.500",
     "pay fund 1 --limit 1.500e3",
   )
-  with_three_claims(() => {
-    before = read_file("fund")
-    result = run_command(command)
-    expect result.exit_code == 2 and result.stdout == ""
-    expect read_file("fund") == before and read_file("other") is none
+  with_fund(three_claims(), () => {
+    expect_bad_command_line(command)
+    expect read_file("other") is none
   })
 }
 
@@ -933,7 +816,7 @@ table Field  | command: Str                        | row: Str {
 }
 
 fn Field.recorded_cents(self) -> Int {
-  fund = Fund.from_json(read_file("other") else read_file("fund") else "")
+  fund = saved_fund(if self is :cap_option | :class { "other" } else { "fund" })
   match self {
     :cap_option | :cap => fund.cap.units
     :class | :allowance => fund.classes[0].allowance.units
@@ -954,7 +837,7 @@ test "wherever it's typed, an amount is read as it's written, or refused for its
 ) with scenarios {
   fraction = digits.map(digit => "{digit * 5}").join("")
   typed = if fraction.is_empty() { "{dollars}" } else { "{dollars}.{fraction}" }
-  with_homes_fund(1000, () => {
+  with_fund(homes_fund(1000), () => {
     expect_recorded("{header}assessment,C1,Ann,homes,1000\n")
     input = "{header}{field.row.replace("#", typed)}\n"
     result = run_command(field.command.replace("#", typed), input: input)
@@ -976,7 +859,7 @@ test "a row with several faults is refused for its household's name last" with s
     ("advance,A2,ann,,91", "line 2: the fund has only 90.00 left"),
     ("advance,A2,ann,,90", looks_like(2, "Ann")),
   )
-  with_homes_fund(100, () => {
+  with_fund(homes_fund(100), () => {
     expect_recorded("{header}assessment,C1,Ann,homes,100\nadvance,A1,Ann,,10\n")
     expect_refused("{header}{row}\n", message)
   })
@@ -989,13 +872,13 @@ test "a file with several faults is refused for the first" with scenarios {
     ("assessment,C1,Ann,boats,1.500\n", "line 3: {too_many_places}"),
     ("assessment,C1,Ann,boats,1.50\n", "line 3: assessment C1 is also on line 2"),
   )
-  with_homes_fund(1000, () => expect_refused("{header}{good}{rows}", message))
+  with_fund(homes_fund(1000), () => expect_refused("{header}{good}{rows}", message))
 }
 
 test "an option's amount may have an exponent, and a row's may not" with scenarios {
-  with_homes_fund(1000, () => {
+  with_fund(homes_fund(1000), () => {
     expect run_command("new other --cap 1.2E+2 --class homes=0") == CommandResult {}
-    expect Fund.from_json(read_file("other") else "").cap == 120
+    expect saved_fund("other").cap == 120
     expect_refused(
       "{header}cap,,,,1.2E+2\n",
       "amount: must be a number with at most 2 decimal places, on line 2",
@@ -1004,28 +887,26 @@ test "an option's amount may have an exponent, and a row's may not" with scenari
 }
 
 test "the last cap wins, and an earlier one isn't checked" with scenarios {
-  with_homes_fund(1000, () => {
+  with_fund(homes_fund(1000), () => {
     expect run_command("new other --cap 1.000 --cap 5 --class homes=0") == CommandResult {}
-    expect Fund.from_json(read_file("other") else "").cap == 5
+    expect saved_fund("other").cap == 5
   })
 }
 
 test "a file that isn't UTF-8 is refused" with scenarios {
-  with_homes_fund(1000, () => {
-    before = read_file("fund")
+  with_fund(homes_fund(1000), () => {
     write_file("latin", concat([
       "{header}assessment,C1,Ann,homes,1\nassessment,C2,Ren",
       [0xe9],
       ",homes,1\n",
     ]))
-    expect run_command("record fund latin") == refused("latin: not UTF-8")
-    expect read_file("fund") == before
+    expect run_without_change("record fund latin") == refused("latin: not UTF-8")
   })
 }
 
 test "a name can't have a mark that changes the direction of text" with scenarios {
-  with_homes_fund(
-    1000,
+  with_fund(
+    homes_fund(1000),
     () => expect_refused(
       "{header}assessment,C1,A\u{202e}nn,homes,1\n",
       "household: must not be empty, have a space at either end, or have a control character, on line 2",
