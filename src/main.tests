@@ -7,8 +7,10 @@ import server/scenarios {
 }
 import ./tests/helpers {
   ann_and_ben, aroha_and_ben, expect_bad_command_line, expect_recorded, expect_refused, header,
-  homes_fund, json_part, march, planned, printed, refused, run_without_change, saved_fund,
-  three_claims, two_class_fund, warnings_of, with_fund,
+  homes_fund, json_part, march, planned, printed, refused, run_without_change,
+  saved_before_even_split, saved_before_limits, saved_before_margins, saved_fund,
+  saved_with_lookalike_names, saved_with_lookalike_references, three_claims, two_class_fund,
+  warnings_of, with_fund,
 }
 
 test "each kind of row reaches the fund" with scenarios {
@@ -108,13 +110,8 @@ test "names that differ by a letter, an accent or a missing space are separate" 
 }
 
 test "a fund that was saved with lookalikes keeps them apart, and takes no more" with scenarios {
-  saved = `{"cap":1000.00,`
-    + `"classes":[{"name":"homes","allowance":0.00},{"name":"contents","allowance":0.00}],`
-    + `"claims":{"ann":{},"Ann":{"C1":{"class":"homes","status":"assessed","amount":1000.00}},`
-    + `"Ben":{"C2":{"class":"homes","status":"assessed","amount":1000.00}}},`
-    + `"advances":{"A1":{"household":"ann","amount":200.00}},"rounds":[]}`
   with_fund(two_class_fund(1000), () => {
-    write_file("fund", saved)
+    write_file("fund", saved_with_lookalike_names)
     expect planned() == "homes 40%, contents 0%, Ann 400.00, Ben 400.00"
     expect_recorded("{header}advance,A2,ann,,10\n")
     expect_recorded("{header}advance,A3,Ann,,10\n")
@@ -147,13 +144,8 @@ test "an advance's reference may look like a claim's, but not like another advan
 }
 
 test "a fund that was saved with lookalike references takes each exact spelling" with scenarios {
-  saved = `{"cap":900.00,"classes":[{"name":"homes","allowance":0.00,"margin":0}],`
-    + `"claims":{"Ann":{"C1":{"class":"homes","status":"assessed","amount":1000.00},`
-    + `"c1":{"class":"homes","status":"assessed","amount":1000.00}},`
-    + `"Ben":{"C2":{"class":"homes","status":"assessed","amount":1000.00}}},`
-    + `"advances":{},"rounds":[]}`
   with_fund(homes_fund(900), () => {
-    write_file("fund", saved)
+    write_file("fund", saved_with_lookalike_references)
     expect planned() == "homes 30%, Ann 600.00, Ben 300.00"
     expect_recorded("{header}assessment,c1,Ann,homes,0\nassessment,C1,Ann,homes,1000\n")
     expect planned() == "homes 45%, Ann 450.00, Ben 450.00"
@@ -339,28 +331,6 @@ test "a round is planned, paid once, and shown later as it was paid" with scenar
   })
 }
 
-// What the program saved after README.md's first example, before it judged by an even split.
-const saved_before_even_split = `{"cap":1000.00,`
-  + `"classes":[{"name":"homes","allowance":0.00,"margin":0}],`
-  + `"claims":{"Aroha":{"C-1":{"class":"homes","status":"assessed","amount":1000.00}},`
-  + `"Ben":{"C-2":{"class":"homes","status":"assessed","amount":1500.00,"last_estimate":500.00}},`
-  + `"Chen":{"C-3":{"class":"homes","status":"assessed","amount":1500.00}}},`
-  + `"advances":{"A-1":{"household":"Aroha","amount":100.00}},`
-  + `"rounds":[{"number":1,"percentages":[{"stet_version":2,"class":"homes","percent":40.000000,`
-  + `"assessed_claims":1,"margin":0,"expected":40.000000}],`
-  + `"payments":{"Aroha":{"amount":300.00,"to_date":400.00}},`
-  + `"balance":{"paid_before":100.00,"paid_now":300.00,"waiting":0.00,"reserved_for_open":200.00,`
-  + `"reserved_for_unreported":400.00,"unallocated":0.00},`
-  + `"warnings":{"overruns":{},"fallen":[],"overpaid":{},"over_advanced":{}}},`
-  + `{"number":2,"percentages":[{"stet_version":2,"class":"homes","percent":20.000000,`
-  + `"assessed_claims":3,"margin":0,"expected":20.000000}],`
-  + `"payments":{"Ben":{"amount":300.00,"to_date":300.00},`
-  + `"Chen":{"amount":300.00,"to_date":300.00}},`
-  + `"balance":{"paid_before":400.00,"paid_now":600.00,"waiting":0.00,"reserved_for_open":0.00,`
-  + `"reserved_for_unreported":0.00,"unallocated":0.00},`
-  + `"warnings":{"overruns":{},"fallen":[{"class":"homes","round":1,"percent":40.000000,`
-  + `"shortfall":600.00}],"overpaid":{"Aroha":200.00},"over_advanced":{}}}]}`
-
 test "an excess is measured against the even split, but a paid round keeps its own" with scenarios {
   rows = "assessment,C-2,Ben,homes,1500\nassessment,C-3,Chen,homes,1500\nallowance,,,homes,0\n"
   with_fund(aroha_and_ben(), () => {
@@ -518,17 +488,6 @@ test "JSON always has the margin and the expected percentage" with scenarios {
   })
 }
 
-// What the program saved after Ann and Ben's first round, before it had margins.
-const saved_before_margins = `{"cap":1200.00,"classes":[{"name":"homes","allowance":1000.00}],`
-  + `"claims":{"Ann":{"C1":{"class":"homes","status":"assessed","amount":1000.00}},`
-  + `"Ben":{"C2":{"class":"homes","status":"open","amount":1000.00}}},"advances":{},`
-  + `"rounds":[{"number":1,`
-  + `"percentages":[{"class":"homes","percent":40.000000,"assessed_claims":1}],`
-  + `"payments":{"Ann":{"amount":400.00,"to_date":400.00}},`
-  + `"balance":{"paid_before":0.00,"paid_now":400.00,"reserved_for_open":400.00,`
-  + `"reserved_for_unreported":400.00,"unallocated":0.00},`
-  + `"warnings":{"fallen":[],"overpaid":{},"over_advanced":{}}}]}`
-
 const round_without_margin = """
   Class  Payout  Assessed claims
   homes     40%                1
@@ -647,20 +606,6 @@ test "of the claims that were saved before margins, only open ones have estimate
     expect_overruns("plan fund", `{"homes":20}`)
   })
 }
-
-// What the program saved after their first round, before it had limits.
-const saved_before_limits = `{"cap":3000.00,`
-  + `"classes":[{"name":"homes","allowance":1000.00,"margin":0}],`
-  + `"claims":{"Ann":{"C1":{"class":"homes","status":"assessed","amount":1000.00}},`
-  + `"Ben":{"C2":{"class":"homes","status":"assessed","amount":3000.00}},`
-  + `"Chen":{"C3":{"class":"homes","status":"open","amount":1000.00}}},"advances":{},`
-  + `"rounds":[{"number":1,"percentages":[{"stet_version":2,"class":"homes","percent":50.000000,`
-  + `"assessed_claims":2,"margin":0,"expected":50.000000}],`
-  + `"payments":{"Ann":{"amount":500.00,"to_date":500.00},`
-  + `"Ben":{"amount":1500.00,"to_date":1500.00}},`
-  + `"balance":{"paid_before":0.00,"paid_now":2000.00,"reserved_for_open":500.00,`
-  + `"reserved_for_unreported":500.00,"unallocated":0.00},`
-  + `"warnings":{"overruns":{},"fallen":[],"overpaid":{},"over_advanced":{}}}]}`
 
 const uncut_round = """
   Class  Payout  Assessed claims

@@ -55,6 +55,23 @@ pub fn three_claims() -> Fund {
   fund
 }
 
+// Funds as older versions saved them
+
+// `ann_and_ben` after one round.
+pub const saved_before_margins: [u8] = embed "old_funds/before_margins.json"
+
+// `three_claims` after one round.
+pub const saved_before_limits: [u8] = embed "old_funds/before_limits.json"
+
+// README.md's example after both of its rounds.
+pub const saved_before_even_split: [u8] = embed "old_funds/before_even_split.json"
+
+// "ann" has an advance of 200, and "Ann" and Ben are each assessed at 1000, under a cap of 1000.
+pub const saved_with_lookalike_names: [u8] = embed "old_funds/with_lookalike_names.json"
+
+// Ann's C1 and c1 and Ben's C2 are each assessed at 1000, under a cap of 900.
+pub const saved_with_lookalike_references: [u8] = embed "old_funds/with_lookalike_references.json"
+
 // Using the library
 
 pub fn pay(edit fund: Fund, limit: Money? = none) -> Round {
