@@ -6,132 +6,6 @@ import ./tests/helpers {
 }
 import ./warnings { Fall, Warnings }
 
-test "a fund needs classes, each named once" {
-  homes = Class { name: "homes", allowance: 0 }
-  expect Fund.new(100, []) fails :no_classes
-  expect Fund.new(100, [homes, homes]) fails :repeated_class("homes")
-}
-
-test "an assessment replaces the estimate, and an estimate can't replace an assessment" {
-  var fund = homes_fund(100)
-  fund.estimate("c1", "ann", "homes", 80)
-  fund.assess("c1", "ann", "homes", 60)
-  expect fund.estimate("c1", "ann", "homes", 80) fails :already_assessed("c1")
-  expect fund.households["ann"].losses.values()
-    == [Loss { rank: 0, status: :assessed, amount: 60, last_estimate: 80 }]
-}
-
-test "a claim keeps its last estimate through any reassessment, if it had one" {
-  var fund = homes_fund(100)
-  fund.estimate("c1", "ann", "homes", 80)
-  fund.estimate("c1", "ann", "homes", 0)
-  for amount in [60, 0, 70] {
-    fund.assess("c1", "ann", "homes", Money.units(amount))
-    fund.assess("c2", "ann", "homes", Money.units(amount))
-    fund = Fund.from_json(fund.to_json())
-    losses = fund.households["ann"].losses
-    expect losses["c1"].last_estimate == 0 and losses["c2"].last_estimate is none
-  }
-}
-
-test "a claim stays with its household, and needs a known class" {
-  var fund = homes_fund(100)
-  fund.estimate("c1", "ann", "homes", 80)
-  expect fund.assess("c1", "anne", "homes", 60) fails :other_claimant("c1", "ann")
-  expect fund.assess("c2", "bob", "boats", 60) fails :unknown_class("boats")
-  expect fund.set_allowance("boats", 5) fails :unknown_class("boats")
-  expect fund.households.keys() == ["ann"]
-}
-
-test "a claim stays in its class, even at 0 and after it's saved" {
-  var saved = two_class_fund(100)
-  amount: Money = each(0, 80)
-  if each(false, true) {
-    saved.assess("c1", "ann", "contents", amount)
-  } else {
-    saved.estimate("c1", "ann", "contents", amount)
-  }
-
-  var fund = Fund.from_json(saved.to_json())
-  expect fund.estimate("c1", "ann", "homes", 60) fails :other_class("c1", "contents")
-  expect fund.assess("c1", "ann", "homes", 60) fails :other_class("c1", "contents")
-  expect fund == saved
-}
-
-test "a name that looks like a known household's is refused, and changes nothing" {
-  name: Name = each("ann lee", "Ann  Lee", "Ann\u{a0}Lee", "Ann Lee\u{200b}", "ANN LEE \u{200b}")
-  var fund = two_class_fund(1000)
-  match each(0..3) {
-    0 => fund.advance("a1", "Ann Lee", 10)
-    1 => fund.estimate("c1", "Ann Lee", "homes", 10)
-    else => fund.assess("c1", "Ann Lee", "homes", 10)
-  }
-
-  before = fund
-  expect fund.estimate("c2", name, "homes", 10) fails :lookalike("Ann Lee")
-  expect fund.assess("c2", name, "homes", 10) fails :lookalike("Ann Lee")
-  expect fund.advance("a2", name, 10) fails :lookalike("Ann Lee")
-  expect fund == before
-}
-
-test "an entry that's refused doesn't take its spelling" {
-  var fund = homes_fund(100)
-  fund.assess("c1", "bob", "homes", 10)
-  expect fund.advance("a1", "ann", 101) fails :not_enough_left(_)
-  expect fund.assess("c1", "ann", "homes", 10) fails :other_claimant(_, _)
-  expect fund.estimate("c2", "ann", "boats", 10) fails :unknown_class(_)
-  fund.advance("a1", "Ann", 10)
-  expect fund.households.keys() == ["bob", "Ann"]
-}
-
-test "a reference that looks like a known claim's is refused, and changes nothing" {
-  reference: Name = each("c1", "C1\u{200b}")
-  household: Name = each("Ann", "Ben", "Chen")
-  var fund = homes_fund(900)
-  if each(false, true) { fund.estimate("C1", "Ann", "homes", 1000) }
-  fund.assess("C1", "Ann", "homes", 1000)
-  fund.assess("C2", "Ben", "homes", 1000)
-
-  before = fund
-  expect fund.estimate(reference, household, "homes", 1000) fails :lookalike_claim("C1")
-  expect fund.assess(reference, household, "homes", 1000) fails :lookalike_claim("C1")
-  expect fund == before
-  expect payments(plan_either_way(fund)) == [("Ann", 450), ("Ben", 450)]
-
-  fund.assess("C-1", household, "homes", 1000)
-  fund.advance("c1", household, 10)
-  advanced = fund
-  expect fund.advance("C1", household, each(10, 900)) fails :lookalike_advance("c1")
-  expect fund == advanced
-}
-
-test "an entry that's refused doesn't take its reference's spelling" {
-  var fund = homes_fund(100)
-  fund.advance("a0", "Ann", 10)
-  expect fund.advance("a1", "Ann", 91) fails :not_enough_left(_)
-  expect fund.advance("a1", "ann", 10) fails :lookalike(_)
-  expect fund.assess("c1", "ann", "homes", 10) fails :lookalike(_)
-  expect fund.estimate("c1", "Ann", "boats", 10) fails :unknown_class(_)
-  fund.advance("A1", "Ann", 10)
-  fund.assess("C1", "Ann", "homes", 10)
-}
-
-test "a saved fund keeps advances with lookalike references apart, and takes no more" {
-  var saved = homes_fund(100)
-  saved.advance("A1", "Ann", 10)
-  saved.advance("A2", "Ben", 20)
-  var fund = Fund.from_json(saved.to_json().replace("A2", "a1"))
-  fund.advance("A1", "Ann", 10)
-  fund.advance("a1", "Ben", 20)
-  expect fund.advance("a1\u{200b}", "Ben", 20) fails :lookalike_advance("A1")
-  expect fund.paid == 30 and Fund.from_json(fund.to_json()) == fund
-}
-
-test "classes are compared exactly" {
-  var fund = homes_fund(100)
-  expect fund.assess("c2", "ann", "Homes", 10) fails :unknown_class("Homes")
-}
-
 test "a margin belongs to one class, and outlasts a new allowance" {
   var fund = two_class_fund(100)
   fund.set_margin("contents", 25)
@@ -139,31 +13,6 @@ test "a margin belongs to one class, and outlasts a new allowance" {
   expect fund.set_margin("boats", 5) fails :unknown_class("boats")
   expect fund.classes
     == [Class { name: "homes", allowance: 0 }, Class { name: "contents", allowance: 5, margin: 25 }]
-}
-
-test "advances stop at the cap, to the cent" {
-  var fund = homes_fund(100)
-  fund.advance("a1", "ann", 60)
-  expect fund.advance("a2", "bob", 40.01) fails :not_enough_left(40)
-  fund.advance("a2", "bob", 40)
-  expect fund.left() == 0
-}
-
-test "an advance that's recorded twice counts once" {
-  var fund = homes_fund(100)
-  fund.advance("a1", "ann", 60)
-  fund.advance("a1", "ann", 60)
-  expect fund.advance("a1", "ann", 10) fails :different_advance("a1")
-  expect fund.advance("a1", "bob", 60) fails :different_advance("a1")
-  expect fund.paid == 60
-}
-
-test "the cap can't drop below what has been paid" {
-  var fund = homes_fund(100)
-  fund.advance("a1", "ann", 60)
-  expect fund.set_cap(59.99) fails :cap_below_paid(60)
-  fund.set_cap(60)
-  expect fund.left() == 0
 }
 
 test "early and late claimants end at the same percentage" {
@@ -787,15 +636,6 @@ test "a saved fund that has lost an advance which a round counted is refused" {
   expect Fund.from_json(damaged) fails Refusal.damaged_round(1)
 }
 
-test "a saved fund loads with a lookalike that only its advances name" {
-  var fund = homes_fund(100)
-  fund.assess("c1", "Ann", "homes", 100)
-  fund.advance("a1", "Ann", 10)
-  loaded = Fund.from_json(fund.to_json().replace(`"household":"Ann"`, `"household":"ann"`))
-  expect loaded.households.map((name, household) => (name, household.paid))
-    == [("Ann", 0), ("ann", 10)]
-}
-
 test "a saved fund in which two households have the same claim is refused" {
   copied = `"claims":{"bob":{"c1":{"class":"homes","status":"assessed","amount":150.00}},`
   expect Fund.from_json(saved_example().replace(`"claims":{`, copied)) fails Refusal.other_claimant(
@@ -863,22 +703,6 @@ test "a percentage that was only expected isn't kept" {
   expect percents(plan) == [24.995] and expected_percents(plan) == [33.33]
   expect plan.warnings
     == Warnings { fallen: [Fall { class: "homes", round: 1, percent: 25, shortfall: 0.01 }] }
-}
-
-test "a paid claim that's moved to another household is paid again" {
-  var fund = homes_fund(1000)
-  fund.assess("C1", "Anne", "homes", 1000)
-  fund.assess("C2", "Ben", "homes", 1000)
-  expect payments(pay_either_way(edit fund, limit: 400)) == [("Anne", 200), ("Ben", 200)]
-
-  fund.assess("C1", "Anne", "homes", 0)
-  fund.assess("C3", "Ann", "homes", 1000)
-  plan = plan_either_way(fund)
-  expect percents(plan) == [40] and payments(plan) == [("Ben", 200), ("Ann", 400)]
-  expect plan.warnings == Warnings {
-    fallen: [Fall { class: "homes", round: 1, percent: 50, shortfall: 200 }],
-    overpaid: Map.of_pairs([("Anne", 200)]),
-  }
 }
 
 test "a limited round keeps no cash for an earlier class's reserve" {

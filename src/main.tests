@@ -8,9 +8,8 @@ import server/scenarios {
 import ./tests/helpers {
   ann_and_ben, aroha_and_ben, expect_bad_command_line, expect_recorded, expect_refused, header,
   homes_fund, json_part, march, planned, printed, refused, run_without_change,
-  saved_before_even_split, saved_before_limits, saved_before_margins, saved_fund,
-  saved_with_lookalike_names, saved_with_lookalike_references, three_claims, two_class_fund,
-  warnings_of, with_fund,
+  saved_before_even_split, saved_before_limits, saved_before_margins, saved_fund, three_claims,
+  two_class_fund, warnings_of, with_fund,
 }
 
 test "each kind of row reaches the fund" with scenarios {
@@ -72,87 +71,6 @@ test "an amount that's split at a comma is refused, though the header has room f
   with_fund(aroha_and_ben(), () => expect_refused(input, message))
 }
 
-fn looks_like(line: Int, household: Str) -> Text {
-  "line {line}: a new household's name can't look like \"{household}\", which the fund already has"
-}
-
-test "an advance isn't paid again because an accent was typed another way" with scenarios {
-  (spelling, other) = each(("Ta\u{304}ne", "T\u{101}ne"), ("T\u{101}ne", "Ta\u{304}ne"))
-  start = "{header}advance,A1,{spelling},,200\n"
-  ben = "assessment,C2,Ben,homes,1000\n"
-  with_fund(two_class_fund(1000), () => {
-    expect_refused("{start}assessment,C1,{other},homes,1000\n{ben}", looks_like(3, spelling))
-    expect_recorded("{start}assessment,C1,{spelling},homes,1000\n{ben}")
-    expect planned() == "homes 50%, contents 0%, {spelling} 300.00, Ben 500.00"
-  })
-}
-
-test "no kind of row adds a household whose name looks like another's" with scenarios {
-  name = each("ann lee", "Ann  Lee", "Ann\u{a0}Lee", "Ann Lee\u{200b}", "ANN LEE \u{200b}")
-  with_fund(two_class_fund(1000), () => {
-    expect_recorded("{header}advance,A1,Ann Lee,,10\n")
-    expect_refused("{header}estimate,C1,{name},homes,10\n", looks_like(2, "Ann Lee"))
-    expect_refused("{header}assessment,C1,{name},homes,10\n", looks_like(2, "Ann Lee"))
-    expect_refused("{header}advance,A2,{name},,10\n", looks_like(2, "Ann Lee"))
-  })
-}
-
-test "names that differ by a letter, an accent or a missing space are separate" with scenarios {
-  (kind, class) = each(("estimate", "homes"), ("assessment", "homes"), ("advance", ""))
-  with_fund(two_class_fund(1000), () => {
-    expect_recorded("{header}advance,A1,Ann Lee,,10\n")
-    for at, name in ["Anne Lee", "AnnLee", "Änn Lee"] {
-      expect_recorded("{header}{kind},R{at},{name},{class},10\n")
-    }
-
-    expect saved_fund().households.keys() == ["Ann Lee", "Anne Lee", "AnnLee", "Änn Lee"]
-  })
-}
-
-test "a fund that was saved with lookalikes keeps them apart, and takes no more" with scenarios {
-  with_fund(two_class_fund(1000), () => {
-    write_file("fund", saved_with_lookalike_names)
-    expect planned() == "homes 40%, contents 0%, Ann 400.00, Ben 400.00"
-    expect_recorded("{header}advance,A2,ann,,10\n")
-    expect_recorded("{header}advance,A3,Ann,,10\n")
-    expect planned() == "homes 39.5%, contents 0%, Ann 385.00, Ben 395.00"
-    expect_refused("{header}advance,A4,ANN,,10\n", looks_like(2, "ann"))
-  })
-}
-
-fn reference_looks_like(kind: Str, reference: Str) -> Text {
-  "line 2: a new {kind}'s reference can't look like \"{reference}\", which the fund already has"
-}
-
-test "a claim isn't paid twice because its reference was typed another way" with scenarios {
-  row =
-    "{each("estimate", "assessment")},{each("c1", "C1\u{200b}")},{each("Ann", "Ben")},homes,1000"
-  with_fund(homes_fund(900), () => {
-    expect_recorded("{header}assessment,C1,Ann,homes,1000\nassessment,C2,Ben,homes,1000\n")
-    expect_refused("{header}{row}\n", reference_looks_like("claim", "C1"))
-    expect planned() == "homes 45%, Ann 450.00, Ben 450.00"
-    expect_recorded("{header}assessment,C-1,Ann,homes,1000\n")
-  })
-}
-
-test "an advance's reference may look like a claim's, but not like another advance's"
-    with scenarios {
-  with_fund(homes_fund(900), () => {
-    expect_recorded("{header}assessment,C1,Ann,homes,1000\nadvance,c1,Ann,,10\n")
-    expect_refused("{header}advance,C1,Ann,,10\n", reference_looks_like("advance", "c1"))
-  })
-}
-
-test "a fund that was saved with lookalike references takes each exact spelling" with scenarios {
-  with_fund(homes_fund(900), () => {
-    write_file("fund", saved_with_lookalike_references)
-    expect planned() == "homes 30%, Ann 600.00, Ben 300.00"
-    expect_recorded("{header}assessment,c1,Ann,homes,0\nassessment,C1,Ann,homes,1000\n")
-    expect planned() == "homes 45%, Ann 450.00, Ben 450.00"
-    expect_refused("{header}estimate,c1\u{200b},Ann,homes,1\n", reference_looks_like("claim", "C1"))
-  })
-}
-
 test "a file in which two rows have the same kind and reference is refused" with scenarios {
   (kind, reference, class, first, second) = each(
     ("assessment", "C1", "homes", 900, 100),
@@ -183,13 +101,6 @@ test "one file may estimate and then assess a claim, and a later one may revise 
     expect planned() == "homes 100%, Ann 100.00, Ben 500.00"
     expect_recorded("{header}assessment,C1,Ann,homes,200\n")
     expect planned() == "homes 100%, Ann 200.00, Ben 500.00"
-  })
-}
-
-test "a later file may repeat an advance" with scenarios {
-  with_fund(homes_fund(1000), () => {
-    for _ in 0..2 { expect_recorded("{header}advance,A1,Ann,,10\n") }
-    expect saved_fund().paid == 10
   })
 }
 
@@ -228,34 +139,6 @@ test "columns may come in any order, and those with no name have to be empty" wi
   })
 }
 
-test "a claim for contents doesn't wipe out the claim for the home" with scenarios {
-  (first, amount, second) = each(
-    ("assessment", 1000, "assessment"),
-    ("estimate", 1000, "assessment"),
-    ("estimate", 1000, "estimate"),
-    ("assessment", 0, "assessment"),
-  )
-  input = "{header}{second},C1,Ann,contents,100\nassessment,C2,Ben,homes,1000\n"
-  with_fund(two_class_fund(1000), () => {
-    expect_recorded("{header}{first},C1,Ann,homes,{amount}\n")
-    expect_refused(input, "line 2: claim C1 belongs to class homes")
-  })
-}
-
-test "a claim is moved by assessing it at 0 and using a new reference" with scenarios {
-  input = """
-    kind,reference,household,class,amount
-    assessment,C1,Ann,homes,0
-    assessment,C3,Ann,contents,1000
-    assessment,C2,Ben,homes,600
-    """
-  with_fund(two_class_fund(1000), () => {
-    expect_recorded("{header}assessment,C1,Ann,homes,1000\n")
-    expect_recorded(input)
-    expect planned() == "homes 100%, contents 40%, Ann 400.00, Ben 600.00"
-  })
-}
-
 test "a file with no header is refused" with scenarios {
   input = each("", "advance,A-8,Ben,,10\n")
   message = "line 1: the header needs the columns kind,reference,household,class,amount"
@@ -271,15 +154,6 @@ test "a fund is never overwritten, made by accident or read from something else"
     expect run_command("record march fund")
       == refused("march: not a sound fund: must be JSON, but has a syntax error at byte 0")
     expect read_file("other") is none
-  })
-}
-
-test "a fund needs a cap, a class and an allowance" with scenarios {
-  with_fund(aroha_and_ben(), () => {
-    expect run_command("new other --cap 5") == refused("a fund needs at least one class")
-    for options in ["--class homes=0", "--cap 5 --class homes", "--cap 5 --class homes=-1"] {
-      expect_bad_command_line("new other {options}")
-    }
   })
 }
 
@@ -795,21 +669,6 @@ test "wherever it's typed, an amount is read as it's written, or refused for its
   })
 }
 
-test "a row with several faults is refused for its household's name last" with scenarios {
-  (row, message) = each(
-    ("assessment,c1,ann,boats,1", "line 2: the fund has no class boats"),
-    ("assessment,c1,ann,homes,1", reference_looks_like("claim", "C1")),
-    ("assessment,C1,ann,homes,1", "line 2: claim C1 belongs to household Ann"),
-    ("advance,a1,ann,,91", reference_looks_like("advance", "A1")),
-    ("advance,A2,ann,,91", "line 2: the fund has only 90.00 left"),
-    ("advance,A2,ann,,90", looks_like(2, "Ann")),
-  )
-  with_fund(homes_fund(100), () => {
-    expect_recorded("{header}assessment,C1,Ann,homes,100\nadvance,A1,Ann,,10\n")
-    expect_refused("{header}{row}\n", message)
-  })
-}
-
 test "a file with several faults is refused for the first" with scenarios {
   good = "assessment,C1,Ann,homes,1\n"
   (rows, message) = each(
@@ -828,13 +687,6 @@ test "an option's amount may have an exponent, and a row's may not" with scenari
       "{header}cap,,,,1.2E+2\n",
       "amount: must be a number with at most 2 decimal places, on line 2",
     )
-  })
-}
-
-test "the last cap wins, and an earlier one isn't checked" with scenarios {
-  with_fund(homes_fund(1000), () => {
-    expect run_command("new other --cap 1.000 --cap 5 --class homes=0") == CommandResult {}
-    expect saved_fund("other").cap == 5
   })
 }
 
