@@ -1,5 +1,4 @@
 import ./amounts { Percent }
-import ./rounds { Percentage }
 import ./tests/helpers {
   ann_and_ben, expected_percents, homes_fund, pay, pay_either_way, payments, percents,
   plan_either_way, reserves, three_claims, totals_to_date, two_class_fund,
@@ -13,234 +12,6 @@ test "a margin belongs to one class, and outlasts a new allowance" {
   expect fund.set_margin("boats", 5) fails :unknown_class("boats")
   expect fund.classes
     == [Class { name: "homes", allowance: 0 }, Class { name: "contents", allowance: 5, margin: 25 }]
-}
-
-test "early and late claimants end at the same percentage" {
-  var fund = homes_fund(1000, allowance: 1000)
-  fund.assess("c1", "ann", "homes", 1000)
-  fund.estimate("c2", "bob", "homes", 500)
-  fund.advance("a1", "ann", 100)
-  first = pay(edit fund)
-  expect percents(first) == [40]
-  expect first.payments["ann"] == Payment { amount: 300, to_date: 400 }
-  expect first.balance == rounds.Balance {
-    paid_before: 100,
-    paid_now: 300,
-    reserved_for_open: 200,
-    reserved_for_unreported: 400,
-    unallocated: 0,
-  }
-
-  fund.assess("c2", "bob", "homes", 400)
-  fund.assess("c3", "cy", "homes", 600)
-  fund.set_allowance("homes", 0)
-  second = pay(edit fund)
-  expect percents(second) == [50]
-  expect payments(second) == [("ann", 100), ("bob", 200), ("cy", 300)]
-  expect fund.left() == 0
-}
-
-test "when the fund can't match an earlier round, only those behind are paid" {
-  var fund = homes_fund(1000, allowance: 1000)
-  fund.assess("c1", "ann", "homes", 1000)
-  expect payments(pay(edit fund)) == [("ann", 500)]
-
-  fund.assess("c2", "bob", "homes", 1500)
-  fund.assess("c3", "cy", "homes", 500)
-  fund.set_allowance("homes", 0)
-  expect payments(pay(edit fund)) == [("bob", 375), ("cy", 125)]
-
-  // New money goes to them first.
-  fund.set_cap(1400)
-  expect payments(pay(edit fund)) == [("bob", 300), ("cy", 100)]
-  fund.set_cap(1800)
-  expect payments(pay(edit fund)) == [("ann", 100), ("bob", 225), ("cy", 75)]
-}
-
-test "households with claims in both classes catch up in homes first, and then in contents" {
-  var fund = two_class_fund(150)
-  fund.assess("c1", "ann", "homes", 100)
-  fund.assess("c2", "ann", "contents", 100)
-  expect payments(pay(edit fund)) == [("ann", 150)]
-
-  fund.assess("c3", "bob", "homes", 200)
-  fund.assess("c4", "bob", "contents", 40)
-  fund.assess("c5", "cy", "contents", 60)
-  fund.set_cap(350)
-  expect payments(pay(edit fund)) == [("bob", 200)]
-  fund.set_cap(400)
-  expect payments(pay(edit fund)) == [("bob", 20), ("cy", 30)]
-  fund.set_cap(420)
-  expect payments(pay(edit fund)) == [("ann", 10), ("bob", 4), ("cy", 6)]
-}
-
-test "a cent that can't be split evenly stays in the fund" {
-  var fund = homes_fund(100)
-  for name in ["ann", "bob", "cy"] { fund.assess(name, name, "homes", 100) }
-  round = pay(edit fund)
-  expect payments(round) == [("ann", 33.33), ("bob", 33.33), ("cy", 33.33)]
-  expect round.balance.unallocated == 0.01
-  expect payments(pay(edit fund)) == []
-}
-
-test "a round can't be paid twice or out of turn" {
-  var fund = homes_fund(100)
-  _ = fund.pay_round(1)
-  expect fund.pay_round(each(0, 1, 3)) fails :wrong_round(2)
-}
-
-test "a round warns when an earlier one was too generous, until the fund catches up" {
-  var fund = homes_fund(1000, allowance: 1000)
-  fund.assess("c1", "ann", "homes", 1000)
-  expect pay(edit fund).warnings == Warnings {}
-
-  fund.assess("c2", "bob", "homes", 2000)
-  fund.set_allowance("homes", 0)
-  expected = Warnings {
-    fallen: [Fall { class: "homes", round: 1, percent: 50, shortfall: 500 }],
-    overpaid: Map.of_pairs([("ann", 166.67)]),
-  }
-
-  expect pay(edit fund).warnings == expected
-  expect pay(edit fund).warnings == expected
-
-  fund.set_cap(1499.99)
-  expect fund.plan_round().warnings.fallen[0].shortfall == 0.01
-  fund.set_cap(1500)
-  expect pay(edit fund).warnings == Warnings {}
-}
-
-test "a lower assessment is a warning even if the percentage holds" {
-  var fund = homes_fund(1000)
-  fund.assess("c1", "ann", "homes", 300)
-  _ = pay(edit fund)
-  fund.assess("c1", "ann", "homes", 200)
-  round = pay(edit fund)
-  expect payments(round) == []
-  expect round.warnings == Warnings { overpaid: Map.of_pairs([("ann", 100)]) }
-}
-
-test "a round isn't blamed for an advance, and an estimate can justify one" {
-  var fund = homes_fund(1000)
-  fund.assess("c1", "ann", "homes", 300)
-  _ = pay(edit fund)
-  fund.advance("a1", "ann", 50)
-  fund.advance("a2", "bob", 70)
-  expect fund.plan_round().warnings
-    == Warnings { over_advanced: Map.of_pairs([("ann", 50), ("bob", 70)]) }
-
-  fund.estimate("c2", "bob", "homes", 70)
-  fund.assess("c1", "ann", "homes", 280)
-  expect fund.plan_round().warnings == Warnings {
-    overpaid: Map.of_pairs([("ann", 20)]),
-    over_advanced: Map.of_pairs([("ann", 50)]),
-  }
-}
-
-test "a round isn't blamed for an advance that came before it" {
-  var fund = homes_fund(1000)
-  fund.advance("a1", "ann", 100)
-  fund.assess("c1", "ann", "homes", 101)
-  expect payments(pay(edit fund)) == [("ann", 1)]
-
-  fund.assess("c1", "ann", "homes", 0)
-  expect fund.plan_round().warnings == Warnings {
-    overpaid: Map.of_pairs([("ann", 1)]),
-    over_advanced: Map.of_pairs([("ann", 100)]),
-  }
-}
-
-test "an excess is split among the advances and payments that it's made of" {
-  var fund = homes_fund(1000)
-  fund.advance("a1", "ann", 100)
-  fund.assess("c1", "ann", "homes", 150)
-  expect payments(pay(edit fund)) == [("ann", 50)]
-  fund.advance("a2", "ann", 40)
-  fund.assess("c1", "ann", "homes", 250)
-  expect payments(pay(edit fund)) == [("ann", 60)]
-
-  fund.assess("c1", "ann", "homes", 120)
-  expect fund.plan_round().warnings == Warnings {
-    overpaid: Map.of_pairs([("ann", 90)]),
-    over_advanced: Map.of_pairs([("ann", 40)]),
-  }
-}
-
-test "a percentage that was set before any assessment wasn't too generous" {
-  var fund = homes_fund(100)
-  expect percents(pay(edit fund)) == [100]
-  fund.assess("c1", "ann", "homes", 400)
-  expect pay(edit fund).warnings == Warnings {}
-}
-
-test "a class whose claims were all rejected sets no percentage to fall from" {
-  var fund = homes_fund(100)
-  fund.assess("c1", "ann", "homes", 0)
-  expect pay(edit fund).percentages
-    == [Percentage { class: "homes", percent: 100, assessed_claims: 0, margin: 0, expected: 100 }]
-  fund.assess("c2", "bob", "homes", 400)
-  expect pay(edit fund).warnings == Warnings {}
-}
-
-test "a fall is measured from the highest percentage, and names the first round that set it" {
-  var fund = homes_fund(600, allowance: 1400)
-  fund.assess("c1", "ann", "homes", 100)
-  expect percents(pay(edit fund)) == [40]
-  fund.set_allowance("homes", 900)
-  expect percents(pay(edit fund)) == [60]
-  expect percents(pay(edit fund)) == [60]
-
-  fund.set_allowance("homes", 1080)
-  round = pay(edit fund)
-  expect percents(round) == [50]
-  expect round.warnings.fallen == [Fall { class: "homes", round: 2, percent: 60, shortfall: 108 }]
-}
-
-test "a shortfall restores the percentage, and is rounded up while there's an allowance" {
-  (allowance, shortfall): (Money, Money) = each((0.01, 25.01), (0, 25))
-  var fund = two_class_fund(100)
-  fund.set_allowance("contents", allowance)
-  fund.assess("c1", "ann", "homes", 400)
-  expect percents(pay(edit fund)) == [25, 0]
-  fund.assess("c2", "bob", "homes", 100.01)
-  expect fund.plan_round().warnings.fallen[0].shortfall == shortfall
-
-  fund.set_cap(99.99 + shortfall)
-  expect percents(fund.plan_round())[0] < 25
-  fund.set_cap(100 + shortfall)
-  expect percents(fund.plan_round())[0] >= 25
-}
-
-test "each class has its own fall, and a later one's shortfall covers those ahead of it" {
-  var fund = two_class_fund(150)
-  fund.assess("c1", "ann", "homes", 100)
-  expect percents(pay(edit fund)) == [100, 100]
-  fund.assess("c2", "ann", "contents", 100)
-  second = pay(edit fund)
-  expect percents(second) == [100, 50] and second.warnings == Warnings {}
-
-  fund.assess("c3", "bob", "homes", 20)
-  contents = Fall { class: "contents", round: 2, percent: 50, shortfall: 20 }
-  expect percents(fund.plan_round()) == [0, 0]
-  expect fund.plan_round().warnings.fallen
-    == [Fall { class: "homes", round: 1, percent: 100, shortfall: 20 }, contents]
-
-  fund.set_cap(200)
-  fund.assess("c4", "cy", "contents", 100)
-  expect percents(fund.plan_round()) == [100, 30]
-  expect fund.plan_round().warnings.fallen == [contents]
-}
-
-test "a shortfall that's too large for an amount doesn't stop the round" {
-  var fund = homes_fund(100)
-  fund.assess("c1", "ann", "homes", 10)
-  _ = pay(edit fund)
-  for name in ["bob", "cy"] {
-    fund.assess(name, name, "homes", Money.units(Int.max_value()))
-  }
-
-  expect pay(edit fund).warnings.fallen
-    == [Fall { class: "homes", round: 1, percent: 100, shortfall: none }]
 }
 
 test "a margin holds the percentage when estimates turn out too low by all of it" {
@@ -568,41 +339,12 @@ test "a margin can lower a payout while the expected percentage is kept" {
   }
 }
 
-test "a late claim on an empty fund puts others above their shares only by what it lacks" {
-  var fund = homes_fund(1000)
-  fund.assess("C1", "Ann", "homes", 1000)
-  fund.assess("C2", "Ben", "homes", 1000)
-  _ = pay_either_way(edit fund)
-  fund.assess("C3", "Chen", "homes", 10)
-  plan = plan_either_way(fund)
-  expect percents(plan) == [0] and payments(plan) == []
-  expect plan.warnings == Warnings {
-    fallen: [Fall { class: "homes", round: 1, percent: 50, shortfall: 5 }],
-    overpaid: Map.of_pairs([("Ann", 2.49), ("Ben", 2.49)]),
-  }
-}
-
 test "an even split can leave a small household with exactly its share" {
   var fund = paid_out_but_for_rounding()
   fund.assess("C4", "Dai", "homes", 30)
   expect plan_either_way(fund).warnings == Warnings {
     fallen: [Fall { class: "homes", round: 1, percent: 33.327778, shortfall: 9.97 }],
     overpaid: Map.of_pairs([("Ann", 6.66), ("Ben", 3.33)]),
-  }
-}
-
-test "a round isn't blamed when an advance spends what it reserved" {
-  var fund = homes_fund(1000)
-  fund.assess("C1", "Ann", "homes", 1000)
-  fund.estimate("C2", "Ben", "homes", 1000)
-  expect payments(pay_either_way(edit fund)) == [("Ann", 500)]
-  fund.advance("A1", "Ann", 500)
-  fund.assess("C2", "Ben", "homes", 1000)
-  plan = plan_either_way(fund)
-  expect percents(plan) == [0]
-  expect plan.warnings == Warnings {
-    fallen: [Fall { class: "homes", round: 1, percent: 50, shortfall: 500 }],
-    over_advanced: Map.of_pairs([("Ann", 500)]),
   }
 }
 

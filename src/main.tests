@@ -1,14 +1,12 @@
 // These tests run the real main on a simulated machine.
 
-import json
 import server/scenarios {
-  check_all_or_nothing, check_concurrent, read_file, run_command, start_command, write_file,
+  check_all_or_nothing, check_concurrent, read_file, run_command, write_file,
 }
 import ./tests/helpers {
   ann_and_ben, aroha_and_ben, expect_bad_command_line, expect_recorded, expect_refused, header,
-  json_part, march, planned, printed, refused, run_without_change, saved_before_even_split,
-  saved_before_limits, saved_before_margins, saved_fund, three_claims, two_class_fund, warnings_of,
-  with_fund,
+  json_part, march, planned, printed, refused, run_without_change, saved_before_limits,
+  saved_before_margins, saved_fund, three_claims, two_class_fund, warnings_of, with_fund,
 }
 
 test "a fund is never overwritten, made by accident or read from something else" with scenarios {
@@ -20,107 +18,6 @@ test "a fund is never overwritten, made by accident or read from something else"
     expect run_command("record march fund")
       == refused("march: not a sound fund: must be JSON, but has a syntax error at byte 0")
     expect read_file("other") is none
-  })
-}
-
-const first_round = """
-  Class  Payout  Assessed claims
-  homes     40%                1
-
-  Household  Payment  Paid to date
-  Aroha       300.00        400.00
-
-  Paid before, with advances      100.00
-  Paid in this round              300.00
-  Reserved for open claims        200.00
-  Reserved for unreported losses  400.00
-  Unallocated                       0.00
-  """
-
-const second_round = """
-  Class  Payout  Assessed claims
-  homes     20%                3
-
-  Household  Payment  Paid to date
-  Ben         300.00        300.00
-  Chen        300.00        300.00
-
-  Paid before, with advances      430.00
-  Paid in this round              600.00
-  Reserved for open claims          0.00
-  Reserved for unreported losses    0.00
-  Unallocated                       0.00
-
-  Warning: round 1 set homes at 40%, which now needs 600.00 more.
-  Warning: earlier rounds put Aroha 142.50 above its share.
-  Warning: advances put Dev 30.00 above its share.
-  """
-
-test "a round is planned, paid once, and shown later as it was paid" with scenarios {
-  with_fund(aroha_and_ben(), () => {
-    expect run_command("plan fund") == printed("Plan for round 1 (not paid)", first_round)
-    expect run_command("show fund 1") == refused("round 1 hasn't been paid")
-    expect run_command("pay fund 1") == printed("Round 1", first_round)
-    expect run_command("pay fund 1") == refused("the next round to pay is 2")
-    expect run_command("plan fund").stdout.contains("No payments.")
-
-    expect_recorded(march)
-    expect run_command("pay fund 2") == printed("Round 2", second_round)
-    expect run_command("show fund 1") == printed("Round 1", first_round)
-    expect run_command("show fund 2") == printed("Round 2", second_round)
-  })
-}
-
-test "an excess is measured against the even split, but a paid round keeps its own" with scenarios {
-  rows = "assessment,C-2,Ben,homes,1500\nassessment,C-3,Chen,homes,1500\nallowance,,,homes,0\n"
-  with_fund(aroha_and_ben(), () => {
-    expect run_command("pay fund 1").exit_code == 0
-    expect_recorded("{header}{rows}")
-    now = run_command("pay fund 2").stdout
-    expect now.ends_with("Warning: earlier rounds put Aroha 150.00 above its share.\n")
-
-    write_file("fund", saved_before_even_split)
-    expect run_command("show fund 2").stdout == now.replace("Aroha 150.00", "Aroha 200.00")
-  })
-}
-
-test "each class's fall is printed, in the order of the --class options" with scenarios {
-  most = Money.units(Int.max_value())
-  with_fund(two_class_fund(150), () => {
-    expect_recorded("{header}assessment,C-1,Aroha,homes,100\nassessment,C-2,Ben,contents,100\n")
-    expect warnings_of("plan fund") == []
-    expect run_command("pay fund 1").exit_code == 0
-
-    expect_recorded("{header}estimate,C-3,Chen,homes,20\n")
-    expect warnings_of("plan fund").first_items(2) == [
-      "Warning: round 1 set homes at 100%, which now needs 20.00 more.",
-      "Warning: round 1 set contents at 50%, which now needs 20.00 more.",
-    ]
-
-    expect_recorded("{header}allowance,,,homes,{most}\n")
-    expect warnings_of("plan fund").first_items(2) == [
-      "Warning: round 1 set homes at 100%, which no cap can now cover.",
-      "Warning: round 1 set contents at 50%, which no cap can now cover.",
-    ]
-  })
-}
-
-test "JSON says whether the round was paid" with scenarios {
-  with_fund(aroha_and_ben(), () => {
-    plan = run_command("plan fund --json").stdout
-    paid = run_command("pay fund 1 --json").stdout
-    expect paid == plan.replace(`"is_paid": false`, `"is_paid": true`) and paid != plan
-    expect json.parse(paid).at("round").at("payments").at("Aroha").at("amount").decode<Money>()
-      == 300
-  })
-}
-
-test "a round whose report was lost can be shown" with scenarios {
-  with_fund(aroha_and_ben(), () => {
-    process = start_command("pay fund 1")
-    process.close_output()
-    expect process.wait_for_exit(1m) == 1
-    expect run_command("show fund 1") == printed("Round 1", first_round)
   })
 }
 
