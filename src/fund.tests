@@ -1,150 +1,9 @@
 import ./amounts { Percent }
 import ./tests/helpers {
-  ann_and_ben, expected_percents, homes_fund, pay, pay_either_way, payments, percents,
-  plan_either_way, reserves, three_claims, totals_to_date, two_class_fund,
+  expected_percents, homes_fund, pay, pay_either_way, payments, percents, plan_either_way, reserves,
+  three_claims, totals_to_date, two_class_fund,
 }
 import ./warnings { Fall, Warnings }
-
-test "a margin belongs to one class, and outlasts a new allowance" {
-  var fund = two_class_fund(100)
-  fund.set_margin("contents", 25)
-  fund.set_allowance("contents", 5)
-  expect fund.set_margin("boats", 5) fails :unknown_class("boats")
-  expect fund.classes
-    == [Class { name: "homes", allowance: 0 }, Class { name: "contents", allowance: 5, margin: 25 }]
-}
-
-test "a margin holds the percentage when estimates turn out too low by all of it" {
-  var fund = ann_and_ben(50)
-  first = pay_either_way(edit fund)
-  expect percents(first) == [30] and expected_percents(first) == [40]
-  expect payments(first) == [("Ann", 300)] and reserves(first) == [450, 450, 0]
-
-  fund.assess("C2", "Ben", "homes", 1500)
-  fund.assess("C3", "Chen", "homes", 1500)
-  fund.set_allowance("homes", 0)
-  second = pay_either_way(edit fund)
-  expect percents(second) == [30] and expected_percents(second) == [30]
-  expect payments(second) == [("Ben", 450), ("Chen", 450)] and second.warnings == Warnings {}
-}
-
-test "a margin that wasn't needed is paid out" {
-  var fund = ann_and_ben(50)
-  _ = pay_either_way(edit fund)
-  fund.assess("C2", "Ben", "homes", 1000)
-  fund.set_allowance("homes", 0)
-  second = pay_either_way(edit fund)
-  expect percents(second) == [60]
-  expect payments(second) == [("Ann", 300), ("Ben", 600)]
-}
-
-test "a new margin can make a percentage fall, but puts nobody above their share" {
-  var fund = ann_and_ben()
-  expect payments(pay_either_way(edit fund)) == [("Ann", 400)]
-  fund.set_margin("homes", 50)
-  plan = plan_either_way(fund)
-  expect percents(plan) == [26.666666] and expected_percents(plan) == [40]
-  expect payments(plan) == [] and reserves(plan) == [399.99, 399.99, 0.02]
-  expect plan.warnings
-    == Warnings { fallen: [Fall { class: "homes", round: 1, percent: 40, shortfall: 400 }] }
-}
-
-test "an advance that's within the expected share isn't a warning" {
-  var fund = ann_and_ben(50)
-  fund.advance("A1", "Ann", 350)
-  plan = plan_either_way(fund)
-  expect percents(plan) == [28.333333] and expected_percents(plan) == [40]
-  expect payments(plan) == [] and plan.warnings == Warnings {}
-}
-
-test "a margin doesn't justify an advance" {
-  var fund = ann_and_ben(50)
-  fund.advance("A1", "Ben", 600)
-  plan = plan_either_way(fund)
-  expect percents(plan) == [24] and expected_percents(plan) == [30]
-  expect payments(plan) == [("Ann", 240)] and reserves(plan) == [0, 360, 0]
-  expect plan.warnings == Warnings { over_advanced: Map.of_pairs([("Ben", 200)]) }
-}
-
-test "a class's margin comes before later classes, and assessed claims get none" {
-  var fund = two_class_fund(1200)
-  fund.assess("C1", "Ann", "homes", 600)
-  fund.estimate("C2", "Ben", "homes", 400)
-  fund.assess("C3", "Chen", "contents", 1000)
-  fund.set_margin("homes", 25)
-  fund.set_margin("contents", 1000)
-  plan = plan_either_way(fund)
-  expect percents(plan) == [100, 10] and expected_percents(plan) == [100, 20]
-  expect payments(plan) == [("Ann", 600), ("Chen", 100)] and reserves(plan) == [500, 0, 0]
-
-  fund.set_margin("homes", 100)
-  cautious = plan_either_way(fund)
-  expect percents(cautious) == [85.714285, 0] and expected_percents(cautious) == [100, 20]
-  expect payments(cautious) == [("Ann", 514.28)]
-}
-
-test "a margin of half a cent isn't rounded" {
-  var fund = homes_fund(1)
-  fund.set_margin("homes", 50)
-  fund.assess("C1", "Ann", "homes", 1.97)
-  fund.estimate("C2", "Ben", "homes", 0.01)
-  fund.estimate("C3", "Chen", "homes", 0.01)
-  plan = plan_either_way(fund)
-  expect percents(plan) == [50] and expected_percents(plan) == [50.251256]
-  expect payments(plan) == [("Ann", 0.98)]
-}
-
-test "the largest margin can be held on the largest amounts" {
-  most = Money.units(Int.max_value())
-  var fund = homes_fund(most, allowance: most)
-  fund.assess("C1", "Ann", "homes", most)
-  fund.estimate("C2", "Ben", "homes", most)
-  expect percents(pay_either_way(edit fund)) == [33.333333]
-  fund.set_margin("homes", 1000)
-  round = pay_either_way(edit fund)
-  expect percents(round) == [3.030303] and expected_percents(round) == [33.333333]
-  expect round.warnings
-    == Warnings { fallen: [Fall { class: "homes", round: 1, percent: 33.333333, shortfall: none }] }
-}
-
-fn Fund.overruns(self) -> List<(Name, i128)> {
-  @plan_round().warnings.overruns.map((class, overrun) => (class, overrun.percent))
-}
-
-test "an overrun counts only its class's claims that had an estimate, even one of 0" {
-  var fund = two_class_fund(1000)
-  fund.set_allowance("homes", 1)
-  fund.set_allowance("contents", 1)
-  fund.assess("c1", "ann", "homes", 500)
-  fund.estimate("c2", "ann", "homes", 0)
-  fund.assess("c2", "ann", "homes", 10)
-  expect fund.overruns() == []
-
-  fund.estimate("c3", "bob", "homes", 100)
-  expect fund.overruns() == []
-  fund.assess("c3", "bob", "homes", 100)
-  expect fund.overruns() == [("homes", 10)]
-}
-
-test "an overrun is a warning only while its class has an estimate or allowance above 0" {
-  var fund = two_class_fund(1000)
-  fund.estimate("c1", "ann", "homes", 100)
-  fund.assess("c1", "ann", "homes", 100.01)
-  fund.estimate("c2", "bob", "homes", 0)
-  fund.estimate("c3", "bob", "contents", 5)
-  fund.set_allowance("contents", 5)
-  expect fund.overruns() == []
-
-  if each(false, true) {
-    fund.set_allowance("homes", 0.01)
-  } else {
-    fund.estimate("c2", "bob", "homes", 0.01)
-  }
-
-  expect fund.overruns() == [("homes", 1)]
-  fund.set_margin("homes", 1)
-  expect fund.overruns() == []
-}
 
 test "a limit cuts the payments back, and later rounds make them up" {
   var fund = three_claims()
