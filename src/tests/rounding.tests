@@ -1,9 +1,12 @@
-import ./amounts { Percent }
-import ./tests/helpers {
-  expected_percents, homes_fund, pay, pay_either_way, payments, percents, plan_either_way, reserves,
+// Keeping a percentage that a round has set, on what rounding the shares down has left.
+
+import ../amounts { Money, Percent }
+import ../fund { Fund }
+import ../warnings { Fall, Warnings }
+import ./helpers {
+  expected_percents, homes_fund, pay_either_way, payments, percents, plan_either_way, reserves,
   two_class_fund,
 }
-import ./warnings { Fall, Warnings }
 
 // The round leaves 0.02, since each share is rounded down.
 fn paid_out_but_for_rounding() -> Fund {
@@ -89,84 +92,6 @@ test "a margin can lower a payout while the expected percentage is kept" {
   }
 }
 
-test "an even split can leave a small household with exactly its share" {
-  var fund = paid_out_but_for_rounding()
-  fund.assess("C4", "Dai", "homes", 30)
-  expect plan_either_way(fund).warnings == Warnings {
-    fallen: [Fall { class: "homes", round: 1, percent: 33.327778, shortfall: 9.97 }],
-    overpaid: Map.of_pairs([("Ann", 6.66), ("Ben", 3.33)]),
-  }
-}
-
-fn saved_example() -> Text {
-  var fund = homes_fund(100, allowance: 50)
-  fund.assess("c1", "ann", "homes", 150)
-  fund.advance("a1", "ann", 10)
-  _ = fund.pay_round(1)
-  fund.to_json()
-}
-
-test "a saved fund whose rounds don't add up is refused" {
-  (from, to) = each(
-    (`"cap":100.00`, `"cap":74.99`),
-    (`"number":1`, `"number":2`),
-    (`"amount":65.00`, `"amount":66.00`),
-    (`"a1":{"household":"ann"`, `"a1":{"household":"bob"`),
-    (`"payments":{"ann"`, `"payments":{"bob"`),
-    (`"class":"homes","percent"`, `"class":"boats","percent"`),
-  )
-  expect Fund.from_json(saved_example().replace(from, to)) fails Refusal.damaged_round(1)
-}
-
-test "a saved fund that has lost an advance which a round counted is refused" {
-  var fund = homes_fund(1000)
-  fund.advance("a1", "bob", 400)
-  fund.assess("c1", "ann", "homes", 2000)
-  expect payments(pay(edit fund)) == [("ann", 600)]
-
-  damaged = fund.to_json().replace(`"a1":{"household":"bob","amount":400.00}`, "")
-  expect Fund.from_json(damaged) fails Refusal.damaged_round(1)
-}
-
-test "a saved fund in which two households have the same claim is refused" {
-  copied = `"claims":{"bob":{"c1":{"class":"homes","status":"assessed","amount":150.00}},`
-  expect Fund.from_json(saved_example().replace(`"claims":{`, copied)) fails Refusal.other_claimant(
-    "c1",
-    "bob",
-  )
-}
-
-// Each of these would move the blame for an excess between the rounds and the advances.
-test "a saved fund is refused if a household's totals to date don't follow its payments" {
-  var fund = homes_fund(100, allowance: 50)
-  fund.assess("c1", "ann", "homes", 150)
-  fund.advance("a1", "ann", 10)
-  fund.advance("a2", "bob", 0.01)
-  fund.set_cap(100.01)
-  _ = pay(edit fund)
-  fund.set_allowance("homes", 0)
-  fund.set_cap(120.01)
-  _ = pay(edit fund)
-
-  (from, to, number) = each(
-    (`"to_date":75.00`, `"to_date":64.99`, 1),
-    (`"to_date":75.00`, `"to_date":75.01`, 1),
-    (`"to_date":120.00`, `"to_date":119.99`, 2),
-    (`"to_date":120.00}`, `"to_date":120.00},"bob":{"amount":0.00,"to_date":0.01}`, 2),
-  )
-  expect Fund.from_json(fund.to_json()) == fund
-  expect Fund.from_json(fund.to_json().replace(from, to)) fails Refusal.damaged_round(at)
-    and at == number
-}
-
-test "a damaged file is refused, or gives a fund that can plan a round" (position: u16, byte: u8?) {
-  var text = saved_example().into_bytes()
-  at = Int(position) % text.size
-  if byte is some(new) { text[at] = new } else { text.truncate(at) }
-  fund = Fund.from_json(text) catch _ { return }
-  expect fund.plan_round().balance.paid_now <= fund.left()
-}
-
 test "a percentage that was set with no assessed damage is kept" {
   (cap, percent, each_gets): (Money, Percent, Money) = each((99.99, 33.333333, 33.33), (90, 30, 30))
   var fund = homes_fund(100)
@@ -195,4 +120,13 @@ test "a percentage that was only expected isn't kept" {
   expect percents(plan) == [24.995] and expected_percents(plan) == [33.33]
   expect plan.warnings
     == Warnings { fallen: [Fall { class: "homes", round: 1, percent: 25, shortfall: 0.01 }] }
+}
+
+test "an even split can leave a small household with exactly its share" {
+  var fund = paid_out_but_for_rounding()
+  fund.assess("C4", "Dai", "homes", 30)
+  expect plan_either_way(fund).warnings == Warnings {
+    fallen: [Fall { class: "homes", round: 1, percent: 33.327778, shortfall: 9.97 }],
+    overpaid: Map.of_pairs([("Ann", 6.66), ("Ben", 3.33)]),
+  }
 }
