@@ -1,12 +1,20 @@
-// A capped fund: what its administrator has told it, and what it has paid.
+// A capped fund: what its administrator has told it, and what it has paid. This file has its rules
+// and the calls that its users make, and the parts in fund/ do the work.
+//
+//   Start one          new
+//   Change its terms   set_cap, set_allowance, set_margin
+//   Record             estimate, assess, advance
+//   Pay                plan_round, pay_round
+//   Look ahead         left, level, expected_level, even_level, payable_level (see levels.stet)
+//   Save and load      to_json, from_json (in fund/saving.stet)
 
-part saving
+part fund/paying, fund/recording, fund/saving, fund/specs
 
 import json { Json }
 import ./amounts { Margin, Money, Name, grains_in_cent }
 import ./households { Household, Level, Loss, Status, rate }
 import ./levels { Levels, find_levels }
-import ./levels/costs { costs_the_same, rounded_cents, rounding_only_saves }
+import ./levels/costs { costs_the_same, payments_fit, rounding_only_saves }
 import ./levels/even { find_even_level, is_even_level }
 import ./levels/keeping { grains_to_set }
 import ./levels/payable { due_rises, find_payable_level, is_payable_level }
@@ -16,7 +24,7 @@ import ./levels/safe {
 import ./lookalikes { Origin, Spellings, adds_no_lookalike, is_unambiguous }
 import ./overruns { lists_overruns }
 import ./refusals { Refusal }
-import ./reserving { Class }
+import ./reserving { Class, has_distinct_names }
 import ./rounds {
   Payment, Round, assessed_in, is_balance_of, is_numbered, is_payment_to, last_to_date, paid_above,
   payment_to, total_of,
@@ -69,9 +77,7 @@ pub type Fund {
   }
   // A number picks out one round, and a name picks out one class.
   claim is_numbered(@rounds)
-  claim every rank, class in @classes {
-    every ahead in 0..rank { @classes[ahead].name != class.name }
-  }
+  claim has_distinct_names(@classes)
   // A reference belongs to one household only, which is the one that `claimants` names.
   claim every name: Name, reference: Name {
     (loss_of(@households, name, reference) is not none) == (@claimants.get(reference) == name)
@@ -108,44 +114,6 @@ pub type Fund {
     every name: Name { paid_to(@households, name) >= paid_to(old @households, name) }
   }
 
-pub spec fn paid_to(households: Map<Name, Household>, name: Name) -> Int {
-  if households.get(name) is some(household) { household.paid.units } else { 0 }
-}
-
-pub spec fn share_of(households: Map<Name, Household>, name: Name, level: Int) -> Int {
-  if households.get(name) is some(household) { household.share(level) } else { 0 }
-}
-
-spec fn loss_of(households: Map<Name, Household>, name: Name, reference: Name) -> Loss? {
-  (try households.get(name)).losses.get(reference)
-}
-
-spec fn has_same_names(now: Map<Name, Household>, before: Map<Name, Household>) -> Bool {
-  every name: Name { now.has(name) == before.has(name) }
-}
-
-spec fn has_same_losses(now: Map<Name, Household>, before: Map<Name, Household>) -> Bool {
-  every name: Name, reference: Name {
-    loss_of(now, name, reference) == loss_of(before, name, reference)
-  }
-}
-
-spec fn has_same_shares(now: Map<Name, Household>, before: Map<Name, Household>) -> Bool {
-  every name: Name, level: Int { share_of(now, name, level) == share_of(before, name, level) }
-}
-
-spec fn raised_to(households: Map<Name, Household>, name: Name) -> Int {
-  if households.get(name) is some(household) { household.raised_to.units } else { 0 }
-}
-
-pub spec fn paid_in(rounds: [Round], name: Name) -> Int {
-  rounds.sum(round => payment_to(round.payments, name))
-}
-
-pub spec fn advanced_to(advances: Map<Name, Advance>, name: Name) -> Int {
-  advances.values().sum(advance => if advance.household == name { advance.amount.units } else { 0 })
-}
-
 // The classes are in order of priority.
 pub fn Fund.new(cap: Money, classes: [Class]) -> Fund fails Refusal {
   claim if succeeds {
@@ -164,9 +132,6 @@ pub fn Fund.new(cap: Money, classes: [Class]) -> Fund fails Refusal {
 
   Fund { cap, classes: copy classes }
 }
-
-// The money that hasn't been paid out, including what's reserved.
-pub fn Fund.left(self) -> Money { @cap - @paid }
 
 pub fn Fund.set_cap(edit self, cap: Money) fails Refusal {
   claim fails == (cap < @paid)
@@ -239,68 +204,9 @@ pub fn Fund.assess(edit self, reference: Name, household: Name, class: Name, amo
   }
 
   rank = @rank_of(class)
-  last_estimate = if @households.get(household)?.losses.get(reference) is some(earlier) {
-    if earlier.status is :open { earlier.amount } else { earlier.last_estimate }
-  } else {
-    none
-  }
-
+  last_estimate = @estimate_to_keep(reference, household)
   loss = Loss { rank, status: :assessed, amount, last_estimate }
   @record_claim(reference, household, loss, :entered)
-}
-
-spec fn Fund.last_estimate_of(self, household: Name, reference: Name) -> Money? {
-  loss = try loss_of(@households, household, reference)
-  if loss.status is :assessed { loss.last_estimate } else { loss.amount }
-}
-
-// The class is known, and neither the name nor the reference is in the way.
-spec fn Fund.can_record(
-  self,
-  reference: Name,
-  household: Name,
-  class: Name,
-  status: Status,
-) -> Bool {
-  @classes.find_where(each => each.name == class) is some(rank)
-    and is_unambiguous(@households, household)
-    and is_unambiguous(@claimants, reference)
-    and @is_free_for(reference, household, rank, status)
-}
-
-// No other household has the reference, its class is the same, and no assessment is being undone.
-spec fn Fund.is_free_for(
-  self,
-  reference: Name,
-  household: Name,
-  rank: Int,
-  status: Status,
-) -> Bool {
-  (every other: Name {
-    other == household or loss_of(@households, other, reference) is none
-  })
-    and if loss_of(@households, household, reference) is some(earlier) {
-      earlier.rank == rank and not (status is :open and earlier.status is :assessed)
-    }
-}
-
-// The household has this claim, and every other claim and all the money are as they were.
-spec fn Fund.has_recorded(
-  self,
-  before: Fund,
-  reference: Name,
-  household: Name,
-  loss: Loss,
-) -> Bool {
-  loss_of(@households, household, reference) == loss
-    and (every name: Name, other: Name {
-      (name == household and other == reference)
-        or loss_of(@households, name, other) == loss_of(before.households, name, other)
-    })
-    and @cap == before.cap
-    and identical(@classes, before.classes)
-    and identical(@advances, before.advances)
-    and identical(@rounds, before.rounds)
 }
 
 // Records an emergency advance. The household needn't have a claim yet. Recording the same advance
@@ -320,34 +226,6 @@ pub fn Fund.advance(edit self, reference: Name, household: Name, amount: Money) 
   claim if succeeds and is_new { @paid == old @paid + amount }
 
   @record_advance(reference, Advance { household, amount }, :entered)
-}
-
-// The level that the next round would set.
-pub fn Fund.level(self) -> Level {
-  claim is_safe_level(result, @cap, @households, @classes, @rounds)
-
-  find_safe_and_expected(@cap, @households, @classes, @rounds).safe
-}
-
-// The level that the next round would set if every margin were 0.
-pub fn Fund.expected_level(self) -> Level {
-  claim is_expected_level(result, @cap, @households, @classes, @rounds)
-
-  find_safe_and_expected(@cap, @households, @classes, @rounds).expected
-}
-
-// The highest level that the cap would cover if nothing had been paid, and every margin were 0.
-pub fn Fund.even_level(self) -> Level {
-  claim is_even_level(result, @cap, @households, @classes)
-
-  find_even_level(@cap, @households, @classes)
-}
-
-// The level that the next round would bring households up to, with this limit.
-pub fn Fund.payable_level(self, limit: Money?) -> Level {
-  claim is_payable_level(result, limit, @households, @level())
-
-  find_payable_level(limit, @households, @level())
 }
 
 // What the next round would pay, as things stand. The limit is the most that its payments may
@@ -469,197 +347,33 @@ pub fn Fund.pay_round(edit self, number: Int, limit: Money? = none) -> Round fai
   round
 }
 
-fn Fund.record_round(edit self, round: Round) {
-  proved require @paid.units + total_of(round.payments) <= @cap.units
-  proved require round.number == @rounds.size + 1
-  proved require round.balance.paid_before <= @paid,
-    round.balance.paid_now.units == total_of(round.payments)
-  proved require every name, payment in round.payments {
-    payment.amount > 0
-      and payment.to_date.units >= raised_to(@households, name) + payment.amount.units
-  }
+// The money that hasn't been paid out, including what's reserved.
+pub fn Fund.left(self) -> Money { @cap - @paid }
 
-  claim identical(@rounds, old @rounds + [round])
-  claim @cap == old @cap
-    and identical(@classes, old @classes)
-    and identical(@advances, old @advances)
-  claim has_same_names(@households, old @households)
-  claim has_same_losses(@households, old @households)
-  claim has_same_shares(@households, old @households)
-  claim every level: Level {
-    if is_within_shares(round.payments, old @households, level) {
-      costs_the_same(@households, old @households, @classes, level)
-    }
-  }
+// The level that the next round would set.
+pub fn Fund.level(self) -> Level {
+  claim is_safe_level(result, @cap, @households, @classes, @rounds)
 
-  claim every name: Name {
-    paid_to(@households, name) == paid_to(old @households, name) + payment_to(round.payments, name)
-  }
-
-  @paid += credit(edit @households, round.payments)
-  @rounds.push(round)
+  find_safe_and_expected(@cap, @households, @classes, @rounds).safe
 }
 
-// Adds each payment to its household, and returns their total.
-fn credit(edit households: Map<Name, Household>, payments: Map<Name, Payment>) -> Money {
-  claim result.units == total_of(payments)
-  claim has_same_names(households, old households)
-  claim has_same_losses(households, old households)
-  claim has_same_shares(households, old households)
-  claim households.values().sum(household => household.paid.units)
-    == (old households).values().sum(household => household.paid.units) + result.units
-  claim every name: Name {
-    paid_to(households, name) == paid_to(old households, name) + payment_to(payments, name)
-  }
+// The level that the next round would set if every margin were 0.
+pub fn Fund.expected_level(self) -> Level {
+  claim is_expected_level(result, @cap, @households, @classes, @rounds)
 
-  claim every name: Name {
-    raised_to(households, name)
-      == (payments.get(name)?.to_date.units else raised_to(old households, name))
-  }
-
-  claim every classes: List<Class>, level: Level {
-    if is_within_shares(payments, old households, level) {
-      costs_the_same(households, old households, classes, level)
-    }
-  }
-
-  var total: Money = 0
-  for name, payment in payments {
-    invariant has_same_names(households, old households)
-    invariant has_same_losses(households, old households)
-    invariant has_same_shares(households, old households)
-    invariant every other: Name {
-      if _rest.has(other) {
-        identical(households.get(other), (old households).get(other))
-      }
-    }
-
-    invariant every other: Name {
-      _rest.has(other)
-        or paid_to(households, other)
-          == paid_to(old households, other) + payment_to(payments, other)
-    }
-
-    invariant every other: Name {
-      _rest.has(other)
-        or raised_to(households, other)
-          == (payments.get(other)?.to_date.units else raised_to(old households, other))
-    }
-
-    invariant every classes: List<Class>, level: Level {
-      if is_within_shares(payments, old households, level) {
-        costs_the_same(households, old households, classes, level)
-      }
-    }
-
-    edit household = households[name]
-    household.paid += payment.amount
-    household.raised_to = payment.to_date
-    total += payment.amount
-  }
-
-  total
+  find_safe_and_expected(@cap, @households, @classes, @rounds).expected
 }
 
-spec fn is_within_shares(
-  payments: Map<Name, Payment>,
-  households: Map<Name, Household>,
-  level: Int,
-) -> Bool {
-  every name, payment in payments {
-    households.get(name) is some(household)
-      and (payment.amount == 0
-        or household.paid.units + payment.amount.units <= household.share(level))
-  }
+// The highest level that the cap would cover if nothing had been paid, and every margin were 0.
+pub fn Fund.even_level(self) -> Level {
+  claim is_even_level(result, @cap, @households, @classes)
+
+  find_even_level(@cap, @households, @classes)
 }
 
-proof fn payments_fit(households: Map<Name, Household>, classes: [Class], level: Int) {
-  claim households.values().sum(household => household.paid.units)
-      + households.values().sum(household => max(household.share(level) - household.paid.units, 0))
-    <= rounded_cents(households, classes, level)
-}
+// The level that the next round would bring households up to, with this limit.
+pub fn Fund.payable_level(self, limit: Money?) -> Level {
+  claim is_payable_level(result, limit, @households, @level())
 
-fn Fund.rank_of(self, class: Name) -> Size fails Refusal {
-  @classes.find_where(each => each.name == class) else fail :unknown_class(class)
-}
-
-fn Fund.record_claim(edit self, reference: Name, household: Name, loss: Loss, origin: Origin)
-    fails Refusal {
-  claim if origin is :entered {
-    succeeds
-      == (is_unambiguous(old @households, household)
-        and is_unambiguous(old @claimants, reference)
-        and (old self).is_free_for(reference, household, loss.rank, loss.status))
-  }
-
-  claim if fails { identical(self, old self) }
-  claim if succeeds { @has_recorded(old self, reference, household, loss) }
-  claim if origin is :entered {
-    adds_no_lookalike(@households, old @households)
-      and adds_no_lookalike(@claimants, old @claimants)
-  }
-
-  if @claim_spellings.check(@claimants, reference, origin) is some(spelling) {
-    @record_household(household, origin)
-    @claim_spellings.add(spelling)
-    @claimants[reference] = household
-  } else {
-    @check_revision(reference, household, loss)
-  }
-
-  @households[household].losses[reference] = loss
-}
-
-// The reference is a known claim's.
-fn Fund.check_revision(self, reference: Name, household: Name, loss: Loss) fails Refusal {
-  // A claim that could move would be paid twice, once to each household.
-  owner = @claimants[reference]
-  if owner != household { fail :other_claimant(reference, owner) }
-
-  // A claim for contents would otherwise wipe out the claim for the home.
-  earlier = @households[household].losses[reference]
-  if loss.rank != earlier.rank { fail :other_class(reference, @classes[earlier.rank].name) }
-
-  // A stale estimate would otherwise stop the payments on an assessed claim.
-  if loss.status is :open and earlier.status is :assessed { fail :already_assessed(reference) }
-}
-
-fn Fund.record_advance(edit self, reference: Name, advance: Advance, origin: Origin) fails Refusal {
-  if @advance_spellings.check(@advances, reference, origin) is some(spelling) {
-    if advance.amount > @left() { fail :not_enough_left(@left()) }
-    @record_household(advance.household, origin)
-    @advance_spellings.add(spelling)
-    @advances[reference] = advance
-    @households[advance.household].paid += advance.amount
-    @paid += advance.amount
-  } else if @advances[reference] != advance {
-    fail :different_advance(reference)
-  }
-}
-
-// Call this after every other check and before any change, since a refusal changes nothing.
-fn Fund.record_household(edit self, name: Name, origin: Origin) fails Refusal {
-  claim succeeds == (origin is :loaded or is_unambiguous(old @households, name))
-  claim if fails or (old @households).has(name) {
-    identical(self, old self)
-  } else {
-    identical(self, Fund {
-      ..old self,
-      households: @households,
-      household_spellings: @household_spellings,
-    })
-  }
-
-  claim every other: Name {
-    if succeeds and other == name and not (old @households).has(name) {
-      identical(@households.get(other), Household {})
-    } else {
-      identical(@households.get(other), (old @households).get(other))
-    }
-  }
-
-  if @household_spellings.check(@households, name, origin) is some(spelling) {
-    @household_spellings.add(spelling)
-    @households[name] = Household {}
-  }
+  find_payable_level(limit, @households, @level())
 }

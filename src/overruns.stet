@@ -3,7 +3,7 @@
 import json
 import ./amounts { Name }
 import ./households { Household, Loss }
-import ./reserving { Class }
+import ./reserving { Class, has_distinct_names }
 
 // How far a class has been assessed above its estimates, as a percentage that's rounded up. Over an
 // estimate of a cent, that may not fit in an Int.
@@ -86,12 +86,6 @@ pub spec fn lists_overruns(
         total_open(households, rank),
       )
     }
-}
-
-pub spec fn has_distinct_names(classes: [Class]) -> Bool {
-  every rank, class in classes {
-    every ahead in 0..rank { classes[ahead].name != class.name }
-  }
 }
 
 // A class's totals, in cents. The first two are over its assessed claims that had an estimate.

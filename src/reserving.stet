@@ -6,6 +6,12 @@ import ./households { Household, Level, percent_at, rate }
 // A class of claims, with the allowance for its losses that nobody has reported yet.
 pub data Class { name: Name, allowance: Money, margin: Margin = 0 }
 
+pub spec fn has_distinct_names(classes: [Class]) -> Bool {
+  every rank, class in classes {
+    every ahead in 0..rank { classes[ahead].name != class.name }
+  }
+}
+
 pub fn without_margins(classes: [Class]) -> List<Class> {
   classes.map(class => Class { ..class, margin: 0 })
 }

@@ -4,8 +4,8 @@
 import ./amounts { Amount, Money, Name, Percent, grains_in_cent, whole }
 import ./households { Household, Level, percent_at, rate }
 import ./levels/keeping { count_grains_to_restore, grains_to_restore }
-import ./overruns { Overrun, has_distinct_names, lists_overruns, overruns_in }
-import ./reserving { Class }
+import ./overruns { Overrun, lists_overruns, overruns_in }
+import ./reserving { Class, has_distinct_names }
 import ./rounds { Round, is_numbered, paid_above }
 
 pub data Warnings {
