@@ -8,28 +8,27 @@
 //   Look ahead         left, level, expected_level, even_level, payable_level (see levels.stet)
 //   Save and load      to_json, from_json (in fund/saving.stet)
 
-part fund/paying, fund/recording, fund/saving, fund/specs
+part fund/lemmas, fund/paying, fund/recording, fund/saving, fund/specs
 
 import json { Json }
 import ./amounts { Margin, Money, Name, grains_in_cent }
-import ./households { Household, Level, Loss, Status, rate }
+import ./households { Household, Level, Loss, Status }
 import ./levels { Levels, find_levels }
-import ./levels/costs { costs_the_same, payments_fit, rounding_only_saves }
+import ./levels/costs { costs_the_same, dues_are_part_of_the_cost, rounding_only_saves }
 import ./levels/even { find_even_level, is_even_level }
 import ./levels/keeping { grains_to_set }
-import ./levels/payable { due_rises, find_payable_level, is_payable_level }
+import ./levels/payable { due_cents, due_rises, find_payable_level, is_payable_level }
 import ./levels/safe {
   find_safe_and_expected, is_expected_level, is_safe_level, paying_keeps_the_level,
 }
 import ./lookalikes { Origin, Spellings, adds_no_lookalike, is_unambiguous }
-import ./overruns { lists_overruns }
 import ./refusals { Refusal }
 import ./reserving { Class, has_distinct_names }
 import ./rounds {
-  Payment, Round, assessed_in, is_balance_of, is_numbered, is_payment_to, last_to_date, paid_above,
-  payment_to, total_of,
+  Payment, Round, balance_at, is_balance_of, is_numbered, last_to_date, lists_percentages,
+  paid_above, payment_to, payments_at, pays_up_to, percentages_at, total_of,
 }
-import ./warnings { are_real, is_warned_of, lists_falls, warnings_at }
+import ./warnings { are_warnings_of, warnings_at }
 
 pub data Advance { household: Name, amount: Money }
 
@@ -231,77 +230,33 @@ pub fn Fund.advance(edit self, reference: Name, household: Name, amount: Money) 
 // What the next round would pay, as things stand. The limit is the most that its payments may
 // total, and changes none of its percentages, reserves or warnings.
 pub fn Fund.plan_round(self, limit: Money? = none) -> Round {
-  spec level = @level()
-  spec expected_level = @expected_level()
-  spec even_level = @even_level()
-  spec payable_level = @payable_level(limit)
+  spec safe = @level()
+  spec expected = @expected_level()
+  spec fair = max(@even_level(), expected)
+  spec payable = @payable_level(limit)
 
   claim result.number == @rounds.size + 1
+  claim lists_percentages(result.percentages, @households, @classes, safe, expected)
+  claim pays_up_to(result.payments, @households, payable)
+  claim is_balance_of(result.balance, @cap, @households, @classes, safe, result.payments)
+  claim are_warnings_of(result.warnings, @cap, @households, @classes, @rounds, safe, fair)
 
-  // It announces the level that it sets, the margins, and the level that it expects.
-  claim result.percentages.size == @classes.size
-  claim every rank, shown in result.percentages {
-    shown.class == @classes[rank].name
-      and shown.percent.units == rate(level, rank)
-      and shown.assessed_claims == assessed_in(@households, rank)
-      and shown.margin == @classes[rank].margin
-      and shown.expected.units == rate(expected_level, rank)
-  }
-
-  // Each household is brought up to its share, or as far toward it as the limit allows, and no
-  // further, counting all that it has had.
-  claim every name, household in @households {
-    household.paid.units + payment_to(result.payments, name)
-      == max(household.paid.units, household.share(payable_level))
-  }
-
-  claim every name, payment in result.payments { is_payment_to(payment, @households, name) }
-
-  // The payments add nothing to what this level or a higher one costs.
-  claim every higher: Level {
-    if higher >= level { is_within_shares(result.payments, @households, higher) }
-  }
-
+  // The payments fit the cap and the limit, and add nothing to what the safe level costs.
   claim total_of(result.payments) == result.balance.paid_now.units
   claim @paid.units + total_of(result.payments) <= @cap.units
   claim if limit is some(cash) { total_of(result.payments) <= cash.units }
-  claim is_balance_of(result.balance, @cap, @households, @classes, level, result.payments)
+  claim stays_within_shares(result.payments, @households, safe)
 
-  // It warns of every excess, every percentage that has fallen and every margin that was too small.
-  claim every name, household in @households {
-    is_warned_of(result.warnings, name, household, @rounds, max(even_level, expected_level))
-  }
-
-  claim are_real(result.warnings.overpaid, @households)
-  claim are_real(result.warnings.over_advanced, @households)
-  claim lists_falls(result.warnings.fallen, @cap, @households, @classes, @rounds, level)
-  claim lists_overruns(result.warnings.overruns, @households, @classes)
-
-  Levels { safe, expected, fair, payable, .. } =
-    find_levels(@cap, @households, @classes, @rounds, limit)
-  payments = rounds.payments_at(@households, payable)
-  balance = rounds.balance_at(@cap, @households, @classes, safe, payments)
-
-  // A limit only lowers the payments.
-  proof due_rises(@households, payable, safe)
-
-  // Even in full, they're only a part of the level's cost, which the cap covers.
-  proof payments_fit(@households, @classes, safe)
-
-  // The cap covers the rounded cost whenever it covers the exact one.
-  proof rounding_only_saves(@households, @classes, safe)
-  prove every higher: Level {
-    if higher >= safe { is_within_shares(payments, @households, higher) }
-  } by {
-    if higher >= safe { due_rises(@households, payable, higher) }
-  }
-
+  levels = find_levels(@cap, @households, @classes, @rounds, limit)
+  payments = payments_at(@households, levels.payable)
+  balance = balance_at(@cap, @households, @classes, levels.safe, payments)
+  proof payments_fit(self, levels, payments)
   Round {
     number: @rounds.size + 1,
-    percentages: rounds.percentages_at(@households, @classes, safe, expected),
+    percentages: percentages_at(@households, @classes, levels.safe, levels.expected),
     payments,
     balance,
-    warnings: warnings_at(@cap, @households, @classes, @rounds, safe, fair),
+    warnings: warnings_at(@cap, @households, @classes, @rounds, levels.safe, levels.fair),
   }
 }
 

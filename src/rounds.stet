@@ -99,20 +99,31 @@ pub spec fn assessed_in(households: Map<Name, Household>, rank: Int) -> Int {
   )
 }
 
-pub fn percentages_at(
+// Each class is shown with the level that's set, its assessed claims, its margin and the level
+// that's expected.
+pub spec fn lists_percentages(
+  percentages: [Percentage],
   households: Map<Name, Household>,
   classes: [Class],
-  level: Level,
-  expected: Level,
-) -> List<Percentage> {
-  claim result.size == classes.size
-  claim every rank, shown in result {
+  level: Int,
+  expected: Int,
+) -> Bool {
+  percentages.size == classes.size and every rank, shown in percentages {
     shown.class == classes[rank].name
       and shown.percent.units == rate(level, rank)
       and shown.assessed_claims == assessed_in(households, rank)
       and shown.margin == classes[rank].margin
       and shown.expected.units == rate(expected, rank)
   }
+}
+
+pub fn percentages_at(
+  households: Map<Name, Household>,
+  classes: [Class],
+  level: Level,
+  expected: Level,
+) -> List<Percentage> {
+  claim lists_percentages(result, households, classes, level, expected)
 
   var counts = List<Size>.filled(classes.size, 0)
   for _, household in households {
@@ -137,13 +148,21 @@ pub spec fn is_payment_to(payment: Payment, households: Map<Name, Household>, na
     and payment.to_date.units == household.paid.units + payment.amount.units
 }
 
-pub fn payments_at(households: Map<Name, Household>, level: Level) -> Map<Name, Payment> {
-  claim every name, household in households {
-    household.paid.units + payment_to(result, name)
+// Each household is brought up to its share at this level and no further, counting all that it has
+// had, and nobody else is paid.
+pub spec fn pays_up_to(
+  payments: Map<Name, Payment>,
+  households: Map<Name, Household>,
+  level: Int,
+) -> Bool {
+  (every name, household in households {
+    household.paid.units + payment_to(payments, name)
       == max(household.paid.units, household.share(level))
-  }
+  }) and every name, payment in payments { is_payment_to(payment, households, name) }
+}
 
-  claim every name, payment in result { is_payment_to(payment, households, name) }
+pub fn payments_at(households: Map<Name, Household>, level: Level) -> Map<Name, Payment> {
+  claim pays_up_to(result, households, level)
   claim total_of(result)
     == households.values().sum(household => max(household.share(level) - household.paid.units, 0))
 

@@ -37,7 +37,24 @@ pub spec fn are_real(excesses: Map<Name, Money>, households: Map<Name, Household
   every name, excess in excesses { excess > 0 and households.has(name) }
 }
 
-// A fall is judged at the safe level, and an excess at the fair one.
+// They give every excess over the fair level, every percentage that's above the safe one and every
+// margin that was too small, and nothing else.
+pub spec fn are_warnings_of(
+  warnings: Warnings,
+  cap: Money,
+  households: Map<Name, Household>,
+  classes: [Class],
+  earlier: [Round],
+  safe: Int,
+  fair: Int,
+) -> Bool {
+  (every name, household in households { is_warned_of(warnings, name, household, earlier, fair) })
+    and are_real(warnings.overpaid, households)
+    and are_real(warnings.over_advanced, households)
+    and lists_falls(warnings.fallen, cap, households, classes, earlier, safe)
+    and lists_overruns(warnings.overruns, households, classes)
+}
+
 pub fn warnings_at(
   cap: Money,
   households: Map<Name, Household>,
@@ -53,11 +70,7 @@ pub fn warnings_at(
     }
   }
 
-  claim every name, household in households { is_warned_of(result, name, household, earlier, fair) }
-
-  claim are_real(result.overpaid, households) and are_real(result.over_advanced, households)
-  claim lists_falls(result.fallen, cap, households, classes, earlier, safe)
-  claim lists_overruns(result.overruns, households, classes)
+  claim are_warnings_of(result, cap, households, classes, earlier, safe, fair)
 
   var overpaid = Map<Name, Money>(), over_advanced = Map<Name, Money>()
   for name, household in households {

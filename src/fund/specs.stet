@@ -40,6 +40,7 @@ spec fn has_same_shares(now: Map<Name, Household>, before: Map<Name, Household>)
   every name: Name, level: Int { share_of(now, name, level) == share_of(before, name, level) }
 }
 
+// No payment takes its household past its share at this level.
 spec fn is_within_shares(
   payments: Map<Name, Payment>,
   households: Map<Name, Household>,
@@ -49,6 +50,17 @@ spec fn is_within_shares(
     households.get(name) is some(household)
       and (payment.amount == 0
         or household.paid.units + payment.amount.units <= household.share(level))
+  }
+}
+
+// The same at this level and every higher one.
+spec fn stays_within_shares(
+  payments: Map<Name, Payment>,
+  households: Map<Name, Household>,
+  level: Int,
+) -> Bool {
+  every higher: Level {
+    if higher >= level { is_within_shares(payments, households, higher) }
   }
 }
 

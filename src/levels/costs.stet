@@ -170,7 +170,11 @@ pub proof fn rounded_bare_cost_is_expected(
   prove every household in households.values() { margin_grains(household, bare, level) == 0 }
 }
 
-pub proof fn payments_fit(households: Map<Name, Household>, classes: [Class], level: Int) {
+pub proof fn dues_are_part_of_the_cost(
+  households: Map<Name, Household>,
+  classes: [Class],
+  level: Int,
+) {
   claim households.values().sum(household => household.paid.units)
       + households.values().sum(household => max(household.share(level) - household.paid.units, 0))
     <= rounded_cents(households, classes, level)
