@@ -1,17 +1,17 @@
-// What a safety margin promises, and what it can never do to a household.
+// Proofs of what a safety margin promises, and what it can never do to a household.
 
-import ./amounts { Money, Name, grains_in_cent, whole }
-import ./fund { Fund }
-import ./households { Household, Loss, rate }
-import ./levels/costs {
+import ../amounts { Money, Name, grains_in_cent, whole }
+import ../fund { Fund }
+import ../households { Household, Loss, rate }
+import ../levels/costs {
   bare_cost_is_expected, exact_grains, expected_parts, final_grains, rounded_bare_cost_is_expected,
   rounded_cents, rounded_expected_cents,
 }
-import ./levels/even { even_parts }
-import ./levels/keeping { grains_to_set, has_no_allowance, may_keep, parts_to_expect }
-import ./reserving { Class, margin_at, margin_grains, padded_grains }
-import ./rounds { payment_to }
-import ./warnings { amount_for, is_warned_of }
+import ../levels/even { even_parts }
+import ../levels/keeping { grains_to_set, has_no_allowance, may_keep, parts_to_expect }
+import ../reserving { Class, margin_at, margin_grains, padded_grains }
+import ../rounds { payment_to }
+import ../warnings { amount_for, is_warned_of }
 
 // The second amount is higher than the first by no more than this many percent.
 spec fn is_within(cents: Int, later_cents: Int, percent: Int) -> Bool {

@@ -1,13 +1,13 @@
-// What a limit on a round's payments promises, and what it can never do to a household.
+// Proofs of what a limit on a round's payments promises, and what it can never do to a household.
 
-import ./amounts { Money, Name }
-import ./fund { Fund, paid_to, share_of }
-import ./households { Household }
-import ./levels/costs { exact_grains, rounded_cents }
-import ./levels/keeping { grains_to_set, may_keep }
-import ./levels/payable { due_cents }
-import ./reserving { Class }
-import ./rounds { payment_to, total_of }
+import ../amounts { Money, Name }
+import ../fund { Fund, paid_to, share_of }
+import ../households { Household }
+import ../levels/costs { exact_grains, rounded_cents }
+import ../levels/keeping { grains_to_set, may_keep }
+import ../levels/payable { due_cents }
+import ../reserving { Class }
+import ../rounds { payment_to, total_of }
 
 // No more than the limit leaves the fund.
 pub fn a_round_keeps_to_its_limit(before: Fund, limit: Money) -> ProofOnly<Bool> {

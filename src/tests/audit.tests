@@ -1,9 +1,11 @@
 // Runs whole histories through a fund, and audits each round from a plain list of what happened.
 
-import ./amounts { Margin }
-import ./households { Status }
-import ./reserving { Class }
-import ./warnings { Fall, Warnings }
+import ../amounts { Margin, Money }
+import ../fund { Fund }
+import ../households { Loss, Status }
+import ../reserving { Class }
+import ../rounds { Round }
+import ../warnings { Fall, Warnings }
 
 // There are few of everything, so that steps often meet.
 type Person = ann | bob | cy
