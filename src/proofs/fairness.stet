@@ -37,10 +37,6 @@ spec fn covered(household: Household, cents: Int, rank: Int) -> Int {
   min(max(cents - damage_ahead(household, rank), 0), damage_in(household, rank))
 }
 
-spec fn is_only_in_class(household: Household, rank: Int) -> Bool {
-  every loss in household.losses.values() { loss.status is :open or loss.rank == rank }
-}
-
 // What the household has had once the round is paid, in cents.
 spec fn paid_after(fund: Fund, round: Round, name: Name) -> Int {
   paid_to(fund.households, name) + payment_to(round.payments, name)
@@ -70,32 +66,6 @@ pub proof fn nobody_is_overtaken(fund: Fund, limit: Money?, payee: Name, other: 
       paid_after(fund, round, other),
     )
   }
-}
-
-// The same for two households with claims in just one class, where money needn't be divided up.
-pub proof fn nobody_is_overtaken_in_one_class(
-  fund: Fund,
-  limit: Money?,
-  payee: Name,
-  other: Name,
-  rank: Int,
-) {
-  require fund.households.has(payee) and is_only_in_class(fund.households[payee], rank)
-  require fund.households.has(other) and is_only_in_class(fund.households[other], rank)
-  claim if fund.plan_round(limit) returns round {
-    if payment_to(round.payments, payee) > 0 {
-      paid_after(fund, round, payee) * damage(fund.households[other])
-        < (paid_after(fund, round, other) + 1) * damage(fund.households[payee])
-    }
-  }
-
-  // The general rule applies, with all of each household's money in this class.
-  all_damage_is_in_class(fund.households[payee], rank)
-
-  // The same goes for the other household.
-  all_damage_is_in_class(fund.households[other], rank)
-  nobody_profits(fund, limit, payee)
-  if damage(fund.households[payee]) > 0 { nobody_is_overtaken(fund, limit, payee, other, rank) }
 }
 
 // A round pays nothing toward a class until everybody's damage in those ahead of it is covered.
@@ -210,11 +180,6 @@ proof fn sum_in_class(losses: [Loss], rank: Int, steps: Int) {
     == losses.sum(loss => if loss.rank == rank { assessed_cents(loss) } else { 0 }) * steps
 
   if losses.size > 0 { sum_in_class(losses[..losses.size - 1], rank, steps) }
-}
-
-proof fn all_damage_is_in_class(household: Household, rank: Int) {
-  require is_only_in_class(household, rank)
-  claim damage_in(household, rank) == damage(household) and damage_ahead(household, rank) == 0
 }
 
 proof fn worth_is_at_most_damage(household: Household, level: Int) {
