@@ -3,15 +3,15 @@
 import ../amounts { Margin, Money }
 import ../fund { Fund }
 import ../households { Loss, Status }
-import ../reserving { Class }
 import ../rounds { Round }
 import ../warnings { Fall, Warnings }
+import ./helpers { pay, two_class_fund }
 
 // There are few of everything, so that steps often meet.
-type Person = ann | bob | cy
-type Kind = homes | contents
+pub type Person = ann | bob | cy
+pub type Kind = homes | contents
 type Slot = first | second
-type Cents = Int where 0 <= it <= 5000
+pub type Cents = Int where 0 <= it <= 5000
 type Spare = Int where 0 <= it <= 2
 
 type Step =
@@ -285,12 +285,8 @@ fn Audit.check_claims(self, fund: Fund) {
   }
 }
 
-fn new_fund(cap: Cents) -> Fund {
-  Fund.new(Money.units(cap), Kind.all.map(kind => Class { name: kind.name, allowance: 0 }))
-}
-
 fn audited(cap: Cents, steps: [Step]) -> Fund {
-  var fund = new_fund(cap), audit = Audit { cap }
+  var fund = two_class_fund(Money.units(cap)), audit = Audit { cap }
   for at, step in steps {
     match step {
       :estimate(person, slot, kind, cents) =>
@@ -323,16 +319,15 @@ fn audited(cap: Cents, steps: [Step]) -> Fund {
         audit.cap = max(audit.cap - audit.unallocated + keep, audit.total())
         fund.set_cap(Money.units(audit.cap))
       }
-      :round => audit.check_round(fund.pay_round(fund.rounds.size + 1))
-      :limited_round(limit) =>
-        audit.check_round(fund.pay_round(fund.rounds.size + 1, Money.units(limit)), limit)
+      :round => audit.check_round(pay(edit fund))
+      :limited_round(limit) => audit.check_round(pay(edit fund, Money.units(limit)), limit)
     }
 
     expect fund.paid.units == audit.total() and audit.total() <= audit.cap
     audit.check_claims(fund)
   }
 
-  audit.check_round(fund.pay_round(fund.rounds.size + 1))
+  audit.check_round(pay(edit fund))
   fund
 }
 
@@ -393,82 +388,6 @@ test "a fund loads as it was saved" (cap: Cents, steps: List<Step>) {
   expect loaded.households.keys() == saved.households.keys()
 }
 
-// A loss is first covered by the allowance, then estimated, and then assessed, each time lower or
-// the same.
-data Arrival {
-  person: Person,
-  kind: Kind,
-  assessed: Cents,
-  over_estimate: Cents,
-  over_allowance: Cents,
-}
-
-test "if no estimate or allowance was too low, no round is ever too generous" (
-  cap: Cents,
-  arrivals: List<Arrival>,
-) {
-  var fund = new_fund(cap), allowances: [Int; 2] = [0, 0], level = 0
-  for each in arrivals {
-    allowances[Int(each.kind)] += each.assessed + each.over_estimate + each.over_allowance
-  }
-
-  for kind in Kind.all {
-    fund.set_allowance(kind.name, Money.units(allowances[Int(kind)]))
-  }
-
-  for at, each in arrivals {
-    allowances[Int(each.kind)] -= each.assessed + each.over_estimate + each.over_allowance
-    fund.set_allowance(each.kind.name, Money.units(allowances[Int(each.kind)]))
-    fund.estimate(
-      "{at}",
-      each.person.name,
-      each.kind.name,
-      Money.units(each.assessed + each.over_estimate),
-    )
-    if at > 0 {
-      last = arrivals[at - 1]
-      fund.assess("{at - 1}", last.person.name, last.kind.name, Money.units(last.assessed))
-    }
-
-    expect fund.level() >= level
-    level = fund.level()
-    expect fund.pay_round(at + 1).warnings == Warnings {}
-  }
-}
-
-// The lowest estimate of this damage that the margin covers.
-fn too_low(cents: Cents, margin: Margin) -> Money {
-  Money.units((cents * 100).ceil_div(100 + margin))
-}
-
-test "if nothing was too low by more than its margin, no round is ever too generous" (
-  cap: Cents,
-  margins: [Margin; 2],
-  arrivals: List<Arrival>,
-) {
-  var fund = new_fund(cap), allowances: [Money; 2] = [0, 0], level = 0
-  estimates = arrivals.map(each => too_low(each.assessed, margins[Int(each.kind)]))
-  for at, each in arrivals { allowances[Int(each.kind)] += estimates[at] }
-  for rank, kind in Kind.all {
-    fund.set_margin(kind.name, margins[rank])
-    fund.set_allowance(kind.name, allowances[rank])
-  }
-
-  for at, each in arrivals {
-    allowances[Int(each.kind)] -= estimates[at]
-    fund.set_allowance(each.kind.name, allowances[Int(each.kind)])
-    fund.estimate("{at}", each.person.name, each.kind.name, estimates[at])
-    if at > 0 {
-      last = arrivals[at - 1]
-      fund.assess("{at - 1}", last.person.name, last.kind.name, Money.units(last.assessed))
-    }
-
-    expect fund.level() >= level
-    level = fund.level()
-    expect fund.pay_round(at + 1).warnings == Warnings {}
-  }
-}
-
 // A fund with a history, and new claims that its next round has to pay.
 fn with_claims(cap: Cents, steps: [Step], claims: [(Person, Kind, Cents)]) -> Fund {
   var fund = audited(cap, steps)
@@ -487,11 +406,9 @@ test "any number of limits only delay the money" (
   limits: List<u8>,
 ) {
   var delayed = with_claims(cap, steps, claims), prompt = copy delayed
-  _ = prompt.pay_round(prompt.rounds.size + 1)
-  for limit in limits {
-    _ = delayed.pay_round(delayed.rounds.size + 1, Money.units(limit))
-  }
+  _ = pay(edit prompt)
+  for limit in limits { _ = pay(edit delayed, Money.units(limit)) }
 
-  _ = delayed.pay_round(delayed.rounds.size + 1)
+  _ = pay(edit delayed)
   expect delayed.households == prompt.households
 }
