@@ -24,54 +24,78 @@
     changes, a next round with no limit leaves me with exactly what I'd have had without it.
 
 ## Other rules
-- Classes are an order of priority: a class gets nothing until those ahead of it are covered in
-  full, reserves included. For one percentage for everybody, use one class.
+
+### Shares and rounding
 - A share is per household, across all its claims and classes. So what it got too much on one claim
   counts toward its others. To compare households within a class, each one's money covers its
   classes in order of priority.
-- Only the cap limits an advance, since the fund must count money that has gone out. So one may put
-  a household ahead of its class, or spend what a round reserved. Rounds warn of any above a share.
-- A recorded advance can't be corrected or withdrawn, even if it was mistyped. Nor can a paid round.
-- A new claim doesn't lower the allowance. Until the administrator does, it's reserved twice.
-- A file that has several faults is refused for its first bad row, and a repeat is bad on its second
-  line.
-- If `--limit` or `--cap` is given twice, the last one counts, and the other isn't checked.
-- A percentage has six decimal places and is rounded down. A household's share is rounded down to
-  the cent once, over all its claims. What rounding leaves stays in the fund.
+- A percentage has six decimal places and is rounded down, even in the even split or under a limit.
+  A share is rounded down to the cent once, over all the household's claims. What rounding leaves
+  stays in the fund, since only a name or a place in the list could break a tie.
+- A margin is 0 at first, and is added with nothing rounded. The two reserves include it, and are
+  rounded down to the cent: the one for open claims once for each household, and the other once in
+  all.
 - Rule 5 keeps any percentage that a round set, even while the class had no assessed damage. It
   doesn't keep one that a round only expected. The expected percentages are kept at the same
   earlier payouts, and costed without the margins.
-- A margin is added with nothing rounded. The two reserves include it, and are rounded down to the
-  cent: the one for open claims once for each household, and the other once in all.
-- A round that's over its limit pays as if its percentages were lower, the last class's first, and
-  takes the highest whose payments fit. So those who are furthest behind are paid first, as rule 4
-  needs. Those percentages and the shares are rounded as usual, and what that leaves of the limit
-  goes to nobody, since only a name or a place in the list could break a tie.
-- The even split's percentages have six decimal places too, and a share of it is rounded down to the
-  cent. An excess is the last money that the household had, and each cent of it is blamed on the
-  round or the advance that paid it.
-- A fallen percentage is a payout that's below the highest that an earlier round set while the class
-  had assessed damage, and names the first round that set it. Its shortfall includes the margins,
-  and while there's an allowance it's rounded up to the cent. Warnings repeat in each round for as
-  long as they're true.
-- A round sets its percentages even if its limit lets it pay nothing, so a later one can fall from
-  them.
-- Overruns are the first warnings, in order of priority, and each is given in full, however large it
-  is. A claim that was estimated at 0 counts as having had an estimate.
-- A paid round keeps its margins and expected percentages. One that was saved before there were
-  margins has no overruns, and expects what it paid.
-- A paid round keeps what was waiting for cash, and not its limit.
-- Names and references can't be empty, or have a control character or a space at either end. A mark
-  that changes the direction of text counts as a control character.
-- If a saved fund has several spellings that a new name or reference looks like, the refusal gives
-  the first in the file.
-- Spaces around a CSV cell are dropped, in the header too. A space outside a cell's quotes is refused.
-- A saved fund is refused if a round in it has a payment of 0, has a total to date that doesn't fit
-  the household's payments and advances, or counts more as already paid than the file can account for.
+
+### Rounds
+- Rounds are paid in order, by number. One with no payments still counts, even if its limit was 0,
+  and sets percentages that a later one can fall from.
+- A paid round keeps its margins, expected percentages, warnings and what was waiting for cash, but
+  not its limit.
+- The text report has margins and expected percentages only if some class has a margin, and what's
+  waiting only if it's above 0. JSON always has `margin`, `expected`, `waiting` and `overruns`.
+
+### Warnings
+- Warnings repeat in each round for as long as they're true. Overruns come first, in order of
+  priority.
+- An overrun compares the totals of a class's assessed claims that had an estimate, including
+  rejected ones and estimates of 0. A claim keeps its last estimate, however often it's reassessed.
+  There's no warning if those estimates total 0, or once the class has no open estimate or allowance
+  above 0. Its number is rounded up, and is given in full, however large it is.
+- A fall is measured from the highest percentage that an earlier round set while the class had
+  assessed damage, and names the first round that set it. Its shortfall is costed as rule 5 says,
+  and rounded up to the cent.
+- The even split counts every claim and allowance, with no margins. An excess is the last money that
+  the household had, and each cent of it is blamed on the round or the advance that paid it.
+
+### Claims, advances and names
 - An assessed claim can't go back to an estimate. Further damage is a new claim.
-- Rounds are paid in order, by number, and a round with no payments still counts.
-- An amount can't be negative, and one with a fraction of a cent is refused and not rounded.
-- An option's amount may have an exponent, as in `1.2E+2`, and a row's may not. `1.500e3` is refused
-  for its three digits after the point.
-- In a nameless CSV column, a tab counts as a space, and a line break or an invisible character
-  doesn't.
+- Recording the same advance in a later file changes nothing, and it's refused with another
+  household or amount. An advance may have a claim's reference.
+- Names and references can't be empty, or have a control character or a space at either end. A mark
+  that changes the direction of text counts as a control character. They're kept as typed, and
+  classes are compared exactly.
+- Lookalikes go by Unicode's default rules for case, which pair ß with SS, and I with i but not with
+  Turkish ı. Invisible characters are its default ignorable ones. Only the kind and number of spaces
+  between words is ignored, along with any at an end once invisible characters are dropped. So
+  "AnnLee" and "Ann Lee" are two households, as are "Tane" and "Tāne".
+- A lookalike's refusal gives the existing spelling, which is the first in the saved fund if there
+  are several.
+
+### Files and options
+- A CSV header has the five columns in any order, and may name no others. A column with no name is
+  allowed, but a row that has more than spaces in one is refused. There a tab counts as a space, and
+  a line break or an invisible character doesn't.
+- A file has to be UTF-8. Spaces around a cell are dropped, in the header too, but a space outside a
+  cell's quotes is refused.
+- A file is refused if two of its rows have the same kind and reference, whatever their amounts. It
+  may estimate a claim and then assess it, and may repeat an allowance, a margin or the cap.
+- A file that has several faults is refused for its first bad row, and a repeat is bad on its second
+  line. A row is refused for its digits before it's refused as a repeat, and the fund's own refusals
+  come after both. Of those, an unknown class is first, then a lookalike reference, and a lookalike
+  household is last.
+- An amount can't be negative, and `250.000` is refused and not read as 250.00. An option's amount
+  may have an exponent, as in `1.2E+2`, and a row's may not. `1.500e3` is refused for its three
+  digits after the point.
+- If `--limit` or `--cap` is given twice, the last one counts, and the other isn't checked.
+
+### Saved funds
+- A saved fund is refused if a round in it has a payment of 0, has a total to date that doesn't fit
+  the household's payments and advances, or counts more as already paid than the file can account
+  for.
+- If a fund was saved with lookalikes, they stay separate, and each exact spelling is accepted.
+- A fund from before there were margins has margins of 0, and its assessed claims count as never
+  estimated. Its rounds have no overruns, and expect what they set. A round from before there were
+  limits has nothing waiting.
